@@ -1,0 +1,156 @@
+// A store's equipment, and what is plugged into what. Other files can read a Wiring but can only
+// change it through the methods here, each of which has to keep its claims true.
+import ./equipment { Cord, Id, Item, Outlet, Plug }
+
+pub type Wiring {
+  pub readonly items: Map<Id, Item> = Map(),
+  pub readonly plugs: Map<Plug, Outlet> = Map(),
+}
+  // An outlet holds one plug.
+  claim every plug, outlet in @plugs {
+    every other, other_outlet in @plugs { plug == other or outlet != other_outlet }
+  }
+  // Power can never loop back to its source.
+  claim every group: List<Id> { not is_loop(@plugs, group) }
+  // Every cord runs from a real plug to a real outlet.
+  claim every plug, outlet in @plugs { is_plug_of(@items, plug) and is_outlet_of(@items, outlet) }
+
+pub type Refusal = missing | outlet_taken | would_loop | in_use
+
+// A group holds a loop if each of its members is plugged into one of its members.
+spec fn is_loop(plugs: Map<Plug, Outlet>, group: [Id]) -> Bool {
+  not group.is_empty() and every item in group {
+    leads_into(plugs, Plug { item, cord: :a }, group)
+      or leads_into(plugs, Plug { item, cord: :b }, group)
+  }
+}
+
+spec fn leads_into(plugs: Map<Plug, Outlet>, plug: Plug, group: [Id]) -> Bool {
+  plugs.get(plug) is some(outlet) and group.has(outlet.item)
+}
+
+fn is_plug_of(items: Map<Id, Item>, plug: Plug) -> Bool {
+  items.get(plug.item) is some(item) and item.kind.has_cord(plug.cord)
+}
+
+fn is_outlet_of(items: Map<Id, Item>, outlet: Outlet) -> Bool {
+  items.get(outlet.item) is some(item) and 1 <= outlet.number <= item.kind.outlet_count(outlet.bank)
+}
+
+pub fn Wiring.new() -> Wiring { Wiring {} }
+
+pub fn Wiring.occupant(self, outlet: Outlet) -> Plug? {
+  claim if result is some(plug) { @plugs.get(plug) == outlet }
+  claim if result is none {
+    every _, taken in @plugs { taken != outlet }
+  }
+
+  for plug, taken in @plugs {
+    if taken == outlet { return plug }
+  }
+
+  none
+}
+
+// The outlets that power passes through on its way to this one, starting with this one. The last
+// belongs to a wall socket, or to something that isn't plugged in.
+pub fn Wiring.upstream(self, outlet: Outlet) -> List<Outlet> {
+  claim result.size >= 1 and result[0] == outlet
+  claim every i in 1..result.size { @plugs.get(Plug { item: result[i - 1].item }) == result[i] }
+  claim not @plugs.has(Plug { item: result[result.size - 1].item })
+
+  var path: List<Outlet> = [outlet]
+  while @plugs.get(Plug { item: path[path.size - 1].item }) is some(next) { path.push(next) }
+  path
+}
+
+pub fn Wiring.reaches_wall(self, outlet: Outlet) -> Bool {
+  @upstream(outlet).any(step => @items.get(step.item)?.kind is some(:wall(_)))
+}
+
+// Why this plug can't go in this outlet, or none if it can.
+pub fn Wiring.objection(self, plug: Plug, outlet: Outlet) -> Refusal? {
+  if not is_plug_of(@items, plug) or not is_outlet_of(@items, outlet) { return :missing }
+  if @occupant(outlet) is some(occupant) and occupant != plug { return :outlet_taken }
+  if @upstream(outlet).any(step => step.item == plug.item) { return :would_loop }
+  none
+}
+
+// Puts a plug in an outlet, taking it out of the one that it was in.
+pub fn Wiring.connect(edit self, plug: Plug, outlet: Outlet) {
+  claim succeeds == ((old self).objection(plug, outlet) is none)
+  claim if fails { identical(self, old self) } else { @plugs.get(plug) == outlet }
+  claim every other: Plug {
+    other == plug or @plugs.get(other) == (old @plugs).get(other)
+  }
+
+  claim identical(@items, old @items)
+
+  if @objection(plug, outlet) is some(refusal) { fail refusal }
+  spec before = @plugs
+  spec path = @upstream(outlet)
+  @plugs[plug] = outlet
+  prove every group: List<Id> { not is_loop(@plugs, group) } by {
+    stays_loop_free(before, @plugs, plug, path, group)
+  }
+}
+
+// A new loop would have to use the new cord, and so take in everything upstream of it. But the last
+// item upstream is plugged into nothing.
+proof fn stays_loop_free(
+  before: Map<Plug, Outlet>,
+  after: Map<Plug, Outlet>,
+  plug: Plug,
+  path: [Outlet],
+  group: [Id],
+) {
+  require not is_loop(before, group)
+  require path.size >= 1 and after.get(plug) == path[0]
+  require every other: Plug { other == plug or after.get(other) == before.get(other) }
+  require every step in path {
+    step.item != plug.item and not before.has(Plug { item: step.item, cord: :b })
+  }
+
+  require every i in 1..path.size { before.get(Plug { item: path[i - 1].item }) == path[i] }
+  require not before.has(Plug { item: path[path.size - 1].item })
+  claim not is_loop(after, group)
+
+  if is_loop(after, group) {
+    prove group.has(path[0].item)
+    prove every i in 0..path.size { group.has(path[i].item) }
+    prove group.has(path[path.size - 1].item)
+  }
+}
+
+pub fn Wiring.disconnect(edit self, plug: Plug) {
+  claim not @plugs.has(plug) and identical(@items, old @items)
+  claim every other: Plug {
+    other == plug or @plugs.get(other) == (old @plugs).get(other)
+  }
+
+  @plugs.swap_remove(plug)
+}
+
+// Adds an item or replaces one. It's refused if that would take away a plug or an outlet in use.
+pub fn Wiring.put(edit self, id: Id, item: Item) {
+  claim if fails { identical(self, old self) } else { @items.get(id) == item }
+  claim every other: Id { other == id or @items.get(other) == (old @items).get(other) }
+  claim identical(@plugs, old @plugs)
+
+  for plug, outlet in @plugs {
+    loses_plug = plug.item == id and not item.kind.has_cord(plug.cord)
+    loses_outlet = outlet.item == id and outlet.number > item.kind.outlet_count(outlet.bank)
+    if loses_plug or loses_outlet { fail Refusal.in_use }
+  }
+
+  @items[id] = item
+}
+
+// Removes an item. Whatever was plugged into it is left unplugged.
+pub fn Wiring.remove(edit self, id: Id) {
+  claim not @items.has(id)
+  claim every other: Id { other == id or @items.get(other) == (old @items).get(other) }
+
+  @plugs.retain((plug, outlet) => plug.item != id and outlet.item != id)
+  @items.retain((other, _) => other != id)
+}

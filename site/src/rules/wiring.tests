@@ -1,0 +1,60 @@
+import ./equipment { Device }
+
+const wall = 0
+const first_strip = 1
+const second_strip = 2
+const third_strip = 3
+const server = 4
+
+fn bench() -> Wiring {
+  var wiring = Wiring()
+  wiring.put(wall, Item { name: "Wall", kind: :wall(2) })
+  for id in first_strip..=third_strip { wiring.put(id, Item { name: "Strip", kind: :strip(2) }) }
+  wiring.put(server, Item {
+    name: "Server",
+    kind: :device(Device { watts: 9, has_two_cords: true }),
+  })
+
+  wiring
+}
+
+fn outlet(item: Id, number: Int) -> Outlet { Outlet { item, number } }
+
+test "an outlet holds one plug, until that plug moves" {
+  var wiring = bench()
+  wiring.connect(Plug { item: server }, outlet(wall, 1))
+  expect wiring.connect(Plug { item: server, cord: :b }, outlet(wall, 1)) fails :outlet_taken
+  wiring.connect(Plug { item: server }, outlet(wall, 2))
+  wiring.connect(Plug { item: server, cord: :b }, outlet(wall, 1))
+}
+
+test "a strip can't be fed by itself, however long the way round" {
+  var wiring = bench()
+  expect wiring.connect(Plug { item: first_strip }, outlet(first_strip, 1)) fails :would_loop
+  wiring.connect(Plug { item: second_strip }, outlet(first_strip, 1))
+  wiring.connect(Plug { item: third_strip }, outlet(second_strip, 1))
+  expect wiring.connect(Plug { item: first_strip }, outlet(third_strip, 1)) fails :would_loop
+  expect not wiring.reaches_wall(outlet(third_strip, 1))
+  wiring.connect(Plug { item: first_strip }, outlet(wall, 1))
+  expect wiring.reaches_wall(outlet(third_strip, 1))
+}
+
+test "plugs and outlets that don't exist are refused" {
+  var wiring = bench()
+  for place in [outlet(wall, 0), outlet(wall, 3), outlet(server, 1), outlet(9, 1)] {
+    expect wiring.connect(Plug { item: first_strip }, place) fails :missing
+  }
+
+  expect wiring.connect(Plug { item: wall }, outlet(first_strip, 1)) fails :missing
+  expect wiring.connect(Plug { item: first_strip, cord: :b }, outlet(wall, 1)) fails :missing
+}
+
+test "an outlet in use can't be edited away, and removing a strip unplugs what it held" {
+  var wiring = bench()
+  wiring.connect(Plug { item: first_strip }, outlet(wall, 1))
+  wiring.connect(Plug { item: server }, outlet(first_strip, 2))
+  wiring.connect(Plug { item: server, cord: :b }, outlet(wall, 2))
+  expect wiring.put(first_strip, Item { name: "Strip", kind: :strip(1) }) fails :in_use
+  wiring.remove(first_strip)
+  expect wiring.plugs.keys() == [Plug { item: server, cord: :b }]
+}
