@@ -1,4 +1,5 @@
 // A short way for tests to wire up equipment. Each item goes in the first free outlet of its feed.
+import random
 import ./equipment { Bank, Battery, Cord, Device, Id, Item, Kind, Outlet, Plug }
 import ./equipment { Percent, WattHours, Watts }
 import ./wiring { Wiring }
@@ -61,4 +62,35 @@ pub fn device(
   plug(edit wiring, id, feed, bank: bank)
   if second_feed is some(second) { plug(edit wiring, id, second, cord: :b) }
   id
+}
+
+// A small tangle, with chains, loose plugs and overloads, whose batteries are soon empty.
+pub fn random_wiring(seed: u32) -> Wiring {
+  var rng = random.new(seed), wiring = new()
+  for _ in 0..1 + rng.below(4) {
+    (watt_hours, health) = (1 + rng.below(3), rng.below(5) * 25)
+    rated_watts = 60 + rng.below(200)
+    _ = add(edit wiring, :battery(Battery {
+      watt_hours,
+      health,
+      rated_watts,
+      outlets: 4,
+      surge_outlets: 1,
+    }))
+  }
+
+  for _ in 0..rng.below(3) { _ = add(edit wiring, :strip(3)) }
+  for _ in 0..1 + rng.below(6) {
+    (watts, has_two_cords) = (10 + rng.below(80), rng.below(2) == 0)
+    _ = add(edit wiring, :device(Device { watts, has_two_cords }))
+  }
+
+  outlets = wiring.items.map((id, item) => item.kind.outlets(id)).flatten()
+  for loose in wiring.items.map((id, item) => item.kind.plugs(id)).flatten() {
+    allowed = outlets.filter(outlet => wiring.objection(loose, outlet) is none)
+    if allowed.is_empty() or rng.below(12) == 0 { continue }
+    wiring.connect(loose, allowed[rng.below(allowed.size)])
+  }
+
+  wiring
 }
