@@ -16,6 +16,17 @@ pub data Circuit { batteries: Map<Id, Battery>, loads: List<Load> }
 pub data Draw { device: Id, cord: Cord, battery: Id, watts: Int }
 
 pub fn Circuit.of(wiring: Wiring) -> Circuit {
+  // Each device has one load, however many cords it has.
+  claim every id, item in wiring.items {
+    if item.kind is :device(device) {
+      any load in result.loads { load.device == id and load.watts == device.watts }
+    }
+  }
+
+  claim every j, load in result.loads {
+    every i in 0..j { result.loads[i].device != load.device }
+  }
+
   var batteries = Map<Id, Battery>(), loads = List<Load>()
   for id, item in wiring.items {
     match item.kind {

@@ -1,0 +1,58 @@
+// When each service stops, and whether that's good enough.
+import ./circuit { Circuit, Load }
+import ./equipment { Id }
+import ./outage { Outage, Seconds }
+import ./wiring { Wiring }
+
+// A store whose checkout lists no devices is `unknown`, and never counts as meeting the target.
+pub type Verdict = misses | unknown | meets
+
+pub fn forecast(wiring: Wiring) -> Outage { Outage.of(Circuit.of(wiring)) }
+
+// When a service with these needs stops. It's none if the service needs no device.
+pub fn service_stop(outage: Outage, needs: [Id]) -> Seconds? {
+  // A service stops when its first indispensable device does.
+  claim every load in outage.circuit.loads {
+    if needs.has(load.device) { result is some(stop) and stop <= outage.stop_of(load) }
+  }
+
+  claim if result is some(stop) {
+    any load in outage.circuit.loads { needs.has(load.device) and stop == outage.stop_of(load) }
+  }
+
+  // Nobody is told that a service is up while something that it needs has no power.
+  claim if result is some(stop) {
+    every load in outage.circuit.loads {
+      every phase in outage.phases {
+        if needs.has(load.device) and phase.start < stop { load.is_running(phase.working) }
+      }
+    }
+  }
+
+  var first: Seconds? = none
+  for load in outage.circuit.loads {
+    if not needs.has(load.device) { continue }
+    stop = outage.stop_of(load)
+    first = min(stop, first else stop)
+  }
+
+  first
+}
+
+// The needed devices that stop before `deadline`.
+pub fn stopping_before(outage: Outage, needs: [Id], deadline: Seconds) -> List<Load> {
+  outage.circuit.loads.filter(load => needs.has(load.device) and outage.stop_of(load) < deadline)
+}
+
+// The devices that bring a service down. There are several if they stop together.
+pub fn first_to_stop(outage: Outage, needs: [Id]) -> List<Load> {
+  stopping_before(outage, needs, (service_stop(outage, needs) else return []) + 1)
+}
+
+pub fn verdict(stop: Seconds?, target: Seconds) -> Verdict {
+  claim (result == :meets) == (stop is some(seconds) and seconds >= target)
+  claim (result == :unknown) == (stop is none)
+
+  seconds = stop else return :unknown
+  if seconds < target { :misses } else { :meets }
+}

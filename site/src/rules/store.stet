@@ -1,0 +1,66 @@
+// A store: its wiring, and the services that depend on it.
+import ./equipment { Id, Item, Name, Outlet, Plug }
+import ./wiring { Refusal, Wiring }
+
+// `needs` lists the devices that the service can't do without.
+pub data Service { name: Name, needs: List<Id> = [] }
+
+// The first service is always checkout.
+pub type Store { pub name: Name, pub readonly wiring: Wiring, pub readonly services: List<Service> }
+  claim @services.size >= 1
+  // A service only needs devices that the store has.
+  claim every service in @services { are_devices(@wiring.items, service.needs) }
+
+fn are_devices(items: Map<Id, Item>, ids: [Id]) -> Bool {
+  ids.all(id => items.get(id)?.kind is some(:device(_)))
+}
+
+pub fn Store.new(name: Name) -> Store {
+  Store { name, wiring: Wiring(), services: [Service { name: "Checkout" }] }
+}
+
+pub fn Store.checkout(self) -> read Service { @services[0] }
+
+pub fn Store.name_of(self, id: Id) -> Str { @wiring.items[id].name }
+
+pub fn Store.services_needing(self, id: Id) -> List<Text> {
+  @services.filter(service => service.needs.has(id)).map(service => service.name)
+}
+
+pub fn Store.unused_id(self) -> Id { (@wiring.items.keys().max() else 0) + 1 }
+
+// Adds an item or replaces one. A device that a service needs has to stay a device.
+pub fn Store.put_item(edit self, id: Id, item: Item) {
+  if item.kind is not :device(_) and @services.any(service => service.needs.has(id)) {
+    fail Refusal.in_use
+  }
+
+  @wiring.put(id, item)
+}
+
+pub fn Store.remove_item(edit self, id: Id) {
+  @services =
+    @services.map(service => Service { ..service, needs: service.needs.filter(need => need != id) })
+  @wiring.remove(id)
+}
+
+pub fn Store.connect(edit self, plug: Plug, outlet: Outlet) { @wiring.connect(plug, outlet) }
+
+pub fn Store.disconnect(edit self, plug: Plug) { @wiring.disconnect(plug) }
+
+pub fn Store.add_service(edit self, service: Service) {
+  if not are_devices(@wiring.items, service.needs) { fail Refusal.missing }
+  @services.push(service)
+}
+
+pub fn Store.set_needs(edit self, service_name: Str, needs: [Id]) {
+  position = @services.find_where(service => service.name == service_name) else fail Refusal.missing
+  if not are_devices(@wiring.items, needs) { fail Refusal.missing }
+  @services[position].needs = needs.list()
+}
+
+pub fn Store.remove_service(edit self, service_name: Str) {
+  position = @services.find_where(service => service.name == service_name) else fail Refusal.missing
+  if position == 0 { fail Refusal.in_use }
+  _ = @services.remove(position)
+}
