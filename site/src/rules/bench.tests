@@ -2,6 +2,7 @@
 import random
 import ./equipment { Bank, Battery, Cord, Device, Id, Item, Kind, Outlet, Plug }
 import ./equipment { Percent, WattHours, Watts }
+import ./store { Store }
 import ./wiring { Wiring }
 
 pub const wall = 0
@@ -93,4 +94,12 @@ pub fn random_wiring(seed: u32) -> Wiring {
   }
 
   wiring
+}
+
+pub fn store_of(wiring: Wiring, checkout: [Id]) -> Store {
+  var store = Store("Bench")
+  for id, item in wiring.items { store.put_item(id, item) }
+  for placed, outlet in wiring.plugs { store.connect(placed, outlet) }
+  store.set_needs("Checkout", checkout)
+  store
 }

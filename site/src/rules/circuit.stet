@@ -58,7 +58,7 @@ pub fn route_to(wiring: Wiring, outlet: Outlet) -> Route {
   wiring.upstream(outlet).filter(step => is_backed(wiring, step)).map(step => step.item).reversed()
 }
 
-fn is_backed(wiring: Wiring, outlet: Outlet) -> Bool {
+pub fn is_backed(wiring: Wiring, outlet: Outlet) -> Bool {
   outlet.bank == :main and wiring.items.get(outlet.item)?.kind is some(:battery(_))
 }
 

@@ -1,0 +1,90 @@
+import ./bench
+import ./store { Service }
+
+const target = 1800
+
+test "a switch in the wall is moved to the server's battery" {
+  var wiring = bench.new()
+  battery = bench.battery(edit wiring, 200)
+  server = bench.device(edit wiring, 200, battery)
+  switch = bench.device(edit wiring, 40, bench.wall)
+
+  [move] = suggest(bench.store_of(wiring, [server, switch]), target) else panic("one move helps")
+  expect move.plug == Plug { item: switch } and move.to == Outlet { item: battery, number: 2 }
+  expect move.checkout == 3000 and move.still_weak.is_empty()
+}
+
+test "taking load off a battery helps, and what that costs is given" {
+  var wiring = bench.new()
+  battery = bench.battery(edit wiring, 100)
+  server = bench.device(edit wiring, 100, battery)
+  cameras = bench.device(edit wiring, 300, battery)
+  var store = bench.store_of(wiring, [server])
+  store.add_service(Service { name: "Security", needs: [cameras] })
+
+  [move] = suggest(store, target) else panic("one move helps")
+  expect move.plug == Plug { item: cameras } and move.to.item == bench.wall
+  expect move.checkout == 3600 and move.losses == [Loss { service: "Security", stop: 0 }]
+}
+
+test "when two devices stop together, saving either is offered as a first step" {
+  var wiring = bench.new()
+  _ = bench.battery(edit wiring, 100)
+  switch = bench.device(edit wiring, 40, bench.wall)
+  router = bench.device(edit wiring, 20, bench.wall)
+
+  moves = suggest(bench.store_of(wiring, [switch, router]), target)
+  expect moves.map(move => (move.plug.item, move.checkout, move.still_weak))
+    == [(switch, 0, [router]), (router, 0, [switch])]
+}
+
+test "a move that would overload a battery, or chain two, isn't offered" {
+  var wiring = bench.new()
+  _ = bench.battery(edit wiring, 500, rated_watts: 199)
+  server = bench.device(edit wiring, 200, bench.battery(edit wiring, 10))
+  expect suggest(bench.store_of(wiring, [server]), target).is_empty()
+
+  var roomy = bench.new()
+  _ = bench.battery(edit roomy, 500)
+  till = bench.device(edit roomy, 200, bench.battery(edit roomy, 10))
+  expect suggest(bench.store_of(roomy, [till]), target).map(move => move.plug.item) == [till]
+}
+
+test "a gain of under a minute is only offered if it reaches the target" {
+  var wiring = bench.new()
+  battery = bench.battery(edit wiring, 100)
+  server = bench.device(edit wiring, 200, battery)
+  _ = bench.device(edit wiring, 1, battery)
+  store = bench.store_of(wiring, [server])
+  expect suggest(store, 1800).map(move => move.checkout) == [1800]
+  expect suggest(store, 3600).is_empty()
+}
+
+test "pulling a plug darkens what hangs on it, unless there's a battery or a second cord" {
+  var wiring = bench.new()
+  battery = bench.battery(edit wiring, 100)
+  strip = bench.strip(edit wiring, battery)
+  till = bench.device(edit wiring, 50, strip)
+  _ = bench.device(edit wiring, 200, strip, second_feed: bench.wall)
+  lamp = bench.device(edit wiring, 10, battery, bank: :surge)
+  expect interrupted_by(wiring, Plug { item: strip }) == [till]
+  expect interrupted_by(wiring, Plug { item: battery }) == [lamp]
+}
+
+test "trying every plug in every outlet finds nothing better" (seed: u32) {
+  wiring = bench.random_wiring(seed)
+  needs = forecast(wiring).circuit.loads.map(load => load.device).first_items(2).list()
+  now = service_stop(forecast(wiring), needs) else panic("there's always a device")
+
+  var best = now
+  for plug in wiring.items.map((id, item) => item.kind.plugs(id)).flatten() {
+    for outlet in wiring.items.map((id, item) => item.kind.outlets(id)).flatten() {
+      after = moved(wiring, plug, outlet) else continue
+      if not is_on_mains(after, plug) or chained_count(after) > chained_count(wiring) { continue }
+      best = max(best, service_stop(forecast(after), needs) else 0)
+    }
+  }
+
+  offered = suggest(bench.store_of(wiring, needs), 86_400).first()?.checkout else now
+  expect offered == best or (offered <= best and best < now + 60)
+}
