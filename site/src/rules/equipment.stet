@@ -1,5 +1,4 @@
 // The kinds of equipment that a store has, and their plugs and outlets.
-import json { Json }
 
 pub type Id = Int
 
@@ -36,18 +35,15 @@ pub type Kind =
   | device(Device)
 
 pub data Item { name: Name, kind: Kind }
-pub Item is Json
 
 pub type Cord = a | b
 pub data Plug { item: Id, cord: Cord = :a }
-pub Plug is Json
 
 // A battery's surge-only outlets pass its input through, and get nothing from the battery itself.
 pub type Bank = main | surge
 
 // Outlets are numbered from 1 within their bank.
 pub data Outlet { item: Id, number: Int, bank: Bank = :main }
-pub Outlet is Json
 
 // The energy that the battery holds when it's full, in joules, which are watt-seconds.
 pub fn Battery.joules(self) -> Int {

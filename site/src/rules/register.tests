@@ -1,0 +1,46 @@
+import ./bench
+import ./forecast { forecast, service_stop }
+import ./samples
+
+test "the samples stop when a calculation by hand says" {
+  stops = samples.sample_register().stores
+    .map((_, store) => service_stop(forecast(store.wiring), store.checkout().needs) else -1)
+
+  // Mill Lane has 90 Wh for 392 W. At Station Square, 54 Wh last 1080 s at 180 W, and then 311 W
+  // overload the other battery. At Old Town, 48 Wh last 960 s, which leaves 68,640 J for 311 W.
+  // Riverside has 90 Wh for 112 W, and Meadow Park 140 Wh.
+  expect stops == [0, 826, 1080, 0, 1180, 2892, 4500]
+}
+
+test "a register reads back as it was written" (seed: u32) {
+  var register = samples.sample_register()
+  register.add(bench.store_of(bench.random_wiring(seed), []))
+  expect json.decode<Register>(json.encode(register)) == register
+}
+
+fn file_with(cords: [(Int, Int, Int)]) -> Text {
+  strips = [1, 2, 3].map(id => json.fill(`{"id":?,"item":{"name":"Strip","kind":{"strip":2}}}`, id))
+  plugs = cords.map(
+    ((plug, feed, number)) => json.fill(
+      `{"plug":{"item":?},"outlet":{"item":?,"number":?}}`,
+      plug,
+      feed,
+      number,
+    )
+  )
+  store = `{"name":"A","checkout":[],"other_services":[],"items":[`
+    + strips.join(",")
+    + `],"cords":[`
+    + plugs.join(",")
+    + "]}"
+  `{"target_minutes":30,"stores":[[1,` + store + "]]}"
+}
+
+test "a file that breaks a rule isn't loaded" {
+  expect json.try_decode<Register>(file_with([(1, 2, 1), (2, 3, 1)])) is not none
+  expect json.try_decode<Register>(file_with([(1, 2, 1), (2, 3, 1), (3, 1, 1)])) is none
+  expect json.try_decode<Register>(file_with([(1, 3, 1), (2, 3, 1)])) is none
+  expect json.try_decode<Register>(file_with([(1, 3, 1), (1, 3, 2)])) is none
+  expect json.try_decode<Register>(file_with([(1, 3, 3)])) is none
+  expect json.try_decode<Register>(`{}`) is none
+}
