@@ -123,9 +123,11 @@ fn losses(store: Store, before: Outage, after: Outage) -> List<Loss> {
   })
 }
 
-// Once the target is met, sparing the other services counts for more than extra minutes.
+// Once checkout meets the target, keeping other services above it counts for more than extra
+// minutes.
 fn rank(move: Move, target: Seconds) -> (Int, Int, Int, Int) {
-  (-min(move.checkout, target), move.still_weak.size, move.losses.size, -move.checkout)
+  sacrificed = move.losses.count(loss => loss.stop < target)
+  (-min(move.checkout, target), move.still_weak.size, sacrificed, -move.checkout)
 }
 
 // The devices that go dark while this plug is out, even though the mains are on.

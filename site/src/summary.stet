@@ -1,0 +1,53 @@
+// One line about each store, for the list of stores.
+import fields
+import ./rules/forecast { Verdict, first_to_stop, forecast, service_stop, verdict }
+import ./rules/moves { suggest }
+import ./rules/outage { Seconds }
+import ./rules/register { Register, StoreId }
+import ./rules/store { Store }
+import ./words
+
+// `after_move` is when checkout would stop after the best move, if that's any later than now.
+pub data Summary {
+  id: StoreId,
+  name: Text,
+  verdict: Verdict,
+  checkout: Seconds?,
+  first_to_stop: Text,
+  advice: Text,
+  after_move: Seconds? = none,
+}
+
+pub Summary is fields.Fields { writes_null = true }
+
+pub fn summarize(register: Register) -> List<Summary> {
+  register.stores.map((id, store) => summary_of(id, store, register.target()))
+}
+
+fn summary_of(id: StoreId, store: Store, target: Seconds) -> Summary {
+  (outage, needs) = (forecast(store.wiring), store.checkout().needs)
+  checkout = service_stop(outage, needs)
+  standing = verdict(checkout, target)
+  (advice, after_move) = match standing {
+    :meets => ("", none)
+    :unknown => ("List the devices that checkout needs", none)
+    :misses => best_move(store, target)
+  }
+
+  Summary {
+    id,
+    name: store.name,
+    verdict: standing,
+    checkout,
+    first_to_stop: words.names(store, first_to_stop(outage, needs).map(load => load.device)),
+    advice,
+    after_move,
+  }
+}
+
+fn best_move(store: Store, target: Seconds) -> (Text, Seconds?) {
+  moves = suggest(store, target)
+  best = moves.first() else return ("No single move helps", none)
+  if best.still_weak.is_empty() { return (words.move(store, best), best.checkout) }
+  ("{words.move(store, best)}, as a first step", none)
+}

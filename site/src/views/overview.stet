@@ -1,0 +1,98 @@
+// The first screen: every store against the target, with the worst first.
+import extra/data_table { DataTable, FilterOption, column }
+import ../app { Frame }
+import ../rules/forecast { Verdict }
+import ../rules/outage { Seconds }
+import ../rules/register { TargetMinutes }
+import ../saved
+import ../summary { Summary, summarize }
+import ../words
+import ./badges { VerdictBadge }
+
+view Overview() at "/" in Frame {
+  live summaries = summarize(saved.register)
+
+  <title>"Store Backup Power Register"</title>
+  <header class="lead">
+    <hgroup>
+      <h1>{headline(@summaries, saved.target)}</h1>
+      <p>"How long each checkout keeps going once the power fails, and the plug to move first."</p>
+    </hgroup>
+    <TargetField/>
+  </header>
+  <section class="panel"><StoreTable summaries={@summaries}/></section>
+}
+
+fn headline(summaries: [Summary], target: Seconds) -> Text {
+  missing = summaries.count(summary => summary.verdict == :misses)
+  unknown = summaries.count(summary => summary.verdict == :unknown)
+  if summaries.is_empty() { return "No stores yet" }
+  if missing > 0 {
+    "{missing} of {summaries.size.with_noun("store", "stores")} would stop selling in under {words.duration(target)}"
+  } else if unknown > 0 {
+    "{unknown.with_noun("store is", "stores are")} still to be assessed"
+  } else {
+    "Every store can keep selling for {words.duration(target)}"
+  }
+}
+
+view TargetField() {
+  live minutes: TargetMinutes = saved.register.target_minutes
+
+  <label class="target">
+    "Target in minutes"
+    <input inputmode="numeric" value={@minutes} on.change={saved.set_target(value)}/>
+  </label>
+}
+
+view StoreTable(summaries: List<Summary>) {
+  live verdicts =
+    Verdict.all.map(verdict => FilterOption { value: verdict.name, label: words.verdict(verdict) })
+  live columns = [
+    column("name", "Store"),
+    column("verdict", "Status", filter: true, options: @verdicts),
+    column("checkout", "Checkout lasts", searchable: false),
+    column("first_to_stop", "First to stop"),
+    column("advice", "Best single move", sortable: false),
+  ]
+  live table =
+    data_table.table(summaries, summary => "{summary.id}", @columns, default_sort: "checkout")
+
+  <DataTable table={@table} label="Stores" empty="Add a store to begin.">
+    view cell(summary, field) {
+      match field {
+        "name" => <a class="row-link" href="/stores/{summary.id}">{summary.name}</a>
+        "verdict" => <VerdictBadge verdict={summary.verdict}/>
+        "checkout" => <Runtime summary={summary}/>
+        "advice" => <Advice summary={summary}/>
+        else => <span class="wraps">{summary.first_to_stop}</span>
+      }
+    }
+  </DataTable>
+}
+
+// A bar whose middle is the target. Its striped part is what the best move would add.
+view Runtime(summary: Summary) {
+  <div class="runtime" data-verdict={summary.verdict.name}>
+    if summary.checkout is some(seconds) {
+      <b>{words.duration(seconds)}</b>
+      <div class="track" aria-hidden="true">
+        if summary.after_move is some(later) {
+          <i class="gain" style.width="{percent(later, saved.target)}%"></i>
+        }
+        <i class="now" style.width="{percent(seconds, saved.target)}%"></i>
+      </div>
+    }
+  </div>
+}
+
+fn percent(seconds: Seconds, target: Seconds) -> Int { min(seconds * 50 / target, 100) }
+
+view Advice(summary: Summary) {
+  <span class="wraps">
+    {summary.advice}
+    if summary.after_move is some(seconds) {
+      " " <b class="after" class.success={seconds >= saved.target}>"→ {words.duration(seconds)}"</b>
+    }
+  </span>
+}

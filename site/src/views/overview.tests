@@ -1,0 +1,32 @@
+import test_tabs { BrowserTab, css, open_tab }
+
+with test_tabs
+
+fn set_target(tab: BrowserTab, minutes: Str) {
+  tab.type("Target in minutes", minutes)
+  tab.press("enter")
+}
+
+test "the stores are listed worst first, with their times, weak links and moves" {
+  tab = open_tab("/")
+  expect tab.texts(css("h1")) == ["5 of 7 stores would stop selling in under 30 min"]
+  expect tab.texts(css("a.row-link")) == [
+    "Harbour Road", "Northgate", "Mill Lane", "Station Square", "Old Town", "Riverside",
+    "Meadow Park",
+  ]
+  expect tab.texts(css(".runtime b"))
+    == ["0 min", "0 min", "13 min", "18 min", "19 min", "48 min", "1 h 15 min"]
+  expect tab.texts(css("td .badge"))
+    == List<Text>.filled(5, "Misses target") + List<Text>.filled(2, "Meets target")
+  expect tab.texts(css("tbody tr:first-child .wraps"))
+    == ["Network switch", "Move Network switch to Rack UPS B outlet 3 → 48 min"]
+}
+
+test "a new target changes who misses it, and is kept" {
+  tab = open_tab("/")
+  set_target(tab, "18")
+  expect tab.texts(css("h1")) == ["3 of 7 stores would stop selling in under 18 min"]
+  for mistake in ["0", "", "soon"] { set_target(tab, mistake) }
+  tab.reload()
+  expect tab.value("Target in minutes") == "18"
+}
