@@ -8,7 +8,7 @@
   --bad: light-dark(#dc4437, #ff7b6e);
 }
 
-body { background: var(--sidebar) }
+html, body { background: var(--sidebar) }
 
 .top-bar {
   display: flex;
@@ -43,6 +43,8 @@ body { background: var(--sidebar) }
 }
 
 .panel {
+  --background: var(--card);
+
   padding: 1rem;
   border: 1px solid var(--border);
   border-radius: 12px;

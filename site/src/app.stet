@@ -1,6 +1,7 @@
 // The frame that every screen is drawn in.
 import calls { CallError }
 import ./views/overview
+import ./views/store_screen
 
 pub view Frame(children: view()) {
   <div>

@@ -15,6 +15,10 @@ pub fn duration(seconds: Seconds) -> Text {
 
 expect [0, 59, 1799, 3600, 4500].map(duration) == ["0 min", "59 s", "29 min", "1 h", "1 h 15 min"]
 
+pub fn clock(seconds: Seconds) -> Text {
+  "{seconds / 3600}:{(seconds / 60 % 60).zero_pad(2)}:{(seconds % 60).zero_pad(2)}"
+}
+
 pub table verdict(verdict: Verdict) -> Str {
   :misses  => "Misses target"
   :unknown => "Not assessed"

@@ -127,7 +127,7 @@ fn runtime(battery: Battery, spent: Int, watts: Int) -> Seconds {
   if watts > battery.rated_watts { 0 } else { (battery.joules() - spent) / watts }
 }
 
-fn joules_used(phases: [Phase], battery: Id) -> Int {
+pub fn joules_used(phases: [Phase], battery: Id) -> Int {
   claim result == joules_given(phases, battery)
 
   phases.sum(phase => (phase.watts.get(battery) else 0) * (phase.end - phase.start))

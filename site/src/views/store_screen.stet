@@ -1,0 +1,56 @@
+// One store: its verdict, and what a power cut would do to it.
+import icons { Icon }
+import ../app { Frame }
+import ../rules/forecast { forecast, service_stop, verdict }
+import ../rules/outage { Outage }
+import ../rules/register { StoreId }
+import ../rules/store { Store }
+import ../saved
+import ../story
+import ../words
+import ./badges { VerdictBadge }
+import ./power_cut { PowerCut }
+
+view StoreScreen(id: StoreId) at "/stores/{id}" in Frame {
+  if saved.register.stores.get(id) is some(store) {
+    <OpenStore store={store}/>
+  } else {
+    <title>"No such store"</title>
+    <div class="empty">
+      <h1>"This store isn't in the register"</h1><a href="/">"See all stores"</a>
+    </div>
+  }
+}
+
+view OpenStore(store: Store) {
+  live outage = forecast(store.wiring)
+
+  <title>{store.name}</title>
+  <header class="heading">
+    <nav class="row" aria-label="Breadcrumb">
+      <a href="/">"All stores"</a>
+      <Icon name={icons.chevron_right}/>
+      <h1>{store.name}</h1>
+    </nav>
+    <Finding store={store} outage={@outage}/>
+  </header>
+  <PowerCut store={store} outage={@outage}/>
+}
+
+view Finding(store: Store, outage: Outage) {
+  live checkout = service_stop(outage, store.checkout().needs)
+
+  <div class="finding" aria-live="polite">
+    <div class="row">
+      <h2>{story.headline(@checkout)}</h2>
+      <VerdictBadge verdict={verdict(@checkout, saved.target)}/>
+    </div>
+    <p class="muted">
+      if @checkout is none {
+        "Record the equipment, and then say under Services which devices checkout needs."
+      } else {
+        "{story.why_checkout_stops(store, outage)} The target is {words.duration(saved.target)}."
+      }
+    </p>
+  </div>
+}
