@@ -56,3 +56,12 @@ html, body { background: var(--sidebar) }
 [data-verdict] { --verdict: var(--input) }
 [data-verdict="meets"] { --verdict: var(--good) }
 [data-verdict="misses"] { --verdict: var(--bad) }
+
+/* Each battery keeps one color, on its card, its cords and its row of the timeline. */
+:root { --hue: light-dark(#8a93a3, #6f7b91) }
+[data-hue="0"] { --hue: light-dark(#d98a00, #fbbf24) }
+[data-hue="1"] { --hue: light-dark(#7c4ddb, #b197fc) }
+[data-hue="2"] { --hue: light-dark(#0891b2, #3bd4ee) }
+[data-hue="3"] { --hue: light-dark(#d6409f, #f783c8) }
+[data-hue="4"] { --hue: light-dark(#2f6fed, #74a7ff) }
+[data-hue="5"] { --hue: light-dark(#7d8f00, #c0dd45) }

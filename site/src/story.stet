@@ -3,7 +3,7 @@ import ./rules/circuit { Load, is_on_mains }
 import ./rules/equipment { Id }
 import ./rules/forecast { first_to_stop, service_stop }
 import ./rules/outage { Outage, Seconds }
-import ./rules/snapshot { Failure, failures, last_failure }
+import ./rules/snapshot { Failure, failures_in, last_failure }
 import ./rules/store { Store }
 import ./words
 
@@ -73,7 +73,7 @@ pub fn events(store: Store, outage: Outage) -> List<Event> {
 fn lines_at(store: Store, outage: Outage, at: Seconds) -> List<Text> {
   var lines = List<Text>()
   if at == 0 { lines.push("The power fails.") }
-  for failure in failures(outage).filter(failure => failure.at == at) {
+  for failure in failures_in(outage).filter(failure => failure.at == at) {
     lines.push("{describe(store, failure)}.")
     lines.extend(shifts(store, outage, failure))
   }

@@ -19,7 +19,7 @@ pub data Snapshot {
 
 pub type Feed = mains | battery(Id) | dead
 
-pub fn failures(outage: Outage) -> List<Failure> {
+pub fn failures_in(outage: Outage) -> List<Failure> {
   outage.phases.flat_map(phase => phase.failing.map(battery => {
     watts = phase.watts[battery]
     is_overloaded = watts > outage.circuit.batteries[battery].rated_watts
@@ -30,14 +30,14 @@ pub fn failures(outage: Outage) -> List<Failure> {
 // The failure that leaves a device with no power. It's none if it never had a battery.
 pub fn last_failure(outage: Outage, load: Load) -> Failure? {
   phase = try outage.phases.last_where(phase => load.is_running(phase.working))
-  try failures(outage).last_where(
+  try failures_in(outage).last_where(
     failure => phase.failing.has(failure.battery) and load.is_running([failure.battery])
   )
 }
 
 // A `time` of none is before the cut.
 pub fn Snapshot.at(outage: Outage, time: Seconds?) -> Snapshot {
-  failed = failures(outage).filter(failure => time is some(now) and failure.at <= now)
+  failed = failures_in(outage).filter(failure => time is some(now) and failure.at <= now)
   working =
     outage.circuit.batteries.keys().filter(id => not failed.any(failure => failure.battery == id))
   percent =

@@ -2,10 +2,17 @@
 import ../rules/outage { Outage }
 import ../rules/store { Store }
 import ../story
+import ../rules/snapshot { Snapshot }
 import ../words
+import ./board { Board }
 
 pub view PowerCut(store: Store, outage: Outage) {
-  <Events store={store} outage={outage}/>
+  live snapshot = Snapshot.at(outage, none)
+
+  <div class="workspace">
+    <section class="panel"><Board store={store} outage={outage} snapshot={@snapshot}/></section>
+    <aside><Events store={store} outage={outage}/></aside>
+  </div>
 }
 
 view Events(store: Store, outage: Outage) {

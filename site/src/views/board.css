@@ -1,0 +1,60 @@
+.scroller { overflow-x: auto; padding: 2px }
+.board { position: relative; margin-inline: auto }
+
+svg { position: absolute; inset: 0; width: 100%; height: 100%; overflow: visible }
+path { fill: none; stroke-linecap: round; vector-effect: non-scaling-stroke }
+
+.wire {
+  path { stroke: var(--hue); stroke-width: 3; transition: stroke 0.3s, opacity 0.3s }
+  .current { display: none }
+
+  &[data-feed="dead"] path { stroke-width: 1.5; stroke-dasharray: 2 5; opacity: 0.7 }
+}
+
+.item {
+  position: absolute;
+  display: grid;
+  grid-template-columns: minmax(0, 1fr);
+  align-items: center;
+  border: 1px solid color-mix(in srgb, var(--hue) 65%, transparent);
+  border-radius: 9px;
+  background: color-mix(in srgb, var(--hue) 6%, var(--card));
+  transition: background 0.3s, color 0.3s;
+
+  &.off { --hue: var(--input); border-style: dashed; background: none; color: var(--muted-foreground) }
+}
+
+.plug, .outlet {
+  position: absolute;
+  display: grid;
+  place-content: center;
+  width: 19px;
+  height: 19px;
+  margin-top: -10.5px;
+  border: 1.5px solid var(--input);
+  background: var(--card);
+  color: var(--muted-foreground);
+  font-size: 0.65rem;
+  font-weight: 700;
+  line-height: 1;
+  text-transform: uppercase;
+}
+
+.plug {
+  left: -10px;
+  border-color: var(--card);
+  border-radius: 9px 3px 3px 9px;
+  background: var(--muted-foreground);
+  color: var(--card);
+
+  &.loose { background: var(--bad) }
+}
+
+.outlet {
+  right: -10px;
+  border-color: var(--hue);
+  border-radius: 50%;
+
+  &.surge { --hue: var(--input); border-radius: 4px }
+  &.taken { background: color-mix(in srgb, var(--hue) 40%, var(--card)); color: var(--foreground) }
+}
