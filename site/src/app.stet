@@ -1,5 +1,6 @@
 // The frame that every screen is drawn in.
 import calls { CallError }
+import widgets/tooltips
 import ./views/overview
 import ./views/store_screen
 
@@ -9,6 +10,7 @@ pub view Frame(children: view()) {
       <a class="home" href="/"><img src="/icon.svg" alt=""/>"Backup Power Register"</a>
     </header>
     <main class="screen">children()</main>
+    <tooltips.Tooltips/>
   </div>
 }
 

@@ -58,3 +58,15 @@ path { fill: none; stroke-linecap: round; vector-effect: non-scaling-stroke }
   &.surge { --hue: var(--input); border-radius: 4px }
   &.taken { background: color-mix(in srgb, var(--hue) 40%, var(--card)); color: var(--foreground) }
 }
+
+/* Sparks run along each cord that a battery is feeding. */
+.is-cut [data-feed="battery"] .current {
+  display: inline;
+  stroke: #fff;
+  stroke-width: 2;
+  stroke-dasharray: 3 21;
+
+  @media (prefers-reduced-motion: no-preference) { animation: flow 0.8s linear infinite }
+}
+
+@keyframes flow { to { stroke-dashoffset: -24 } }

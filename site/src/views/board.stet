@@ -13,6 +13,7 @@ pub view Board(store: Store, outage: Outage, snapshot: Snapshot) {
   <div class="scroller">
     <div
       class="board"
+      class.is-cut={snapshot.time is not none}
       style.height="{@layout.height}px"
       style.min-width="{@layout.width}px"
       style.max-width="{@layout.width * 3 / 2}px"

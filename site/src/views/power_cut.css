@@ -19,3 +19,25 @@ aside { display: grid; gap: 1.25rem }
   b { font-variant-numeric: tabular-nums }
   .badge { margin: 0.25rem 0.25rem 0 0 }
 }
+
+.stage {
+  --timeline-columns: 9.5rem minmax(0, 1fr) 8.5rem;
+
+  display: grid;
+  grid-template-columns: minmax(0, 1fr);
+  gap: 0.25rem;
+  transition: background 0.5s;
+
+  hr { margin-block: 0.4rem }
+
+  /* The lights go out. */
+  &.dark { --card: #101a30; --secondary: #1f2c49; --border: #2a3858; color: var(--foreground) }
+
+  @media (width < 40rem) { --timeline-columns: 5.5rem minmax(0, 1fr) 7rem; padding-inline: 0.6rem }
+}
+
+.events {
+  p { margin: 0 }
+  .later { color: var(--muted-foreground) }
+  .later .badge { filter: grayscale(1) }
+}
