@@ -14,13 +14,15 @@ const worthwhile_gain = 60
 pub data Loss { service: Text, stop: Seconds }
 
 // `checkout` is when checkout would stop after the move. If several devices stop together, no one
-// move may save them all, and `still_weak` has those that this one leaves.
+// move may save them all, and `still_weak` has those that this one leaves. A move that isn't
+// `nearby` ends up on another wall socket, where the cord may not reach.
 pub data Move {
   plug: Plug,
   to: Outlet,
   checkout: Seconds,
   still_weak: List<Id>,
   losses: List<Loss>,
+  is_nearby: Bool,
 }
 
 // How things stand before any move. A needed device is weak if it stops before `bar`.
@@ -92,8 +94,14 @@ fn outlets_to_try(
   present = if is_on_mains(wiring, plug) { some(route_of(wiring, plug)) } else { none }
   destinations.filter_map((route, outlets) => {
     if present == route { return none }
-    try outlets.first_where(outlet => wiring.objection(plug, outlet) is none)
+    allowed = outlets.filter(outlet => wiring.objection(plug, outlet) is none)
+    allowed.first_where(outlet => is_nearby(wiring, plug, outlet)) else try allowed.first()
   })
+}
+
+fn is_nearby(wiring: Wiring, plug: Plug, to: Outlet) -> Bool {
+  from = wiring.plugs.get(plug) else return true
+  wiring.upstream(from).last()?.item == wiring.upstream(to).last()?.item
 }
 
 // This is none unless the move helps.
@@ -105,7 +113,14 @@ fn try_move(store: Store, baseline: Baseline, plug: Plug, to: Outlet) -> Move? {
   still_weak = stopping_before(outage, needs, baseline.bar).map(load => load.device)
   if checkout < baseline.checkout or still_weak.size >= baseline.weak_count { return none }
   if not is_on_mains(after, plug) or chained_count(after) > baseline.chained { return none }
-  Move { plug, to, checkout, still_weak, losses: losses(store, baseline.outage, outage) }
+  Move {
+    plug,
+    to,
+    checkout,
+    still_weak,
+    losses: losses(store, baseline.outage, outage),
+    is_nearby: is_nearby(store.wiring, plug, to),
+  }
 }
 
 // Makers warn against running one battery from another, so that's never advised.
@@ -123,11 +138,17 @@ fn losses(store: Store, before: Outage, after: Outage) -> List<Loss> {
   })
 }
 
-// Once checkout meets the target, keeping other services above it counts for more than extra
-// minutes.
-fn rank(move: Move, target: Seconds) -> (Int, Int, Int, Int) {
+// Once checkout meets the target, extra minutes count for less than keeping the other services
+// above it, and than staying within reach.
+fn rank(move: Move, target: Seconds) -> (Int, Int, Int, Bool, Int) {
   sacrificed = move.losses.count(loss => loss.stop < target)
-  (-min(move.checkout, target), move.still_weak.size, sacrificed, -move.checkout)
+  (
+    -min(move.checkout, target),
+    move.still_weak.size,
+    sacrificed,
+    not move.is_nearby,
+    -move.checkout,
+  )
 }
 
 // The devices that go dark while this plug is out, even though the mains are on.

@@ -50,6 +50,17 @@ test "a move that would overload a battery, or chain two, isn't offered" {
   expect suggest(bench.store_of(roomy, [till]), target).map(move => move.plug.item) == [till]
 }
 
+test "a printer goes to the wall that it's already beside" {
+  var wiring = bench.new()
+  near_wall = bench.add(edit wiring, :wall(2))
+  battery = bench.battery(edit wiring, 100, feed: near_wall)
+  till = bench.device(edit wiring, 100, battery)
+  _ = bench.device(edit wiring, 300, battery)
+
+  [move] = suggest(bench.store_of(wiring, [till]), target) else panic("one move helps")
+  expect move.to == Outlet { item: near_wall, number: 2 } and move.is_nearby
+}
+
 test "a gain of under a minute is only offered if it reaches the target" {
   var wiring = bench.new()
   battery = bench.battery(edit wiring, 100)
