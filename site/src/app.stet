@@ -1,16 +1,55 @@
 // The frame that every screen is drawn in.
 import calls { CallError }
+import icons { Icon }
+import widgets/shortcuts { Command }
+import widgets/toasts
 import widgets/tooltips
+import ./saved
 import ./views/overview
 import ./views/store_screen
 
+type Shortcut = undo | redo
+
 pub view Frame(children: view()) {
-  <div>
+  var listener = shortcuts.Listener()
+  live commands = [
+    Command { id: Shortcut.undo, label: "Undo", keys: "mod+z" },
+    Command { id: Shortcut.redo, label: "Redo", keys: "mod+shift+z" },
+  ]
+
+  fn press(key: KeyEvent) {
+    shortcut = @listener.press(key, @commands) else return
+    match shortcut {
+      :undo => saved.undo()
+      :redo => saved.redo()
+    }
+  }
+
+  <div on.keydown={press(event)}>
     <header class="top-bar dark">
       <a class="home" href="/"><img src="/icon.svg" alt=""/>"Backup Power Register"</a>
+      <button
+        class="ghost icon"
+        aria-label="Undo"
+        data-tip="Undo"
+        disabled={not saved.can_undo}
+        on.click={saved.undo()}
+      >
+        <Icon name={icons.undo_2}/>
+      </button>
+      <button
+        class="ghost icon"
+        aria-label="Redo"
+        data-tip="Redo"
+        disabled={not saved.can_redo}
+        on.click={saved.redo()}
+      >
+        <Icon name={icons.redo_2}/>
+      </button>
     </header>
     <main class="screen">children()</main>
     <tooltips.Tooltips/>
+    <toasts.ToastList/>
   </div>
 }
 

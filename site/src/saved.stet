@@ -1,11 +1,81 @@
-// The register as it's kept in the browser. Every change to it goes through here.
+// The register as it's kept in the browser. Every change to it goes through here, and can be
+// undone.
 import storage
-import ./rules/register { Register, TargetMinutes }
+import extra/undo { History }
+import widgets/toasts
+import ./rules/equipment { Outlet, Plug }
+import ./rules/register { Register, StoreId, TargetMinutes }
 import ./rules/samples
+import ./rules/store { Store }
+import ./rules/wiring { Refusal }
+import ./words
 
-live slot = storage.slot("register", samples.sample_register())
+// A register, and the change that led to it.
+data Version { register: Register, change: Text }
+
+var history = History<Version>.new(max_steps: 100)
+var last_change = ""
+
+// Undoing past another tab's change would erase it.
+live slot = storage.slot("register", samples.sample_register(), on.outside_change: @history.clear())
 
 pub live register = @slot.value
 pub live target = @register.target()
+pub live can_undo = @history.can_undo()
+pub live can_redo = @history.can_redo()
 
-pub fn set_target(minutes: TargetMinutes) { @slot.change(it => it.target_minutes = minutes) }
+// If `make_change` fails, nothing is saved.
+fn change<E>(description: Str, make_change: pure fn(edit Register) fails E) fails E {
+  before = @slot.change(it => {
+    was = copy it
+    make_change(edit it)
+    was
+  })
+
+  if before == @slot.value { return }
+  @history.record(Version { register: before, change: @last_change })
+  @last_change = description
+  toasts.show("{description}.", kind: :success, duration: 3s)
+}
+
+pub fn change_store(id: StoreId, description: Str, make_change: pure fn(edit Store) fails Refusal) {
+  change(description, it => {
+    if not it.stores.has(id) { fail Refusal.missing }
+    make_change(edit it.stores[id])
+  })
+}
+
+pub fn undo() {
+  var version = Version { register: @register, change: @last_change }
+  if not @history.undo(edit version) { return }
+  toasts.show("Undone: {@last_change}.", duration: 3s)
+  restore(version)
+}
+
+pub fn redo() {
+  var version = Version { register: @register, change: @last_change }
+  if not @history.redo(edit version) { return }
+  toasts.show("Redone: {version.change}.", duration: 3s)
+  restore(version)
+}
+
+fn restore(version: Version) {
+  @slot.set(version.register)
+  @last_change = version.change
+}
+
+pub fn set_target(minutes: TargetMinutes) {
+  change("Set the target to {words.duration(minutes * 60)}", it => it.target_minutes = minutes)
+}
+
+// Returns false, and says why, if the plug can't go there.
+pub fn connect(id: StoreId, plug: Plug, outlet: Outlet) -> ignorable Bool {
+  store = copy (@register.stores.get(id) else return false)
+  description = "Plugged {words.plug(store, plug)} into {words.outlet(store, outlet)}"
+  change_store(id, description, it => it.connect(plug, outlet)) catch refusal {
+    toasts.show(words.refusal(refusal), kind: :warning)
+    return false
+  }
+
+  true
+}

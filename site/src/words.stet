@@ -4,6 +4,7 @@ import ./rules/forecast { Verdict }
 import ./rules/moves { Move }
 import ./rules/outage { Seconds }
 import ./rules/store { Store }
+import ./rules/wiring { Refusal }
 
 // This rounds down, so a store that's a second short of 30 minutes isn't shown as reaching them.
 pub fn duration(seconds: Seconds) -> Text {
@@ -50,4 +51,11 @@ pub fn move(store: Store, move: Move) -> Text {
   } else {
     "Plug {plug(store, move.plug)} into {outlet(store, move.to)}"
   }
+}
+
+pub table refusal(refusal: Refusal) -> Str {
+  :outlet_taken => "That outlet already holds a plug."
+  :would_loop   => "That would loop the power back to where it comes from."
+  :in_use       => "That's still in use."
+  :missing      => "That's no longer in the register."
 }

@@ -30,3 +30,27 @@ test "a new target changes who misses it, and is kept" {
   tab.reload()
   expect tab.value("Target in minutes") == "18"
 }
+
+test "a change can be undone and redone, by button or by key" {
+  tab = open_tab("/")
+  expect tab.is_disabled("Undo")
+  set_target(tab, "18")
+  set_target(tab, "45")
+  tab.click("Undo")
+  expect tab.value("Target in minutes") == "18"
+    and tab.is_visible("Undone: Set the target to 45 min.")
+  tab.press("ctrl+z")
+  expect tab.value("Target in minutes") == "30" and tab.is_disabled("Undo")
+  tab.click("Redo")
+  expect tab.value("Target in minutes") == "18"
+    and tab.is_visible("Redone: Set the target to 18 min.")
+}
+
+test "Undo can't erase what another tab did" {
+  (first, second) = (open_tab("/"), open_tab("/"))
+  set_target(first, "18")
+  set_target(second, "45")
+  expect first.value("Target in minutes") == "45" and first.is_disabled("Undo")
+  second.click("Undo")
+  expect first.value("Target in minutes") == "18"
+}
