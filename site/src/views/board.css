@@ -70,3 +70,5 @@ path { fill: none; stroke-linecap: round; vector-effect: non-scaling-stroke }
 }
 
 @keyframes flow { to { stroke-dashoffset: -24 } }
+
+.wire.marked path:first-child { stroke-width: 6; filter: drop-shadow(0 0 4px var(--hue)) }

@@ -1,12 +1,13 @@
 // The wiring board: every item and cord, as they stand at one moment.
 import ../layout { Card, Layout, Point, curve, outlet_point, plug_point }
+import ../rules/equipment { Plug }
 import ../rules/outage { Outage }
 import ../rules/snapshot { Feed, Snapshot }
 import ../rules/store { Store }
 import ./badges { hue_of }
 import ./cards { CardFace }
 
-pub view Board(store: Store, outage: Outage, snapshot: Snapshot) {
+pub view Board(store: Store, outage: Outage, snapshot: Snapshot, marked: Plug?) {
   live layout = Layout.of(store.wiring)
 
   // Widths are shares of the board's, so it stretches to fill its panel.
@@ -25,7 +26,12 @@ pub view Board(store: Store, outage: Outage, snapshot: Snapshot) {
       >
         for wire in @layout.wires {
           feed = snapshot.feed(store.wiring, wire.plug)
-          <g class="wire" data-feed={feed_name(feed)} data-hue={feed_hue(outage, feed)}>
+          <g
+            class="wire"
+            class.marked={marked == wire.plug}
+            data-feed={feed_name(feed)}
+            data-hue={feed_hue(outage, feed)}
+          >
             <path d={curve(wire.points)}/>
             <path class="current" d={curve(wire.points)}/>
           </g>

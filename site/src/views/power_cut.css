@@ -28,7 +28,7 @@ aside { display: grid; gap: 1.25rem }
   gap: 0.25rem;
   transition: background 0.5s;
 
-  hr { margin-block: 0.4rem }
+  
 
   /* The lights go out. */
   &.dark { --card: #101a30; --secondary: #1f2c49; --border: #2a3858; color: var(--foreground) }
@@ -40,4 +40,16 @@ aside { display: grid; gap: 1.25rem }
   p { margin: 0 }
   .later { color: var(--muted-foreground) }
   .later .badge { filter: grayscale(1) }
+}
+
+.preview {
+  display: flex;
+  align-items: center;
+  gap: 0.5rem;
+  min-height: 2.5rem;
+  padding: 0.25rem 0.25rem 0.25rem 0.75rem;
+  border-radius: 8px;
+  background: var(--selected);
+
+  span { flex: 1 }
 }

@@ -1,39 +1,80 @@
 // Follows a power cut through one store.
 import ../axis { Axis }
-import ../rules/forecast { service_stop }
+import ../rules/forecast { forecast, service_stop }
+import ../rules/moves { Move, suggest }
+import ../rules/register { StoreId }
 import ../rules/outage { Outage, Seconds }
 import ../rules/snapshot { Snapshot }
 import ../rules/store { Store }
 import ../saved
 import ../story
 import ../words
+import ./advice { Advice }
 import ./board { Board }
 import ./player { Player }
 import ./timeline { Timeline }
 
-pub view PowerCut(store: Store, outage: Outage) {
+pub view PowerCut(id: StoreId, store: Store) {
   var time: Seconds? = none
   var is_playing = false
-  live checkout = service_stop(outage, store.checkout().needs) else 0
-  live axis = Axis.covering(saved.target, @checkout, outage.end())
-  live snapshot = Snapshot.at(outage, @time)
+  var previewed: Move? = none
+  live checkout = service_stop(forecast(store.wiring), store.checkout().needs)
+  live suggestions = suggest(store, saved.target)
+
+  // Everything but the advice is drawn from the store as it would be after the previewed move.
+  live shown = with_move(store, @previewed)
+  live outage = forecast(@shown.wiring)
+  live axis = Axis.covering(
+    saved.target,
+    service_stop(@outage, @shown.checkout().needs) else 0,
+    @outage.end(),
+  )
+  live snapshot = Snapshot.at(@outage, @time)
+
+  task end_stale_preview {
+    restart on @suggestions
+
+    @previewed = none
+  }
 
   <div class="workspace">
     <section class="panel stage" class.dark={@time is not none} aria-label="Power cut">
       <Player axis={@axis} time={edit @time} is_playing={edit @is_playing}/>
-      <Timeline store={store} outage={outage} axis={@axis} time={@time}/>
-      <hr/>
-      <Board store={store} outage={outage} snapshot={@snapshot}/>
+      <Timeline store={@shown} outage={@outage} axis={@axis} time={@time}/>
+      if @previewed is not none {
+        <div class="preview" role="status">
+          <span><b>"Preview."</b>" This is the store after the move. Nothing has been saved."</span>
+          <button class="small" on.click={@previewed = none}>"End preview"</button>
+        </div>
+      }
+      <Board store={@shown} outage={@outage} snapshot={@snapshot} marked={@previewed?.plug}/>
     </section>
     <aside>
-      <Events
+      <Advice
         store={store}
-        outage={outage}
+        checkout={@checkout}
+        suggestions={@suggestions}
+        previewed={@previewed}
+        on.preview={@previewed = value}
+        on.make={saved.connect(id, value.plug, value.to)}
+      />
+      <Events
+        store={@shown}
+        outage={@outage}
         time={@time}
         on.jump={(@time, @is_playing) = (value, false)}
       />
     </aside>
   </div>
+}
+
+fn with_move(store: Store, move: Move?) -> Store {
+  var after = copy store
+  if move is some(chosen) {
+    after.connect(chosen.plug, chosen.to) catch _ { return store }
+  }
+
+  after
 }
 
 view Events(store: Store, outage: Outage, time: Seconds?, on.jump: Seconds) {

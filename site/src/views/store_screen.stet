@@ -2,7 +2,6 @@
 import icons { Icon }
 import ../app { Frame }
 import ../rules/forecast { forecast, service_stop, verdict }
-import ../rules/outage { Outage }
 import ../rules/register { StoreId }
 import ../rules/store { Store }
 import ../saved
@@ -13,7 +12,7 @@ import ./power_cut { PowerCut }
 
 view StoreScreen(id: StoreId) at "/stores/{id}" in Frame {
   if saved.register.stores.get(id) is some(store) {
-    <OpenStore store={store}/>
+    <OpenStore id={id} store={store}/>
   } else {
     <title>"No such store"</title>
     <div class="empty">
@@ -22,9 +21,7 @@ view StoreScreen(id: StoreId) at "/stores/{id}" in Frame {
   }
 }
 
-view OpenStore(store: Store) {
-  live outage = forecast(store.wiring)
-
+view OpenStore(id: StoreId, store: Store) {
   <title>{store.name}</title>
   <header class="heading">
     <nav class="row" aria-label="Breadcrumb">
@@ -32,13 +29,14 @@ view OpenStore(store: Store) {
       <Icon name={icons.chevron_right}/>
       <h1>{store.name}</h1>
     </nav>
-    <Finding store={store} outage={@outage}/>
+    <Finding store={store}/>
   </header>
-  <PowerCut store={store} outage={@outage}/>
+  <PowerCut id={id} store={store}/>
 }
 
-view Finding(store: Store, outage: Outage) {
-  live checkout = service_stop(outage, store.checkout().needs)
+view Finding(store: Store) {
+  live outage = forecast(store.wiring)
+  live checkout = service_stop(@outage, store.checkout().needs)
 
   <div class="finding" aria-live="polite">
     <div class="row">
@@ -49,7 +47,7 @@ view Finding(store: Store, outage: Outage) {
       if @checkout is none {
         "Record the equipment, and then say under Services which devices checkout needs."
       } else {
-        "{story.why_checkout_stops(store, outage)} The target is {words.duration(saved.target)}."
+        "{story.why_checkout_stops(store, @outage)} The target is {words.duration(saved.target)}."
       }
     </p>
   </div>

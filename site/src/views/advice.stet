@@ -1,0 +1,113 @@
+// The plug moves that would help a store, each of which can be previewed or made.
+import icons { Icon }
+import ../rules/moves { Move, interrupted_by }
+import ../rules/outage { Seconds }
+import ../rules/store { Store }
+import ../saved
+import ../words
+
+const shown_at_first = 2
+
+// `checkout` is when checkout stops as things are.
+pub view Advice(
+  store: Store,
+  checkout: Seconds?,
+  suggestions: [Move],
+  previewed: Move?,
+  on.preview: Move?,
+  on.make: Move,
+) {
+  var shows_all = false
+  live shown = if @shows_all {
+    suggestions.list()
+  } else {
+    suggestions.first_items(shown_at_first).list()
+  }
+
+  <section class="panel">
+    <h2>"Plug moves that would help"</h2>
+    if suggestions.is_empty() { <p class="muted">{why_none(checkout)}</p> }
+    <ol class="moves" tabindex="-1">
+      for move in @shown key move.plug {
+        <Suggestion
+          store={store}
+          now={checkout else 0}
+          move={move}
+          is_previewed={previewed == move}
+          on.preview={on.preview(value)}
+          on.make={on.make(move)}
+        />
+      }
+    </ol>
+    if suggestions.size > shown_at_first {
+      <button class="link more" on.click={@shows_all = not @shows_all}>
+        if @shows_all { "Show fewer" } else { "Show all {suggestions.size} moves" }
+      </button>
+    }
+  </section>
+}
+
+fn why_none(checkout: Seconds?) -> Text {
+  stop = checkout else return "These appear once checkout has its devices."
+  if stop >= saved.target { return "No single move would add another minute." }
+  "No single move would add a minute. Look at a larger or newer battery, or at adding a strip if the outlets are full."
+}
+
+view Suggestion(
+  store: Store,
+  now: Seconds,
+  move: Move,
+  is_previewed: Bool,
+  on.preview: Move?,
+  on.make,
+) {
+  live title = words.move(store, move)
+
+  <li class="move" class.previewed={is_previewed}>
+    <h3>{@title}</h3>
+    <p class="outcome">
+      if move.still_weak.is_empty() {
+        "Checkout: {words.duration(now)} → "
+        <b class.success={move.checkout >= saved.target}>{words.duration(move.checkout)}</b>
+        if move.checkout < saved.target { ", still short of the target" }
+      } else {
+        "A first step. Checkout would still be held back by {words.names(store, move.still_weak)}."
+      }
+    </p>
+    <ul class="cautions">
+      for caution in cautions(store, move) {
+        <li><Icon name={icons.info}/><span>{caution}</span></li>
+      }
+    </ul>
+    <div class="row">
+      <button class="small" aria-label="Record: {@title}" on.click={on.make()}>
+        <Icon name={icons.check}/>"Record this move"
+      </button>
+      <button
+        class="small ghost"
+        aria-label="Preview: {@title}"
+        aria-pressed={is_previewed}
+        on.click={on.preview(if is_previewed { none } else { move })}
+      >
+        <Icon name={icons.eye}/>"Preview"
+      </button>
+    </div>
+  </li>
+}
+
+fn cautions(store: Store, move: Move) -> List<Text> {
+  var found = List<Text>()
+  if not move.losses.is_empty() {
+    found.push(
+      "Cuts {words.list(move.losses.map(loss => "{loss.service} to {words.duration(loss.stop)}"))}."
+    )
+  }
+
+  interrupted = interrupted_by(store.wiring, move.plug)
+  if not interrupted.is_empty() { found.push("Restarts {words.names(store, interrupted)}.") }
+  if not move.is_nearby {
+    found.push("It's on another wall socket, so check that the cord reaches.")
+  }
+
+  found
+}
