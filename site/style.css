@@ -65,3 +65,19 @@ html, body { background: var(--sidebar) }
 [data-hue="3"] { --hue: light-dark(#d6409f, #f783c8) }
 [data-hue="4"] { --hue: light-dark(#2f6fed, #74a7ff) }
 [data-hue="5"] { --hue: light-dark(#7d8f00, #c0dd45) }
+
+/* The line above the wiring board keeps its height, so that picking up a plug doesn't move it. */
+.board-bar {
+  display: flex;
+  align-items: center;
+  gap: 0.5rem;
+  min-height: 2.4rem;
+  margin-bottom: 0.25rem;
+  padding: 0.2rem 0.3rem 0.2rem 0.75rem;
+  border-radius: 8px;
+  background: var(--secondary);
+  font-size: 0.8125rem;
+
+  > span { flex: 1 }
+  &.active { position: sticky; top: 0.5rem; z-index: 2; background: var(--selected) }
+}

@@ -32,7 +32,7 @@ type Rows {
 pub fn Layout.of(wiring: Wiring) -> Layout {
   rows = stack(wiring)
   device_column = max(rows.columns.values().max() else 0, 1) + 1
-  cards = Map.of(rows.tops.keys(), id => {
+  cards = Map.of(wiring.items.keys(), id => {
     kind = wiring.items[id].kind
     left = left_of(rows.columns.get(id) else device_column)
     (id, Card { id, left, top: rows.tops[id], width: width_of(kind), height: height_of(kind) })

@@ -79,3 +79,8 @@ pub fn connect(id: StoreId, plug: Plug, outlet: Outlet) -> ignorable Bool {
 
   true
 }
+
+pub fn disconnect(id: StoreId, plug: Plug) {
+  store = copy (@register.stores.get(id) else return)
+  change_store(id, "Unplugged {words.plug(store, plug)}", it => it.disconnect(plug))
+}

@@ -45,6 +45,10 @@ pub fn outlet(store: Store, outlet: Outlet) -> Text {
   "{store.name_of(outlet.item)} {bank} {outlet.number}"
 }
 
+pub fn place_of(store: Store, plug: Plug) -> Text {
+  outlet(store, store.wiring.plugs.get(plug) else return "Not plugged in")
+}
+
 pub fn move(store: Store, move: Move) -> Text {
   if store.wiring.plugs.has(move.plug) {
     "Move {plug(store, move.plug)} to {outlet(store, move.to)}"

@@ -1,5 +1,5 @@
 .scroller { overflow-x: auto; padding: 2px }
-.board { position: relative; margin-inline: auto }
+.board { position: relative; margin-inline: auto; user-select: none }
 
 svg { position: absolute; inset: 0; width: 100%; height: 100%; overflow: visible }
 path { fill: none; stroke-linecap: round; vector-effect: non-scaling-stroke }
@@ -24,41 +24,6 @@ path { fill: none; stroke-linecap: round; vector-effect: non-scaling-stroke }
   &.off { --hue: var(--input); border-style: dashed; background: none; color: var(--muted-foreground) }
 }
 
-.plug, .outlet {
-  position: absolute;
-  display: grid;
-  place-content: center;
-  width: 19px;
-  height: 19px;
-  margin-top: -10.5px;
-  border: 1.5px solid var(--input);
-  background: var(--card);
-  color: var(--muted-foreground);
-  font-size: 0.65rem;
-  font-weight: 700;
-  line-height: 1;
-  text-transform: uppercase;
-}
-
-.plug {
-  left: -10px;
-  border-color: var(--card);
-  border-radius: 9px 3px 3px 9px;
-  background: var(--muted-foreground);
-  color: var(--card);
-
-  &.loose { background: var(--bad) }
-}
-
-.outlet {
-  right: -10px;
-  border-color: var(--hue);
-  border-radius: 50%;
-
-  &.surge { --hue: var(--input); border-radius: 4px }
-  &.taken { background: color-mix(in srgb, var(--hue) 40%, var(--card)); color: var(--foreground) }
-}
-
 /* Sparks run along each cord that a battery is feeding. */
 .is-cut [data-feed="battery"] .current {
   display: inline;
@@ -72,3 +37,5 @@ path { fill: none; stroke-linecap: round; vector-effect: non-scaling-stroke }
 @keyframes flow { to { stroke-dashoffset: -24 } }
 
 .wire.marked path:first-child { stroke-width: 6; filter: drop-shadow(0 0 4px var(--hue)) }
+.wire.lifted { opacity: 0.25 }
+.in-hand { stroke: var(--ring); stroke-width: 3 }

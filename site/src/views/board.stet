@@ -1,23 +1,53 @@
 // The wiring board: every item and cord, as they stand at one moment.
-import ../layout { Card, Layout, Point, curve, outlet_point, plug_point }
+import ../layout { Layout, Point, curve, plug_point }
 import ../rules/equipment { Plug }
 import ../rules/outage { Outage }
+import ../rules/register { StoreId }
 import ../rules/snapshot { Feed, Snapshot }
 import ../rules/store { Store }
 import ./badges { hue_of }
 import ./cards { CardFace }
+import ./sockets { Hand, HandBar, Sockets }
 
-pub view Board(store: Store, outage: Outage, snapshot: Snapshot, marked: Plug?) {
+// While a move is previewed, `store` isn't what's saved, so the board can't be changed.
+pub view Board(id: StoreId, store: Store, outage: Outage, snapshot: Snapshot, previewed: Plug?) {
+  var hand = Hand {}
+  var pointer: Point? = none
   live layout = Layout.of(store.wiring)
+  live carried = @hand.carried(store)
 
-  // Widths are shares of the board's, so it stretches to fill its panel.
+  task let_go_at_escape {
+    run while @carried is not none
+
+    await Window.wait_for_key("Escape")
+    @hand = Hand {}
+  }
+
+  task let_go_at_preview {
+    run while previewed is not none
+
+    @hand = Hand {}
+  }
+
+  fn follow(move: PointerEvent) {
+    x = (move.x * F64(@layout.width) / max(move.width, 1.0)).to_int_clamped(0, @layout.width)
+    y = move.y.to_int_clamped(0, @layout.height)
+    @pointer = if @carried is none or move.touch { none } else { Point { x, y } }
+  }
+
+  if previewed is none { <HandBar id={id} store={store} hand={edit @hand}/> }
   <div class="scroller">
     <div
       class="board"
       class.is-cut={snapshot.time is not none}
+      inert={previewed is not none}
       style.height="{@layout.height}px"
       style.min-width="{@layout.width}px"
       style.max-width="{@layout.width * 3 / 2}px"
+      on.pointermove={follow(event)}
+      on.pointerup={@hand.dragged = none}
+      on.pointercancel={@hand.dragged = none}
+      on.pointerleave={(@hand.dragged, @pointer) = (none, none)}
     >
       <svg
         viewBox="0 0 {@layout.width} {@layout.height}"
@@ -28,7 +58,8 @@ pub view Board(store: Store, outage: Outage, snapshot: Snapshot, marked: Plug?) 
           feed = snapshot.feed(store.wiring, wire.plug)
           <g
             class="wire"
-            class.marked={marked == wire.plug}
+            class.marked={previewed == wire.plug}
+            class.lifted={@carried == wire.plug}
             data-feed={feed_name(feed)}
             data-hue={feed_hue(outage, feed)}
           >
@@ -36,7 +67,11 @@ pub view Board(store: Store, outage: Outage, snapshot: Snapshot, marked: Plug?) 
             <path class="current" d={curve(wire.points)}/>
           </g>
         }
+        if @carried is some(plug) and @pointer is some(point) {
+          <path class="in-hand" d={cord_in_hand(store, @layout, plug, point)}/>
+        }
       </svg>
+      // Widths are shares of the board's, so that it stretches to fill its panel.
       for card in @layout.cards.values() {
         <div
           class="item"
@@ -50,11 +85,18 @@ pub view Board(store: Store, outage: Outage, snapshot: Snapshot, marked: Plug?) 
           style.height="{card.height}px"
         >
           <CardFace store={store} outage={outage} snapshot={snapshot} id={card.id}/>
-          <Sockets store={store} card={card}/>
+          <Sockets id={id} store={store} card={card} hand={edit @hand}/>
         </div>
       }
     </div>
   </div>
+}
+
+fn cord_in_hand(store: Store, layout: Layout, plug: Plug, pointer: Point) -> Text {
+  curve([
+    pointer,
+    plug_point(layout.cards[plug.item], store.wiring.items[plug.item].kind, plug.cord),
+  ])
 }
 
 fn share(x: Int, layout: Layout) -> F64 { F64(x) * 100.0 / F64(layout.width) }
@@ -67,29 +109,4 @@ table feed_name(feed: Feed) -> Literal {
 
 fn feed_hue(outage: Outage, feed: Feed) -> Int? {
   if feed is :battery(id) { hue_of(outage, id) } else { none }
-}
-
-// A card's plugs are on its left edge, and its outlets on its right.
-view Sockets(store: Store, card: Card) {
-  item = store.wiring.items.get(card.id) else return
-
-  for plug in item.kind.plugs(card.id) key plug {
-    <span
-      class="plug"
-      class.loose={not store.wiring.plugs.has(plug)}
-      style.top="{plug_point(card, item.kind, plug.cord).y - card.top}px"
-    >
-      if item.kind.has_cord(:b) { {plug.cord.name} }
-    </span>
-  }
-  for outlet in item.kind.outlets(card.id) key outlet {
-    <span
-      class="outlet"
-      class.surge={outlet.bank == :surge}
-      class.taken={store.wiring.occupant(outlet) is not none}
-      style.top="{outlet_point(card, item.kind, outlet).y - card.top}px"
-    >
-      if outlet.bank == :surge { "S" } else { "{outlet.number}" }
-    </span>
-  }
 }

@@ -20,3 +20,65 @@ test "the board shows each device's time, each battery's load, and which cords h
   expect [0, 1, 2].map(hue => tab.count(css(".wire[data-hue='{hue}']"))) == [2, 4, 3]
   expect tab.count(css(".outlet.taken")) == 14 and tab.count(css(".item.off")) == 0
 }
+
+fn headline(tab: BrowserTab) -> Text { tab.texts(css(".finding h2")).join("") }
+
+test "a plug is moved by two clicks, or by dragging" {
+  tab = open_tab("/stores/1")
+  tab.click("Plug of Network switch")
+  tab.hover("Till UPS outlet 4")
+
+  // The Till UPS has 90 Wh, and would have 157 W on it.
+  expect tab.has_text(css(".board-bar"), "With this one, checkout lasts 34 min.")
+  tab.click("Rack strip outlet 1")
+  expect headline(tab) == "Checkout keeps going for 48 min"
+
+  tab.drag("Plug of Label printer", "Till UPS outlet 4")
+  expect headline(tab) == "Checkout keeps going for 13 min"
+  expect tab.count(css(".plug[aria-pressed=true]")) == 0
+}
+
+test "a taken outlet and a loop are refused, and the plug stays in hand" {
+  tab = open_tab("/stores/1")
+  tab.click("Plug of Rack UPS B")
+  expect tab.count(css(".item[aria-label='Rack strip'] .open")) == 0
+  expect tab.count(css(".item[aria-label='Office wall'] .open")) == 3
+  tab.click("Office wall outlet 1")
+  expect tab.is_visible("That outlet already holds a plug.")
+  tab.click("Rack strip outlet 4")
+  expect tab.is_visible("That would loop the power back to where it comes from.")
+  expect tab.is_disabled("Undo") and tab.is_visible("Choose an outlet for Rack UPS B.")
+}
+
+test "a move that's given up changes nothing" {
+  tab = open_tab("/stores/1")
+  tab.click("Plug of Router")
+  tab.press("escape")
+  tab.click("Till UPS outlet 4")
+  tab.drag("Plug of Router", css("h1"))
+  tab.click("Till UPS outlet 4")
+  tab.click("Plug of Router")
+  tab.click("Rack strip outlet 2")
+  expect tab.is_disabled("Undo") and tab.count(css(".plug[aria-pressed=true]")) == 0
+}
+
+test "a server runs on one cord, and stops without both" {
+  tab = open_tab("/stores/6")
+  tab.click("Rack UPS A outlet 2")
+  tab.click("Unplug")
+
+  // Rack UPS B has 200 Wh for 311 W.
+  expect headline(tab) == "Checkout keeps going for 38 min"
+  tab.click("Plug of Store server cord B")
+  tab.click("Unplug")
+  expect tab.has_text(css(".finding"), "Store server isn't connected to a wall socket.")
+  expect tab.count(css(".plug.loose")) == 2
+}
+
+test "a battery that's unplugged counts as flat" {
+  tab = open_tab("/stores/6")
+  tab.click("Plug of Till UPS")
+  tab.click("Unplug")
+  expect card(tab, "Till UPS", ".reading") == ["Not charging"]
+  expect headline(tab) == "Checkout stops the moment the power fails"
+}

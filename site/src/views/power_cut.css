@@ -41,15 +41,3 @@ aside { display: grid; gap: 1.25rem }
   .later { color: var(--muted-foreground) }
   .later .badge { filter: grayscale(1) }
 }
-
-.preview {
-  display: flex;
-  align-items: center;
-  gap: 0.5rem;
-  min-height: 2.5rem;
-  padding: 0.25rem 0.25rem 0.25rem 0.75rem;
-  border-radius: 8px;
-  background: var(--selected);
-
-  span { flex: 1 }
-}

@@ -42,12 +42,18 @@ pub view PowerCut(id: StoreId, store: Store) {
       <Player axis={@axis} time={edit @time} is_playing={edit @is_playing}/>
       <Timeline store={@shown} outage={@outage} axis={@axis} time={@time}/>
       if @previewed is not none {
-        <div class="preview" role="status">
+        <div class="board-bar active" role="status">
           <span><b>"Preview."</b>" This is the store after the move. Nothing has been saved."</span>
           <button class="small" on.click={@previewed = none}>"End preview"</button>
         </div>
       }
-      <Board store={@shown} outage={@outage} snapshot={@snapshot} marked={@previewed?.plug}/>
+      <Board
+        id={id}
+        store={@shown}
+        outage={@outage}
+        snapshot={@snapshot}
+        previewed={@previewed?.plug}
+      />
     </section>
     <aside>
       <Advice

@@ -56,7 +56,7 @@ test "moving through the cut shows the load shift, and things go off" {
   tab.type("Time since the power failed", "1200")
   expect tab.texts(css(".gauge")) == ["50%", "75%", "58%"]
   expect tab.texts(css(".item.off b"))
-    == ["Office wall", "Network switch", "Checkout wall", "Label printer"]
+    == ["Office wall", "Checkout wall", "Network switch", "Label printer"]
   expect tab.texts(css(".down .name")) == ["Checkout", "Card payments"]
 
   tab.click("Go to 0:40:00")
