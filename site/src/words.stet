@@ -1,5 +1,5 @@
 // How times, plugs and moves are put into words.
-import ./rules/equipment { Id, Outlet, Plug }
+import ./rules/equipment { Id, Outlet, Plug, Role }
 import ./rules/forecast { Verdict }
 import ./rules/moves { Move }
 import ./rules/outage { Seconds }
@@ -24,6 +24,16 @@ pub table verdict(verdict: Verdict) -> Str {
   :misses  => "Misses target"
   :unknown => "Not assessed"
   :meets   => "Meets target"
+}
+
+pub table role(role: Role) -> Str {
+  :server   => "Server"
+  :network  => "Network"
+  :till     => "Till"
+  :terminal => "Card terminal"
+  :printer  => "Printer"
+  :camera   => "Camera"
+  :other    => "Other device"
 }
 
 pub fn list(names: [Text]) -> Text {

@@ -86,8 +86,8 @@ pub fn random_wiring(seed: u32) -> Wiring {
     _ = add(edit wiring, :device(Device { watts, has_two_cords }))
   }
 
-  outlets = wiring.items.map((id, item) => item.kind.outlets(id)).flatten()
-  for loose in wiring.items.map((id, item) => item.kind.plugs(id)).flatten() {
+  outlets = wiring.all_outlets()
+  for loose in wiring.all_plugs() {
     allowed = outlets.filter(outlet => wiring.objection(loose, outlet) is none)
     if allowed.is_empty() or rng.below(12) == 0 { continue }
     wiring.connect(loose, allowed[rng.below(allowed.size)])

@@ -35,7 +35,7 @@ pub fn suggest(store: Store, target: Seconds) -> List<Move> {
   baseline = baseline_of(store, target) else return []
   destinations = free_outlets_by_route(store.wiring)
   var moves = List<Move>()
-  for plug in store.wiring.items.map((id, item) => item.kind.plugs(id)).flatten() {
+  for plug in store.wiring.all_plugs() {
     options = outlets_to_try(store.wiring, plug, destinations)
       .filter_map(outlet => try_move(store, baseline, plug, outlet))
     if options.min_by(move => rank(move, target)) is some(best) { moves.push(best) }
@@ -78,9 +78,7 @@ fn baseline_of(store: Store, target: Seconds) -> Baseline? {
 // Outlets with the same batteries behind them behave alike, so only one of each sort needs trying.
 fn free_outlets_by_route(wiring: Wiring) -> Map<Route, List<Outlet>> {
   taken = Set.of(wiring.plugs.values())
-  wiring.items
-    .map((id, item) => item.kind.outlets(id))
-    .flatten()
+  wiring.all_outlets()
     .filter(outlet => not taken.has(outlet) and wiring.reaches_wall(outlet))
     .sorted_by(outlet => wiring.upstream(outlet).size)
     .group_by(outlet => route_to(wiring, outlet))

@@ -88,8 +88,8 @@ test "trying every plug in every outlet finds nothing better" (seed: u32) {
   now = service_stop(forecast(wiring), needs) else panic("there's always a device")
 
   var best = now
-  for plug in wiring.items.map((id, item) => item.kind.plugs(id)).flatten() {
-    for outlet in wiring.items.map((id, item) => item.kind.outlets(id)).flatten() {
+  for plug in wiring.all_plugs() {
+    for outlet in wiring.all_outlets() {
       after = moved(wiring, plug, outlet) else continue
       if not is_on_mains(after, plug) or chained_count(after) > chained_count(wiring) { continue }
       best = max(best, service_stop(forecast(after), needs) else 0)

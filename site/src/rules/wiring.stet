@@ -39,6 +39,14 @@ fn is_outlet_of(items: Map<Id, Item>, outlet: Outlet) -> Bool {
 
 pub fn Wiring.new() -> Wiring { Wiring {} }
 
+pub fn Wiring.all_plugs(self) -> List<Plug> {
+  @items.map((id, item) => item.kind.plugs(id)).flatten()
+}
+
+pub fn Wiring.all_outlets(self) -> List<Outlet> {
+  @items.map((id, item) => item.kind.outlets(id)).flatten()
+}
+
 pub fn Wiring.occupant(self, outlet: Outlet) -> Plug? {
   claim if result is some(plug) { @plugs.get(plug) == outlet }
   claim if result is none {

@@ -39,3 +39,13 @@ path { fill: none; stroke-linecap: round; vector-effect: non-scaling-stroke }
 .wire.marked path:first-child { stroke-width: 6; filter: drop-shadow(0 0 4px var(--hue)) }
 .wire.lifted { opacity: 0.25 }
 .in-hand { stroke: var(--ring); stroke-width: 3 }
+
+.edit {
+  position: absolute;
+  inset: -1px;
+  border-radius: inherit;
+  background: none;
+
+  &:enabled:hover { outline: 2px solid var(--hue) }
+  &:disabled { cursor: default }
+}

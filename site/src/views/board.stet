@@ -1,6 +1,6 @@
 // The wiring board: every item and cord, as they stand at one moment.
 import ../layout { Layout, Point, curve, plug_point }
-import ../rules/equipment { Plug }
+import ../rules/equipment { Id, Plug }
 import ../rules/outage { Outage }
 import ../rules/register { StoreId }
 import ../rules/snapshot { Feed, Snapshot }
@@ -10,7 +10,14 @@ import ./cards { CardFace }
 import ./sockets { Hand, HandBar, Sockets }
 
 // While a move is previewed, `store` isn't what's saved, so the board can't be changed.
-pub view Board(id: StoreId, store: Store, outage: Outage, snapshot: Snapshot, previewed: Plug?) {
+pub view Board(
+  id: StoreId,
+  store: Store,
+  outage: Outage,
+  snapshot: Snapshot,
+  previewed: Plug?,
+  on.edit: Id,
+) {
   var hand = Hand {}
   var pointer: Point? = none
   live layout = Layout.of(store.wiring)
@@ -85,6 +92,12 @@ pub view Board(id: StoreId, store: Store, outage: Outage, snapshot: Snapshot, pr
           style.height="{card.height}px"
         >
           <CardFace store={store} outage={outage} snapshot={snapshot} id={card.id}/>
+          <button
+            class="plain edit"
+            aria-label="Edit {store.name_of(card.id)}"
+            disabled={@carried is not none}
+            on.click={on.edit(card.id)}
+          ></button>
           <Sockets id={id} store={store} card={card} hand={edit @hand}/>
         </div>
       }

@@ -1,5 +1,6 @@
 // Follows a power cut through one store.
 import ../axis { Axis }
+import ../rules/equipment { Id }
 import ../rules/forecast { forecast, service_stop }
 import ../rules/moves { Move, suggest }
 import ../rules/register { StoreId }
@@ -14,7 +15,7 @@ import ./board { Board }
 import ./player { Player }
 import ./timeline { Timeline }
 
-pub view PowerCut(id: StoreId, store: Store) {
+pub view PowerCut(id: StoreId, store: Store, on.edit: Id) {
   var time: Seconds? = none
   var is_playing = false
   var previewed: Move? = none
@@ -53,6 +54,7 @@ pub view PowerCut(id: StoreId, store: Store) {
         outage={@outage}
         snapshot={@snapshot}
         previewed={@previewed?.plug}
+        on.edit={on.edit(value)}
       />
     </section>
     <aside>

@@ -7,7 +7,11 @@ import ../rules/store { Store }
 import ../saved
 import ../story
 import ../words
+import ../item_draft { ItemDraft }
+import ../rules/equipment { Id }
+import ./add_menu { AddMenu }
 import ./badges { VerdictBadge }
+import ./item_form { Editing, ItemForm }
 import ./power_cut { PowerCut }
 
 view StoreScreen(id: StoreId) at "/stores/{id}" in Frame {
@@ -22,6 +26,12 @@ view StoreScreen(id: StoreId) at "/stores/{id}" in Frame {
 }
 
 view OpenStore(id: StoreId, store: Store) {
+  var editing: Editing? = none
+
+  fn start_editing(item: Id) {
+    @editing = Editing { item, start: ItemDraft.of(store, item) }
+  }
+
   <title>{store.name}</title>
   <header class="heading">
     <nav class="row" aria-label="Breadcrumb">
@@ -29,9 +39,15 @@ view OpenStore(id: StoreId, store: Store) {
       <Icon name={icons.chevron_right}/>
       <h1>{store.name}</h1>
     </nav>
-    <Finding store={store}/>
+    <div class="toolbar">
+      <Finding store={store}/>
+      <AddMenu on.add={@editing = Editing { item: none, start: ItemDraft { sort: value } }}/>
+    </div>
   </header>
-  <PowerCut id={id} store={store}/>
+  <PowerCut id={id} store={store} on.edit={start_editing(value)}/>
+  if @editing is some(editing) {
+    <ItemForm id={id} store={store} editing={editing} on.close={@editing = none}/>
+  }
 }
 
 view Finding(store: Store) {

@@ -1,0 +1,98 @@
+// An item as it stands in its form, where any field may be blank.
+import ./rules/equipment { Battery, Cord, Device, Id, Item, Kind, Name, Outlet, OutletCount }
+import ./rules/equipment { Percent, Plug, Role, SurgeCount, WattHours, Watts }
+import ./rules/store { Store }
+
+pub table Sort | label: Str    | noun: Str {
+  device       | "Device"      | "device"
+  battery      | "Battery"     | "battery"
+  strip        | "Power strip" | "power strip"
+  wall         | "Wall socket" | "wall socket"
+}
+
+pub table sort_of(kind: Kind) -> Sort {
+  :device(_)  => :device
+  :battery(_) => :battery
+  :strip(_)   => :strip
+  :wall(_)    => :wall
+}
+
+// `watts` is what a device uses, or what a battery is rated for.
+pub data ItemDraft {
+  sort: Sort,
+  name: Text = "",
+  role: Role = :other,
+  watts: Watts? = none,
+  has_two_cords: Bool = false,
+  watt_hours: WattHours? = none,
+  health: Percent? = 100,
+  outlets: OutletCount? = 4,
+  surge_outlets: SurgeCount? = 0,
+  outlet_a: Outlet? = none,
+  outlet_b: Outlet? = none,
+}
+
+pub fn ItemDraft.of(store: Store, id: Id) -> ItemDraft {
+  item = store.wiring.items[id]
+  base = ItemDraft {
+    sort: sort_of(item.kind),
+    name: item.name,
+    outlet_a: store.wiring.plugs.get(Plug { item: id, cord: :a }),
+    outlet_b: store.wiring.plugs.get(Plug { item: id, cord: :b }),
+  }
+
+  match item.kind {
+    :wall(outlets) | :strip(outlets) => ItemDraft { ..base, outlets }
+    :device(Device { watts, has_two_cords, role }) => ItemDraft {
+      ..base,
+      watts,
+      has_two_cords,
+      role,
+    }
+    :battery(Battery { watt_hours, health, rated_watts, outlets, surge_outlets }) => ItemDraft {
+      ..base,
+      watt_hours,
+      health,
+      watts: rated_watts,
+      outlets,
+      surge_outlets,
+    }
+  }
+}
+
+// This is none while a field that the item needs is blank.
+pub fn ItemDraft.item(self, name: Name) -> Item? {
+  kind: Kind = match @sort {
+    :wall => :wall(try @outlets)
+    :strip => :strip(try @outlets)
+    :device => :device(Device { watts: try @watts, has_two_cords: @has_two_cords, role: @role })
+    :battery => :battery(Battery {
+      watt_hours: try @watt_hours,
+      health: try @health,
+      rated_watts: try @watts,
+      outlets: try @outlets,
+      surge_outlets: try @surge_outlets,
+    })
+  }
+
+  Item { name, kind }
+}
+
+// Records the item, with its cords where the form has them.
+pub fn ItemDraft.apply(self, edit store: Store, id: Id, item: Item) {
+  for cord in Cord.all { store.disconnect(Plug { item: id, cord }) }
+  store.put_item(id, item)
+  for plug in item.kind.plugs(id) {
+    chosen = if plug.cord == :a { @outlet_a } else { @outlet_b }
+    if chosen is some(outlet) { store.connect(plug, outlet) }
+  }
+}
+
+// The outlets that an item could use: those that are free or its own, and that it doesn't feed.
+pub fn outlets_for(store: Store, id: Id?) -> List<Outlet> {
+  wiring = store.wiring
+  wiring.all_outlets().filter(outlet => {
+    is_taken = wiring.occupant(outlet) is some(plug) and id != plug.item
+    not is_taken and not wiring.upstream(outlet).any(step => id == step.item)
+  })
+}

@@ -1,0 +1,161 @@
+// The dialog for adding an item or changing one.
+import unicode
+import widgets/dialog
+import ../item_draft { ItemDraft, outlets_for }
+import ../rules/circuit { route_to }
+import ../rules/equipment { Id, Name, Outlet, Role }
+import ../rules/register { StoreId, is_same_name }
+import ../rules/store { Store }
+import ../rules/wiring { Refusal }
+import ../saved
+import ../words
+
+// `item` is none for a new one.
+pub data Editing { item: Id?, start: ItemDraft }
+
+pub view ItemForm(id: StoreId, store: Store, editing: Editing, on.close) {
+  var draft = editing.start
+  var problem: Text? = none
+  live title = if editing.item is none {
+    "Add a {editing.start.sort.noun}"
+  } else {
+    "Edit {editing.start.name}"
+  }
+
+  fn save() {
+    name = Name.of(copy unicode.trim(@draft.name)) else return complain("Give it a name.")
+    if store.wiring.items.any(
+      (other, item) => editing.item != other and is_same_name(item.name, name)
+    ) {
+      return complain("This store already has something called {name}.")
+    }
+
+    item = @draft.item(name) else return complain("Fill in every number.")
+    (filled, existing) = (copy @draft, editing.item)
+    description = if existing is none { "Added {name}" } else { "Changed {name}" }
+    saved.change_store(
+      id,
+      description,
+      it => filled.apply(edit it, existing else it.unused_id(), item),
+    ) catch refusal {
+      return complain(explain(refusal))
+    }
+
+    on.close()
+  }
+
+  fn complain(message: Str) { @problem = message }
+
+  // A stray click outside mustn't lose what has been typed.
+  <dialog.AlertDialog aria-label={@title} on.close={on.close()}>
+    <form on.submit={save()} on.input={@problem = none}>
+      <h2>{@title}</h2>
+      <label>"Name" <input autofocus maxlength="60" value={edit @draft.name}/></label>
+      match @draft.sort {
+        :device => <DeviceFields draft={edit @draft}/>
+        :battery => <BatteryFields draft={edit @draft}/>
+        :strip | :wall => <label>
+          "Outlets" <input inputmode="numeric" value={edit @draft.outlets}/>
+        </label>
+      }
+      if @draft.has_two_cords {
+        <OutletField
+          label="Cord A is in"
+          store={store}
+          item={editing.item}
+          outlet={edit @draft.outlet_a}
+        />
+        <OutletField
+          label="Cord B is in"
+          store={store}
+          item={editing.item}
+          outlet={edit @draft.outlet_b}
+        />
+      } else if @draft.sort != :wall {
+        <OutletField
+          label="Plugged into"
+          store={store}
+          item={editing.item}
+          outlet={edit @draft.outlet_a}
+        />
+      }
+      if @problem is some(message) { <p class="alert danger" role="alert">{message}</p> }
+      <footer>
+        <button type="button" on.click={on.close()}>"Cancel"</button>
+        <button class="primary">"Save"</button>
+      </footer>
+    </form>
+  </dialog.AlertDialog>
+}
+
+table explain(refusal: Refusal) -> Str {
+  :in_use       => "That would take away an outlet that holds a plug. Move the plug first."
+  :outlet_taken => "An outlet holds one plug, so give each cord a free outlet of its own."
+  else          => words.refusal(refusal)
+}
+
+view DeviceFields(edit draft: ItemDraft) {
+  <div class="pair">
+    <label>
+      "Power in watts"
+      <input aria-label="Power in watts" inputmode="numeric" value={edit @draft.watts}/>
+      <small>"All that it draws, over both cords."</small>
+    </label>
+    <label>
+      "Type"
+      <select value={edit @draft.role}>
+        for role in Role.all { <option value={role.name}>{words.role(role)}</option> }
+      </select>
+    </label>
+  </div>
+  <label><input type="checkbox" checked={edit @draft.has_two_cords}/>"It has two cords"</label>
+}
+
+view BatteryFields(edit draft: ItemDraft) {
+  <div class="pair">
+    <label>
+      "Usable energy in Wh"
+      <input aria-label="Usable energy in Wh" inputmode="numeric" value={edit @draft.watt_hours}/>
+      <small>"From the runtime chart: 300 W for 20 minutes is 100 Wh."</small>
+    </label>
+    <label>
+      "Health in %"
+      <input aria-label="Health in %" inputmode="numeric" value={edit @draft.health}/>
+      <small>"How much of that it still holds."</small>
+    </label>
+  </div>
+  <label>
+    "Rating in watts"
+    <input aria-label="Rating in watts" inputmode="numeric" value={edit @draft.watts}/>
+    <small>"It shuts down above this load."</small>
+  </label>
+  <div class="pair">
+    <label>"Outlets with backup" <input inputmode="numeric" value={edit @draft.outlets}/></label>
+    <label>
+      "Surge-only outlets" <input inputmode="numeric" value={edit @draft.surge_outlets}/>
+    </label>
+  </div>
+}
+
+view OutletField(label: Str, store: Store, item: Id?, edit outlet: Outlet?) {
+  live choices = outlets_for(store, item)
+  live chosen = @outlet.map(key_of) else ""
+
+  <label>
+    {label}
+    <select
+      value={@chosen}
+      on.change={@outlet = @choices.first_where(choice => key_of(choice) == value)}
+    >
+      <option value="">"Nothing"</option>
+      for choice in @choices key choice {
+        <option value={key_of(choice)}>
+          {words.outlet(store, choice)}
+          if route_to(store.wiring, choice).is_empty() { " (no backup)" }
+        </option>
+      }
+    </select>
+  </label>
+}
+
+fn key_of(outlet: Outlet) -> Text { "{outlet.item}-{outlet.bank.name}-{outlet.number}" }

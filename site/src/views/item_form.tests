@@ -1,0 +1,92 @@
+import test_tabs { BrowserTab, css, open_tab, role }
+
+with test_tabs
+
+fn start_adding(tab: BrowserTab, sort: Str, name: Str) {
+  tab.click("Add equipment")
+  tab.click(role(:menuitem, sort))
+  tab.type("Name", name)
+}
+
+fn headline(tab: BrowserTab) -> Text { tab.texts(css(".finding h2")).join("") }
+
+test "a new device is plugged in, and drains its battery" {
+  tab = open_tab("/stores/6")
+  start_adding(tab, "Device", "Second till")
+  tab.type("Power in watts", "88")
+  tab.type("Plugged into", "Till UPS outlet 4")
+  tab.click("Save")
+
+  // 90 Wh for 200 W.
+  expect headline(tab) == "Checkout keeps going for 27 min" and tab.count(css("dialog")) == 0
+}
+
+test "a battery's form shows what was recorded, and a change of health counts" {
+  tab = open_tab("/stores/6")
+  tab.click("Edit Till UPS")
+  fields = [
+    "Usable energy in Wh",
+    "Health in %",
+    "Rating in watts",
+    "Outlets with backup",
+    "Surge-only outlets",
+  ]
+  expect fields.map(label => tab.value(label)) == ["90", "100", "450", "4", "1"]
+  tab.click("Save")
+  expect tab.is_disabled("Undo")
+
+  tab.click("Edit Till UPS")
+  tab.type("Health in %", "50")
+  tab.click("Save")
+  expect headline(tab) == "Checkout keeps going for 24 min"
+}
+
+test "a half-filled form says what's wrong, and Cancel leaves nothing behind" {
+  tab = open_tab("/stores/6")
+  start_adding(tab, "Device", " ")
+  tab.click("Save")
+  expect tab.is_visible("Give it a name.")
+  tab.type("Name", "router ")
+  tab.click("Save")
+  expect tab.is_visible("This store already has something called router.")
+  tab.type("Name", "Scale")
+  tab.click("Save")
+  expect tab.is_visible("Fill in every number.")
+  for watts in ["0", "-5", "20001", "many"] {
+    tab.type("Power in watts", watts)
+    tab.click("Save")
+  }
+
+  tab.click("Cancel")
+  start_adding(tab, "Device", "Scale")
+  expect tab.value("Power in watts") == "" and tab.stored(:local, "register") is none
+}
+
+test "two cords can't share an outlet, and the refusal leaves them where they were" {
+  tab = open_tab("/stores/6")
+  tab.click("Edit Store server")
+  tab.type("Cord B is in", "Rack UPS A outlet 2")
+  tab.click("Save")
+  expect tab.is_visible("An outlet holds one plug, so give each cord a free outlet of its own.")
+  tab.click("Cancel")
+  expect tab.count(css(".plug.loose")) == 0 and tab.is_disabled("Undo")
+}
+
+test "a server that loses its second cord frees that outlet" {
+  tab = open_tab("/stores/6")
+  tab.click("Edit Store server")
+  tab.click("It has two cords")
+  tab.click("Save")
+  expect tab.texts(css(".reading")) == ["300 of 600 W", "71 of 600 W", "112 of 450 W"]
+  expect tab.attribute("Rack UPS B outlet 1", "data-tip") == "Free"
+}
+
+test "the form offers no outlet that's taken or would loop, and keeps those in use" {
+  tab = open_tab("/stores/6")
+  tab.click("Edit Rack UPS B")
+  expect tab.count(css("option"), showing: "Rack strip") == 0
+  expect tab.count(css("option"), showing: "Office wall") == 5
+  tab.type("Outlets with backup", "1")
+  tab.click("Save")
+  expect tab.is_visible("That would take away an outlet that holds a plug. Move the plug first.")
+}
