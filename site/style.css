@@ -81,3 +81,5 @@ html, body { background: var(--sidebar) }
   > span { flex: 1 }
   &.active { position: sticky; top: 0.5rem; z-index: 2; background: var(--selected) }
 }
+
+.wraps { display: block; padding-block: 0.25rem; white-space: normal }

@@ -1,6 +1,7 @@
 // The frame that every screen is drawn in.
 import calls { CallError }
 import icons { Icon }
+import widgets/dialog
 import widgets/shortcuts { Command }
 import widgets/toasts
 import widgets/tooltips
@@ -50,6 +51,7 @@ pub view Frame(children: view()) {
     <main class="screen">children()</main>
     <tooltips.Tooltips/>
     <toasts.ToastList/>
+    <dialog.ConfirmDialog/>
   </div>
 }
 

@@ -3,7 +3,7 @@
 import storage
 import extra/undo { History }
 import widgets/toasts
-import ./rules/equipment { Outlet, Plug }
+import ./rules/equipment { Id, Outlet, Plug }
 import ./rules/register { Register, StoreId, TargetMinutes }
 import ./rules/samples
 import ./rules/store { Store }
@@ -45,6 +45,20 @@ pub fn change_store(id: StoreId, description: Str, make_change: pure fn(edit Sto
   })
 }
 
+// The same, for a change that has no form to show a refusal in. This says why, and returns false.
+pub fn edit_store(
+  id: StoreId,
+  description: Str,
+  make_change: pure fn(edit Store) fails Refusal,
+) -> ignorable Bool {
+  change_store(id, description, make_change) catch refusal {
+    toasts.show(words.refusal(refusal), kind: :warning)
+    return false
+  }
+
+  true
+}
+
 pub fn undo() {
   var version = Version { register: @register, change: @last_change }
   if not @history.undo(edit version) { return }
@@ -72,15 +86,14 @@ pub fn set_target(minutes: TargetMinutes) {
 pub fn connect(id: StoreId, plug: Plug, outlet: Outlet) -> ignorable Bool {
   store = copy (@register.stores.get(id) else return false)
   description = "Plugged {words.plug(store, plug)} into {words.outlet(store, outlet)}"
-  change_store(id, description, it => it.connect(plug, outlet)) catch refusal {
-    toasts.show(words.refusal(refusal), kind: :warning)
-    return false
-  }
-
-  true
+  edit_store(id, description, it => it.connect(plug, outlet))
 }
 
 pub fn disconnect(id: StoreId, plug: Plug) {
   store = copy (@register.stores.get(id) else return)
-  change_store(id, "Unplugged {words.plug(store, plug)}", it => it.disconnect(plug))
+  edit_store(id, "Unplugged {words.plug(store, plug)}", it => it.disconnect(plug))
+}
+
+pub fn remove_item(id: StoreId, item: Id, name: Str) {
+  edit_store(id, "Removed {name}", it => it.remove_item(item))
 }

@@ -11,7 +11,6 @@
 
 .target { width: 9rem }
 .row-link { font-weight: 600 }
-.wraps { display: block; padding-block: 0.5rem; white-space: normal }
 .after { white-space: nowrap }
 
 .runtime {

@@ -12,3 +12,4 @@ nav {
 }
 
 .toolbar { display: flex; flex-wrap: wrap; align-items: end; justify-content: space-between; gap: 0.75rem }
+.section { margin-top: -0.4rem; padding: 0 }

@@ -1,5 +1,6 @@
 // One store: its verdict, and what a power cut would do to it.
 import icons { Icon }
+import widgets/tabs
 import ../app { Frame }
 import ../rules/forecast { forecast, service_stop, verdict }
 import ../rules/register { StoreId }
@@ -11,12 +12,18 @@ import ../item_draft { ItemDraft }
 import ../rules/equipment { Id }
 import ./add_menu { AddMenu }
 import ./badges { VerdictBadge }
+import ./equipment_table { EquipmentTable }
 import ./item_form { Editing, ItemForm }
 import ./power_cut { PowerCut }
 
-view StoreScreen(id: StoreId) at "/stores/{id}" in Frame {
+table Section | label: Str {
+  power_cut   | "Power cut"
+  equipment   | "Equipment"
+}
+
+view StoreScreen(id: StoreId, edit section: Section = :power_cut) at "/stores/{id}" in Frame {
   if saved.register.stores.get(id) is some(store) {
-    <OpenStore id={id} store={store}/>
+    <OpenStore id={id} store={store} section={edit @section}/>
   } else {
     <title>"No such store"</title>
     <div class="empty">
@@ -25,11 +32,17 @@ view StoreScreen(id: StoreId) at "/stores/{id}" in Frame {
   }
 }
 
-view OpenStore(id: StoreId, store: Store) {
+view OpenStore(id: StoreId, store: Store, edit section: Section) {
   var editing: Editing? = none
 
   fn start_editing(item: Id) {
     @editing = Editing { item, start: ItemDraft.of(store, item) }
+  }
+
+  task close_form_of_removed_item {
+    run while @editing?.item is some(item) and not store.wiring.items.has(item)
+
+    @editing = none
   }
 
   <title>{store.name}</title>
@@ -39,12 +52,26 @@ view OpenStore(id: StoreId, store: Store) {
       <Icon name={icons.chevron_right}/>
       <h1>{store.name}</h1>
     </nav>
+    <Finding store={store}/>
     <div class="toolbar">
-      <Finding store={store}/>
+      <tabs.Tabs
+        id="sections"
+        aria-label="Sections"
+        items={Section.all}
+        selected={@section}
+        on.select={@section = value}
+      >
+        view label(choice) { {choice.label} }
+      </tabs.Tabs>
       <AddMenu on.add={@editing = Editing { item: none, start: ItemDraft { sort: value } }}/>
     </div>
   </header>
-  <PowerCut id={id} store={store} on.edit={start_editing(value)}/>
+  <tabs.Panel id="sections" class="section">
+    match @section {
+      :power_cut => <PowerCut id={id} store={store} on.edit={start_editing(value)}/>
+      :equipment => <EquipmentTable id={id} store={store} on.edit={start_editing(value)}/>
+    }
+  </tabs.Panel>
   if @editing is some(editing) {
     <ItemForm id={id} store={store} editing={editing} on.close={@editing = none}/>
   }

@@ -1,0 +1,2 @@
+.name { display: flex; align-items: center; gap: 0.5rem; font-weight: 600 }
+.actions { display: flex; justify-content: end }
