@@ -3,10 +3,10 @@
 import storage
 import extra/undo { History }
 import widgets/toasts
-import ./rules/equipment { Id, Outlet, Plug }
+import ./rules/equipment { Id, Name, Outlet, Plug }
 import ./rules/register { Register, StoreId, TargetMinutes }
 import ./rules/samples
-import ./rules/store { Store }
+import ./rules/store { Service, Store }
 import ./rules/wiring { Refusal }
 import ./words
 
@@ -96,4 +96,16 @@ pub fn disconnect(id: StoreId, plug: Plug) {
 
 pub fn remove_item(id: StoreId, item: Id, name: Str) {
   edit_store(id, "Removed {name}", it => it.remove_item(item))
+}
+
+pub fn add_service(id: StoreId, name: Name) {
+  edit_store(id, "Added {name}", it => it.add_service(Service { name }))
+}
+
+pub fn set_needs(id: StoreId, service: Str, needs: [Id]) {
+  edit_store(id, "Changed what {service} needs", it => it.set_needs(service, needs))
+}
+
+pub fn remove_service(id: StoreId, service: Str) {
+  edit_store(id, "Removed {service}", it => it.remove_service(service))
 }

@@ -15,10 +15,12 @@ import ./badges { VerdictBadge }
 import ./equipment_table { EquipmentTable }
 import ./item_form { Editing, ItemForm }
 import ./power_cut { PowerCut }
+import ./services { Services }
 
 table Section | label: Str {
   power_cut   | "Power cut"
   equipment   | "Equipment"
+  services    | "Services"
 }
 
 view StoreScreen(id: StoreId, edit section: Section = :power_cut) at "/stores/{id}" in Frame {
@@ -69,6 +71,7 @@ view OpenStore(id: StoreId, store: Store, edit section: Section) {
   <tabs.Panel id="sections" class="section">
     match @section {
       :power_cut => <PowerCut id={id} store={store} on.edit={start_editing(value)}/>
+      :services => <Services id={id} store={store}/>
       :equipment => <EquipmentTable id={id} store={store} on.edit={start_editing(value)}/>
     }
   </tabs.Panel>
