@@ -109,3 +109,16 @@ pub fn set_needs(id: StoreId, service: Str, needs: [Id]) {
 pub fn remove_service(id: StoreId, service: Str) {
   edit_store(id, "Removed {service}", it => it.remove_service(service))
 }
+
+pub fn add_store(store: Store) -> StoreId {
+  change("Added {store.name}", it => it.add(store))
+  @register.stores.keys().max() else panic("a store was just added")
+}
+
+pub fn rename_store(id: StoreId, name: Name) {
+  edit_store(id, "Renamed the store to {name}", it => it.name = name)
+}
+
+pub fn remove_store(id: StoreId, name: Str) {
+  change("Deleted {name}", it => it.stores.retain((other, _) => other != id))
+}

@@ -74,6 +74,7 @@ pub view ItemForm(id: StoreId, store: Store, editing: Editing, on.close) {
       } else if @draft.sort != :wall {
         <OutletField
           label="Plugged into"
+          wants_backup={@draft.sort != :battery}
           store={store}
           item={editing.item}
           outlet={edit @draft.outlet_a}
@@ -137,7 +138,13 @@ view BatteryFields(edit draft: ItemDraft) {
   </div>
 }
 
-view OutletField(label: Str, store: Store, item: Id?, edit outlet: Outlet?) {
+view OutletField(
+  label: Str,
+  store: Store,
+  item: Id?,
+  edit outlet: Outlet?,
+  wants_backup: Bool = true,
+) {
   live choices = outlets_for(store, item)
   live chosen = @outlet.map(key_of) else ""
 
@@ -151,7 +158,7 @@ view OutletField(label: Str, store: Store, item: Id?, edit outlet: Outlet?) {
       for choice in @choices key choice {
         <option value={key_of(choice)}>
           {words.outlet(store, choice)}
-          if route_to(store.wiring, choice).is_empty() { " (no backup)" }
+          if wants_backup and route_to(store.wiring, choice).is_empty() { " (no backup)" }
         </option>
       }
     </select>

@@ -9,6 +9,7 @@
   h1 { font-size: clamp(1.5rem, 3vw, 2.1rem); letter-spacing: -0.02em }
 }
 
+.controls { display: flex; align-items: end; gap: 0.75rem }
 .target { width: 9rem }
 .row-link { font-weight: 600 }
 .after { white-space: nowrap }

@@ -8,6 +8,7 @@ import ../saved
 import ../summary { Summary, summarize }
 import ../words
 import ./badges { VerdictBadge }
+import ./store_forms { AddStore }
 
 view Overview() at "/" in Frame {
   live summaries = summarize(saved.register)
@@ -18,7 +19,7 @@ view Overview() at "/" in Frame {
       <h1>{headline(@summaries, saved.target)}</h1>
       <p>"How long each checkout keeps going once the power fails, and the plug to move first."</p>
     </hgroup>
-    <TargetField/>
+    <div class="controls"><TargetField/><AddStore/></div>
   </header>
   <section class="panel"><StoreTable summaries={@summaries}/></section>
 }

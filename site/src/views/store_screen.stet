@@ -8,7 +8,7 @@ import ../rules/store { Store }
 import ../saved
 import ../story
 import ../words
-import ../item_draft { ItemDraft }
+import ../item_draft { ItemDraft, Sort }
 import ../rules/equipment { Id }
 import ./add_menu { AddMenu }
 import ./badges { VerdictBadge }
@@ -16,6 +16,7 @@ import ./equipment_table { EquipmentTable }
 import ./item_form { Editing, ItemForm }
 import ./power_cut { PowerCut }
 import ./services { Services }
+import ./store_forms { StoreMenu }
 
 table Section | label: Str {
   power_cut   | "Power cut"
@@ -37,6 +38,8 @@ view StoreScreen(id: StoreId, edit section: Section = :power_cut) at "/stores/{i
 view OpenStore(id: StoreId, store: Store, edit section: Section) {
   var editing: Editing? = none
 
+  fn start_adding(sort: Sort) { @editing = Editing { item: none, start: ItemDraft { sort } } }
+
   fn start_editing(item: Id) {
     @editing = Editing { item, start: ItemDraft.of(store, item) }
   }
@@ -53,6 +56,7 @@ view OpenStore(id: StoreId, store: Store, edit section: Section) {
       <a href="/">"All stores"</a>
       <Icon name={icons.chevron_right}/>
       <h1>{store.name}</h1>
+      <StoreMenu id={id} name={store.name}/>
     </nav>
     <Finding store={store}/>
     <div class="toolbar">
@@ -65,11 +69,12 @@ view OpenStore(id: StoreId, store: Store, edit section: Section) {
       >
         view label(choice) { {choice.label} }
       </tabs.Tabs>
-      <AddMenu on.add={@editing = Editing { item: none, start: ItemDraft { sort: value } }}/>
+      <AddMenu on.add={start_adding(value)}/>
     </div>
   </header>
   <tabs.Panel id="sections" class="section">
     match @section {
+      :power_cut if store.wiring.items.is_empty() => <NothingYet on.start={start_adding(:wall)}/>
       :power_cut => <PowerCut id={id} store={store} on.edit={start_editing(value)}/>
       :services => <Services id={id} store={store}/>
       :equipment => <EquipmentTable id={id} store={store} on.edit={start_editing(value)}/>
@@ -97,4 +102,13 @@ view Finding(store: Store) {
       }
     </p>
   </div>
+}
+
+view NothingYet(on.start) {
+  <section class="panel empty">
+    <Icon name={icons.plug_zap}/>
+    <h2>"Nothing has been recorded here yet"</h2>
+    <p>"Work outward from the wall: sockets, then batteries and strips, and then devices."</p>
+    <button class="primary" on.click={on.start()}>"Add a wall socket"</button>
+  </section>
 }

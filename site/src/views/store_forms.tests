@@ -1,0 +1,71 @@
+import test_tabs { BrowserTab, css, open_tab, role }
+
+with test_tabs
+
+fn add_store(tab: BrowserTab, name: Str, start: Str) {
+  tab.click("Add store")
+  tab.type("Name", name)
+  tab.type("Start with", start)
+  tab.click("Save")
+}
+
+fn add_item(tab: BrowserTab, sort: Str, answers: [(Str, Str)]) {
+  tab.click("Add equipment")
+  tab.click(role(:menuitem, sort))
+  for (label, answer) in answers { tab.type(label, answer) }
+  tab.click("Save")
+}
+
+test "a store is recorded from nothing, and isn't assessed until checkout has a device" {
+  tab = open_tab("/")
+  add_store(tab, "Corner Shop", "No equipment")
+  expect tab.texts(css(".finding h2")) == ["Checkout can't be assessed yet"]
+  expect tab.is_visible("Nothing has been recorded here yet")
+
+  add_item(tab, "Wall socket", [("Name", "Wall")])
+  add_item(tab, "Battery", [
+    ("Name", "UPS"),
+    ("Usable energy in Wh", "100"),
+    ("Rating in watts", "300"),
+    ("Plugged into", "Wall outlet 1"),
+  ])
+  add_item(tab, "Power strip", [("Name", "Strip"), ("Plugged into", "UPS outlet 1")])
+  add_item(tab, "Device", [
+    ("Name", "Till"), ("Power in watts", "150"), ("Plugged into", "Strip outlet 3"),
+  ])
+  expect tab.is_visible("Not assessed")
+
+  tab.click("Services")
+  tab.type("Devices for Checkout", "Till")
+  tab.click(role(:option, "Till"))
+  tab.reload()
+  expect tab.texts(css(".finding h2")) == ["Checkout keeps going for 40 min"]
+    and tab.is_visible("Meets target")
+}
+
+test "a copy is a store of its own, and needs a name of its own" {
+  tab = open_tab("/")
+  add_store(tab, "harbour road", "A copy of Harbour Road")
+  expect tab.is_visible("There's already a store called harbour road.")
+  tab.type("Name", "Quayside")
+  tab.click("Save")
+  tab.click("Record: Move Network switch to Rack UPS B outlet 3")
+  tab.click("All stores")
+  expect tab.texts(css("h1")) == ["5 of 8 stores would stop selling in under 30 min"]
+}
+
+test "a store is renamed, deleted, and brought back by Undo" {
+  tab = open_tab("/stores/2")
+  tab.click("Store options")
+  tab.click("Rename store")
+  expect tab.value("Name") == "Mill Lane"
+  tab.type("Name", "Mill Street")
+  tab.click("Save")
+
+  tab.click("Store options")
+  tab.click("Delete store")
+  tab.click("Delete")
+  expect tab.texts(css("h1")) == ["4 of 6 stores would stop selling in under 30 min"]
+  tab.click("Undo")
+  expect tab.is_visible("Mill Street")
+}
