@@ -21,6 +21,8 @@ live slot = storage.slot("register", samples.sample_register(), on.outside_chang
 
 pub live register = @slot.value
 pub live target = @register.target()
+pub live is_untouched = @slot.found is none
+pub live is_unreadable = @slot.is_unreadable
 pub live can_undo = @history.can_undo()
 pub live can_redo = @history.can_redo()
 
@@ -121,4 +123,10 @@ pub fn rename_store(id: StoreId, name: Name) {
 
 pub fn remove_store(id: StoreId, name: Str) {
   change("Deleted {name}", it => it.stores.retain((other, _) => other != id))
+}
+
+pub fn remove_all_stores() { change("Deleted all stores", it => it.stores.clear()) }
+
+pub fn replace_register(next: Register, description: Str) {
+  change(description, it => it = copy next)
 }

@@ -1,4 +1,5 @@
 // One line about each store, for the list of stores.
+import csv
 import fields
 import ./rules/forecast { Verdict, first_to_stop, forecast, service_stop, verdict }
 import ./rules/moves { suggest }
@@ -51,3 +52,28 @@ fn best_move(store: Store, target: Seconds) -> (Text, Seconds?) {
   if best.still_weak.is_empty() { return (words.move(store, best), best.checkout) }
   ("{words.move(store, best)}, as a first step", none)
 }
+
+// A CSV file for a spreadsheet, with the worst store first.
+pub fn report(summaries: [Summary], target: Seconds) -> Text {
+  var sheet = csv.Writer.for_people(',')
+  sheet.write_row([
+    "Store", "Status", "Target minutes", "Checkout minutes", "First to stop", "Best single move",
+    "Minutes after it",
+  ])
+  for summary in summaries.sorted_by(summary => summary.checkout else Int.max_value()) {
+    sheet.write_row([
+      summary.name,
+      words.verdict(summary.verdict),
+      minutes(target),
+      minutes(summary.checkout),
+      summary.first_to_stop,
+      summary.advice,
+      minutes(summary.after_move),
+    ])
+  }
+
+  // Excel needs this mark to read the file as UTF-8.
+  "\u{feff}{sheet.take_text()}"
+}
+
+fn minutes(time: Seconds?) -> Text { time.map(seconds => "{seconds / 60}") else "" }

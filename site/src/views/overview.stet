@@ -8,6 +8,7 @@ import ../saved
 import ../summary { Summary, summarize }
 import ../words
 import ./badges { VerdictBadge }
+import ./register_menu { RegisterMenu, SampleNotice }
 import ./store_forms { AddStore }
 
 view Overview() at "/" in Frame {
@@ -22,6 +23,7 @@ view Overview() at "/" in Frame {
     <div class="controls"><TargetField/><AddStore/></div>
   </header>
   <section class="panel"><StoreTable summaries={@summaries}/></section>
+  <SampleNotice/>
 }
 
 fn headline(summaries: [Summary], target: Seconds) -> Text {
@@ -60,6 +62,7 @@ view StoreTable(summaries: List<Summary>) {
     data_table.table(summaries, summary => "{summary.id}", @columns, default_sort: "checkout")
 
   <DataTable table={@table} label="Stores" empty="Add a store to begin.">
+    view buttons() { <RegisterMenu summaries={summaries}/> }
     view cell(summary, field) {
       match field {
         "name" => <a class="row-link" href="/stores/{summary.id}">{summary.name}</a>

@@ -1,0 +1,105 @@
+// What can be done with the whole register: back it up, restore it, report on it and start over.
+import browser
+import icons { Icon }
+import json
+import uploads
+import widgets/dialog
+import widgets/menus
+import widgets/toasts
+import ../rules/register { Register }
+import ../rules/samples
+import ../saved
+import ../summary { Summary, report }
+
+pub view RegisterMenu(summaries: [Summary]) {
+  <div class="row">
+    <uploads.FileButton
+      class="ghost"
+      accept=".json,application/json"
+      multiple={false}
+      on.files={for file in value { restore(file) }}
+    >
+      <Icon name={icons.upload}/>"Restore"
+    </uploads.FileButton>
+    <button
+      class="ghost"
+      on.click={Files.download(File([json.encode(saved.register)], "backup-power-register.json"))}
+    >
+      <Icon name={icons.download}/>"Back up"
+    </button>
+    <menus.Menu class="ghost icon" aria-label="More">
+      view label() { <Icon name={icons.ellipsis}/> }
+      <menus.MenuItem
+        on.click={Files.download(
+          File([report(summaries, saved.target)], "backup-power-report.csv")
+        )}
+      >
+        "Download a CSV report"
+      </menus.MenuItem>
+      <menus.MenuItem
+        on.click={replace_with(samples.sample_register(), "Loaded the sample stores")}
+      >
+        "Load the sample stores"
+      </menus.MenuItem>
+      <menus.MenuItem on.click={delete_all()}>"Delete all stores"</menus.MenuItem>
+    </menus.Menu>
+  </div>
+}
+
+action restore(file: File) {
+  queue if running
+
+  name = Files.name(file)
+  text = await Files.read_text(file) else ""
+  restored = json.decode<Register>(text) catch problem {
+    toasts.show(
+      "{name} isn't a valid backup, so nothing was changed. {problem}",
+      kind: :error,
+      duration: 15s,
+    )
+    return
+  }
+
+  replace_with(restored, "Restored {name}")
+}
+
+action replace_with(next: Register, description: Text) {
+  skip if running
+
+  (present, coming) = (saved.register.stores.size, next.stores.size)
+  detail = "The {present.with_noun("store", "stores")} here will be replaced by {coming}, with a target of {next.target_minutes} minutes."
+  if present == 0
+      or await dialog.confirm(
+        "Replace the register?",
+        detail: detail,
+        accept: "Replace",
+        is_destructive: true,
+      ) {
+    saved.replace_register(next, description)
+  }
+}
+
+action delete_all() {
+  skip if running
+
+  if await dialog.confirm("Delete all stores?", accept: "Delete", is_destructive: true) {
+    saved.remove_all_stores()
+  }
+}
+
+// Says so if the stores on show aren't the person's own.
+pub view SampleNotice() {
+  if saved.is_unreadable {
+    <p class="alert warning" role="alert">
+      "The register saved in this browser can't be read, so these are sample stores. Restore a backup if you have one."
+    </p>
+  } else if saved.is_untouched {
+    <p class="muted">
+      "These are sample stores. Open one and cut its power, or "
+      <button class="link" on.click={saved.remove_all_stores()}>
+        "clear them and record your own"
+      </button>
+      ". Everything stays in this browser."
+    </p>
+  }
+}
