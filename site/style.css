@@ -4,6 +4,7 @@
 
 :root {
   --radius: 10px;
+  --background: var(--card);
   --good: light-dark(#1f9d63, #3ecf8e);
   --bad: light-dark(#dc4437, #ff7b6e);
 }
@@ -43,8 +44,6 @@ html, body { background: var(--sidebar) }
 }
 
 .panel {
-  --background: var(--card);
-
   padding: 1rem;
   border: 1px solid var(--border);
   border-radius: 12px;
@@ -80,6 +79,9 @@ html, body { background: var(--sidebar) }
 
   > span { flex: 1 }
   &.active { position: sticky; top: 0.5rem; z-index: 2; background: var(--selected) }
+
+  @media (width < 56rem) { min-height: 4.25rem }
 }
 
-.wraps { display: block; padding-block: 0.25rem; white-space: normal }
+.wraps { display: block; white-space: normal }
+.screen > p { margin: 0 }

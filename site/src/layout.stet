@@ -3,10 +3,10 @@
 import ./rules/equipment { Cord, Id, Kind, Outlet, Plug }
 import ./rules/wiring { Wiring }
 
-const wall_width = 112
-const supply_width = 172
-const device_width = 220
-const column_gap = 56
+const wall_width = 104
+const supply_width = 152
+const device_width = 228
+const column_gap = 46
 const device_height = 42
 const row_gap = 8
 const outlet_pitch = 22
@@ -104,7 +104,7 @@ table width_of(kind: Kind) -> Int {
 
 fn height_of(kind: Kind) -> Int {
   if kind is :device(_) { return device_height }
-  least = if kind is :battery(_) { 104 } else { 68 }
+  least = if kind is :battery(_) { 112 } else { 68 }
   max(outlet_total(kind) * outlet_pitch + 12, least)
 }
 

@@ -30,7 +30,7 @@ fn summary_of(id: StoreId, store: Store, target: Seconds) -> Summary {
   checkout = service_stop(outage, needs)
   standing = verdict(checkout, target)
   (advice, after_move) = match standing {
-    :meets => ("", none)
+    :meets => ("None needed", none)
     :unknown => ("List the devices that checkout needs", none)
     :misses => best_move(store, target)
   }

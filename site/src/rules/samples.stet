@@ -97,7 +97,7 @@ pub fn sample_register() -> Register {
   plug(edit northgate, :strip, :ups_b, 1, bank: :surge)
   plug(edit northgate, :receipts, :front_wall, 3)
 
-  // Every battery is worn out, and no move can make up for that.
+  // Every battery is worn out, and no one move can make up for that.
   var old_town = typical_store("Old Town")
   fit(edit old_town, :ups_a, battery(120, 600, health: 40))
   fit(edit old_town, :ups_b, battery(200, 600, health: 35))

@@ -1,7 +1,7 @@
 .supply {
   display: grid;
-  gap: 0.35rem;
-  padding: 0 1rem 0 0.9rem;
+  gap: 0.3rem;
+  padding: 0 0.9rem;
 
   b { display: flex; align-items: center; gap: 0.35rem; min-width: 0; line-height: 1.2 }
   b span { max-height: 2.4em; overflow: hidden; overflow-wrap: anywhere }
@@ -47,3 +47,6 @@ small { color: var(--muted-foreground); font-size: 0.75rem }
   [data-verdict="meets"] > & { background: var(--success-soft); color: var(--success) }
   [data-verdict="misses"] > & { background: var(--destructive-soft); color: var(--destructive) }
 }
+
+.notes { display: grid; line-height: 1.25 }
+.health { color: var(--warning) }

@@ -46,7 +46,10 @@ view Gauge(snapshot: Snapshot, id: Id, battery: Battery) {
   live percent = snapshot.percent.get(id) else 0
 
   <div class="gauge"><i style.width="{@percent}%"></i><span>"{@percent}%"</span></div>
-  <small class="reading">{reading(snapshot, id, battery)}</small>
+  <div class="notes">
+    <small class="reading">{reading(snapshot, id, battery)}</small>
+    if battery.health < 100 { <small class="health">"{battery.health}% health"</small> }
+  </div>
 }
 
 fn reading(snapshot: Snapshot, id: Id, battery: Battery) -> Text {

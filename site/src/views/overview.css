@@ -44,3 +44,11 @@
     border-left: 2px solid var(--foreground);
   }
 }
+
+@media (width < 40rem) {
+  .runtime b { text-align: start }
+}
+
+@media (width >= 40rem) {
+  .runtime { justify-content: end; min-height: 2.25rem }
+}

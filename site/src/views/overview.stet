@@ -22,8 +22,15 @@ view Overview() at "/" in Frame {
     </hgroup>
     <div class="controls"><TargetField/><AddStore/></div>
   </header>
-  <section class="panel"><StoreTable summaries={@summaries}/></section>
   <SampleNotice/>
+  <section class="panel">
+    <StoreTable summaries={@summaries}/>
+  </section>
+  if not @summaries.is_empty() {
+    <p class="muted">
+      "The line across each bar is the target, and the stripes are what the best move would add."
+    </p>
+  }
 }
 
 fn headline(summaries: [Summary], target: Seconds) -> Text {

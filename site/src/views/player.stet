@@ -33,7 +33,7 @@ pub view Player(axis: Axis, edit time: Seconds?, edit is_playing: Bool) {
     @is_playing = not @is_playing
   }
 
-  <div class="player">
+  <div id="player" class="player">
     <button class="primary" on.click={toggle()}>
       if @is_playing {
         <Icon name={icons.pause}/>"Pause"

@@ -38,6 +38,18 @@ pub view PowerCut(id: StoreId, store: Store, on.edit: Id) {
     @previewed = none
   }
 
+  // In a narrow window the advice and the log are below the board, out of sight of what they
+  // change.
+  fn preview(move: Move?) {
+    @previewed = move
+    if move is not none { Window.scroll_into_view("player") }
+  }
+
+  fn jump_to(moment: Seconds) {
+    (@time, @is_playing) = (moment, false)
+    Window.scroll_into_view("player")
+  }
+
   <div class="workspace">
     <section class="panel stage" class.dark={@time is not none} aria-label="Power cut">
       <Player axis={@axis} time={edit @time} is_playing={edit @is_playing}/>
@@ -63,15 +75,10 @@ pub view PowerCut(id: StoreId, store: Store, on.edit: Id) {
         checkout={@checkout}
         suggestions={@suggestions}
         previewed={@previewed}
-        on.preview={@previewed = value}
+        on.preview={preview(value)}
         on.make={saved.connect(id, value.plug, value.to)}
       />
-      <Events
-        store={@shown}
-        outage={@outage}
-        time={@time}
-        on.jump={(@time, @is_playing) = (value, false)}
-      />
+      <Events store={@shown} outage={@outage} time={@time} on.jump={jump_to(value)}/>
     </aside>
   </div>
 }

@@ -94,12 +94,14 @@ pub view SampleNotice() {
       "The register saved in this browser can't be read, so these are sample stores. Restore a backup if you have one."
     </p>
   } else if saved.is_untouched {
-    <p class="muted">
-      "These are sample stores. Open one and cut its power, or "
-      <button class="link" on.click={saved.remove_all_stores()}>
-        "clear them and record your own"
-      </button>
-      ". Everything stays in this browser."
+    <p class="alert primary">
+      <span>
+        "These are sample stores. Open one and cut its power, or "
+        <button class="link" on.click={saved.remove_all_stores()}>
+          "clear them and record your own"
+        </button>
+        ". Everything stays in this browser."
+      </span>
     </p>
   }
 }

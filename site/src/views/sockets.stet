@@ -109,6 +109,7 @@ pub view HandBar(id: StoreId, store: Store, edit hand: Hand) {
     } else {
       <span class="muted">
         "To move a plug, drag it to an outlet, or click one and then the other. Grey cords have no battery behind them."
+        <span class="narrow-only">" The board scrolls sideways."</span>
       </span>
     }
   </div>
