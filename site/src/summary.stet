@@ -49,8 +49,11 @@ fn summary_of(id: StoreId, store: Store, target: Seconds) -> Summary {
 fn best_move(store: Store, target: Seconds) -> (Text, Seconds?) {
   moves = suggest(store, target)
   best = moves.first() else return ("No single move helps", none)
-  if best.still_weak.is_empty() { return (words.move(store, best), best.checkout) }
-  ("{words.move(store, best)}, as a first step", none)
+  var advice = words.move(store, best)
+  if not best.still_weak.is_empty() { advice.add(", as a first step") }
+  sacrificed = best.losses.filter(loss => loss.stop < target).map(loss => loss.service)
+  if not sacrificed.is_empty() { advice.add(", at a cost to {words.list(sacrificed)}") }
+  (advice, if best.still_weak.is_empty() { best.checkout } else { none })
 }
 
 // A CSV file for a spreadsheet, with the worst store first.

@@ -75,6 +75,11 @@ view Suggestion(
       }
     </p>
     <ul class="cautions">
+      if not move.losses.is_empty() {
+        <li class.warning={move.losses.any(loss => loss.stop < saved.target)}>
+          <Icon name={icons.triangle_alert}/><span>{describe_losses(move)}</span>
+        </li>
+      }
       for caution in cautions(store, move) {
         <li><Icon name={icons.info}/><span>{caution}</span></li>
       }
@@ -97,12 +102,6 @@ view Suggestion(
 
 fn cautions(store: Store, move: Move) -> List<Text> {
   var found = List<Text>()
-  if not move.losses.is_empty() {
-    found.push(
-      "Cuts {words.list(move.losses.map(loss => "{loss.service} to {words.duration(loss.stop)}"))}."
-    )
-  }
-
   interrupted = interrupted_by(store.wiring, move.plug)
   if not interrupted.is_empty() { found.push("Restarts {words.names(store, interrupted)}.") }
   if not move.is_nearby {
@@ -110,4 +109,9 @@ fn cautions(store: Store, move: Move) -> List<Text> {
   }
 
   found
+}
+
+fn describe_losses(move: Move) -> Text {
+  cuts = move.losses.map(loss => "{loss.service} to {words.duration(loss.stop)}")
+  "Cuts {words.list(cuts)}."
 }

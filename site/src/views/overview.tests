@@ -20,6 +20,10 @@ test "the stores are listed worst first, with their times, weak links and moves"
     == List<Text>.filled(5, "Misses target") + List<Text>.filled(2, "Meets target")
   expect tab.texts(css("tbody tr:first-child .wraps"))
     == ["Network switch", "Move Network switch to Rack UPS B outlet 3 → 48 min"]
+  expect tab.texts(css("tbody tr:nth-child(2) .wraps"))[1]
+    == "Move Rack strip to Rack UPS B outlet 2, as a first step"
+  expect tab.texts(css("tbody tr:nth-child(5) .wraps"))[1]
+    == "Move Camera recorder to Office wall outlet 3, at a cost to Security cameras → 21 min"
 }
 
 test "a new target changes who misses it, and is kept" {
@@ -53,4 +57,22 @@ test "Undo can't erase what another tab did" {
   expect first.value("Target in minutes") == "45" and first.is_disabled("Undo")
   second.click("Undo")
   expect first.value("Target in minutes") == "18"
+}
+
+test "each bar is drawn against the target, which is half way along" {
+  tab = open_tab("/")
+  track = tab.bounding_boxes(css(".track"))[2].width
+  (now, gain) =
+    (tab.bounding_box(css("tr:nth-child(3) .now")), tab.bounding_box(css("tr:nth-child(3) .gain")))
+
+  // Mill Lane has 826 s, and 2,892 s after its move, on a track of 3,600 s.
+  expect (now.width * 100.0 / track).round() == 22.0
+    and (gain.width * 100.0 / track).round() == 80.0
+}
+
+test "the list can be cut down to the stores that miss the target" {
+  tab = open_tab("/")
+  tab.click("Filter by Status")
+  tab.click(css("[role^=menuitem], [role=option], label", showing: "Misses target"))
+  expect tab.count(css("a.row-link")) == 5
 }
