@@ -1,4 +1,9 @@
-import test_tabs { css, open_tab }
+import json
+import test_tabs { css, open_tab, wait }
+import ./rules/bench
+import ./rules/equipment { Id }
+import ./rules/samples
+import ./rules/store { Store }
 
 with test_tabs
 
@@ -19,4 +24,56 @@ test "an unknown address leads back to the stores" {
   tab = open_tab("/nowhere")
   tab.click("See all stores")
   expect tab.count(css("a.row-link")) == 7
+}
+
+test "random clicking and typing never breaks a screen" {
+  set_time_limit(120s)
+  address = each("/", "/stores/3", "/stores/4?section=equipment", "/stores/1?section=services")
+  open_tab(address).run_random_steps(40)
+}
+
+// Sixteen lanes of five devices each, on eight batteries, with two servers behind them all.
+fn hypermarket() -> Store {
+  var wiring = bench.new(), needs = List<Id>()
+  batteries = List.filled_by(8, index => bench.battery(edit wiring, 100 + index * 10))
+  for lane in 0..16 {
+    strip = bench.add(edit wiring, :strip(6))
+    bench.plug(edit wiring, strip, batteries[lane / 2])
+    for watts in [80, 15, 12, 20, 9] {
+      device = bench.device(edit wiring, watts, strip)
+      if lane == 0 { needs.push(device) }
+    }
+  }
+
+  for pair in 0..2 {
+    needs.push(
+      bench.device(edit wiring, 300, batteries[pair * 2], second_feed: batteries[pair * 2 + 1])
+    )
+  }
+
+  bench.store_of(wiring, needs)
+}
+
+test "a chain of 210 stores and a hypermarket can be worked on" {
+  set_time_limit(120s)
+  var chain = samples.sample_register()
+  models = chain.stores.values()
+  for _ in 1..30 {
+    for model in models { chain.add(model) }
+  }
+
+  largest = chain.add(hypermarket())
+  tab = open_tab("/")
+  tab.store(:local, "register", json.encode(chain))
+  tab.reload()
+  expect tab.texts(css("h1")) == ["151 of 211 stores would stop selling in under 30 min"]
+
+  // The first battery has 100 Wh for two lanes of 136 W and half of a server.
+  tab.visit("/stores/{largest}")
+  expect tab.texts(css(".finding h2")) == ["Checkout keeps going for 14 min"]
+  tab.click(css(".move:first-child button:first-child"))
+  expect tab.is_enabled("Undo")
+  tab.click("Cut the power")
+  wait(1s)
+  expect tab.is_visible("Pause")
 }

@@ -58,3 +58,11 @@ test "a move that falls short says so" {
   tab = open_tab("/stores/5")
   expect tab.texts(css(".outcome"))[0] == "Checkout: 19 min → 21 min, still short of the target"
 }
+
+test "a double click records one move, and not the next that takes its place" {
+  tab = open_tab("/stores/4")
+  tab.resize(1440, 900)
+  tab.double_click("Record: Move Rack strip to Rack UPS B outlet 2")
+  tab.click("Undo")
+  expect tab.is_disabled("Undo")
+}

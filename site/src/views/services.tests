@@ -38,3 +38,10 @@ test "services are added once each, and any but checkout can be removed" {
     == ["Checkout", "Fridge alarms", "Security cameras", "Labels"]
   expect tab.count(css("[aria-label^='Remove service']")) == 3
 }
+
+test "a double click removes one service" {
+  tab = open_tab("/stores/6?section=services")
+  tab.resize(1440, 900)
+  tab.double_click("Remove service Card payments")
+  expect tab.count(css(".service")) == 3
+}
