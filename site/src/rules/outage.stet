@@ -22,6 +22,9 @@ pub type Outage { pub readonly circuit: Circuit, pub readonly phases: List<Phase
   // No battery gives more power than it's rated for, or more energy than it holds.
   claim every phase in @phases { keeps_to_ratings(@circuit, phase) }
   claim is_within_capacity(@circuit, @phases)
+  // Nor is the estimate cut short: a battery only goes when it has to, and nothing is left running.
+  claim every i, phase in @phases { follows_on(@circuit, @phases[..i], phase) }
+  claim watts_in_use(@circuit.loads, survivors(@circuit, @phases)) == 0
 
 // Time only goes forward, and a battery that has gone never comes back.
 spec fn is_in_order(phases: [Phase]) -> Bool {
@@ -50,6 +53,22 @@ spec fn keeps_to_ratings(circuit: Circuit, phase: Phase) -> Bool {
   }
 }
 
+// The phase takes up where the past left off, and loses only batteries that can't last another
+// second.
+spec fn follows_on(circuit: Circuit, past: [Phase], phase: Phase) -> Bool {
+  phase.start == (past.last()?.end else 0)
+    and phase.working == survivors(circuit, past)
+    and every id in phase.failing {
+      phase.watts.get(id) is some(watts)
+        and not can_carry(circuit, past, id, watts, phase.end - phase.start + 1)
+    }
+}
+
+spec fn survivors(circuit: Circuit, past: [Phase]) -> [Id] {
+  last = past.last() else return circuit.batteries.keys()
+  last.working.filter(id => not last.failing.has(id))
+}
+
 pub fn Outage.of(circuit: Circuit) -> Outage {
   claim identical(result.circuit, circuit)
 
@@ -64,6 +83,8 @@ pub fn Outage.of(circuit: Circuit) -> Outage {
     invariant every phase in phases { counts_each_load_once(circuit, phase) }
     invariant every phase in phases { keeps_to_ratings(circuit, phase) }
     invariant is_within_capacity(circuit, phases)
+    invariant now == (phases.last()?.end else 0) and working == survivors(circuit, phases)
+    invariant every i, phase in phases { follows_on(circuit, phases[..i], phase) }
 
     phase = next_phase(circuit, phases, working, now) else break
     working.retain(id => not phase.failing.has(id))
@@ -78,6 +99,8 @@ pub fn Outage.of(circuit: Circuit) -> Outage {
 fn next_phase(circuit: Circuit, past: [Phase], working: [Id], now: Seconds) -> Phase? {
   proved require is_within_capacity(circuit, past)
   proved require every id in working { circuit.batteries.has(id) }
+  proved require now == (past.last()?.end else 0) and working == survivors(circuit, past)
+  claim if result is some(phase) { follows_on(circuit, past, phase) }
   claim if result is none { watts_in_use(circuit.loads, working) == 0 }
   claim if result is some(phase) {
     now == phase.start <= phase.end
@@ -101,9 +124,20 @@ fn first_to_fail(circuit: Circuit, past: [Phase], watts: Map<Id, Int>) -> (Secon
     seconds >= 0 and every id, load in watts { can_carry(circuit, past, id, load, seconds) }
   }
 
+  claim if result is some((seconds, gone)) {
+    every id in gone {
+      watts.get(id) is some(load) and not can_carry(circuit, past, id, load, seconds + 1)
+    }
+  }
+
   var shortest = Int.max_value(), failing = List<Id>()
   for id, load in watts {
     invariant shortest >= 0
+    invariant every gone in failing {
+      watts.get(gone) is some(its_load)
+        and not can_carry(circuit, past, gone, its_load, shortest + 1)
+    }
+
     invariant every done, its_load in watts {
       _rest.has(done) or can_carry(circuit, past, done, its_load, shortest)
     }
