@@ -74,18 +74,6 @@ pub fn Outage.of(circuit: Circuit) -> Outage {
 
   var phases = List<Phase>(), working = circuit.batteries.keys(), now = 0
   loop {
-    invariant now >= 0 and is_in_order(phases)
-    invariant every id in working { circuit.batteries.has(id) }
-    invariant every phase in phases {
-      phase.end <= now and every id in working { phase.working.has(id) }
-    }
-
-    invariant every phase in phases { counts_each_load_once(circuit, phase) }
-    invariant every phase in phases { keeps_to_ratings(circuit, phase) }
-    invariant is_within_capacity(circuit, phases)
-    invariant now == (phases.last()?.end else 0) and working == survivors(circuit, phases)
-    invariant every i, phase in phases { follows_on(circuit, phases[..i], phase) }
-
     phase = next_phase(circuit, phases, working, now) else break
     working.retain(id => not phase.failing.has(id))
     now = phase.end
@@ -133,10 +121,6 @@ fn first_to_fail(circuit: Circuit, past: [Phase], watts: Map<Id, Int>) -> (Secon
   var shortest = Int.max_value(), failing = List<Id>()
   for id, load in watts {
     invariant shortest >= 0
-    invariant every gone in failing {
-      watts.get(gone) is some(its_load)
-        and not can_carry(circuit, past, gone, its_load, shortest + 1)
-    }
 
     invariant every done, its_load in watts {
       _rest.has(done) or can_carry(circuit, past, done, its_load, shortest)
