@@ -82,3 +82,11 @@ test "a battery that's unplugged counts as flat" {
   expect card(tab, "Till UPS", ".reading") == ["Not charging"]
   expect headline(tab) == "Checkout stops the moment the power fails"
 }
+
+test "just the devices and services that fall short are marked" {
+  tab = open_tab("/stores/1")
+  expect tab.texts(css(".device[data-verdict=misses] b")) == ["Network switch"]
+  expect tab.texts(css(".device[data-verdict=meets] b"))
+    == ["Store server", "Main till", "Receipt printer"]
+  expect tab.texts(css(".service[data-verdict=misses] .name")) == ["Checkout", "Card payments"]
+}

@@ -90,3 +90,13 @@ test "the form offers no outlet that's taken or would loop, and keeps those in u
   tab.click("Save")
   expect tab.is_visible("That would take away an outlet that holds a plug. Move the plug first.")
 }
+
+test "saving any item's form untouched changes nothing" {
+  tab = open_tab("/stores/3")
+  for name in ["Office wall", "Rack UPS A", "Rack UPS B", "Rack strip", "Store server", "Router"] {
+    tab.click("Edit {name}")
+    tab.click("Save")
+  }
+
+  expect tab.count(css("dialog")) == 0 and tab.is_disabled("Undo")
+}

@@ -69,3 +69,16 @@ test "a store is renamed, deleted, and brought back by Undo" {
   tab.click("Undo")
   expect tab.is_visible("Mill Street")
 }
+
+test "a store that isn't assessed never counts as meeting the target" {
+  tab = open_tab("/")
+  tab.click("clear them and record your own")
+  add_store(tab, "Typical", "A typical store's equipment")
+  tab.click("All stores")
+  expect tab.texts(css("h1")) == ["Every store can keep selling for 30 min"]
+
+  add_store(tab, "Blank", "No equipment")
+  tab.click("All stores")
+  expect tab.texts(css("h1")) == ["1 store is still to be assessed"]
+  expect tab.texts(css("td .badge")) == ["Meets target", "Not assessed"]
+}
