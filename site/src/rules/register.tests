@@ -43,4 +43,8 @@ test "a file that breaks a rule isn't loaded" {
   expect json.try_decode<Register>(file_with([(1, 3, 1), (1, 3, 2)])) is none
   expect json.try_decode<Register>(file_with([(1, 3, 3)])) is none
   expect json.try_decode<Register>(`{}`) is none
+
+  sample = json.encode(samples.sample_register())
+  expect json.try_decode<Register>(sample.replace(`"checkout":[6,`, `"checkout":[6,6,`)) is none
+  expect json.try_decode<Register>(sample.replace(`"checkout":[6,`, `"checkout":[99,`)) is none
 }

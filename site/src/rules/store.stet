@@ -98,7 +98,8 @@ pub Store is StandIn {
     store = rebuild(saved) catch _ { return none }
     has_repeats =
       store.wiring.items.size < saved.items.size or store.wiring.plugs.size < saved.cords.size
-    if has_repeats { none } else { store }
+    repeats_a_need = store.services.any(service => Set.of(service.needs).size < service.needs.size)
+    if has_repeats or repeats_a_need { none } else { store }
   }
 }
 
