@@ -39,9 +39,9 @@ browser.
 
 **Only tested:**
 
-- Which batteries stand behind a cord, and how a load is split between two. The proofs above take
-  those as given. Stopping times are compared, on random wirings, with a separate model that steps
-  through every second.
+- Which batteries reach a wall socket, which stand behind a cord, and how a load is split between
+  two. The proofs above take those as given. Stopping times are compared, on random wirings, with a
+  separate model that steps through every second.
 - That a plug is accepted by any outlet that's free and makes no loop.
 - That the suggestions help, and don't miss a better move. They're compared with trying every plug
   in every outlet. Their order and their cautions have example tests.
