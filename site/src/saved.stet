@@ -114,7 +114,7 @@ pub fn remove_service(id: StoreId, service: Str) {
 
 pub fn add_store(store: Store) -> StoreId {
   change("Added {store.name}", it => it.add(store))
-  @register.stores.keys().max() else panic("a store was just added")
+  @register.stores.keys().last() else panic("a store was just added")
 }
 
 pub fn rename_store(id: StoreId, name: Name) {

@@ -1,6 +1,7 @@
 // Every store, and the target that they're all held to. This is what's saved and exported.
 import json { Json }
 import unicode
+import ./ids
 import ./outage { Seconds }
 import ./store { Store }
 
@@ -13,10 +14,13 @@ pub Register is Json
 pub fn Register.target(self) -> Seconds { @target_minutes * 60 }
 
 pub fn Register.add(edit self, store: Store) -> ignorable StoreId {
-  // No store is overwritten.
-  claim not (old @stores).has(result) and @stores.has(result)
+  // The store goes last, and no other is overwritten or changed.
+  claim not (old @stores).has(result) and @stores.keys() == (old @stores).keys() + [result]
+  claim identical(@stores[result], store) and @target_minutes == old @target_minutes
+  claim every id, other in old @stores { @stores.get(id) is some(kept) and identical(kept, other) }
+  claim never panics
 
-  id = (@stores.keys().max() else 0) + 1
+  id = ids.unused(@stores.keys())
   @stores[id] = store
   id
 }

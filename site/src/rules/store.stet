@@ -1,6 +1,7 @@
 // A store: its wiring, and the services that depend on it.
 
 import ./equipment { Id, Item, Name, Outlet, Plug }
+import ./ids
 import ./wiring { Refusal, Wiring }
 
 pub const checkout_name = "Checkout"
@@ -14,8 +15,8 @@ pub type Store { pub name: Name, pub readonly wiring: Wiring, pub readonly servi
   // A service only needs devices that the store has.
   claim every service in @services { are_devices(@wiring.items, service.needs) }
 
-fn are_devices(items: Map<Id, Item>, ids: [Id]) -> Bool {
-  ids.all(id => items.get(id)?.kind is some(:device(_)))
+fn are_devices(items: Map<Id, Item>, needs: [Id]) -> Bool {
+  needs.all(id => items.get(id)?.kind is some(:device(_)))
 }
 
 pub fn Store.new(name: Name) -> Store {
@@ -30,7 +31,12 @@ pub fn Store.services_needing(self, id: Id) -> List<Text> {
   @services.filter(service => service.needs.has(id)).map(service => service.name)
 }
 
-pub fn Store.unused_id(self) -> Id { (@wiring.items.keys().max() else 0) + 1 }
+pub fn Store.unused_id(self) -> Id {
+  claim not @wiring.items.has(result)
+  claim never panics
+
+  ids.unused(@wiring.items.keys())
+}
 
 // Adds an item or replaces one. A device that a service needs has to stay a device.
 pub fn Store.put_item(edit self, id: Id, item: Item) {

@@ -1,4 +1,4 @@
-import test_tabs { BrowserTab, css, open_tab }
+import test_tabs { BrowserTab, css, open_tab, role }
 
 with test_tabs
 
@@ -64,4 +64,39 @@ test "a damaged register is reported" {
   tab.store(:local, "register", "damaged")
   tab.reload()
   expect tab.has_text(css(".alert"), "can't be read")
+}
+
+// Harbour Road gets the highest number that there is, and so does each store's label printer.
+fn restore_highest_numbers(tab: BrowserTab) {
+  tab.click("Back up")
+  highest = "9223372036854775807"
+  backup = last_download(tab)
+    .replace(`[[1,`, "[[{highest},")
+    .replace(`"id":14,`, "\"id\":{highest},")
+    .replace(`"item":14,`, "\"item\":{highest},")
+  choose_backup(tab, backup)
+  tab.click("Replace")
+}
+
+test "a store can be added after restoring one with the highest number" {
+  tab = open_tab("/")
+  restore_highest_numbers(tab)
+  tab.click("Add store")
+  tab.type("Name", "Quayside")
+  tab.click("Save")
+  expect tab.texts(css("h1")) == ["Quayside"]
+
+  tab.visit("/stores/9223372036854775807")
+  expect tab.texts(css("h1")) == ["Harbour Road"]
+}
+
+test "equipment can be added after restoring an item with the highest number" {
+  tab = open_tab("/")
+  restore_highest_numbers(tab)
+  tab.click("Riverside")
+  tab.click("Add equipment")
+  tab.click(role(:menuitem, "Wall socket"))
+  tab.type("Name", "Bakery wall")
+  tab.click("Save")
+  expect tab.is_visible("Edit Bakery wall") and tab.is_visible("Edit Label printer")
 }
