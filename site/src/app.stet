@@ -5,9 +5,16 @@ import widgets/dialog
 import widgets/shortcuts { Command }
 import widgets/toasts
 import widgets/tooltips
+import ./rules/register { Register }
+import ./rules/samples
 import ./saved
 import ./views/overview
 import ./views/store_screen
+
+// No file can bring in two names that the forms would refuse.
+claim before saved.replace_register(next, _) {
+  Register.name_clash(next) returned none or samples.sample_register() returned next
+}
 
 type Shortcut = undo | redo
 

@@ -3,6 +3,7 @@ import ./rules/equipment { Id, Outlet, Plug, Role }
 import ./rules/forecast { Verdict }
 import ./rules/moves { Move }
 import ./rules/outage { Seconds }
+import ./rules/register { Clash }
 import ./rules/store { Store }
 import ./rules/wiring { Refusal }
 
@@ -72,4 +73,12 @@ pub table refusal(refusal: Refusal) -> Str {
   :would_loop   => "That would loop the power back to where it comes from."
   :in_use       => "That's still in use."
   :missing      => "That's no longer in the register."
+}
+
+pub fn clash(clash: Clash) -> Text {
+  match clash {
+    :stores(name) => "It has two stores called {name}."
+    :items(store, name) => "{store} has two items called {name}."
+    :services(store, name) => "{store} has two services called {name}."
+  }
 }

@@ -1,6 +1,7 @@
 // Every store, and the target that they're all held to. This is what's saved and exported.
 import json { Json }
 import unicode
+import ./equipment { Name }
 import ./ids
 import ./outage { Seconds }
 import ./store { Store }
@@ -27,3 +28,53 @@ pub fn Register.add(edit self, store: Store) -> ignorable StoreId {
 
 // Names that differ only in case or in their outer spaces would be mixed up.
 pub fn is_same_name(a: Str, b: Str) -> Bool { unicode.name_key(a) == unicode.name_key(b) }
+
+// A name that two stores have, or two items or two services of one store.
+pub type Clash =
+  | stores(name: Text)
+  | items(store: Text, name: Text)
+  | services(store: Text, name: Text)
+
+// Restore refuses a file that has a clash. Reading a Register doesn't, since a browser may hold one
+// that an earlier version restored, and would lose it all.
+pub fn Register.name_clash(self) -> Clash? {
+  claim if result is none { has_distinct_names(self) }
+
+  if repeated(@stores.values().map(store => store.name)) is some(name) { return :stores(name) }
+  for _, store in @stores {
+    if repeated(store.wiring.items.values().map(item => item.name)) is some(name) {
+      return :items(store.name, name)
+    }
+
+    if repeated(store.services.map(service => service.name)) is some(name) {
+      return :services(store.name, name)
+    }
+  }
+
+  none
+}
+
+spec fn has_distinct_names(register: Register) -> Bool {
+  are_distinct(register.stores.values().map(store => store.name))
+    and every _, store in register.stores {
+      are_distinct(store.wiring.items.values().map(item => item.name))
+        and are_distinct(store.services.map(service => service.name))
+    }
+}
+
+spec fn are_distinct(names: [Name]) -> Bool {
+  every j, later in names {
+    every i in 0..j { not is_same_name(names[i], later) }
+  }
+}
+
+fn repeated(names: [Name]) -> Text? {
+  claim if result is none { are_distinct(names) }
+
+  var seen = Set<Text>()
+  for name in names {
+    if not seen.add(unicode.name_key(name)) { return name }
+  }
+
+  none
+}

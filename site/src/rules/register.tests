@@ -47,4 +47,16 @@ test "a file that breaks a rule isn't loaded" {
   sample = json.encode(samples.sample_register())
   expect json.try_decode<Register>(sample.replace(`"checkout":[6,`, `"checkout":[6,6,`)) is none
   expect json.try_decode<Register>(sample.replace(`"checkout":[6,`, `"checkout":[99,`)) is none
+  expect json.try_decode<Register>(sample.replace("Fridge alarms", "Card payments")) is none
+  expect json.try_decode<Register>(sample.replace(`[[1,`, `[[2,`)) is none
+}
+
+test "names only clash among stores, or among one store's items or its services" {
+  sample = json.encode(samples.sample_register())
+  for renamed in ["Harbour Road", "Checkout", "Maín till", "Main till 2"] {
+    expect json.decode<Register>(sample.replace("Router", renamed)).name_clash() is none
+  }
+
+  expect json.decode<Register>(sample.replace("Router", "MAIN TILL")).name_clash()
+    == :items("Harbour Road", "Main till")
 }

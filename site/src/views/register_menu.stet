@@ -10,6 +10,7 @@ import ../rules/register { Register }
 import ../rules/samples
 import ../saved
 import ../summary { Summary, report }
+import ../words
 
 pub view RegisterMenu(summaries: [Summary]) {
   <div class="row">
@@ -51,16 +52,17 @@ action restore(file: File) {
 
   name = Files.name(file)
   text = await Files.read_text(file) else ""
-  restored = json.decode<Register>(text) catch problem {
-    toasts.show(
-      "{name} isn't a valid backup, so nothing was changed. {problem}",
-      kind: :error,
-      duration: 15s,
-    )
-    return
-  }
-
+  restored = json.decode<Register>(text) catch problem { return refuse(name, "{problem}") }
+  if restored.name_clash() is some(clash) { return refuse(name, words.clash(clash)) }
   replace_with(restored, "Restored {name}")
+}
+
+fn refuse(file_name: Str, reason: Str) {
+  toasts.show(
+    "{file_name} isn't a valid backup, so nothing was changed. {reason}",
+    kind: :error,
+    duration: 15s,
+  )
 }
 
 action replace_with(next: Register, description: Text) {

@@ -37,6 +37,40 @@ test "a backup with two plugs in one outlet is refused, and so is any other file
   }
 }
 
+test "a backup is refused if it has two names that the forms would take for the same" {
+  (name, renamed, reason) = each(
+    ("Mill Lane", "Harbour Road", "It has two stores called Harbour Road."),
+    ("Meadow Park", "HARBOUR ROAD", "It has two stores called HARBOUR ROAD."),
+    ("Router", "Main till", "Harbour Road has two items called Main till."),
+    ("Label printer", "router ", "Harbour Road has two items called router"),
+    ("Fridge alarms", "card payments", "Harbour Road has two services called card payments."),
+    ("Fridge alarms", "checkout", "Harbour Road has two services called checkout."),
+  )
+  tab = open_tab("/")
+  tab.click("Back up")
+  choose_backup(tab, last_download(tab).replace("\"{name}\"", "\"{renamed}\""))
+  expect tab.has_text(css(".toasts"), "so nothing was changed. {reason}")
+  expect tab.count(css("dialog")) == 0 and tab.is_disabled("Undo")
+}
+
+test "a register that was saved with a repeated name still opens, and can be mended" {
+  tab = open_tab("/")
+  tab.click("Back up")
+  tab.store(:local, "register", last_download(tab).replace("Mill Lane", "Harbour Road"))
+  tab.reload()
+  expect tab.count(css("a.row-link", text: "Harbour Road")) == 2
+
+  tab.visit("/stores/2")
+  tab.click("Store options")
+  tab.click("Rename store")
+  tab.type("Name", "Mill Street")
+  tab.click("Save")
+  tab.click("All stores")
+  tab.click("Back up")
+  choose_backup(tab, last_download(tab))
+  expect tab.is_visible("Replace the register?")
+}
+
 test "the report has each store's figures, worst first" {
   tab = open_tab("/")
   tab.click("More")
