@@ -63,13 +63,19 @@ pub fn Wiring.occupant(self, outlet: Outlet) -> Plug? {
 // The outlets that power passes through on its way to this one, starting with this one. The last
 // belongs to a wall socket, or to something that isn't plugged in.
 pub fn Wiring.upstream(self, outlet: Outlet) -> List<Outlet> {
-  claim result.size >= 1 and result[0] == outlet
-  claim every i in 1..result.size { @plugs.get(Plug { item: result[i - 1].item }) == result[i] }
-  claim not @plugs.has(Plug { item: result[result.size - 1].item })
+  claim @is_upstream(outlet, result)
 
   var path: List<Outlet> = [outlet]
   while @plugs.get(Plug { item: path[path.size - 1].item }) is some(next) { path.push(next) }
   path
+}
+
+// The path starts at this outlet, and follows the recorded cords for as far as they go.
+pub spec fn Wiring.is_upstream(self, outlet: Outlet, path: [Outlet]) -> Bool {
+  path.size >= 1
+    and path[0] == outlet
+    and not @plugs.has(Plug { item: path[path.size - 1].item })
+    and every i in 1..path.size { @plugs.get(Plug { item: path[i - 1].item }) == path[i] }
 }
 
 pub fn Wiring.reaches_wall(self, outlet: Outlet) -> Bool {
@@ -78,21 +84,38 @@ pub fn Wiring.reaches_wall(self, outlet: Outlet) -> Bool {
 
 // Why this plug can't go in this outlet, or none if it can.
 pub fn Wiring.objection(self, plug: Plug, outlet: Outlet) -> Refusal? {
+  // A plug is only refused for a reason that's true.
+  claim if result is some(refusal) { @is_reason(refusal, plug, outlet) }
+
   if not is_plug_of(@items, plug) or not is_outlet_of(@items, outlet) { return :missing }
   if @occupant(outlet) is some(occupant) and occupant != plug { return :outlet_taken }
   if @upstream(outlet).any(step => step.item == plug.item) { return :would_loop }
   none
 }
 
+spec fn Wiring.is_reason(self, refusal: Refusal, plug: Plug, outlet: Outlet) -> Bool {
+  match refusal {
+    :missing => not is_plug_of(@items, plug) or not is_outlet_of(@items, outlet)
+    :outlet_taken => any other, taken in @plugs { other != plug and taken == outlet }
+    :would_loop => any path: List<Outlet> {
+      @is_upstream(outlet, path) and any step in path { step.item == plug.item }
+    }
+    :in_use => false
+  }
+}
+
+// It has the same equipment as before, and every other plug is where it was.
+pub spec fn Wiring.changes_only_plug(self, before: Wiring, plug: Plug) -> Bool {
+  identical(@items, before.items) and every other: Plug {
+    other == plug or @plugs.get(other) == before.plugs.get(other)
+  }
+}
+
 // Puts a plug in an outlet, taking it out of the one that it was in.
 pub fn Wiring.connect(edit self, plug: Plug, outlet: Outlet) {
   claim succeeds == ((old self).objection(plug, outlet) is none)
   claim if fails { identical(self, old self) } else { @plugs.get(plug) == outlet }
-  claim every other: Plug {
-    other == plug or @plugs.get(other) == (old @plugs).get(other)
-  }
-
-  claim identical(@items, old @items)
+  claim @changes_only_plug(old self, plug)
 
   if @objection(plug, outlet) is some(refusal) { fail refusal }
   spec before = @plugs
@@ -131,19 +154,30 @@ proof fn stays_loop_free(
 }
 
 pub fn Wiring.disconnect(edit self, plug: Plug) {
-  claim not @plugs.has(plug) and identical(@items, old @items)
-  claim every other: Plug {
-    other == plug or @plugs.get(other) == (old @plugs).get(other)
-  }
+  claim not @plugs.has(plug) and @changes_only_plug(old self, plug)
 
   @plugs.swap_remove(plug)
 }
 
+// Every plug is where it was, and every other item is as it was.
+pub spec fn Wiring.changes_only_item(self, before: Wiring, id: Id) -> Bool {
+  identical(@plugs, before.plugs)
+    and every other: Id { other == id or @items.get(other) == before.items.get(other) }
+}
+
+// This item has each plug and outlet that's in use at this id.
+pub spec fn Wiring.can_put(self, id: Id, item: Item) -> Bool {
+  every plug, outlet in @plugs {
+    (plug.item != id or item.kind.has_cord(plug.cord))
+      and (outlet.item != id or outlet.number <= item.kind.outlet_count(outlet.bank))
+  }
+}
+
 // Adds an item or replaces one. It's refused if that would take away a plug or an outlet in use.
 pub fn Wiring.put(edit self, id: Id, item: Item) {
+  claim succeeds == (old self).can_put(id, item)
   claim if fails { identical(self, old self) } else { @items.get(id) == item }
-  claim every other: Id { other == id or @items.get(other) == (old @items).get(other) }
-  claim identical(@plugs, old @plugs)
+  claim @changes_only_item(old self, id)
 
   for plug, outlet in @plugs {
     loses_plug = plug.item == id and not item.kind.has_cord(plug.cord)
@@ -154,10 +188,19 @@ pub fn Wiring.put(edit self, id: Id, item: Item) {
   @items[id] = item
 }
 
+// The item has gone, with the cords that ran to it or from it. All else is as it was.
+pub spec fn Wiring.lacks_only(self, before: Wiring, id: Id) -> Bool {
+  not @items.has(id)
+    and (every other: Id { other == id or @items.get(other) == before.items.get(other) })
+    and (every plug, outlet in @plugs { before.plugs.get(plug) == outlet })
+    and every plug, outlet in before.plugs {
+      @plugs.has(plug) == (plug.item != id and outlet.item != id)
+    }
+}
+
 // Removes an item. Whatever was plugged into it is left unplugged.
 pub fn Wiring.remove(edit self, id: Id) {
-  claim not @items.has(id)
-  claim every other: Id { other == id or @items.get(other) == (old @items).get(other) }
+  claim @lacks_only(old self, id)
 
   @plugs.retain((plug, outlet) => plug.item != id and outlet.item != id)
   @items.retain((other, _) => other != id)
