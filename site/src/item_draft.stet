@@ -80,12 +80,32 @@ pub fn ItemDraft.item(self, name: Name) -> Item? {
 
 // Records the item, with its cords where the form has them.
 pub fn ItemDraft.apply(self, edit store: Store, id: Id, item: Item) {
+  claim if succeeds {
+    store.wiring.items.get(id) == item and every cord: Cord {
+      store.wiring.plugs.get(Plug { item: id, cord })
+        == if item.kind.has_cord(cord) { @outlet_of(cord) } else { none }
+    }
+  }
+
+  // Saving one item's form moves no other item's plug, and changes nothing else.
+  claim store.changes_only_wiring(old store)
+  claim every other: Id {
+    other == id or store.wiring.items.get(other) == (old store).wiring.items.get(other)
+  }
+
+  claim every plug: Plug {
+    plug.item == id or store.wiring.plugs.get(plug) == (old store).wiring.plugs.get(plug)
+  }
+
   for cord in Cord.all { store.disconnect(Plug { item: id, cord }) }
   store.put_item(id, item)
   for plug in item.kind.plugs(id) {
-    chosen = if plug.cord == :a { @outlet_a } else { @outlet_b }
-    if chosen is some(outlet) { store.connect(plug, outlet) }
+    if @outlet_of(plug.cord) is some(outlet) { store.connect(plug, outlet) }
   }
+}
+
+fn ItemDraft.outlet_of(self, cord: Cord) -> Outlet? {
+  if cord == :a { @outlet_a } else { @outlet_b }
 }
 
 // The outlets that an item could use: those that are free or its own, and that it doesn't feed.

@@ -1,6 +1,8 @@
 import ./bench
+import ./equipment { Cord, Item, Kind, Outlet, Plug }
 import ./forecast { forecast, service_stop }
 import ./samples
+import ./store { Service }
 
 test "the samples stop when a calculation by hand says" {
   stops = samples.sample_register().stores
@@ -16,6 +18,47 @@ test "a register reads back as it was written" (seed: u32) {
   var register = samples.sample_register()
   register.add(bench.store_of(bench.random_wiring(seed), []))
   expect json.decode<Register>(json.encode(register)) == register
+}
+
+// With so few numbers and names, edits often run into one another.
+type Few = Int where 0 <= it <= 5
+
+table Label | text: Name {
+  checkout  | "Checkout"
+  cards     | "Cards"
+  phones    | "Phones"
+}
+
+type Edit =
+  | put(Few, Kind)
+  | remove(Few)
+  | connect(Few, Cord, Few, Few)
+  | disconnect(Few, Cord)
+  | add_service(Label, List<Few>)
+  | set_needs(Label, List<Few>)
+  | remove_service(Label)
+
+fn make(edit store: Store, change: Edit) {
+  match change {
+    :put(id, kind) => store.put_item(id, Item { name: "Item {id}", kind })
+    :remove(id) => store.remove_item(id)
+    :connect(item, cord, feed, number) =>
+      store.connect(Plug { item, cord }, Outlet { item: feed, number })
+    :disconnect(item, cord) => store.disconnect(Plug { item, cord })
+    :add_service(label, needs) =>
+      store.add_service(Service { name: label.text, needs: needs.map(id => Int(id)) })
+    :set_needs(label, needs) => store.set_needs(label.text, needs.map(id => Int(id)))
+    :remove_service(label) => store.remove_service(label.text)
+  }
+}
+
+test "no edit leaves a store that can't be read back" (seed: u32, changes: List<Edit>) {
+  var store = bench.store_of(bench.random_wiring(seed), [])
+  for change in changes {
+    make(edit store, change) catch _ { continue }
+    register = Register { target_minutes: 30, stores: Map.of_pairs([(1, store)]) }
+    expect json.decode<Register>(json.encode(register)) == register
+  }
 }
 
 fn file_with(cords: [(Int, Int, Int)]) -> Text {

@@ -16,6 +16,12 @@ test "a service can only need a device" {
   expect store.services == [Service { name: "Checkout", needs: [2] }]
 }
 
+test "a service can't list a device twice, since such a store couldn't be read back" {
+  var store = store_with_a_till()
+  expect store.set_needs("Checkout", [2, 2]) fails :in_use
+  expect store.add_service(Service { name: "Cards", needs: [2, 2] }) fails :in_use
+}
+
 test "a device that's removed leaves every service" {
   var store = store_with_a_till()
   store.add_service(Service { name: "Cards", needs: [2] })
