@@ -1,6 +1,6 @@
 // The wiring as a power cut sees it: which batteries stand behind each cord, and how each device's
 // load is shared between them.
-import ./equipment { Battery, Cord, Id, Outlet, Plug, Watts }
+import ./equipment { Battery, Cord, Id, Kind, Outlet, Plug, Watts }
 import ./wiring { Wiring }
 
 // The batteries that can power a cord, nearest the wall first. One that's further along passes the
@@ -15,17 +15,64 @@ pub data Circuit { batteries: Map<Id, Battery>, loads: List<Load> }
 // What one device takes from one battery.
 pub data Draw { device: Id, cord: Cord, battery: Id, watts: Int }
 
-pub fn Circuit.of(wiring: Wiring) -> Circuit {
-  // Each device has one load, however many cords it has.
-  claim every id, item in wiring.items {
-    if item.kind is :device(device) {
-      any load in result.loads { load.device == id and load.watts == device.watts }
-    }
-  }
+// The circuit has just the recorded batteries and devices, behind just the recorded cords.
+pub spec fn Circuit.is_of(self, wiring: Wiring) -> Bool {
+  has_the_batteries(wiring, @batteries)
+    and has_one_load_per_device(wiring, @loads)
+    and every load in @loads { is_as_recorded(wiring, load) }
+}
 
-  claim every j, load in result.loads {
-    every i in 0..j { result.loads[i].device != load.device }
+spec fn has_the_batteries(wiring: Wiring, batteries: Map<Id, Battery>) -> Bool {
+  (every id, battery in batteries { wiring.items.get(id)?.kind == some(Kind.battery(battery)) })
+    and every id, item in wiring.items {
+      batteries.has(id)
+        == (item.kind is :battery(_) and is_wired_to_wall(wiring, Plug { item: id }))
+    }
+}
+
+// That's so however many cords the device has.
+spec fn has_one_load_per_device(wiring: Wiring, loads: [Load]) -> Bool {
+  loads.all_distinct(load => load.device) and every id, item in wiring.items {
+    item.kind is not :device(_) or any load in loads { load.device == id }
   }
+}
+
+spec fn is_as_recorded(wiring: Wiring, load: Load) -> Bool {
+  wiring.items.get(load.device)?.kind is some(:device(device))
+    and load.watts == device.watts
+    and is_route_of(wiring, Plug { item: load.device, cord: :a }, load.route_a)
+    and is_route_of(wiring, Plug { item: load.device, cord: :b }, load.route_b)
+}
+
+pub spec fn is_wired_to_wall(wiring: Wiring, plug: Plug) -> Bool {
+  wiring.plugs.get(plug) is some(outlet)
+    and any path: List<Outlet> { wiring.is_path_to_wall(outlet, path) }
+}
+
+spec fn is_route_of(wiring: Wiring, plug: Plug, route: [Id]) -> Bool {
+  outlet = wiring.plugs.get(plug) else return route.is_empty()
+  is_route_to(wiring, outlet, route)
+}
+
+// The route has each battery whose backed-up side is on the way to the wall, nearest the wall
+// first. It's empty if there's no way to the wall.
+spec fn is_route_to(wiring: Wiring, outlet: Outlet, route: [Id]) -> Bool {
+  (route.is_empty() or any path: List<Outlet> { wiring.is_path_to_wall(outlet, path) })
+    and every path: List<Outlet> {
+      if wiring.is_path_to_wall(outlet, path) { route == batteries_on(wiring, path) }
+    }
+}
+
+spec fn batteries_on(wiring: Wiring, path: [Outlet]) -> [Id] {
+  path.filter(step => gives_backup(wiring, step)).map(step => step.item).reversed()
+}
+
+spec fn gives_backup(wiring: Wiring, outlet: Outlet) -> Bool {
+  wiring.items.get(outlet.item) is some(item) and item.kind is :battery(_) and outlet.bank != :surge
+}
+
+pub fn Circuit.of(wiring: Wiring) -> Circuit {
+  claim result.is_of(wiring)
 
   var batteries = Map<Id, Battery>(), loads = List<Load>()
   for id, item in wiring.items {
@@ -46,14 +93,20 @@ pub fn Circuit.of(wiring: Wiring) -> Circuit {
 }
 
 pub fn is_on_mains(wiring: Wiring, plug: Plug) -> Bool {
+  claim result == is_wired_to_wall(wiring, plug)
+
   wiring.plugs.get(plug) is some(outlet) and wiring.reaches_wall(outlet)
 }
 
 pub fn route_of(wiring: Wiring, plug: Plug) -> Route {
+  claim is_route_of(wiring, plug, result)
+
   route_to(wiring, wiring.plugs.get(plug) else return [])
 }
 
 pub fn route_to(wiring: Wiring, outlet: Outlet) -> Route {
+  claim is_route_to(wiring, outlet, result)
+
   if not wiring.reaches_wall(outlet) { return [] }
   wiring.upstream(outlet).filter(step => is_backed(wiring, step)).map(step => step.item).reversed()
 }
@@ -75,6 +128,60 @@ pub fn Load.is_running(self, working: [Id]) -> Bool {
   claim result == any battery in working { @route_a.has(battery) or @route_b.has(battery) }
 
   source(@route_a, working) is not none or source(@route_b, working) is not none
+}
+
+// One of the batteries that are working is behind a cord that was recorded for this device.
+pub spec fn has_live_cord(wiring: Wiring, device: Id, working: [Id]) -> Bool {
+  is_live(wiring, Plug { item: device, cord: :a }, working)
+    or is_live(wiring, Plug { item: device, cord: :b }, working)
+}
+
+spec fn is_live(wiring: Wiring, plug: Plug, working: [Id]) -> Bool {
+  wiring.plugs.get(plug) is some(outlet) and any path: List<Outlet> {
+    wiring.is_path_to_wall(outlet, path) and has_working_battery(wiring, path, working)
+  }
+}
+
+spec fn has_working_battery(wiring: Wiring, path: [Outlet], working: [Id]) -> Bool {
+  any step in path { gives_backup(wiring, step) and working.has(step.item) }
+}
+
+pub proof fn runs_on_its_recorded_cords(wiring: Wiring, load: Load, working: [Id]) {
+  require is_as_recorded(wiring, load)
+  claim load.is_running(working) == has_live_cord(wiring, load.device, working)
+
+  route_is_live(wiring, Plug { item: load.device, cord: :a }, load.route_a, working)
+  route_is_live(wiring, Plug { item: load.device, cord: :b }, load.route_b, working)
+}
+
+proof fn route_is_live(wiring: Wiring, plug: Plug, route: [Id], working: [Id]) {
+  require is_route_of(wiring, plug, route)
+  claim is_live(wiring, plug, working) == any battery in route { working.has(battery) }
+
+  outlet = wiring.plugs.get(plug) else return
+  prove every path: List<Outlet> {
+    if wiring.is_path_to_wall(outlet, path) {
+      (any battery in route { working.has(battery) }) == has_working_battery(wiring, path, working)
+    }
+  } by {
+    same_batteries(wiring, path, route, working)
+  }
+}
+
+proof fn same_batteries(wiring: Wiring, path: [Outlet], route: [Id], working: [Id]) {
+  require route == batteries_on(wiring, path)
+  claim (any battery in route { working.has(battery) })
+    == has_working_battery(wiring, path, working)
+
+  backed = path.filter(step => gives_backup(wiring, step))
+  prove every step in path {
+    if gives_backup(wiring, step) { backed.has(step) }
+  }
+
+  prove every step in backed { route.has(step.item) }
+  prove every battery in route {
+    any step in backed { step.item == battery }
+  }
 }
 
 // Two live cords carry half of the load each, and cord A takes an odd watt.

@@ -1,5 +1,5 @@
 // When each service stops, and whether that's good enough.
-import ./circuit { Circuit, Load }
+import ./circuit { Circuit, Load, has_live_cord, runs_on_its_recorded_cords }
 import ./equipment { Id }
 import ./outage { Outage, Seconds }
 import ./wiring { Wiring }
@@ -7,7 +7,31 @@ import ./wiring { Wiring }
 // A store whose checkout lists no devices is `unknown`, and never counts as meeting the target.
 pub type Verdict = misses | unknown | meets
 
-pub fn forecast(wiring: Wiring) -> Outage { Outage.of(Circuit.of(wiring)) }
+pub fn forecast(wiring: Wiring) -> Outage {
+  claim result.circuit.is_of(wiring)
+
+  // A device runs until both of the cords that were recorded for it are dead.
+  claim every load in result.circuit.loads {
+    every phase in result.phases {
+      if has_live_cord(wiring, load.device, phase.working) {
+        phase.end <= result.stop_of(load)
+      } else {
+        result.stop_of(load) <= phase.start
+      }
+    }
+  }
+
+  outage = Outage.of(Circuit.of(wiring))
+  prove every load in outage.circuit.loads {
+    every phase in outage.phases {
+      load.is_running(phase.working) == has_live_cord(wiring, load.device, phase.working)
+    }
+  } by {
+    runs_on_its_recorded_cords(wiring, load, phase.working)
+  }
+
+  outage
+}
 
 // When a service with these needs stops. It's none if the service needs no device.
 pub fn service_stop(outage: Outage, needs: [Id]) -> Seconds? {

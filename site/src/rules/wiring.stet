@@ -64,9 +64,18 @@ pub fn Wiring.occupant(self, outlet: Outlet) -> Plug? {
 // belongs to a wall socket, or to something that isn't plugged in.
 pub fn Wiring.upstream(self, outlet: Outlet) -> List<Outlet> {
   claim @is_upstream(outlet, result)
+  claim every other: List<Outlet> {
+    if @is_upstream(outlet, other) { other == result }
+  }
 
   var path: List<Outlet> = [outlet]
   while @plugs.get(Plug { item: path[path.size - 1].item }) is some(next) { path.push(next) }
+  prove every other: List<Outlet> {
+    if @is_upstream(outlet, other) { other == path }
+  } by {
+    has_one_path(self, outlet, other, path)
+  }
+
   path
 }
 
@@ -78,7 +87,21 @@ pub spec fn Wiring.is_upstream(self, outlet: Outlet, path: [Outlet]) -> Bool {
     and every i in 1..path.size { @plugs.get(Plug { item: path[i - 1].item }) == path[i] }
 }
 
+proof fn has_one_path(wiring: Wiring, outlet: Outlet, one: [Outlet], other: [Outlet]) {
+  require wiring.is_upstream(outlet, one) and wiring.is_upstream(outlet, other)
+  claim one == other
+
+  prove every i in 0..min(one.size, other.size) { one[i] == other[i] }
+}
+
+// The recorded cords lead from this outlet, through the others on the path, to a wall socket.
+pub spec fn Wiring.is_path_to_wall(self, outlet: Outlet, path: [Outlet]) -> Bool {
+  @is_upstream(outlet, path) and @items.get(path[path.size - 1].item)?.kind is some(:wall(_))
+}
+
 pub fn Wiring.reaches_wall(self, outlet: Outlet) -> Bool {
+  claim result == any path: List<Outlet> { @is_path_to_wall(outlet, path) }
+
   @upstream(outlet).any(step => @items.get(step.item)?.kind is some(:wall(_)))
 }
 
