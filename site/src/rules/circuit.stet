@@ -118,9 +118,16 @@ pub fn is_backed(wiring: Wiring, outlet: Outlet) -> Bool {
 // The battery that's powering a route, given those that are still working.
 pub fn source(route: [Id], working: [Id]) -> Id? {
   claim (result is none) == every battery in route { not working.has(battery) }
-  claim if result is some(battery) { route.has(battery) and working.has(battery) }
+  claim every battery: Id { (result == battery) == is_source(route, working, battery) }
 
   try route.first_where(battery => working.has(battery))
+}
+
+// The battery is working, and none that's nearer the wall on this route is.
+spec fn is_source(route: [Id], working: [Id], battery: Id) -> Bool {
+  working.has(battery) and any at in 0..route.size {
+    route[at] == battery and every nearer in 0..at { not working.has(route[nearer]) }
+  }
 }
 
 pub fn Load.is_running(self, working: [Id]) -> Bool {
@@ -189,6 +196,9 @@ pub fn Load.draws(self, working: [Id]) -> List<Draw> {
   // A load is never counted twice, and none of it is lost.
   claim result.sum(draw => draw.watts) == if @is_running(working) { @watts } else { 0 }
   claim every draw in result { draw.watts >= 0 and working.has(draw.battery) }
+  claim every battery: Id {
+    watts_drawn(result, battery) == share(self, working, battery)
+  }
 
   half = @watts / 2
   match (source(@route_a, working), source(@route_b, working)) {
@@ -197,6 +207,20 @@ pub fn Load.draws(self, working: [Id]) -> List<Draw> {
     (none, some(b)) => [@draw(:b, b, @watts)]
     (none, none) => []
   }
+}
+
+spec fn watts_drawn(draws: [Draw], battery: Id) -> Int {
+  draws.sum(draw => if draw.battery == battery { draw.watts } else { 0 })
+}
+
+// What a battery gives to one device.
+spec fn share(load: Load, working: [Id], battery: Id) -> Int {
+  is_split = (any id in load.route_a { working.has(id) })
+    and any id in load.route_b { working.has(id) }
+  by_a = if is_split { (load.watts + 1) / 2 } else { load.watts }
+  by_b = if is_split { load.watts / 2 } else { load.watts }
+  (if is_source(load.route_a, working, battery) { by_a } else { 0 })
+    + if is_source(load.route_b, working, battery) { by_b } else { 0 }
 }
 
 fn Load.draw(self, cord: Cord, battery: Id, watts: Int) -> Draw {
@@ -208,15 +232,43 @@ pub fn battery_loads(loads: [Load], working: [Id]) -> Map<Id, Int> {
   // Between them, the batteries give just what the running devices use.
   claim result.values().sum() == watts_in_use(loads, working)
   claim every battery, watts in result { watts > 0 and working.has(battery) }
+  claim is_shared_out(loads, working, result) and drains_only_behind_cords(loads, working, result)
 
   var totals = Map<Id, Int>()
-  for load in loads {
-    for draw in load.draws(working) {
+  for at, load in loads {
+    invariant is_shared_out(loads[..at], working, totals)
+    invariant drains_only_behind_cords(loads, working, totals)
+
+    spec before = totals
+    draws = load.draws(working)
+    for done, draw in draws {
+      invariant every battery: Id {
+        (totals.get(battery) else 0)
+          == (before.get(battery) else 0) + watts_drawn(draws[..done], battery)
+      }
+
+      invariant drains_only_behind_cords(loads, working, totals)
+
       if draw.watts > 0 { totals.get_or_insert(draw.battery, 0) += draw.watts }
     }
   }
 
   totals
+}
+
+// Each battery gives its share of each device's load, and nothing else.
+pub spec fn is_shared_out(loads: [Load], working: [Id], watts: Map<Id, Int>) -> Bool {
+  every battery: Id {
+    (watts.get(battery) else 0) == loads.sum(load => share(load, working, battery))
+  }
+}
+
+// No battery is drained unless it's working, and is behind a device's cord.
+pub spec fn drains_only_behind_cords(loads: [Load], working: [Id], watts: Map<Id, Int>) -> Bool {
+  every battery, _ in watts {
+    working.has(battery)
+      and any load in loads { load.route_a.has(battery) or load.route_b.has(battery) }
+  }
 }
 
 pub spec fn watts_in_use(loads: [Load], working: [Id]) -> Int {

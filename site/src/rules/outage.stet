@@ -1,5 +1,7 @@
 // Follows a power cut from its first second until nothing is left running.
-import ./circuit { Circuit, Load, battery_loads, watts_in_use }
+import ./circuit {
+  Circuit, Load, battery_loads, drains_only_behind_cords, is_shared_out, watts_in_use,
+}
 import ./equipment { Battery, Id }
 
 // Time since the power failed.
@@ -19,6 +21,8 @@ pub type Outage { pub readonly circuit: Circuit, pub readonly phases: List<Phase
   claim is_in_order(@phases)
   // No load is ever counted twice, or left out.
   claim every phase in @phases { counts_each_load_once(@circuit, phase) }
+  // Each load falls on the batteries that are behind it.
+  claim every phase in @phases { loads_the_right_batteries(@circuit, phase) }
   // No battery gives more power than it's rated for, or more energy than it holds.
   claim every phase in @phases { keeps_to_ratings(@circuit, phase) }
   claim is_within_capacity(@circuit, @phases)
@@ -37,6 +41,11 @@ spec fn is_in_order(phases: [Phase]) -> Bool {
 
 spec fn counts_each_load_once(circuit: Circuit, phase: Phase) -> Bool {
   phase.watts.values().sum() == watts_in_use(circuit.loads, phase.working)
+}
+
+spec fn loads_the_right_batteries(circuit: Circuit, phase: Phase) -> Bool {
+  is_shared_out(circuit.loads, phase.working, phase.watts)
+    and drains_only_behind_cords(circuit.loads, phase.working, phase.watts)
 }
 
 spec fn is_within_capacity(circuit: Circuit, phases: [Phase]) -> Bool {
@@ -94,6 +103,7 @@ fn next_phase(circuit: Circuit, past: [Phase], working: [Id], now: Seconds) -> P
     now == phase.start <= phase.end
       and phase.working == working
       and counts_each_load_once(circuit, phase)
+      and loads_the_right_batteries(circuit, phase)
       and keeps_to_ratings(circuit, phase)
       and is_within_capacity(circuit, past + [phase])
   }
