@@ -8,6 +8,7 @@ import ./wiring { Wiring }
 pub type Verdict = misses | unknown | meets
 
 pub fn forecast(wiring: Wiring) -> Outage {
+  claim terminates
   claim result.circuit.is_of(wiring)
 
   // A device runs until both of the cords that were recorded for it are dead.

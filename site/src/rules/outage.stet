@@ -62,15 +62,24 @@ spec fn keeps_to_ratings(circuit: Circuit, phase: Phase) -> Bool {
   }
 }
 
-// The phase takes up where the past left off, and loses only batteries that can't last another
-// second.
+// The phase takes up where the past left off, and loses just the batteries that can't last another
+// second. There's at least one.
 spec fn follows_on(circuit: Circuit, past: [Phase], phase: Phase) -> Bool {
   phase.start == (past.last()?.end else 0)
     and phase.working == survivors(circuit, past)
-    and every id in phase.failing {
-      phase.watts.get(id) is some(watts)
-        and not can_carry(circuit, past, id, watts, phase.end - phase.start + 1)
-    }
+    and are_spent(circuit, past, phase.watts, phase.end - phase.start, phase.failing)
+}
+
+spec fn are_spent(
+  circuit: Circuit,
+  past: [Phase],
+  watts: Map<Id, Int>,
+  seconds: Int,
+  gone: [Id],
+) -> Bool {
+  not gone.is_empty() and (every id in gone { watts.has(id) }) and every id, load in watts {
+    gone.has(id) != can_carry(circuit, past, id, load, seconds + 1)
+  }
 }
 
 spec fn survivors(circuit: Circuit, past: [Phase]) -> [Id] {
@@ -80,9 +89,12 @@ spec fn survivors(circuit: Circuit, past: [Phase]) -> [Id] {
 
 pub fn Outage.of(circuit: Circuit) -> Outage {
   claim identical(result.circuit, circuit)
+  claim terminates
 
   var phases = List<Phase>(), working = circuit.batteries.keys(), now = 0
   loop {
+    decreases working.size
+
     phase = next_phase(circuit, phases, working, now) else break
     working.retain(id => not phase.failing.has(id))
     now = phase.end
@@ -98,6 +110,10 @@ fn next_phase(circuit: Circuit, past: [Phase], working: [Id], now: Seconds) -> P
   proved require every id in working { circuit.batteries.has(id) }
   proved require now == (past.last()?.end else 0) and working == survivors(circuit, past)
   claim if result is some(phase) { follows_on(circuit, past, phase) }
+  claim if result is some(phase) {
+    any id in working { phase.failing.has(id) }
+  }
+
   claim if result is none { watts_in_use(circuit.loads, working) == 0 }
   claim if result is some(phase) {
     now == phase.start <= phase.end
@@ -122,11 +138,7 @@ fn first_to_fail(circuit: Circuit, past: [Phase], watts: Map<Id, Int>) -> (Secon
     seconds >= 0 and every id, load in watts { can_carry(circuit, past, id, load, seconds) }
   }
 
-  claim if result is some((seconds, gone)) {
-    every id in gone {
-      watts.get(id) is some(load) and not can_carry(circuit, past, id, load, seconds + 1)
-    }
-  }
+  claim if result is some((seconds, gone)) { are_spent(circuit, past, watts, seconds, gone) }
 
   var shortest = Int.max_value(), failing = List<Id>()
   for id, load in watts {
@@ -134,6 +146,13 @@ fn first_to_fail(circuit: Circuit, past: [Phase], watts: Map<Id, Int>) -> (Secon
 
     invariant every done, its_load in watts {
       _rest.has(done) or can_carry(circuit, past, done, its_load, shortest)
+    }
+
+    invariant every id_gone in failing { watts.has(id_gone) and not _rest.has(id_gone) }
+    invariant not failing.is_empty()
+      or (shortest == Int.max_value() and every left, _ in watts { _rest.has(left) })
+    invariant every done, its_load in watts {
+      _rest.has(done) or failing.has(done) != can_carry(circuit, past, done, its_load, shortest + 1)
     }
 
     seconds = runtime(circuit.batteries[id], joules_used(past, id), load)

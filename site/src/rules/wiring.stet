@@ -63,13 +63,22 @@ pub fn Wiring.occupant(self, outlet: Outlet) -> Plug? {
 // The outlets that power passes through on its way to this one, starting with this one. The last
 // belongs to a wall socket, or to something that isn't plugged in.
 pub fn Wiring.upstream(self, outlet: Outlet) -> List<Outlet> {
+  claim terminates
   claim @is_upstream(outlet, result)
   claim every other: List<Outlet> {
     if @is_upstream(outlet, other) { other == result }
   }
 
   var path: List<Outlet> = [outlet]
-  while @plugs.get(Plug { item: path[path.size - 1].item }) is some(next) { path.push(next) }
+  while @plugs.get(Plug { item: path[path.size - 1].item }) is some(next) {
+    invariant path.size >= 1 and path[0] == outlet and is_joined(@plugs, path)
+    invariant path.size <= @items.size + 1
+    decreases @items.size + 1 - path.size
+
+    path.push(next)
+    proof visits_each_item_once(self, path)
+  }
+
   prove every other: List<Outlet> {
     if @is_upstream(outlet, other) { other == path }
   } by {
@@ -84,7 +93,39 @@ pub spec fn Wiring.is_upstream(self, outlet: Outlet, path: [Outlet]) -> Bool {
   path.size >= 1
     and path[0] == outlet
     and not @plugs.has(Plug { item: path[path.size - 1].item })
-    and every i in 1..path.size { @plugs.get(Plug { item: path[i - 1].item }) == path[i] }
+    and is_joined(@plugs, path)
+}
+
+spec fn is_joined(plugs: Map<Plug, Outlet>, path: [Outlet]) -> Bool {
+  every i in 1..path.size { plugs.get(Plug { item: path[i - 1].item }) == path[i] }
+}
+
+// If an item came twice, the steps in between would be a loop.
+proof fn visits_each_item_once(wiring: Wiring, path: [Outlet]) {
+  require is_joined(wiring.plugs, path) and path.size >= 2
+  claim path.size <= wiring.items.size
+
+  prove every j in 0..path.size {
+    every i in 0..j { path[i].item != path[j].item }
+  } by {
+    never_returns(wiring, path, i, j)
+  }
+
+  prove every step in path { wiring.items.has(step.item) }
+
+  pigeonhole(path, step => step.item, wiring.items.keys())
+}
+
+proof fn never_returns(wiring: Wiring, path: [Outlet], from: Int, to: Int) {
+  require is_joined(wiring.plugs, path) and 0 <= from < to < path.size
+  claim path[from].item != path[to].item
+
+  group = path[from..to].map(step => step.item)
+  if path[from].item == path[to].item {
+    prove every i in from..=to { group.has(path[i].item) }
+    prove every i in from..to { leads_into(wiring.plugs, Plug { item: path[i].item }, group) }
+    prove is_loop(wiring.plugs, group)
+  }
 }
 
 proof fn has_one_path(wiring: Wiring, outlet: Outlet, one: [Outlet], other: [Outlet]) {
@@ -143,6 +184,8 @@ pub fn Wiring.connect(edit self, plug: Plug, outlet: Outlet) {
   if @objection(plug, outlet) is some(refusal) { fail refusal }
   spec before = @plugs
   spec path = @upstream(outlet)
+  prove every step in path { is_outlet_of(@items, step) }
+  prove every step in path { not before.has(Plug { item: step.item, cord: :b }) }
   @plugs[plug] = outlet
   prove every group: List<Id> { not is_loop(@plugs, group) } by {
     stays_loop_free(before, @plugs, plug, path, group)
@@ -165,7 +208,7 @@ proof fn stays_loop_free(
     step.item != plug.item and not before.has(Plug { item: step.item, cord: :b })
   }
 
-  require every i in 1..path.size { before.get(Plug { item: path[i - 1].item }) == path[i] }
+  require is_joined(before, path)
   require not before.has(Plug { item: path[path.size - 1].item })
   claim not is_loop(after, group)
 
