@@ -1,10 +1,10 @@
 // Finds the single plug moves that would keep checkout going for longer. Each one is tried on a
 // copy of the wiring, so what it promises is what the forecast will say once it's made.
-import ./circuit { Route, is_backed, is_on_mains, route_of, route_to }
+import ./circuit { Route, is_backed, is_on_mains, is_wired_to_wall, route_of, route_to }
 import ./equipment { Id, Outlet, Plug }
 import ./forecast { forecast, service_stop, stopping_before }
 import ./outage { Outage, Seconds }
-import ./store { Store }
+import ./store { Service, Store }
 import ./wiring { Wiring }
 
 // A smaller gain isn't worth a visit, unless it reaches the target.
@@ -26,42 +26,133 @@ pub data Move {
 }
 
 // How things stand before any move. A needed device is weak if it stops before `bar`.
-data Baseline { outage: Outage, checkout: Seconds, bar: Seconds, weak_count: Int, chained: Int }
+data Baseline {
+  target: Seconds,
+  outage: Outage,
+  checkout: Seconds,
+  bar: Seconds,
+  weak_count: Int,
+  chained: Int,
+}
 
 // The best outlet for each plug that's worth moving, with the most useful move first.
 pub fn suggest(store: Store, target: Seconds) -> List<Move> {
-  claim every move in result { keeps_its_promise(store, move) }
+  claim every move in result { keeps_its_promise(store, target, move) }
 
   baseline = baseline_of(store, target) else return []
   destinations = free_outlets_by_route(store.wiring)
   var moves = List<Move>()
   for plug in store.wiring.all_plugs() {
+    invariant every move in moves { keeps_its_promise(store, target, move) }
+
     options = outlets_to_try(store.wiring, plug, destinations)
       .filter_map(outlet => try_move(store, baseline, plug, outlet))
+    prove every move in options { keeps_its_promise(store, target, move) }
     if options.min_by(move => rank(move, target)) is some(best) { moves.push(best) }
   }
 
   moves.sorted_by(move => rank(move, target))
 }
 
-// The move can be made, checkout then stops just when it says, and that's no sooner than now. Nor
-// does it get there by leaving something without mains power.
-spec fn keeps_its_promise(store: Store, move: Move) -> Bool {
-  needs = store.services[0].needs
-  moved(store.wiring, move.plug, move.to) is some(after)
-    and is_on_mains(after, move.plug)
-    and service_stop(forecast(after), needs) == move.checkout
-    and service_stop(forecast(store.wiring), needs) is some(now)
+// The move can be made, and leaves its plug on mains power. All that it says of what would follow
+// is what the forecast then says.
+spec fn keeps_its_promise(store: Store, target: Seconds, move: Move) -> Bool {
+  after = moved(store.wiring, move.plug, move.to) else return false
+  is_wired_to_wall(after, move.plug)
+    and move.is_nearby == stays_on_its_socket(store.wiring, move.plug, move.to)
+    and helps_as_it_says(
+      store.services[0].needs,
+      target,
+      forecast(store.wiring),
+      forecast(after),
+      move,
+    )
+    and are_the_losses(store.services, forecast(store.wiring), forecast(after), move.losses)
+}
+
+spec fn helps_as_it_says(
+  needs: [Id],
+  target: Seconds,
+  before: Outage,
+  after: Outage,
+  move: Move,
+) -> Bool {
+  now = service_stop(before, needs) else return false
+  service_stop(after, needs) == move.checkout
     and move.checkout >= now
+    and move.still_weak == weak_devices(after, needs, now, target)
+    and move.still_weak.size < weak_devices(before, needs, now, target).size
+    // A move that isn't offered as a first step is worth making by itself.
+    and move.still_weak.is_empty() == is_worth_a_visit(now, move.checkout, target)
+}
+
+// It gains a minute, or reaches a target that was being missed.
+spec fn is_worth_a_visit(now: Seconds, later: Seconds, target: Seconds) -> Bool {
+  later >= now + 60 or now < target <= later
+}
+
+// The needed devices that stop too soon for checkout to make such a gain.
+spec fn weak_devices(outage: Outage, needs: [Id], now: Seconds, target: Seconds) -> [Id] {
+  outage.circuit.loads
+    .filter(
+      load => needs.has(load.device) and not is_worth_a_visit(now, outage.stop_of(load), target)
+    )
+    .map(load => load.device)
+}
+
+// Every service that would stop sooner is listed with its new time, and no other is.
+spec fn are_the_losses(services: [Service], before: Outage, after: Outage, listed: [Loss]) -> Bool {
+  (every service in services {
+    if stops_sooner(service, before, after) {
+      any loss in listed { is_loss_of(service, after, loss) }
+    }
+  })
+    and every loss in listed {
+      any service in services {
+        stops_sooner(service, before, after) and is_loss_of(service, after, loss)
+      }
+    }
+}
+
+spec fn stops_sooner(service: Service, before: Outage, after: Outage) -> Bool {
+  service_stop(before, service.needs) is some(was)
+    and service_stop(after, service.needs) is some(stop)
+    and stop < was
+}
+
+spec fn is_loss_of(service: Service, after: Outage, loss: Loss) -> Bool {
+  loss.service == service.name and service_stop(after, service.needs) == loss.stop
+}
+
+// The cords from the plug's outlet and from the new one end at the same item. That's no worry for a
+// plug that isn't in any outlet.
+spec fn stays_on_its_socket(wiring: Wiring, plug: Plug, to: Outlet) -> Bool {
+  from = wiring.plugs.get(plug) else return true
+  any one: List<Outlet> {
+    wiring.is_upstream(from, one) and any other: List<Outlet> {
+      wiring.is_upstream(to, other) and one.last()?.item == other.last()?.item
+    }
+  }
 }
 
 pub fn moved(wiring: Wiring, plug: Plug, to: Outlet) -> Wiring? {
+  claim (result is none) == (wiring.objection(plug, to) is not none)
+
+  // Just that plug moves.
+  claim if result is some(after) {
+    after.plugs.get(plug) == to and after.changes_only_plug(wiring, plug)
+  }
+
   var after = copy wiring
   after.connect(plug, to) catch _ { return none }
   after
 }
 
 fn baseline_of(store: Store, target: Seconds) -> Baseline? {
+  claim if result is some(baseline) {
+    baseline.target == target and is_baseline_of(store, baseline)
+  }
+
   needs = store.checkout().needs
   outage = forecast(store.wiring)
   checkout = try service_stop(outage, needs)
@@ -72,7 +163,20 @@ fn baseline_of(store: Store, target: Seconds) -> Baseline? {
   }
 
   weak_count = stopping_before(outage, needs, bar).size
-  Baseline { outage, checkout, bar, weak_count, chained: chained_count(store.wiring) }
+  Baseline { target, outage, checkout, bar, weak_count, chained: chained_count(store.wiring) }
+}
+
+spec fn is_baseline_of(store: Store, baseline: Baseline) -> Bool {
+  needs = store.services[0].needs
+  identical(baseline.outage, forecast(store.wiring))
+    and service_stop(baseline.outage, needs) == baseline.checkout
+    and is_bar(baseline.checkout, baseline.target, baseline.bar)
+    and baseline.weak_count
+      == weak_devices(baseline.outage, needs, baseline.checkout, baseline.target).size
+}
+
+spec fn is_bar(now: Seconds, target: Seconds, bar: Seconds) -> Bool {
+  every later: Seconds { is_worth_a_visit(now, later, target) == (later >= bar) }
 }
 
 // Outlets with the same batteries behind them behave alike, so only one of each sort needs trying.
@@ -98,17 +202,24 @@ fn outlets_to_try(
 }
 
 fn is_nearby(wiring: Wiring, plug: Plug, to: Outlet) -> Bool {
+  claim result == stays_on_its_socket(wiring, plug, to)
+
   from = wiring.plugs.get(plug) else return true
   wiring.upstream(from).last()?.item == wiring.upstream(to).last()?.item
 }
 
 // This is none unless the move helps.
 fn try_move(store: Store, baseline: Baseline, plug: Plug, to: Outlet) -> Move? {
+  proved require is_baseline_of(store, baseline)
+  claim if result is some(move) { keeps_its_promise(store, baseline.target, move) }
+
   needs = store.checkout().needs
   after = try moved(store.wiring, plug, to)
   outage = forecast(after)
   checkout = try service_stop(outage, needs)
   still_weak = stopping_before(outage, needs, baseline.bar).map(load => load.device)
+  prove still_weak == weak_devices(outage, needs, baseline.checkout, baseline.target)
+  prove still_weak.is_empty() == (checkout >= baseline.bar)
   if checkout < baseline.checkout or still_weak.size >= baseline.weak_count { return none }
   if not is_on_mains(after, plug) or chained_count(after) > baseline.chained { return none }
   Move {
@@ -129,6 +240,8 @@ fn chained_count(wiring: Wiring) -> Int {
 }
 
 fn losses(store: Store, before: Outage, after: Outage) -> List<Loss> {
+  claim are_the_losses(store.services, before, after, result)
+
   store.services.filter_map(service => {
     stop = try service_stop(after, service.needs)
     if stop >= try service_stop(before, service.needs) { return none }
