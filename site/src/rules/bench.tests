@@ -65,7 +65,8 @@ pub fn device(
   id
 }
 
-// A small tangle, with chains, loose plugs and overloads, whose batteries are soon empty.
+// A small tangle, with up to three wall sockets, chains, loose plugs and overloads. Its batteries
+// are soon empty.
 pub fn random_wiring(seed: u32) -> Wiring {
   var rng = random.new(seed), wiring = new()
   for _ in 0..1 + rng.below(4) {
@@ -81,6 +82,7 @@ pub fn random_wiring(seed: u32) -> Wiring {
   }
 
   for _ in 0..rng.below(3) { _ = add(edit wiring, :strip(3)) }
+  for _ in 0..rng.below(3) { _ = add(edit wiring, :wall(2)) }
   for _ in 0..1 + rng.below(6) {
     (watts, has_two_cords) = (10 + rng.below(80), rng.below(2) == 0)
     _ = add(edit wiring, :device(Device { watts, has_two_cords }))

@@ -1,0 +1,141 @@
+// The suggestions are compared with a model that tries every plug in every outlet. It takes its
+// times from the forecast, and shares nothing with the search.
+import random
+import ./bench
+import ./equipment { Id, Outlet, Plug }
+import ./forecast { forecast }
+import ./moves { suggest }
+import ./outage { Seconds }
+import ./store { Service, Store }
+import ./wiring { Wiring }
+
+// One allowed move, and when each device would then stop.
+data Trial { plug: Plug, to: Outlet, stops: Map<Id, Seconds>, is_nearby: Bool }
+
+// What a technician weighs in choosing a move.
+data Merits { checkout: Seconds, weak: Int, sacrificed: Int, is_nearby: Bool }
+
+fn stops_of(wiring: Wiring) -> Map<Id, Seconds> {
+  outage = forecast(wiring)
+  Map.of(outage.circuit.loads, load => (load.device, outage.stop_of(load)))
+}
+
+fn lasts(stops: Map<Id, Seconds>, service: Service) -> Seconds {
+  service.needs.map(id => stops[id]).min() else panic("each service here needs a device")
+}
+
+fn first_supply(wiring: Wiring, id: Id) -> Id {
+  first_supply(wiring, wiring.plugs.get(Plug { item: id })?.item else return id)
+}
+
+fn is_charging(wiring: Wiring, id: Id) -> Bool {
+  wiring.items[first_supply(wiring, id)].kind is :wall(_)
+}
+
+fn is_behind_a_battery(wiring: Wiring, id: Id) -> Bool {
+  outlet = wiring.plugs.get(Plug { item: id }) else return false
+  (wiring.items[outlet.item].kind is :battery(_) and outlet.bank == :main)
+    or is_behind_a_battery(wiring, outlet.item)
+}
+
+fn chained(wiring: Wiring) -> Int {
+  wiring.items.count(
+    (id, item) => item.kind is :battery(_)
+      and is_charging(wiring, id)
+      and is_behind_a_battery(wiring, id)
+  )
+}
+
+fn all_trials(wiring: Wiring) -> List<Trial> {
+  var trials = List<Trial>()
+  for plug in wiring.all_plugs() {
+    socket = wiring.plugs.get(plug).map(from => first_supply(wiring, from.item))
+    for to in wiring.all_outlets() {
+      var after = copy wiring
+      after.connect(plug, to) catch _ { continue }
+      if not is_charging(after, to.item) or chained(after) > chained(wiring) { continue }
+      is_nearby = socket is none or socket == first_supply(wiring, to.item)
+      trials.push(Trial { plug, to, stops: stops_of(after), is_nearby })
+    }
+  }
+
+  trials
+}
+
+// This is none for a move that doesn't help.
+fn merits_of(store: Store, present: Map<Id, Seconds>, trial: Trial, target: Seconds) -> Merits? {
+  (now, checkout) = (lasts(present, store.checkout()), lasts(trial.stops, store.checkout()))
+  weak = count_weak(store, trial.stops, now, target)
+  if checkout < now or weak >= count_weak(store, present, now, target) { return none }
+  sacrificed = store.services.count(
+    service => lasts(trial.stops, service) < min(lasts(present, service), target)
+  )
+  Merits { checkout, weak, sacrificed, is_nearby: trial.is_nearby }
+}
+
+fn count_weak(store: Store, stops: Map<Id, Seconds>, now: Seconds, target: Seconds) -> Int {
+  store.checkout().needs.count(id => stops[id] - now < 60 and not (now < target <= stops[id]))
+}
+
+fn is_better(a: Merits, b: Merits, target: Seconds) -> Bool {
+  both_meet = a.checkout >= target and b.checkout >= target
+  if a.checkout != b.checkout and not both_meet { return a.checkout > b.checkout }
+  if a.weak != b.weak { return a.weak < b.weak }
+  if a.sacrificed != b.sacrificed { return a.sacrificed < b.sacrificed }
+  if a.is_nearby != b.is_nearby { return a.is_nearby }
+  a.checkout > b.checkout
+}
+
+// Checkout and two other services each need up to three devices.
+fn random_store(seed: u32) -> Store {
+  wiring = bench.random_wiring(seed)
+  var rng = random.new(seed), devices = stops_of(wiring).keys(), store = bench.store_of(wiring, [])
+  for name in ["Cards", "Phones"] { store.add_service(Service { name }) }
+  for name in ["Checkout", "Cards", "Phones"] {
+    rng.shuffle(edit devices)
+    store.set_needs(name, devices.first_items(1 + rng.below(3)))
+  }
+
+  store
+}
+
+// These are just at and just past each time that a move gives, and out of every move's reach.
+fn telling_targets(store: Store, trials: [Trial]) -> Set<Seconds> {
+  reached = trials.map(trial => lasts(trial.stops, store.checkout()))
+  Set.of(reached.flat_map(stop => [max(stop, 1), stop + 1]) + [86_400])
+}
+
+test "each plug that can help is offered its best outlet, with the best move first" (seed: u32) {
+  store = random_store(seed)
+  (present, trials) = (stops_of(store.wiring), all_trials(store.wiring))
+  for target in telling_targets(store, trials) {
+    helpful = trials.filter_map(
+      trial => (trial.plug, trial.to, try merits_of(store, present, trial, target))
+    )
+    offered = suggest(store, target).map(move => {
+      helpful.first_where(((plug, to, _)) => plug == move.plug and to == move.to)
+        else panic("a move was offered that isn't allowed, or doesn't help")
+    })
+
+    for (plug, _, merits) in helpful {
+      expect offered.count(move => move.0 == plug) == 1
+      expect not offered.any(move => move.0 == plug and is_better(merits, move.2, target))
+    }
+
+    for at in 1..offered.size {
+      expect not is_better(offered[at].2, offered[at - 1].2, target)
+    }
+  }
+}
+
+test "no suggestion takes mains power from anything" (seed: u32) {
+  store = random_store(seed)
+  for move in suggest(store, 300) {
+    var after = copy store.wiring
+    after.connect(move.plug, move.to)
+    for plug, outlet in store.wiring.plugs {
+      expect is_charging(after, after.plugs[plug].item)
+        or not is_charging(store.wiring, outlet.item)
+    }
+  }
+}
