@@ -107,11 +107,14 @@ pub fn route_of(wiring: Wiring, plug: Plug) -> Route {
 pub fn route_to(wiring: Wiring, outlet: Outlet) -> Route {
   claim is_route_to(wiring, outlet, result)
 
-  if not wiring.reaches_wall(outlet) { return [] }
+  if wiring.reaches_wall(outlet) { batteries_behind(wiring, outlet) } else { [] }
+}
+
+pub fn batteries_behind(wiring: Wiring, outlet: Outlet) -> Route {
   wiring.upstream(outlet).filter(step => is_backed(wiring, step)).map(step => step.item).reversed()
 }
 
-pub fn is_backed(wiring: Wiring, outlet: Outlet) -> Bool {
+fn is_backed(wiring: Wiring, outlet: Outlet) -> Bool {
   outlet.bank == :main and wiring.items.get(outlet.item)?.kind is some(:battery(_))
 }
 

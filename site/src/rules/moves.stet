@@ -1,7 +1,9 @@
 // Finds the single plug moves that would keep checkout going for longer. Each one is tried on a
 // copy of the wiring, so what it promises is what the forecast will say once it's made.
-import ./circuit { Route, is_backed, is_on_mains, is_wired_to_wall, route_of, route_to }
-import ./equipment { Id, Outlet, Plug }
+import ./circuit {
+  Circuit, Load, Route, batteries_behind, is_on_mains, is_wired_to_wall, route_of, route_to,
+}
+import ./equipment { Cord, Id, Outlet, Plug }
 import ./forecast { forecast, service_stop, stopping_before }
 import ./outage { Outage, Seconds }
 import ./store { Service, Store }
@@ -262,20 +264,31 @@ fn rank(move: Move, target: Seconds) -> (Int, Int, Int, Bool, Int) {
   )
 }
 
-// The devices that go dark while this plug is out, even though the mains are on.
+// The devices that go dark while this plug is out, even though the mains are on. For all that hangs
+// on the plug it's a small power cut, which a flat or overloaded battery doesn't ride out.
 pub fn interrupted_by(wiring: Wiring, plug: Plug) -> List<Id> {
   var pulled = copy wiring
   pulled.disconnect(plug)
-  wiring.items.filter_map((id, item) => {
-    plugs = item.kind.plugs(id)
-    goes_dark = item.kind is :device(_)
-      and plugs.any(own => is_on_mains(wiring, own))
-      and not plugs.any(own => has_power(pulled, own))
-    if goes_dark { id } else { none }
+  circuit = Circuit.of(wiring)
+  loads = circuit.loads.map(load => Load {
+    ..load,
+    route_a: stranded_route(pulled, Plug { item: load.device, cord: :a }),
+    route_b: stranded_route(pulled, Plug { item: load.device, cord: :b }),
   })
+
+  cut = Outage.of(Circuit { ..circuit, loads })
+  loads
+    .filter(load => cut.stop_of(load) == 0)
+    .map(load => load.device)
+    .filter(device => has_mains(wiring, device) and not has_mains(pulled, device))
 }
 
-fn has_power(wiring: Wiring, plug: Plug) -> Bool {
-  outlet = wiring.plugs.get(plug) else return false
-  wiring.reaches_wall(outlet) or wiring.upstream(outlet).any(step => is_backed(wiring, step))
+// The batteries behind a cord that doesn't reach a wall socket.
+fn stranded_route(wiring: Wiring, plug: Plug) -> Route {
+  outlet = wiring.plugs.get(plug) else return []
+  if wiring.reaches_wall(outlet) { [] } else { batteries_behind(wiring, outlet) }
+}
+
+fn has_mains(wiring: Wiring, device: Id) -> Bool {
+  Cord.all.any(cord => is_on_mains(wiring, Plug { item: device, cord }))
 }
