@@ -18,6 +18,26 @@ test "charge and load are right before, during and after a shift" {
     == Failure { battery: large, at: 4500, overload: none }
 }
 
+test "each device's stop is blamed on its own battery, and for the right reason" {
+  var wiring = bench.new()
+  at_rating = bench.battery(edit wiring, 100, rated_watts: 100)
+  roomy = bench.battery(edit wiring, 100)
+  too_small = bench.battery(edit wiring, 100, rated_watts: 99)
+  worn_out = bench.battery(edit wiring, 100, health: 0)
+  for battery in [at_rating, roomy, too_small, worn_out] {
+    _ = bench.device(edit wiring, 100, battery)
+  }
+
+  outage = forecast(wiring)
+  expect outage.circuit.loads.filter_map(load => last_failure(outage, load)) == [
+    Failure { battery: at_rating, at: 3600, overload: none },
+    Failure { battery: roomy, at: 3600, overload: none },
+    Failure { battery: too_small, at: 0, overload: 100 },
+    Failure { battery: worn_out, at: 0, overload: none },
+  ]
+  expect Snapshot.at(outage, 900).percent.values() == [75, 75, 100, 0]
+}
+
 test "a device is shown as on until just the time that it's said to stop" (seed: u32) {
   wiring = bench.random_wiring(seed)
   outage = forecast(wiring)

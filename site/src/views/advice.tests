@@ -1,4 +1,8 @@
+import json
 import test_tabs { BrowserTab, css, open_tab }
+import ../rules/bench
+import ../rules/register { Register, TargetMinutes }
+import ../rules/store { Service }
 
 with test_tabs
 
@@ -65,4 +69,47 @@ test "a double click records one move, and not the next that takes its place" {
   tab.double_click("Record: Move Rack strip to Rack UPS B outlet 2")
   tab.click("Undo")
   expect tab.is_disabled("Undo")
+}
+
+// The till is in one wall, and the battery in another. It has 100 Wh for 100 W, so with the till's
+// 100 W all three services would last for 30 minutes.
+fn open_shop(target_minutes: TargetMinutes) -> BrowserTab {
+  var wiring = bench.new()
+  battery = bench.battery(edit wiring, 100, feed: bench.add(edit wiring, :wall(1)))
+  till = bench.device(edit wiring, 100, bench.wall)
+  cameras = bench.device(edit wiring, 60, battery)
+  phones = bench.device(edit wiring, 40, battery)
+  var store = bench.store_of(wiring, [till])
+  store.add_service(Service { name: "Security", needs: [cameras] })
+  store.add_service(Service { name: "Phones", needs: [phones] })
+
+  tab = open_tab("/")
+  register = Register { target_minutes, stores: Map.of_pairs([(1, store)]) }
+  tab.store(:local, "register", json.encode(register))
+  tab.reload()
+  tab
+}
+
+const move_the_till = "Move Item 3 to Item 2 outlet 3"
+
+test "a move that just meets the target lists every caution, and raises no alarm" {
+  tab = open_shop(30)
+  expect tab.has_text(css("tbody"), "{move_the_till} → 30 min")
+  tab.click("Bench")
+  expect tab.texts(css(".outcome")) == ["Checkout: 0 min → 30 min"]
+  expect tab.texts(css(".cautions li")) == [
+    "Cuts Security to 30 min and Phones to 30 min.",
+    "Restarts Item 3.",
+    "It's on another wall socket, so check that the cord reaches.",
+  ]
+  expect tab.count(css(".outcome .success")) == 1 and tab.count(css(".cautions .warning")) == 0
+}
+
+test "a move that leaves other services short of the target warns of that" {
+  tab = open_shop(31)
+  expect tab.has_text(css("tbody"), "{move_the_till}, at a cost to Security and Phones → 30 min")
+  tab.click("Bench")
+  expect tab.texts(css(".outcome")) == ["Checkout: 0 min → 30 min, still short of the target"]
+  expect tab.texts(css(".cautions .warning")) == ["Cuts Security to 30 min and Phones to 30 min."]
+  expect tab.count(css(".outcome .success")) == 0
 }

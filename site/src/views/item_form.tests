@@ -62,6 +62,14 @@ test "a half-filled form says what's wrong, and Cancel leaves nothing behind" {
   expect tab.value("Power in watts") == "" and tab.stored(:local, "register") is none
 }
 
+test "an item can't be renamed to another's name" {
+  tab = open_tab("/stores/6")
+  tab.click("Edit Router")
+  tab.type("Name", "main till")
+  tab.click("Save")
+  expect tab.is_visible("This store already has something called main till.")
+}
+
 test "two cords can't share an outlet, and the refusal leaves them where they were" {
   tab = open_tab("/stores/6")
   tab.click("Edit Store server")

@@ -70,6 +70,18 @@ test "a store is renamed, deleted, and brought back by Undo" {
   expect tab.is_visible("Mill Street")
 }
 
+test "a store can't be renamed to another's name, but can respell its own" {
+  tab = open_tab("/stores/2")
+  tab.click("Store options")
+  tab.click("Rename store")
+  tab.type("Name", "riverside")
+  tab.click("Save")
+  expect tab.is_visible("There's already a store called riverside.")
+  tab.type("Name", "MILL LANE")
+  tab.click("Save")
+  expect tab.texts(css("h1")) == ["MILL LANE"]
+}
+
 test "a store that isn't assessed never counts as meeting the target" {
   tab = open_tab("/")
   tab.click("clear them and record your own")
