@@ -69,10 +69,18 @@ pub fn Kind.outlet_count(self, bank: Bank) -> Int {
 }
 
 pub fn Kind.plugs(self, item: Id) -> List<Plug> {
+  claim every plug: Plug {
+    result.has(plug) == (plug.item == item and @has_cord(plug.cord))
+  }
+
   Cord.all.filter(cord => @has_cord(cord)).map(cord => Plug { item, cord })
 }
 
 pub fn Kind.outlets(self, item: Id) -> List<Outlet> {
+  claim every outlet: Outlet {
+    result.has(outlet) == (outlet.item == item and 1 <= outlet.number <= @outlet_count(outlet.bank))
+  }
+
   Bank.all.flat_map(bank => List.filled_by(@outlet_count(bank), index => Outlet {
     item,
     number: index + 1,

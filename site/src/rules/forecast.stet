@@ -71,6 +71,17 @@ pub fn stopping_before(outage: Outage, needs: [Id], deadline: Seconds) -> List<L
 
 // The devices that bring a service down. There are several if they stop together.
 pub fn first_to_stop(outage: Outage, needs: [Id]) -> List<Load> {
+  // Just the needed devices that stop with the service are blamed.
+  claim every load in result {
+    needs.has(load.device) and service_stop(outage, needs) == outage.stop_of(load)
+  }
+
+  claim every load in outage.circuit.loads {
+    if needs.has(load.device) and service_stop(outage, needs) == outage.stop_of(load) {
+      result.has(load)
+    }
+  }
+
   stopping_before(outage, needs, (service_stop(outage, needs) else return []) + 1)
 }
 

@@ -40,10 +40,14 @@ fn is_outlet_of(items: Map<Id, Item>, outlet: Outlet) -> Bool {
 pub fn Wiring.new() -> Wiring { Wiring {} }
 
 pub fn Wiring.all_plugs(self) -> List<Plug> {
+  claim every plug: Plug { result.has(plug) == is_plug_of(@items, plug) }
+
   @items.map((id, item) => item.kind.plugs(id)).flatten()
 }
 
 pub fn Wiring.all_outlets(self) -> List<Outlet> {
+  claim every outlet: Outlet { result.has(outlet) == is_outlet_of(@items, outlet) }
+
   @items.map((id, item) => item.kind.outlets(id)).flatten()
 }
 
