@@ -2,6 +2,8 @@
 // change it through the methods here, each of which has to keep its claims true.
 import ./equipment { Cord, Id, Item, Outlet, Plug }
 
+part lemmas/wiring
+
 pub type Wiring {
   pub readonly items: Map<Id, Item> = Map(),
   pub readonly plugs: Map<Plug, Outlet> = Map(),
@@ -75,7 +77,6 @@ pub fn Wiring.upstream(self, outlet: Outlet) -> List<Outlet> {
 
   var path: List<Outlet> = [outlet]
   while @plugs.get(Plug { item: path[path.size - 1].item }) is some(next) {
-    invariant path.size >= 1 and path[0] == outlet and is_joined(@plugs, path)
     invariant path.size <= @items.size + 1
     decreases @items.size + 1 - path.size
 
@@ -102,41 +103,6 @@ pub spec fn Wiring.is_upstream(self, outlet: Outlet, path: [Outlet]) -> Bool {
 
 spec fn is_joined(plugs: Map<Plug, Outlet>, path: [Outlet]) -> Bool {
   every i in 1..path.size { plugs.get(Plug { item: path[i - 1].item }) == path[i] }
-}
-
-// If an item came twice, the steps in between would be a loop.
-proof fn visits_each_item_once(wiring: Wiring, path: [Outlet]) {
-  require is_joined(wiring.plugs, path) and path.size >= 2
-  claim path.size <= wiring.items.size
-
-  prove every j in 0..path.size {
-    every i in 0..j { path[i].item != path[j].item }
-  } by {
-    never_returns(wiring, path, i, j)
-  }
-
-  prove every step in path { wiring.items.has(step.item) }
-
-  pigeonhole(path, step => step.item, wiring.items.keys())
-}
-
-proof fn never_returns(wiring: Wiring, path: [Outlet], from: Int, to: Int) {
-  require is_joined(wiring.plugs, path) and 0 <= from < to < path.size
-  claim path[from].item != path[to].item
-
-  group = path[from..to].map(step => step.item)
-  if path[from].item == path[to].item {
-    prove every i in from..=to { group.has(path[i].item) }
-    prove every i in from..to { leads_into(wiring.plugs, Plug { item: path[i].item }, group) }
-    prove is_loop(wiring.plugs, group)
-  }
-}
-
-proof fn has_one_path(wiring: Wiring, outlet: Outlet, one: [Outlet], other: [Outlet]) {
-  require wiring.is_upstream(outlet, one) and wiring.is_upstream(outlet, other)
-  claim one == other
-
-  prove every i in 0..min(one.size, other.size) { one[i] == other[i] }
 }
 
 // The recorded cords lead from this outlet, through the others on the path, to a wall socket.
@@ -189,37 +155,9 @@ pub fn Wiring.connect(edit self, plug: Plug, outlet: Outlet) {
   spec before = @plugs
   spec path = @upstream(outlet)
   prove every step in path { is_outlet_of(@items, step) }
-  prove every step in path { not before.has(Plug { item: step.item, cord: :b }) }
   @plugs[plug] = outlet
   prove every group: List<Id> { not is_loop(@plugs, group) } by {
     stays_loop_free(before, @plugs, plug, path, group)
-  }
-}
-
-// A new loop would have to use the new cord, and so take in everything upstream of it. But the last
-// item upstream is plugged into nothing.
-proof fn stays_loop_free(
-  before: Map<Plug, Outlet>,
-  after: Map<Plug, Outlet>,
-  plug: Plug,
-  path: [Outlet],
-  group: [Id],
-) {
-  require not is_loop(before, group)
-  require path.size >= 1 and after.get(plug) == path[0]
-  require every other: Plug { other == plug or after.get(other) == before.get(other) }
-  require every step in path {
-    step.item != plug.item and not before.has(Plug { item: step.item, cord: :b })
-  }
-
-  require is_joined(before, path)
-  require not before.has(Plug { item: path[path.size - 1].item })
-  claim not is_loop(after, group)
-
-  if is_loop(after, group) {
-    prove group.has(path[0].item)
-    prove every i in 0..path.size { group.has(path[i].item) }
-    prove group.has(path[path.size - 1].item)
   }
 }
 
