@@ -24,28 +24,51 @@ browser.
 
 ## The rules
 
-**Proved**, in site/src/rules, for calls that return:
+**Proved**, for calls that return:
 
 - An outlet holds one plug, and power never loops back to its source. That's true of every store
-  that the page can hold, including one restored from a file.
-- A device runs for as long as a battery behind either of its cords is working, and no longer.
-- Each device has one load. At each stage of a cut, the batteries together give just what the
-  running devices use.
-- No battery gives more energy than it holds, or runs above its rating. One only goes when it can't
-  carry its load for another second.
-- A service stops when its first indispensable device does.
-- A suggested move can be made, and leaves its plug connected to a wall socket. Checkout then stops
-  just when the suggestion says, and no sooner than before.
+  that the page can hold, including one restored from a file. A plug is only refused if it or the
+  outlet doesn't exist, the outlet is taken, or the plug's own item feeds that outlet.
+- The forecast is of just the recorded devices, and the recorded batteries that reach a wall socket.
+  A device runs for as long as a battery behind either of its recorded cords is working, and no
+  longer.
+- Each device has one load. At each stage of a cut, a cord's part of it falls on the working battery
+  behind that cord that's nearest the wall. The batteries together give just what the running
+  devices use.
+- No battery gives more energy than it holds, or runs above its rating. One goes just when it can't
+  carry its load for another second. Working out a forecast never goes on forever.
+- A service stops when its first indispensable device does, and just the devices that stop then are
+  blamed.
+- A suggested move can be made, moves only its own plug, and leaves that connected to a wall socket.
+  Checkout then stops just when the suggestion says, and no sooner than before.
+- A suggestion gains a minute or reaches the target. Or else it's a first step, which leaves fewer
+  devices in the way of that, and lists just those. It also lists just the services that would stop
+  sooner, with their new times, and says rightly whether the plug stays on its wall socket.
+- Moving a plug, saving or removing an item, and changing a service leave the rest of a store alone.
+  A removed item takes with it only the cords to and from it, and its place in each service.
+- A new store or item gets a number that's free, whatever numbers a restored file had.
+- Restore never brings in two stores with the same name, or two items or two services of one store.
+
+Where the proofs stop: they're about the values in site/src/rules and site/src/item_draft.stet, and
+not about what a view passes to them or draws. The one on Restore is in site/src/app.stet, and trusts
+Stet's experimental model of a page. They don't rule out a panic, except in numbering a store or an
+item. Those on suggestions would hold if none were offered.
+
+**Checked at run time:** a backup, or the register saved in the browser, is rebuilt one plug at a
+time, and isn't loaded if a step is refused. A number's limits are checked as it's typed or read.
 
 **Only tested:**
 
-- Which batteries reach a wall socket, which stand behind a cord, and how a load is split between
-  two. The proofs above take those as given. Stopping times are compared, on random wirings, with a
-  separate model that steps through every second.
-- That a plug is accepted by any outlet that's free and makes no loop.
-- That the suggestions help, and don't miss a better move. They're compared with trying every plug
-  in every outlet. Their order and their cautions have example tests.
+- That no helpful move is missed, that each plug gets its best outlet, that the best move comes
+  first, and that none chains batteries or takes mains power from anything. On random stores, they're
+  compared with trying every plug in every outlet, at and just past each time that a move reaches.
+- Which devices a move would restart, by examples.
+- That a store reads back as it was saved, after random edits, and that Restore accepts a good file.
+- That the forms refuse a name that's taken, and that a refused form saves nothing.
 - All that the page shows and saves: the board, the timeline, the words, the forms, Undo and files.
+
+Stopping times are also compared, on random wirings, with a separate model that steps through every
+second.
 
 ## What it assumes
 
@@ -65,11 +88,19 @@ The brief leaves these open.
   stop together, saving one is offered as a first step. No move adds to the number of batteries that
   run from another. The register doesn't know how long a cord is, so it warns of a move to another
   wall socket.
+- Moves are ranked by how long checkout lasts, up to the target. Ties go to the one that leaves the
+  fewest devices in the way, then that cuts the fewest services to below the target, then that stays
+  on its wall socket, and then that lasts longest.
+- A move warns of each device that would go dark while the plug is out. A battery only prevents that
+  if it has charge, and is rated for all the load that could fall on it.
+- Names that differ only in case or in their outer spaces are the same. A register that a browser
+  saved with a repeated name still opens, but its backup is refused until one of them is renamed.
 
 ## The code
 
-site/src/rules has the rules, with no vars or views. site/src/saved.stet holds the register and its
-history, site/src/views draws it, and the files between them lay it out and put it into words.
+site/src/rules has the rules, with no vars or views, and their lemmas are in its lemmas folder.
+site/src/saved.stet holds the register and its history, site/src/views draws it, and the files
+between them lay it out and put it into words.
 
 It uses Stet's look, icons, data table, dialogs, toasts, tabs, menus, tooltips, shortcuts,
 MultiSelect, file button and undo. Three parts that might have fitted were left:
