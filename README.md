@@ -43,7 +43,7 @@ browser.
   Checkout then stops just when the suggestion says, and no sooner than before.
 - A suggestion gains a minute or reaches the target. Or else it's a first step, which leaves fewer
   devices in the way of that, and lists just those. It also lists just the services that would stop
-  sooner, with their new times, and says rightly whether the plug stays on its wall socket.
+  sooner, with their new times, and says rightly whether a plug that's in use changes wall socket.
 - Moving a plug, saving or removing an item, and changing a service leave the rest of a store alone.
   A removed item takes with it only the cords to and from it, and its place in each service.
 - A new store or item gets a number that's free, whatever numbers a restored file had.
