@@ -24,7 +24,10 @@ proof fn never_returns(wiring: Wiring, path: [Outlet], from: Int, to: Int) {
   if path[from].item == path[to].item {
     prove every i in from..=to { group.has(path[i].item) }
 
-    // A Wiring never has one.
+    // Each of these items is plugged into the next, and the last into the first.
+    prove every i in from..to { leads_into(wiring.plugs, Plug { item: path[i].item }, group) }
+
+    // That's a loop, which a Wiring never has.
     prove is_loop(wiring.plugs, group)
   }
 }
