@@ -2,7 +2,7 @@ part of wiring
 
 // If an item came twice, the steps in between would be a loop.
 proof fn visits_each_item_once(wiring: Wiring, path: [Outlet]) {
-  require is_joined(wiring.plugs, path) and path.size >= 2
+  require is_joined(wiring.plugs, path) and 2 <= path.size <= Size.max_items()
   claim path.size <= wiring.items.size
 
   prove every j in 0..path.size {
@@ -17,7 +17,7 @@ proof fn visits_each_item_once(wiring: Wiring, path: [Outlet]) {
 }
 
 proof fn never_returns(wiring: Wiring, path: [Outlet], from: Int, to: Int) {
-  require is_joined(wiring.plugs, path) and 0 <= from < to < path.size
+  require is_joined(wiring.plugs, path) and 0 <= from < to < path.size <= Size.max_items()
   claim path[from].item != path[to].item
 
   group = path[from..to].map(step => step.item)
