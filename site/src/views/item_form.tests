@@ -108,3 +108,12 @@ test "saving any item's form untouched changes nothing" {
 
   expect tab.count(css("dialog")) == 0 and tab.is_disabled("Undo")
 }
+
+test "a form that was left open doesn't take back a move that another tab recorded" {
+  (first, second) = (open_tab("/stores/1"), open_tab("/stores/1"))
+  first.click("Edit Network switch")
+  second.click("Record: Move Network switch to Rack UPS B outlet 3")
+  first.type("Name", "Core switch")
+  first.click("Save")
+  expect headline(second) == "Checkout keeps going for 48 min"
+}
