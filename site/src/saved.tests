@@ -1,0 +1,70 @@
+// Another tab may change the register while this one waits for an answer in a dialog.
+import json
+import random
+import test_tabs { BrowserTab, css, open_tab }
+import ./rules/equipment { Battery, Device, Item, Kind }
+
+with test_tabs
+
+fn saved_register(tab: BrowserTab) -> Register {
+  json.decode<Register>(tab.stored(:local, "register") else panic("nothing was saved"))
+}
+
+// This moves or pulls one of the item's plugs, or changes one of its figures.
+fn tamper(edit store: Store, id: Id, seed: u32) {
+  var rng = random.new(seed)
+  item = copy store.wiring.items[id]
+  plugs = item.kind.plugs(id)
+  if plugs.get(rng.below(plugs.size + 1)) is some(plug) {
+    outlets = store.wiring.all_outlets().filter(to => store.wiring.objection(plug, to) is none)
+    if rng.below(3) == 0 { return store.disconnect(plug) }
+    return store.connect(plug, outlets[rng.below(outlets.size)])
+  }
+
+  kind: Kind = match item.kind {
+    :wall(_) => :wall(8)
+    :strip(_) => :strip(8)
+    :battery(battery) => :battery(Battery { ..battery, health: 30 })
+    :device(device) => :device(Device { ..device, watts: 99 })
+  }
+
+  store.put_item(id, Item { ..item, kind })
+}
+
+test "saving a form erases nothing that another tab saved meanwhile" (seed: u32) {
+  var rng = random.new(seed), theirs = samples.sample_register()
+  opened = copy theirs.stores[6].wiring
+  ids = opened.items.keys()
+  edited = ids[rng.below(ids.size)]
+  tampered = if rng.below(3) > 0 { edited } else { ids[rng.below(ids.size)] }
+  tamper(edit theirs.stores[6], tampered, seed)
+
+  tab = open_tab("/stores/6?section=equipment")
+  tab.click("Edit {opened.items[edited].name}")
+  tab.store(:local, "register", json.encode(theirs))
+  tab.type("Name", "Renamed")
+  tab.click("Save")
+
+  // A form that stays open has saved nothing, and one that closes has saved just the name.
+  is_refused = tab.count(css("dialog")) == 1
+  expect not is_refused or tampered == edited
+  if not is_refused {
+    renamed = Item { ..theirs.stores[6].wiring.items[edited], name: "Renamed" }
+    theirs.stores[6].put_item(edited, renamed)
+  }
+
+  expect saved_register(tab) == theirs
+}
+
+test "a yes removes nothing that has taken the place of what was asked about" {
+  (clicks, answer, name) = each(
+    (["Store options", "Delete store"], "Delete", "Riverside"),
+    (["Equipment", "Remove Rack strip"], "Remove", "Rack strip"),
+  )
+  tab = open_tab("/stores/6")
+  for control in clicks[..] { tab.click(control) }
+  theirs = json.encode(samples.sample_register()).replace(name, "Something else")
+  tab.store(:local, "register", theirs)
+  tab.click(answer)
+  expect saved_register(tab) == json.decode<Register>(theirs)
+}
