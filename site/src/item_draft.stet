@@ -78,8 +78,33 @@ pub fn ItemDraft.item(self, name: Name) -> Item? {
   Item { name, kind }
 }
 
+// An open form. `item` is none for a new one, and `start` is what the form began with.
+pub data Editing { item: Id?, start: ItemDraft }
+
+// Another tab has changed the item since its form was opened.
+pub data Outdated {}
+
+// A form has every field of its item, so saving an outdated one would bring their old values back.
+pub fn Editing.save(self, edit store: Store, draft: ItemDraft, item: Item) {
+  // Whatever happened while the form was open, a plug only moves if its own field was changed.
+  claim every plug, outlet in (old store).wiring.plugs {
+    is_edited = @item == plug.item
+      and (draft.outlet_of(plug.cord) != @start.outlet_of(plug.cord)
+        or not item.kind.has_cord(plug.cord))
+    fails or is_edited or store.wiring.plugs.get(plug) == outlet
+  }
+
+  claim every other, was in (old store).wiring.items {
+    @item == other or store.wiring.items.get(other) == was
+  }
+
+  id = @item else return draft.apply(edit store, store.unused_id(), item)
+  if not store.wiring.items.has(id) or ItemDraft.of(store, id) != @start { fail Outdated {} }
+  draft.apply(edit store, id, item)
+}
+
 // Records the item, with its cords where the form has them.
-pub fn ItemDraft.apply(self, edit store: Store, id: Id, item: Item) {
+fn ItemDraft.apply(self, edit store: Store, id: Id, item: Item) {
   claim if succeeds {
     store.wiring.items.get(id) == item and every cord: Cord {
       store.wiring.plugs.get(Plug { item: id, cord })

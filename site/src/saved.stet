@@ -40,7 +40,11 @@ fn change<E>(description: Str, make_change: pure fn(edit Register) fails E) fail
   toasts.show("{description}.", kind: :success, duration: 3s)
 }
 
-pub fn change_store(id: StoreId, description: Str, make_change: pure fn(edit Store) fails Refusal) {
+pub fn change_store<E>(
+  id: StoreId,
+  description: Str,
+  make_change: pure fn(edit Store) fails E | Refusal,
+) fails E | Refusal {
   change(description, it => {
     if not it.stores.has(id) { fail Refusal.missing }
     make_change(edit it.stores[id])
@@ -54,12 +58,14 @@ pub fn edit_store(
   make_change: pure fn(edit Store) fails Refusal,
 ) -> ignorable Bool {
   change_store(id, description, make_change) catch refusal {
-    toasts.show(words.refusal(refusal), kind: :warning)
+    warn_of(refusal)
     return false
   }
 
   true
 }
+
+fn warn_of(refusal: Refusal) { toasts.show(words.refusal(refusal), kind: :warning) }
 
 pub fn undo() {
   var version = Version { register: @register, change: @last_change }
@@ -96,8 +102,13 @@ pub fn disconnect(id: StoreId, plug: Plug) {
   edit_store(id, "Unplugged {words.plug(store, plug)}", it => it.disconnect(plug))
 }
 
+// `name` is what the person agreed to remove. While they were being asked, another tab may have
+// given its number to something else.
 pub fn remove_item(id: StoreId, item: Id, name: Str) {
-  edit_store(id, "Removed {name}", it => it.remove_item(item))
+  edit_store(id, "Removed {name}", it => {
+    if it.wiring.items.get(item)?.name != name { fail Refusal.missing }
+    it.remove_item(item)
+  })
 }
 
 pub fn add_service(id: StoreId, name: Name) {
@@ -121,8 +132,14 @@ pub fn rename_store(id: StoreId, name: Name) {
   edit_store(id, "Renamed the store to {name}", it => it.name = name)
 }
 
+// As for an item, the store has to be the one that was named.
 pub fn remove_store(id: StoreId, name: Str) {
-  change("Deleted {name}", it => it.stores.retain((other, _) => other != id))
+  change("Deleted {name}", it => {
+    if it.stores.get(id)?.name != name { fail Refusal.missing }
+    it.stores.retain((other, _) => other != id)
+  }) catch refusal {
+    warn_of(refusal)
+  }
 }
 
 pub fn remove_all_stores() { change("Deleted all stores", it => it.stores.clear()) }

@@ -1,7 +1,7 @@
 // The dialog for adding an item or changing one.
 import unicode
 import widgets/dialog
-import ../item_draft { ItemDraft, outlets_for }
+import ../item_draft { Editing, ItemDraft, Outdated, outlets_for }
 import ../rules/circuit { route_to }
 import ../rules/equipment { Id, Name, Outlet, Role }
 import ../rules/register { StoreId, is_same_name }
@@ -9,9 +9,6 @@ import ../rules/store { Store }
 import ../rules/wiring { Refusal }
 import ../saved
 import ../words
-
-// `item` is none for a new one.
-pub data Editing { item: Id?, start: ItemDraft }
 
 pub view ItemForm(id: StoreId, store: Store, editing: Editing, on.close) {
   var draft = editing.start
@@ -31,14 +28,14 @@ pub view ItemForm(id: StoreId, store: Store, editing: Editing, on.close) {
     }
 
     item = @draft.item(name) else return complain("Fill in every number.")
-    (filled, existing) = (copy @draft, editing.item)
-    description = if existing is none { "Added {name}" } else { "Changed {name}" }
-    saved.change_store(
-      id,
-      description,
-      it => filled.apply(edit it, existing else it.unused_id(), item),
-    ) catch refusal {
-      return complain(explain(refusal))
+    (opened, filled) = (copy editing, copy @draft)
+    description = if editing.item is none { "Added {name}" } else { "Changed {name}" }
+    saved.change_store(id, description, it => opened.save(edit it, filled, item)) catch failure {
+      return complain(match failure {
+        Refusal(refusal) => explain(refusal)
+        Outdated(_) =>
+          "Another tab has changed this since you opened it. Cancel, and open it again."
+      })
     }
 
     on.close()

@@ -116,4 +116,12 @@ test "a form that was left open doesn't take back a move that another tab record
   first.type("Name", "Core switch")
   first.click("Save")
   expect headline(second) == "Checkout keeps going for 48 min"
+  expect first.has_text(role(:alert), "Another tab has changed this since you opened it.")
+
+  first.click("Cancel")
+  first.click("Edit Network switch")
+  first.type("Name", "Core switch")
+  first.click("Save")
+  expect second.is_visible("Edit Core switch")
+  expect headline(second) == "Checkout keeps going for 48 min"
 }

@@ -8,12 +8,12 @@ import ../rules/store { Store }
 import ../saved
 import ../story
 import ../words
-import ../item_draft { ItemDraft, Sort }
+import ../item_draft { Editing, ItemDraft, Sort }
 import ../rules/equipment { Id }
 import ./add_menu { AddMenu }
 import ./badges { VerdictBadge }
 import ./equipment_table { EquipmentTable }
-import ./item_form { Editing, ItemForm }
+import ./item_form { ItemForm }
 import ./power_cut { PowerCut }
 import ./services { Services }
 import ./store_forms { StoreMenu }
