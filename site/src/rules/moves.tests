@@ -119,3 +119,19 @@ test "trying every plug in every outlet finds nothing better" (seed: u32) {
   offered = suggest(bench.store_of(wiring, needs), 86_400).first()?.checkout else now
   expect offered == best or (offered <= best and best < now + 60)
 }
+
+test "a battery that runs from another is never moved to a third" {
+  var wiring = bench.new()
+  small = bench.battery(edit wiring, 10)
+  _ = bench.battery(edit wiring, 500)
+  till = bench.device(edit wiring, 200, bench.battery(edit wiring, 10, feed: small))
+  expect suggest(bench.store_of(wiring, [till]), target).map(move => move.plug.item) == [till]
+}
+
+test "a battery that has come unplugged is plugged back in, even if another runs from it" {
+  var wiring = bench.new()
+  loose = bench.battery(edit wiring, 100, feed: none)
+  till = bench.device(edit wiring, 200, bench.battery(edit wiring, 100, feed: loose))
+  moves = suggest(bench.store_of(wiring, [till]), target)
+  expect moves.first().map(move => (move.plug.item, move.checkout)) == (loose, 3600)
+}
