@@ -32,17 +32,15 @@ fn is_charging(wiring: Wiring, id: Id) -> Bool {
   wiring.items[first_supply(wiring, id)].kind is :wall(_)
 }
 
-fn is_behind_a_battery(wiring: Wiring, id: Id) -> Bool {
+fn runs_from(wiring: Wiring, id: Id, battery: Id) -> Bool {
   outlet = wiring.plugs.get(Plug { item: id }) else return false
-  (wiring.items[outlet.item].kind is :battery(_) and outlet.bank == :main)
-    or is_behind_a_battery(wiring, outlet.item)
+  (outlet.item == battery and outlet.bank == :main) or runs_from(wiring, outlet.item, battery)
 }
 
-fn chained(wiring: Wiring) -> Int {
-  wiring.items.count(
-    (id, item) => item.kind is :battery(_)
-      and is_charging(wiring, id)
-      and is_behind_a_battery(wiring, id)
+fn makes_a_chain(before: Wiring, after: Wiring) -> Bool {
+  batteries = before.items.filter((_, item) => item.kind is :battery(_)).keys()
+  batteries.any(
+    id => batteries.any(other => runs_from(after, id, other) and not runs_from(before, id, other))
   )
 }
 
@@ -53,7 +51,7 @@ fn all_trials(wiring: Wiring) -> List<Trial> {
     for to in wiring.all_outlets() {
       var after = copy wiring
       after.connect(plug, to) catch _ { continue }
-      if not is_charging(after, to.item) or chained(after) > chained(wiring) { continue }
+      if not is_charging(after, to.item) or makes_a_chain(wiring, after) { continue }
       is_nearby = socket is none or socket == first_supply(wiring, to.item)
       trials.push(Trial { plug, to, stops: stops_of(after), is_nearby })
     }
