@@ -34,7 +34,7 @@ data Baseline {
   checkout: Seconds,
   bar: Seconds,
   weak_count: Int,
-  chained: Int,
+  chains: Set<(Id, Id)>,
 }
 
 // The best outlet for each plug that's worth moving, with the most useful move first.
@@ -165,7 +165,7 @@ fn baseline_of(store: Store, target: Seconds) -> Baseline? {
   }
 
   weak_count = stopping_before(outage, needs, bar).size
-  Baseline { target, outage, checkout, bar, weak_count, chained: chained_count(store.wiring) }
+  Baseline { target, outage, checkout, bar, weak_count, chains: Set.of(chains_in(store.wiring)) }
 }
 
 spec fn is_baseline_of(store: Store, baseline: Baseline) -> Bool {
@@ -223,7 +223,10 @@ fn try_move(store: Store, baseline: Baseline, plug: Plug, to: Outlet) -> Move? {
   prove still_weak == weak_devices(outage, needs, baseline.checkout, baseline.target)
   prove still_weak.is_empty() == (checkout >= baseline.bar)
   if checkout < baseline.checkout or still_weak.size >= baseline.weak_count { return none }
-  if not is_on_mains(after, plug) or chained_count(after) > baseline.chained { return none }
+  if not is_on_mains(after, plug) { return none }
+
+  // Makers warn against running one battery from another, so a move never brings that about.
+  if chains_in(after).any(chain => not baseline.chains.has(chain)) { return none }
   Move {
     plug,
     to,
@@ -234,11 +237,16 @@ fn try_move(store: Store, baseline: Baseline, plug: Plug, to: Outlet) -> Move? {
   }
 }
 
-// Makers warn against running one battery from another, so that's never advised.
-fn chained_count(wiring: Wiring) -> Int {
-  wiring.items.count(
-    (id, item) => item.kind is :battery(_) and not route_of(wiring, Plug { item: id }).is_empty()
-  )
+// Each battery that runs from another, paired with that one, whether or not they reach a wall
+// socket.
+fn chains_in(wiring: Wiring) -> List<(Id, Id)> {
+  var chains = List<(Id, Id)>()
+  for plug, outlet in wiring.plugs {
+    if wiring.items[plug.item].kind is not :battery(_) { continue }
+    for feeder in batteries_behind(wiring, outlet) { chains.push((plug.item, feeder)) }
+  }
+
+  chains
 }
 
 fn losses(store: Store, before: Outage, after: Outage) -> List<Loss> {
