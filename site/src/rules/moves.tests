@@ -136,3 +136,21 @@ test "a battery that has come unplugged is plugged back in, even if another runs
   moves = suggest(bench.store_of(wiring, [till]), target)
   expect moves.first().map(move => (move.plug.item, move.checkout)) == (loose, 3600)
 }
+
+test "a printer isn't moved to a battery that's too small for it, however near that is" {
+  var wiring = bench.new()
+  near_wall = bench.add(edit wiring, :wall(2))
+  battery = bench.battery(edit wiring, 100, feed: near_wall)
+  small = bench.battery(edit wiring, 100, feed: near_wall, rated_watts: 100)
+  till = bench.device(edit wiring, 100, battery)
+  printer = bench.device(edit wiring, 300, battery)
+  _ = bench.device(edit wiring, 60, small)
+
+  // That leaves no outlet without backup on this wall socket.
+  for full in [battery, battery, small, small] {
+    _ = bench.device(edit wiring, 5, full, bank: :surge)
+  }
+
+  [move] = suggest(bench.store_of(wiring, [till]), target) else panic("one move helps")
+  expect (move.plug.item, move.to.item) == (printer, bench.wall)
+}
