@@ -1,11 +1,12 @@
 // The suggestions are compared with a model that tries every plug in every outlet. It takes its
-// times from the forecast, and shares nothing with the search.
+// times and loads from the forecast, and shares nothing with the search.
 import random
 import ./bench
 import ./equipment { Id, Outlet, Plug }
 import ./forecast { forecast }
 import ./moves { suggest }
 import ./outage { Seconds }
+import ./snapshot { Snapshot }
 import ./store { Service, Store }
 import ./wiring { Wiring }
 
@@ -44,6 +45,18 @@ fn makes_a_chain(before: Wiring, after: Wiring) -> Bool {
   )
 }
 
+// By the readings on the board, a battery that was in service goes above its rating, or further
+// above it.
+fn overloads_a_battery(before: Wiring, after: Wiring) -> Bool {
+  was = Snapshot.at(forecast(before), none).watts
+  Snapshot.at(forecast(after), none).watts.any(
+    (id, watts) => before.items[id].kind is :battery(battery)
+      and is_charging(before, id)
+      and watts > battery.rated_watts
+      and watts > (was.get(id) else 0)
+  )
+}
+
 fn all_trials(wiring: Wiring) -> List<Trial> {
   var trials = List<Trial>()
   for plug in wiring.all_plugs() {
@@ -52,6 +65,7 @@ fn all_trials(wiring: Wiring) -> List<Trial> {
       var after = copy wiring
       after.connect(plug, to) catch _ { continue }
       if not is_charging(after, to.item) or makes_a_chain(wiring, after) { continue }
+      if overloads_a_battery(wiring, after) { continue }
       is_nearby = socket is none or socket == first_supply(wiring, to.item)
       trials.push(Trial { plug, to, stops: stops_of(after), is_nearby })
     }
