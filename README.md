@@ -86,8 +86,9 @@ The brief leaves these open.
 - Every device that a service lists is indispensable. There's no "any one of these tills".
 - A move is suggested if it gains checkout a minute or reaches the target. Where several devices
   stop together, saving one is offered as a first step. No move leaves a battery running from one
-  that it didn't run from before. The register doesn't know how long a cord is, so it warns of a move to another
-  wall socket.
+  that it didn't run from before, or takes a battery that's in service above its rating, or further
+  above it, at the start of a cut. The register doesn't know how long a cord is, so it warns of a
+  move to another wall socket.
 - Moves are ranked by how long checkout lasts, up to the target. Ties go to the one that leaves the
   fewest devices in the way, then that cuts the fewest services to below the target, then that stays
   on its wall socket, and then that lasts longest.

@@ -223,7 +223,7 @@ fn try_move(store: Store, baseline: Baseline, plug: Plug, to: Outlet) -> Move? {
   prove still_weak == weak_devices(outage, needs, baseline.checkout, baseline.target)
   prove still_weak.is_empty() == (checkout >= baseline.bar)
   if checkout < baseline.checkout or still_weak.size >= baseline.weak_count { return none }
-  if not is_on_mains(after, plug) { return none }
+  if not is_on_mains(after, plug) or overloads_a_battery(baseline.outage, outage) { return none }
 
   // Makers warn against running one battery from another, so a move never brings that about.
   if chains_in(after).any(chain => not baseline.chains.has(chain)) { return none }
@@ -235,6 +235,18 @@ fn try_move(store: Store, baseline: Baseline, plug: Plug, to: Outlet) -> Move? {
     losses: losses(store, baseline.outage, outage),
     is_nearby: is_nearby(store.wiring, plug, to),
   }
+}
+
+// A battery that was in service would start the cut above its rating, or further above it. It may
+// hold only devices that no service lists, so a move's losses can't be relied on to say so.
+fn overloads_a_battery(before: Outage, after: Outage) -> Bool {
+  before.circuit.batteries.any(
+    (id, battery) => opening_watts(after, id) > max(battery.rated_watts, opening_watts(before, id))
+  )
+}
+
+fn opening_watts(outage: Outage, battery: Id) -> Int {
+  outage.phases.first()?.watts.get(battery) else 0
 }
 
 // Each battery that runs from another, paired with that one, whether or not they reach a wall

@@ -112,6 +112,7 @@ test "trying every plug in every outlet finds nothing better" (seed: u32) {
     for outlet in wiring.all_outlets() {
       after = moved(wiring, plug, outlet) else continue
       if not is_on_mains(after, plug) { continue }
+      if overloads_a_battery(forecast(wiring), forecast(after)) { continue }
       if chains_in(after).any(chain => not chains_in(wiring).has(chain)) { continue }
       best = max(best, service_stop(forecast(after), needs) else 0)
     }
