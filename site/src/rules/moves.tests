@@ -155,3 +155,25 @@ test "a printer isn't moved to a battery that's too small for it, however near t
   [move] = suggest(bench.store_of(wiring, [till]), target) else panic("one move helps")
   expect (move.plug.item, move.to.item) == (printer, bench.wall)
 }
+
+// Each lane has five devices on a battery of its own, and the first lane's is the smallest.
+// Checkout needs that lane's till, and a server that's on two more batteries.
+fn supermarket(lanes: Int) -> Store {
+  var wiring = bench.new(), needs = List<Id>()
+  for lane in 0..lanes {
+    battery = bench.battery(edit wiring, 40 + lane, feed: bench.add(edit wiring, :wall(2)))
+    strip = bench.add(edit wiring, :strip(6))
+    bench.plug(edit wiring, strip, battery)
+    devices = [80, 15, 12, 20, 9].map(watts => bench.device(edit wiring, watts, strip))
+    if lane == 0 { needs.push(devices[0]) }
+  }
+
+  (one, other) = (bench.battery(edit wiring, 300), bench.battery(edit wiring, 350))
+  needs.push(bench.device(edit wiring, 300, one, second_feed: other))
+  bench.store_of(wiring, needs)
+}
+
+test "a store with sixty lanes is searched within a test's usual limit" {
+  // The till moves to the battery with 350 Wh, which has half of the server too.
+  expect suggest(supermarket(60), target).first()?.checkout == 5478
+}
