@@ -156,16 +156,17 @@ test "a printer isn't moved to a battery that's too small for it, however near t
   expect (move.plug.item, move.to.item) == (printer, bench.wall)
 }
 
-// Each lane has five devices on a battery of its own, and the first lane's is the smallest.
-// Checkout needs that lane's till, and a server that's on two more batteries.
-fn supermarket(lanes: Int) -> Store {
+// Each of sixty lanes has five devices on a battery of its own, which holds 40 Wh in the first lane
+// and `growth` more in each of the next. Checkout needs some lanes' tills, and a server that's on
+// two more batteries.
+fn hypermarket(needed_lanes: Int, growth: Int) -> Store {
   var wiring = bench.new(), needs = List<Id>()
-  for lane in 0..lanes {
-    battery = bench.battery(edit wiring, 40 + lane, feed: bench.add(edit wiring, :wall(2)))
+  for lane in 0..60 {
+    wall = bench.add(edit wiring, :wall(2))
     strip = bench.add(edit wiring, :strip(6))
-    bench.plug(edit wiring, strip, battery)
+    bench.plug(edit wiring, strip, bench.battery(edit wiring, 40 + lane * growth, feed: wall))
     devices = [80, 15, 12, 20, 9].map(watts => bench.device(edit wiring, watts, strip))
-    if lane == 0 { needs.push(devices[0]) }
+    if lane < needed_lanes { needs.push(devices[0]) }
   }
 
   (one, other) = (bench.battery(edit wiring, 300), bench.battery(edit wiring, 350))
@@ -173,7 +174,11 @@ fn supermarket(lanes: Int) -> Store {
   bench.store_of(wiring, needs)
 }
 
+// It's the test's limit on steps that this relies on, so it mustn't be given a time limit.
 test "a store with sixty lanes is searched within a test's usual limit" {
-  // The till moves to the battery with 350 Wh, which has half of the server too.
-  expect suggest(supermarket(60), target).first()?.checkout == 5478
+  // A lone till moves to the battery that has 350 Wh for it and half of the server. If there are
+  // more, the second lane then holds checkout back, with 136 W on its battery.
+  (needed_lanes, growth, best) =
+    each((1, 1, 5478), (1, 0, 5478), (4, 0, 1058), (60, 1, 1085), (60, 5, 1191))
+  expect suggest(hypermarket(needed_lanes, growth), target).first()?.checkout == best
 }
