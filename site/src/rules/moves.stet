@@ -44,7 +44,7 @@ pub fn suggest(store: Store, target: Seconds) -> List<Move> {
   baseline = baseline_of(store, target) else return []
   destinations = free_outlets_by_route(store.wiring)
   var moves = List<Move>()
-  for plug in store.wiring.all_plugs() {
+  for plug in plugs_to_try(store, baseline) {
     invariant every move in moves { keeps_its_promise(store, target, move) }
 
     options = outlets_to_try(store.wiring, plug, destinations)
@@ -179,6 +179,35 @@ spec fn is_baseline_of(store: Store, baseline: Baseline) -> Bool {
 
 spec fn is_bar(now: Seconds, target: Seconds, bar: Seconds) -> Bool {
   every later: Seconds { is_worth_a_visit(now, later, target) == (later >= bar) }
+}
+
+// Moving any other plug can only add to the load on the weak devices' batteries, which never helps.
+fn plugs_to_try(store: Store, baseline: Baseline) -> List<Plug> {
+  wiring = store.wiring
+  weak = stopping_before(baseline.outage, store.checkout().needs, baseline.bar)
+  var items = Set<Id>()
+  for load in linked_to(weak, baseline.outage.circuit.loads) {
+    items.add(load.device)
+    for cord in Cord.all {
+      outlet = wiring.plugs.get(Plug { item: load.device, cord }) else continue
+      for step in wiring.upstream(outlet) { items.add(step.item) }
+    }
+  }
+
+  wiring.all_plugs().filter(plug => items.has(plug.item))
+}
+
+// These loads, those that share a battery with them, those that share one with those, and so on.
+fn linked_to(first: [Load], loads: [Load]) -> List<Load> {
+  var linked = first.list()
+  loop {
+    batteries = Set.of(linked.flat_map(load => load.route_a + load.route_b))
+    more = loads.filter(
+      load => (load.route_a + load.route_b).any(id => batteries.has(id)) and not linked.has(load)
+    )
+    if more.is_empty() { return linked }
+    linked.extend(more)
+  }
 }
 
 // Outlets with the same batteries behind them behave alike, so only one of each sort needs trying.

@@ -156,6 +156,21 @@ test "a printer isn't moved to a battery that's too small for it, however near t
   expect (move.plug.item, move.to.item) == (printer, bench.wall)
 }
 
+test "a printer that's two servers away from checkout's battery is still worth moving" {
+  var wiring = bench.new()
+  batteries = [200, 50, 20].map(watt_hours => bench.battery(edit wiring, watt_hours))
+  till = bench.device(edit wiring, 100, batteries[0])
+  for at in 0..2 {
+    _ = bench.device(edit wiring, 200, batteries[at], second_feed: batteries[at + 1])
+  }
+
+  printer = bench.device(edit wiring, 300, batteries[2])
+
+  // The batteries go at 180, 660 and 2,620 s, and without the printer at 720, 840 and 2,680 s.
+  moves = suggest(bench.store_of(wiring, [till]), target)
+  expect moves.first_where(move => move.plug.item == printer)?.checkout == 2680
+}
+
 // Each of sixty lanes has five devices on a battery of its own, which holds 40 Wh in the first lane
 // and `growth` more in each of the next. Checkout needs some lanes' tills, and a server that's on
 // two more batteries.
