@@ -90,3 +90,14 @@ test "just the devices and services that fall short are marked" {
     == ["Store server", "Main till", "Receipt printer"]
   expect tab.texts(css(".service[data-verdict=misses] .name")) == ["Checkout", "Card payments"]
 }
+
+test "the keyboard is told how long checkout would last with an outlet" {
+  tab = open_tab("/stores/1")
+  tab.press_in("Plug of Network switch", "enter")
+  tab.focus("Till UPS outlet 3")
+  tab.press("tab")
+  expect tab.is_focused("Till UPS outlet 4")
+  expect tab.has_text(css(".board-bar"), "With this one, checkout lasts 34 min.")
+  tab.press("enter")
+  expect headline(tab) == "Checkout keeps going for 34 min"
+}
