@@ -1,4 +1,6 @@
 import test_tabs { BrowserTab, css, open_tab }
+import ../rules/samples
+import ../words
 
 with test_tabs
 
@@ -100,4 +102,18 @@ test "the keyboard is told how long checkout would last with an outlet" {
   expect tab.has_text(css(".board-bar"), "With this one, checkout lasts 34 min.")
   tab.press("enter")
   expect headline(tab) == "Checkout keeps going for 34 min"
+}
+
+test "at every outlet, the keyboard is told just what the mouse is" {
+  set_time_limit(120s)
+  (keys, mouse) = (open_tab("/stores/1"), open_tab("/stores/1"))
+  keys.press_in("Plug of Network switch", "enter")
+  mouse.click("Plug of Network switch")
+  store = copy samples.sample_register().stores[1]
+  for outlet in store.wiring.all_outlets() {
+    label = words.outlet(store, outlet)
+    while not keys.is_focused(label) { keys.press("tab") }
+    mouse.hover(label)
+    expect keys.texts(css(".board-bar")) == mouse.texts(css(".board-bar"))
+  }
 }
