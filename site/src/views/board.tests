@@ -1,4 +1,5 @@
-import test_tabs { BrowserTab, css, open_tab }
+import json
+import test_tabs { BrowserTab, css, open_blank_tab, open_tab }
 import ../rules/samples
 import ../words
 
@@ -116,4 +117,21 @@ test "at every outlet, the keyboard is told just what the mouse is" {
     mouse.hover(label)
     expect keys.texts(css(".board-bar")) == mouse.texts(css(".board-bar"))
   }
+}
+
+// The long name all but fills the line above the board, so more words there would move the outlets.
+test "a plug is moved by two taps on a phone" {
+  name = "Network switch in the cupboard behind the bakery's cold room"
+  tab = open_blank_tab()
+  tab.add_touch_screen()
+  tab.resize(360, 740)
+  tab.visit("/stores/1")
+  tab.store(
+    :local,
+    "register",
+    json.encode(samples.sample_register()).replace("Network switch", name),
+  )
+  tab.tap("Plug of {name}")
+  tab.tap("Till UPS outlet 4")
+  expect headline(tab) == "Checkout keeps going for 34 min"
 }

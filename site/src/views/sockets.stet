@@ -56,6 +56,9 @@ pub view Sockets(id: StoreId, store: Store, card: Card, edit hand: Hand) {
   }
   for outlet in item.kind.outlets(card.id) key outlet {
     occupant = store.wiring.occupant(outlet)
+
+    // Tab is released on the outlet that it leads to. The focus won't do in its place, since a
+    // finger brings that too, and more words in the bar could move the outlet from under it.
     <button
       class="plain outlet"
       class.surge={outlet.bank == :surge}
@@ -69,6 +72,8 @@ pub view Sockets(id: StoreId, store: Store, card: Card, edit hand: Hand) {
       style.top="{outlet_point(card, item.kind, outlet).y - card.top}px"
       on.pointerenter={if not event.touch { @hand.over = outlet }}
       on.pointerleave={@hand.over = none}
+      on.keyup={@hand.over = outlet}
+      on.blur={if @hand.over == outlet { @hand.over = none }}
       on.pointerup={if @hand.dragged is not none { put_in(outlet) }}
       on.click={click(outlet)}
     >
