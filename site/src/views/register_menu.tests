@@ -71,6 +71,15 @@ test "a register that was saved with a repeated name still opens, and can be men
   expect tab.is_visible("Replace the register?")
 }
 
+test "a register with a repeated name isn't backed up to a file that Restore would refuse" {
+  tab = open_tab("/")
+  tab.click("Back up")
+  tab.store(:local, "register", last_download(tab).replace("Mill Lane", "Harbour Road"))
+  tab.click("Back up")
+  expect tab.downloads().size == 1
+  expect tab.has_text(css(".toasts"), "It has two stores called Harbour Road.")
+}
+
 test "the report has each store's figures, worst first" {
   tab = open_tab("/")
   tab.click("More")
