@@ -22,10 +22,7 @@ pub view RegisterMenu(summaries: [Summary]) {
     >
       <Icon name={icons.upload}/>"Restore"
     </uploads.FileButton>
-    <button
-      class="ghost"
-      on.click={Files.download(File([json.encode(saved.register)], "backup-power-register.json"))}
-    >
+    <button class="ghost" on.click={back_up(saved.register)}>
       <Icon name={icons.download}/>"Back up"
     </button>
     <menus.Menu class="ghost icon" aria-label="More">
@@ -45,6 +42,13 @@ pub view RegisterMenu(summaries: [Summary]) {
       <menus.MenuItem on.click={delete_all()}>"Delete all stores"</menus.MenuItem>
     </menus.Menu>
   </div>
+}
+
+fn back_up(register: Register) {
+  // No backup is written that Restore would refuse for its names.
+  claim before Files.download(_) { Register.name_clash(register) returned none }
+
+  Files.download(File([json.encode(register)], "backup-power-register.json"))
 }
 
 action restore(file: File) {
