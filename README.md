@@ -95,7 +95,7 @@ The brief leaves these open.
 - A move warns of each device that would go dark while the plug is out. A battery only prevents that
   if it has charge, and is rated for all the load that could fall on it.
 - Names that differ only in case or in their outer spaces are the same. A register that a browser
-  saved with a repeated name still opens, but its backup is refused until one of them is renamed.
+  saved with a repeated name still opens, but can't be backed up until one of them is renamed.
 
 ## The code
 

@@ -48,6 +48,14 @@ fn back_up(register: Register) {
   // No backup is written that Restore would refuse for its names.
   claim before Files.download(_) { Register.name_clash(register) returned none }
 
+  if register.name_clash() is some(clash) {
+    return toasts.show(
+      "No backup was made, since it couldn't be restored. {words.clash(clash)} Rename one, and back up again.",
+      kind: :error,
+      duration: 15s,
+    )
+  }
+
   Files.download(File([json.encode(register)], "backup-power-register.json"))
 }
 
