@@ -109,6 +109,13 @@ test "a damaged register is reported" {
   expect tab.has_text(css(".alert"), "can't be read")
 }
 
+test "a link to a store doesn't show a sample in its place without saying so" {
+  tab = open_tab("/stores/1")
+  tab.store(:local, "register", "damaged")
+  tab.reload()
+  expect tab.has_text(css("main"), "can't be read")
+}
+
 // Harbour Road gets the highest number that there is, and so does each store's label printer.
 fn restore_highest_numbers(tab: BrowserTab) {
   tab.click("Back up")
