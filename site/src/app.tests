@@ -77,3 +77,23 @@ test "a chain of 210 stores and a hypermarket can be worked on" {
   wait(1s)
   expect tab.is_visible("Pause")
 }
+
+test "every screen warns of a register that can't be read, and hands over what was saved" {
+  address = each(
+    "/",
+    "/stores/1",
+    "/stores/1?section=equipment",
+    "/stores/1?section=services",
+    "/stores/99",
+    "/nowhere",
+  )
+
+  // One figure of one store is out of range, and all the rest could be rescued.
+  damaged = json.encode(samples.sample_register()).replace(`"health":35`, `"health":135`)
+  tab = open_tab(address)
+  tab.store(:local, "register", damaged)
+  tab.reload()
+  expect tab.has_text(css("main"), "can't be read")
+  tab.click("Download what was saved")
+  expect tab.downloads().map(file => file.text()) == [damaged]
+}
