@@ -9,6 +9,7 @@ import ./rules/register { Register }
 import ./rules/samples
 import ./saved
 import ./views/overview
+import ./views/register_menu { UnreadableNotice }
 import ./views/store_screen
 
 // No file can bring in two names that the forms would refuse.
@@ -55,7 +56,7 @@ pub view Frame(children: view()) {
         <Icon name={icons.redo_2}/>
       </button>
     </header>
-    <main class="screen">children()</main>
+    <main class="screen"><UnreadableNotice/>children()</main>
     <tooltips.Tooltips/>
     <toasts.ToastList/>
     <dialog.ConfirmDialog/>

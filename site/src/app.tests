@@ -94,6 +94,7 @@ test "every screen warns of a register that can't be read, and hands over what w
   tab.store(:local, "register", damaged)
   tab.reload()
   expect tab.has_text(css("main"), "can't be read")
+  expect tab.count(css(".alert")) == 1
   tab.click("Download what was saved")
   expect tab.downloads().map(file => file.text()) == [damaged]
 }

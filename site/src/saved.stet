@@ -10,6 +10,8 @@ import ./rules/store { Service, Store }
 import ./rules/wiring { Refusal }
 import ./words
 
+const storage_key = "register"
+
 // A register, and the change that led to it.
 data Version { register: Register, change: Text }
 
@@ -17,14 +19,18 @@ var history = History<Version>.new(max_steps: 100)
 var last_change = ""
 
 // Undoing past another tab's change would erase it.
-live slot = storage.slot("register", samples.sample_register(), on.outside_change: @history.clear())
+live slot =
+  storage.slot(storage_key, samples.sample_register(), on.outside_change: @history.clear())
 
 pub live register = @slot.value
 pub live target = @register.target()
-pub live is_untouched = @slot.found is none
+pub live is_untouched = @slot.found is none and not @slot.is_unreadable
 pub live is_unreadable = @slot.is_unreadable
 pub live can_undo = @history.can_undo()
 pub live can_redo = @history.can_redo()
+
+// This is there even if it can't be read as a register.
+pub fn stored_text() -> Text? { Storage.get(:local, storage_key) }
 
 // If `make_change` fails, nothing is saved.
 fn change<E>(description: Str, make_change: pure fn(edit Register) fails E) fails E {

@@ -103,11 +103,7 @@ action delete_all() {
 
 // Says so if the stores on show aren't the person's own.
 pub view SampleNotice() {
-  if saved.is_unreadable {
-    <p class="alert warning" role="alert">
-      "The register saved in this browser can't be read, so these are sample stores. Restore a backup if you have one."
-    </p>
-  } else if saved.is_untouched {
+  if saved.is_untouched {
     <p class="alert primary">
       <span>
         "These are sample stores. Open one and cut its power, or "
@@ -115,6 +111,23 @@ pub view SampleNotice() {
           "clear them and record your own"
         </button>
         ". Everything stays in this browser."
+      </span>
+    </p>
+  }
+}
+
+pub view UnreadableNotice() {
+  fn download() {
+    text = saved.stored_text() else return
+    Files.download(File([text], "unreadable-register.json"))
+  }
+
+  if saved.is_unreadable {
+    <p class="alert warning" role="alert">
+      <span>
+        "The register saved in this browser can't be read, so these are sample stores, and any change will replace it. "
+        <button class="link" on.click={download()}>"Download what was saved"</button>
+        " first, and restore a backup if you have one."
       </span>
     </p>
   }
