@@ -31,7 +31,8 @@ fn tamper(edit store: Store, id: Id, seed: u32) {
   store.put_item(id, Item { ..item, kind })
 }
 
-test "saving a form erases nothing that another tab saved meanwhile" (seed: u32) {
+test "saving a form erases nothing that another tab saved meanwhile" {
+  seed = u32(each(0..40))
   var rng = random.new(seed), theirs = samples.sample_register()
   opened = copy theirs.stores[6].wiring
   ids = opened.items.keys()
