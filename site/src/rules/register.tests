@@ -20,6 +20,20 @@ test "a register reads back as it was written" (seed: u32) {
   expect json.decode<Register>(json.encode(register)) == register
 }
 
+// The page's first version wrote this, so don't write it afresh.
+const first_backup: [u8] = embed "first-backup.json"
+
+test "a backup from the first version is restored whole" {
+  text = first_backup.utf8() else panic("a backup is text")
+  register = json.decode<Register>(text)
+  expect json.encode(register) == text.trim() and register.name_clash() is none
+
+  // Only the cameras have backup for all that they need, which is 120 Wh for 180 W.
+  store = register.stores[4]
+  expect store.services.map(service => service_stop(forecast(store.wiring), service.needs) else -1)
+    == [0, 0, 0, 2400]
+}
+
 // With so few numbers and names, edits often run into one another.
 type Few = Int where 0 <= it <= 5
 
