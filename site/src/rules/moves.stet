@@ -47,13 +47,25 @@ pub fn suggest(store: Store, target: Seconds) -> List<Move> {
   for plug in plugs_to_try(store, baseline) {
     invariant every move in moves { keeps_its_promise(store, target, move) }
 
-    options = outlets_to_try(store.wiring, plug, destinations)
-      .filter_map(outlet => try_move(store, baseline, plug, outlet))
-    prove every move in options { keeps_its_promise(store, target, move) }
-    if options.min_by(move => rank(move, target)) is some(best) { moves.push(best) }
+    outlets = outlets_to_try(store.wiring, plug, destinations)
+    if best_move(store, baseline, plug, outlets) is some(best) { moves.push(best) }
   }
 
   moves.sorted_by(move => rank(move, target))
+}
+
+fn best_move(store: Store, baseline: Baseline, plug: Plug, outlets: [Outlet]) -> Move? {
+  proved require is_baseline_of(store, baseline)
+  claim if result is some(move) { keeps_its_promise(store, baseline.target, move) }
+
+  var options = List<Move>()
+  for outlet in outlets {
+    invariant every move in options { keeps_its_promise(store, baseline.target, move) }
+
+    if try_move(store, baseline, plug, outlet) is some(move) { options.push(move) }
+  }
+
+  try options.min_by(move => rank(move, baseline.target))
 }
 
 // The move can be made, and leaves its plug on mains power. All that it says of what would follow
