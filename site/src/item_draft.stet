@@ -94,8 +94,14 @@ pub fn Editing.save(self, edit store: Store, draft: ItemDraft, item: Item) {
     fails or is_edited or store.wiring.plugs.get(plug) == outlet
   }
 
+  // Nothing else changes, and a new item takes no other's place.
+  claim store.changes_only_wiring(old store)
   claim every other, was in (old store).wiring.items {
-    @item == other or store.wiring.items.get(other) == was
+    @item == other
+      or (store.wiring.items.get(other) == was and every cord: Cord {
+        plug = Plug { item: other, cord }
+        store.wiring.plugs.get(plug) == (old store).wiring.plugs.get(plug)
+      })
   }
 
   id = @item else return draft.apply(edit store, store.unused_id(), item)
