@@ -12,6 +12,19 @@ browser.
     stet prove      # proves the claims
     stet release    # writes site/dist, whose host has to answer /stores/… with index.html
 
+## Questions for the owner
+
+1. **Should a battery trip while it only passes on another's power?** Today its rating counts once it
+   takes over. So 300 W on a 100 W battery that's plugged into a larger one lasts as long as the larger
+   does. Tripping it at once would be safer, and would make that 0 minutes.
+2. **Should the register outlast a browser that's killed?** Today that can lose up to the last minute
+   of changes. Stet's `:unsent` storage would keep them, but the register would have to move there,
+   and an older version of the page would no longer see it.
+3. **Should a move warn when it leaves a two-corded device on one battery, or takes backup from a
+   device that no service lists?** Today it only reports the services that would stop sooner.
+4. **Should the samples stay marked as samples?** Today their notice goes at the first change, even
+   one that's undone. They then count in the headline and the report until they're deleted.
+
 ## Using it
 
 - **The first screen** lists every store against the target, worst first, with its best single move.
@@ -21,6 +34,9 @@ browser.
   drag a plug to an outlet, or click one and then the other. Click a card to edit it.
 - **Record a new store** with "Add equipment", and then list what checkout needs under Services.
 - Undo takes back the last hundred changes, until the page is reloaded or another tab makes one.
+- An item's form isn't saved if another tab has changed that item since it was opened.
+- If the saved register can't be read, every screen says so and offers its text as a download, until
+  the next change replaces it.
 
 ## The rules
 
@@ -35,8 +51,9 @@ browser.
 - Each device has one load. At each stage of a cut, a cord's part of it falls on the working battery
   behind that cord that's nearest the wall. The batteries together give just what the running
   devices use.
-- No battery gives more energy than it holds, or runs above its rating. One goes just when it can't
-  carry its load for another second. Working out a forecast never goes on forever.
+- No battery gives more of its own energy than it holds, or gives it faster than its rating allows.
+  One goes just when it can't carry its load for another second. Working out a forecast never goes on
+  forever.
 - A service stops when its first indispensable device does, and just the devices that stop then are
   blamed.
 - A suggested move can be made, moves only its own plug, and leaves that connected to a wall socket.
@@ -46,13 +63,18 @@ browser.
   sooner, with their new times, and says rightly whether a plug that's in use changes wall socket.
 - Moving a plug, saving or removing an item, and changing a service leave the rest of a store alone.
   A removed item takes with it only the cords to and from it, and its place in each service.
+- Saving a form moves no plug whose own field was left alone, whatever happened while it was open,
+  unless it takes that cord off the item.
 - A new store or item gets a number that's free, whatever numbers a restored file had.
 - Restore never brings in two stores with the same name, or two items or two services of one store.
+  Back up never writes such a file.
 
 Where the proofs stop: they're about the values in site/src/rules and site/src/item_draft.stet, and
-not about what a view passes to them or draws. The one on Restore is in site/src/app.stet, and trusts
-Stet's experimental model of a page. They don't rule out a panic, except in numbering a store or an
-item. Those on suggestions would hold if none were offered.
+not about what a view passes to them or draws. They take from the code which cords and outlets each
+kind of item has. Those on Restore and Back up are in site/src/app.stet and
+site/src/views/register_menu.stet, and trust Stet's experimental model of a page. They don't rule out
+a panic, except in numbering a store or an item. Those on suggestions would hold if none were offered,
+and those on forms and files if every one were refused.
 
 **Checked at run time:** a backup, or the register saved in the browser, is rebuilt one plug at a
 time, and isn't loaded if a step is refused. A number's limits are checked as it's typed or read.
@@ -60,10 +82,15 @@ time, and isn't loaded if a step is refused. A number's limits are checked as it
 **Only tested:**
 
 - That no helpful move is missed, that each plug gets its best outlet, that the best move comes
-  first, and that none chains batteries or takes mains power from anything. On random stores, they're
-  compared with trying every plug in every outlet, at and just past each time that a move reaches.
-- Which devices a move would restart, by examples.
-- That a store reads back as it was saved, after random edits, and that Restore accepts a good file.
+  first, and that none makes a new chain of batteries, overloads one or takes mains power from
+  anything. On random stores, they're compared with trying every plug in every outlet, at and just
+  past each time that a move reaches.
+- That the moves for a store with sixty lanes are found in good time. The search is slowest when
+  checkout needs many lanes whose batteries all go together: thirty of those take about a second.
+- Which devices a move would restart, against a model, on random wirings.
+- That a store reads back as it was saved, after random edits, and that Restore accepts a good file,
+  including one from the page's first version.
+- That a form or a question left open erases nothing else that another tab saved meanwhile.
 - That the forms refuse a name that's taken, and that a refused form saves nothing.
 - All that the page shows and saves: the board, the timeline, the words, the forms, Undo and files.
 
@@ -77,7 +104,8 @@ The brief leaves these open.
 - A battery starts full, with its usable watt-hours times its health, and drains in proportion to
   its load. Real ones do worse at high loads, and use some power themselves. So take the watt-hours
   from the maker's runtime chart near the real load, and treat each time as an estimate.
-- A battery shuts down at once above its rating. Its surge-only outlets get no backup from it.
+- A battery shuts down as soon as it has to give more than its rating. Its surge-only outlets get no
+  backup from it.
 - One that doesn't reach a wall socket counts as flat. One that's plugged into another passes the
   power through, and takes over when that one goes.
 - Two live cords carry half of a load each, and cord A takes an odd watt.
