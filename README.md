@@ -12,19 +12,6 @@ browser.
     stet prove      # proves the claims
     stet release    # writes site/dist, whose host has to answer /stores/… with index.html
 
-## Questions for the owner
-
-1. **Should a battery trip while it only passes on another's power?** Today its rating counts once it
-   takes over. So 300 W on a 100 W battery that's plugged into a larger one lasts as long as the larger
-   does. Tripping it at once would be safer, and would make that 0 minutes.
-2. **Should the register outlast a browser that's killed?** Today that can lose up to the last minute
-   of changes. Stet's `:unsent` storage would keep them, but the register would have to move there,
-   and an older version of the page would no longer see it.
-3. **Should a move warn when it leaves a two-corded device on one battery, or takes backup from a
-   device that no service lists?** Today it only reports the services that would stop sooner.
-4. **Should the samples stay marked as samples?** Today their notice goes at the first change, even
-   one that's undone. They then count in the headline and the report until they're deleted.
-
 ## Using it
 
 - **The first screen** lists every store against the target, worst first, with its best single move.
@@ -37,6 +24,36 @@ browser.
 - An item's form isn't saved if another tab has changed that item since it was opened.
 - If the saved register can't be read, every screen says so and offers its text as a download, until
   the next change replaces it.
+
+## What a move costs
+
+- A move's card says "Cuts …" of each service that would stop sooner, and then of each device that
+  would and that no service lists, in the order they were recorded. The sentence is coloured if any
+  of them would miss the target. A device that a service lists is only reported through its services.
+- A device is on two batteries when each of its two cords has a battery behind it, and no battery is
+  behind both. The card names every device for which that's so before the move and not after it.
+- Neither of those two costs of a device changes which moves are offered, their order, or the "Best
+  single move" column.
+
+## Samples
+
+- Each sample is marked "Sample" in the list and on its own screen. The mark lasts through changes to
+  the store, reloads, and Back up and Restore, and Undo brings it back with the rest.
+- Giving a sample another name makes it your own. A store made by "Add store" is always your own,
+  and so is every store in a register or a backup that was saved before samples were marked.
+- While you have a store of your own, the headline and the CSV report leave the samples out. With
+  samples alone both count them, and the report puts " (sample)" after each name.
+- The first screen's notice stays while any sample does. Its link removes just the samples, as one
+  change that can be undone.
+
+## Limits
+
+- A battery's rating counts only once it takes over, and not while it passes on another's power. So
+  300 W on a 100 W battery that's plugged into a larger one lasts as long as the larger does.
+- The register stays in the browser's ordinary storage, so a browser that's killed may lose the last
+  minute of changes.
+- A register already saved with a repeated name still opens, and can't be backed up until the name is
+  changed.
 
 ## The rules
 
@@ -122,8 +139,7 @@ The brief leaves these open.
   on its wall socket, and then that lasts longest.
 - A move warns of each device that would go dark while the plug is out. A battery only prevents that
   if it has charge, and is rated for all the load that could fall on it.
-- Names that differ only in case or in their outer spaces are the same. A register that a browser
-  saved with a repeated name still opens, but can't be backed up until one of them is renamed.
+- Names that differ only in case or in their outer spaces are the same.
 
 ## The code
 
