@@ -1,8 +1,10 @@
 // The plug moves that would help a store, each of which can be previewed or made.
 import icons { Icon }
-import ../rules/moves { Move, interrupted_by }
+import ../rules/costs { unlisted_losses }
+import ../rules/moves { Move, interrupted_by, moved }
 import ../rules/outage { Seconds }
 import ../rules/store { Store }
+import ../rules/wiring { Wiring }
 import ../saved
 import ../words
 
@@ -62,6 +64,8 @@ view Suggestion(
   on.make,
 ) {
   live title = words.move(store, move)
+  live after = moved(store.wiring, move.plug, move.to) else panic("a suggested move can be made")
+  live cuts = cuts_of(store, move, @after)
 
   <li class="move" class.previewed={is_previewed}>
     <h3>{@title}</h3>
@@ -75,9 +79,9 @@ view Suggestion(
       }
     </p>
     <ul class="cautions">
-      if not move.losses.is_empty() {
-        <li class.warning={move.losses.any(loss => loss.stop < saved.target)}>
-          <Icon name={icons.triangle_alert}/><span>{describe_losses(move)}</span>
+      if not @cuts.is_empty() {
+        <li class.warning={@cuts.any(cut => cut.stop < saved.target)}>
+          <Icon name={icons.triangle_alert}/><span>{describe_cuts(@cuts)}</span>
         </li>
       }
       for caution in cautions(store, move) {
@@ -111,7 +115,17 @@ fn cautions(store: Store, move: Move) -> List<Text> {
   found
 }
 
-fn describe_losses(move: Move) -> Text {
-  cuts = move.losses.map(loss => "{loss.service} to {words.duration(loss.stop)}")
-  "Cuts {words.list(cuts)}."
+// A service or a device that a move would stop sooner, and when it would stop.
+data Cut { name: Text, stop: Seconds }
+
+fn cuts_of(store: Store, move: Move, after: Wiring) -> List<Cut> {
+  services = move.losses.map(loss => Cut { name: loss.service, stop: loss.stop })
+  devices = unlisted_losses(store, after)
+    .map(loss => Cut { name: store.name_of(loss.device), stop: loss.stop })
+  services + devices
+}
+
+fn describe_cuts(cuts: [Cut]) -> Text {
+  parts = cuts.map(cut => "{cut.name} to {words.duration(cut.stop)}")
+  "Cuts {words.list(parts)}."
 }

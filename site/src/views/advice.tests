@@ -1,8 +1,10 @@
 import json
 import test_tabs { BrowserTab, css, open_tab }
 import ../rules/bench
+import ../rules/equipment { Battery, Device, Id, Item, Kind, Name, OutletCount, WattHours, Watts }
 import ../rules/register { Register, TargetMinutes }
-import ../rules/store { Service }
+import ../rules/store { Service, Store }
+import ../rules/wiring { Wiring }
 
 with test_tabs
 
@@ -83,7 +85,11 @@ fn open_shop(target_minutes: TargetMinutes) -> BrowserTab {
   store.add_service(Service { name: "Security", needs: [cameras] })
   store.add_service(Service { name: "Phones", needs: [phones] })
 
-  tab = open_tab("/")
+  open_with(store, "/", target_minutes)
+}
+
+fn open_with(store: Store, address: Str, target_minutes: TargetMinutes) -> BrowserTab {
+  tab = open_tab(address)
   register = Register { target_minutes, stores: Map.of_pairs([(1, store)]) }
   tab.store(:local, "register", json.encode(register))
   tab.reload()
@@ -112,4 +118,77 @@ test "a move that leaves other services short of the target warns of that" {
   expect tab.texts(css(".outcome")) == ["Checkout: 0 min → 30 min, still short of the target"]
   expect tab.texts(css(".cautions .warning")) == ["Cuts Security to 30 min and Phones to 30 min."]
   expect tab.count(css(".outcome .success")) == 0
+}
+
+fn wall_with(outlets: OutletCount) -> Wiring {
+  var wiring = Wiring()
+  wiring.put(bench.wall, Item { name: "Wall", kind: :wall(outlets) })
+  wiring
+}
+
+fn ups(watt_hours: WattHours) -> Kind {
+  :battery(Battery { watt_hours, health: 100, rated_watts: 600, outlets: 4, surge_outlets: 0 })
+}
+
+fn device(watts: Watts) -> Kind { :device(Device { watts }) }
+
+// Adds an item, with its first cord in the first free outlet of `feed`.
+fn install(edit wiring: Wiring, name: Name, kind: Kind, feed: Id) -> ignorable Id {
+  id = wiring.items.size
+  wiring.put(id, Item { name, kind })
+  bench.plug(edit wiring, id, feed)
+  id
+}
+
+// What a move's card says, below its title.
+fn card(tab: BrowserTab, title: Str) -> List<Text> {
+  if tab.count(css(".more", showing: "Show all")) > 0 { tab.click(css(".more")) }
+  position = tab.texts(css(".move h3")).find(title) else panic("that move isn't offered")
+  tab.texts(css(".move:nth-child({position + 1}) :is(.outcome, .cautions li)"))
+}
+
+test "a device that no service lists is cut by name, after the services" {
+  var wiring = wall_with(4)
+  battery = install(edit wiring, "UPS", ups(60), bench.wall)
+  till = install(edit wiring, "Till", device(100), battery)
+  strip = install(edit wiring, "Strip", :strip(4), battery)
+  recorder = install(edit wiring, "Recorder", device(80), strip)
+  install(edit wiring, "Alarm panel", device(20), strip)
+  var store = bench.store_of(wiring, [till])
+
+  tab = open_with(store, "/stores/1", 30)
+  expect card(tab, "Move Strip to Wall outlet 2") == [
+    "Checkout: 18 min → 36 min",
+    "Cuts Recorder to 0 min and Alarm panel to 0 min.",
+    "Restarts Recorder and Alarm panel.",
+  ]
+  expect card(tab, "Move Recorder to Wall outlet 2")
+    == ["Checkout: 18 min → 30 min", "Cuts Recorder to 0 min.", "Restarts Recorder."]
+
+  // The list of stores still only weighs the services.
+  tab.click("All stores")
+  expect tab.texts(css("tbody .wraps")) == ["Till", "Move Strip to Wall outlet 2 → 36 min"]
+
+  store.add_service(Service { name: "Cameras", needs: [recorder] })
+  expect card(open_with(store, "/stores/1", 30), "Move Strip to Wall outlet 2")[1]
+    == "Cuts Cameras to 0 min and Alarm panel to 0 min."
+}
+
+test "a device's cut is coloured if it misses the target, and one with nothing to lose has none" {
+  (target_minutes, warnings) = each((30, 0), (50, 0), (51, 1))
+  var wiring = wall_with(4)
+  battery = install(edit wiring, "UPS", ups(100), bench.wall)
+  install(edit wiring, "Alarm panel", device(20), battery)
+  till = install(edit wiring, "Till", device(100), bench.wall)
+  install(edit wiring, "Lamp", device(10), bench.wall)
+
+  tab = open_with(bench.store_of(wiring, [till]), "/stores/1", target_minutes)
+  [outcome, cuts, _] = card(tab, "Move Till to UPS outlet 2") else panic("the card has three lines")
+  expect outcome.starts_with("Checkout: 0 min → 50 min") and cuts == "Cuts Alarm panel to 50 min."
+  expect tab.count(css(".cautions .warning")) == warnings
+}
+
+test "Mill Lane's best move says that it takes the label printer's backup" {
+  expect card(open_tab("/stores/2"), "Move Label printer to Checkout wall outlet 2")
+    == ["Checkout: 13 min → 48 min", "Cuts Label printer to 0 min.", "Restarts Label printer."]
 }
