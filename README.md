@@ -32,6 +32,8 @@ browser.
   of them would miss the target. A device that a service lists is only reported through its services.
 - A device is on two batteries when each of its two cords has a battery behind it, and no battery is
   behind both. The card names every device for which that's so before the move and not after it.
+  As in the forecast, a cord that doesn't reach a wall socket has no battery behind it, and a
+  surge-only outlet gets none from its own. A worn battery counts, whatever its health.
 - Neither of those two costs of a device changes which moves are offered, their order, or the "Best
   single move" column.
 

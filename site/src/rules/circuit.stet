@@ -120,6 +120,13 @@ fn is_backed(wiring: Wiring, outlet: Outlet) -> Bool {
   outlet.bank == :main and wiring.items.get(outlet.item)?.kind is some(:battery(_))
 }
 
+// Each of the device's two cords has a battery behind it, and no battery is behind both.
+pub fn is_on_two_batteries(wiring: Wiring, device: Id) -> Bool {
+  a = route_of(wiring, Plug { item: device, cord: :a })
+  b = route_of(wiring, Plug { item: device, cord: :b })
+  not a.is_empty() and not b.is_empty() and not a.any(battery => b.has(battery))
+}
+
 // The battery that's powering a route, given those that are still working.
 pub fn source(route: [Id], working: [Id]) -> Id? {
   claim (result is none) == every battery in route { not working.has(battery) }

@@ -1,5 +1,6 @@
 // What a move would cost single devices. The search doesn't weigh these, so they're only worked out
 // for the moves that are shown.
+import ./circuit { is_on_two_batteries }
 import ./equipment { Id }
 import ./forecast { forecast, service_stop }
 import ./outage { Seconds }
@@ -19,4 +20,10 @@ pub fn unlisted_losses(store: Store, moved: Wiring) -> List<DeviceLoss> {
     if stop >= try service_stop(before, [device]) { return none }
     DeviceLoss { device, stop }
   })
+}
+
+// The devices that are on two batteries before a move, and not after it.
+pub fn left_on_one_battery(before: Wiring, after: Wiring) -> List<Id> {
+  before.items.keys()
+    .filter(id => is_on_two_batteries(before, id) and not is_on_two_batteries(after, id))
 }

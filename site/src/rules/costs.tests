@@ -1,7 +1,7 @@
 // A move's costs are compared with a model, for every plug in every outlet of a random store.
 import random
 import ./bench
-import ./equipment { Device, Item }
+import ./equipment { Bank, Cord, Device, Item, Plug }
 import ./moves { moved }
 import ./snapshot { Snapshot }
 import ./store { Service }
@@ -61,4 +61,48 @@ test "devices come in the order they were recorded, whatever their numbers or ou
   store = bench.store_of(wiring, [])
   bench.plug(edit wiring, strip, bench.wall)
   expect unlisted_losses(store, wiring).map(loss => loss.device) == [30, 10, 20]
+}
+
+// The batteries that could power a cord. This is none if the cord doesn't lead to a wall socket.
+fn backers(wiring: Wiring, plug: Plug) -> List<Id>? {
+  outlet = try wiring.plugs.get(plug)
+  kind = wiring.items[outlet.item].kind
+  if kind is :wall(_) { return [] }
+  var found = try backers(wiring, Plug { item: outlet.item })
+  if kind is :battery(_) and outlet.bank == :main { found.push(outlet.item) }
+  found
+}
+
+// Whichever item goes bad, the device has a cord with backup that doesn't depend on it.
+fn outlives_any_battery(wiring: Wiring, device: Id) -> Bool {
+  cords = Cord.all.filter_map(cord => backers(wiring, Plug { item: device, cord }))
+  wiring.items.keys().all(bad => cords.any(behind => not behind.is_empty() and not behind.has(bad)))
+}
+
+test "just the devices that one bad battery could newly stop are reported" (seed: u32) {
+  wiring = bench.random_wiring(seed)
+  safe = devices_of(wiring).filter(id => outlives_any_battery(wiring, id))
+  for after in all_moves(wiring) {
+    expect left_on_one_battery(wiring, after)
+      == safe.filter(id => not outlives_any_battery(after, id))
+  }
+}
+
+test "a cord has no battery of its own in a chain, a surge-only outlet or an unplugged battery" {
+  var wiring = bench.new()
+  (first, second) = (bench.battery(edit wiring, 100), bench.battery(edit wiring, 100))
+  chained = bench.battery(edit wiring, 100, feed: second)
+  unplugged = bench.battery(edit wiring, 100, feed: none)
+  worn_out = bench.battery(edit wiring, 100, health: 0)
+  server = bench.device(edit wiring, 100, first, second_feed: second)
+  before = copy wiring
+
+  (feed, bank, is_left_on_one) = each(
+    (chained, Bank.main, true),
+    (first, Bank.surge, true),
+    (unplugged, Bank.main, true),
+    (worn_out, Bank.main, false),
+  )
+  bench.plug(edit wiring, server, feed, bank: bank)
+  expect left_on_one_battery(before, wiring).has(server) == is_left_on_one
 }

@@ -1,6 +1,6 @@
 // The plug moves that would help a store, each of which can be previewed or made.
 import icons { Icon }
-import ../rules/costs { unlisted_losses }
+import ../rules/costs { left_on_one_battery, unlisted_losses }
 import ../rules/moves { Move, interrupted_by, moved }
 import ../rules/outage { Seconds }
 import ../rules/store { Store }
@@ -84,7 +84,7 @@ view Suggestion(
           <Icon name={icons.triangle_alert}/><span>{describe_cuts(@cuts)}</span>
         </li>
       }
-      for caution in cautions(store, move) {
+      for caution in cautions(store, move, @after) {
         <li><Icon name={icons.info}/><span>{caution}</span></li>
       }
     </ul>
@@ -104,8 +104,13 @@ view Suggestion(
   </li>
 }
 
-fn cautions(store: Store, move: Move) -> List<Text> {
+fn cautions(store: Store, move: Move, after: Wiring) -> List<Text> {
   var found = List<Text>()
+  exposed = left_on_one_battery(store.wiring, after)
+  if not exposed.is_empty() {
+    found.push("Leaves {words.names(store, exposed)} on one battery.")
+  }
+
   interrupted = interrupted_by(store.wiring, move.plug)
   if not interrupted.is_empty() { found.push("Restarts {words.names(store, interrupted)}.") }
   if not move.is_nearby {

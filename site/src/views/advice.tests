@@ -192,3 +192,48 @@ test "Mill Lane's best move says that it takes the label printer's backup" {
   expect card(open_tab("/stores/2"), "Move Label printer to Checkout wall outlet 2")
     == ["Checkout: 13 min → 48 min", "Cuts Label printer to 0 min.", "Restarts Label printer."]
 }
+
+fn install_server(edit wiring: Wiring, name: Name, feed_a: Id, feed_b: Id) -> ignorable Id {
+  id = install(edit wiring, name, :device(Device { watts: 200, has_two_cords: true }), feed_a)
+  bench.plug(edit wiring, id, feed_b, cord: :b)
+  id
+}
+
+test "a move says when it takes a server from two batteries to one" {
+  (wall_outlets, second_move) =
+    each((4, "Move Server cord A to Wall outlet 3"), (2, "Move Server cord A to UPS B outlet 2"))
+  var wiring = wall_with(OutletCount(wall_outlets))
+  ups_a = install(edit wiring, "UPS A", ups(60), bench.wall)
+  ups_b = install(edit wiring, "UPS B", ups(300), bench.wall)
+  server = install_server(edit wiring, "Server", ups_a, ups_b)
+  switch = install(edit wiring, "Switch", device(60), ups_a)
+
+  tab = open_with(bench.store_of(wiring, [server, switch]), "/stores/1", 30)
+  expect tab.texts(css(".move h3")) == ["Move Switch to UPS B outlet 2", second_move]
+  expect card(tab, "Move Switch to UPS B outlet 2")
+    == ["Checkout: 22 min → 1 h 23 min", "Restarts Switch."]
+  expect card(tab, second_move) == ["Checkout: 22 min → 1 h", "Leaves Server on one battery."]
+}
+
+test "a strip's move names every server that it leaves on one battery" {
+  var wiring = wall_with(4)
+  ups_a = install(edit wiring, "UPS A", ups(100), bench.wall)
+  ups_b = install(edit wiring, "UPS B", ups(400), bench.wall)
+  till = install(edit wiring, "Till", device(100), ups_a)
+  strip = install(edit wiring, "Strip", :strip(4), ups_a)
+  for name in ["Server", "Spare"] { install_server(edit wiring, Name(name), strip, ups_b) }
+
+  // As things are, UPS B gives 200 W for 20 minutes, and then 400 W for another 50.
+  tab = open_with(bench.store_of(wiring, [till]), "/stores/1", 30)
+  expect card(tab, "Move Strip to Wall outlet 3") == [
+    "Checkout: 20 min → 1 h",
+    "Cuts Server to 1 h and Spare to 1 h.",
+    "Leaves Server and Spare on one battery.",
+  ]
+}
+
+test "a server's cord that goes to a third battery leaves it on two" {
+  lines = card(open_tab("/stores/3"), "Move Store server cord A to Till UPS outlet 4")
+  expect lines[0].starts_with("Checkout: 18 min → ")
+  expect not lines.any(line => line.contains("on one battery"))
+}
