@@ -41,8 +41,9 @@ browser.
 
 - Each sample is marked "Sample" in the list and on its own screen. The mark lasts through changes to
   the store, reloads, and Back up and Restore, and Undo brings it back with the rest.
-- Giving a sample another name makes it your own. A store made by "Add store" is always your own,
-  and so is every store in a register or a backup that was saved before samples were marked.
+- Giving a sample another name makes it your own, but changing just its case doesn't, since that's
+  the same name. A store made by "Add store" is always your own, and so is every store in a register
+  or a backup that was saved before samples were marked.
 - While you have a store of your own, the headline and the CSV report leave the samples out. With
   samples alone both count them, and the report puts " (sample)" after each name.
 - The first screen's notice stays while any sample does. Its link removes just the samples, as one

@@ -135,7 +135,7 @@ pub fn add_store(store: Store) -> StoreId {
 }
 
 pub fn rename_store(id: StoreId, name: Name) {
-  edit_store(id, "Renamed the store to {name}", it => it.name = name)
+  edit_store(id, "Renamed the store to {name}", it => it.rename(name))
 }
 
 // As for an item, the store has to be the one that was named.

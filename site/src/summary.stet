@@ -12,6 +12,7 @@ import ./words
 pub data Summary {
   id: StoreId,
   name: Text,
+  is_sample: Bool,
   verdict: Verdict,
   checkout: Seconds?,
   first_to_stop: Text,
@@ -38,6 +39,7 @@ fn summary_of(id: StoreId, store: Store, target: Seconds) -> Summary {
   Summary {
     id,
     name: store.name,
+    is_sample: store.is_sample,
     verdict: standing,
     checkout,
     first_to_stop: words.names(store, first_to_stop(outage, needs).map(load => load.device)),

@@ -44,6 +44,11 @@ pub fn list(names: [Text]) -> Text {
 
 expect list(["A", "B", "C"]) == "A, B and C"
 
+// A store's name, for where there's only plain text to carry a sample's mark.
+pub fn marked(name: Str, is_sample: Bool) -> Text {
+  if is_sample { "{name} (sample)" } else { name }
+}
+
 pub fn names(store: Store, ids: [Id]) -> Text { list(ids.map(id => "{store.name_of(id)}")) }
 
 pub fn plug(store: Store, plug: Plug) -> Text {

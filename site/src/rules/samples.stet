@@ -51,8 +51,8 @@ fn fit(edit store: Store, part: Part, kind: Kind) {
 }
 
 // A store that's wired as it should be.
-pub fn typical_store(name: Name) -> Store {
-  var store = Store(name)
+pub fn typical_store(name: Name, is_sample: Bool = false) -> Store {
+  var store = Store(name, is_sample: is_sample)
   for part in Part.all { fit(edit store, part, part.kind) }
   plug(edit store, :ups_a, :office_wall, 1)
   plug(edit store, :ups_b, :office_wall, 2)
@@ -78,37 +78,39 @@ fn add_services(edit store: Store) {
   store.add_service(Service { name: "Security cameras", needs: ids([:recorder]) })
 }
 
+fn sample(name: Name) -> Store { typical_store(name, is_sample: true) }
+
 pub fn sample_register() -> Register {
   // The server has an hour, and the switch that it needs has nothing.
-  var harbour = typical_store("Harbour Road")
+  var harbour = sample("Harbour Road")
   plug(edit harbour, :switch, :office_wall, 3)
 
   // A printer that nobody needs eats the till's battery.
-  var mill = typical_store("Mill Lane")
+  var mill = sample("Mill Lane")
   plug(edit mill, :labels, :till_ups, 4)
 
   // When the worn battery empties, the server's whole load is too much for the other.
-  var station = typical_store("Station Square")
+  var station = sample("Station Square")
   fit(edit station, :ups_a, battery(120, 600, health: 45))
   fit(edit station, :ups_b, battery(200, 300))
 
   // Two devices have no battery, so it takes two moves.
-  var northgate = typical_store("Northgate")
+  var northgate = sample("Northgate")
   plug(edit northgate, :strip, :ups_b, 1, bank: :surge)
   plug(edit northgate, :receipts, :front_wall, 3)
 
   // Every battery is worn out, and no one move can make up for that.
-  var old_town = typical_store("Old Town")
+  var old_town = sample("Old Town")
   fit(edit old_town, :ups_a, battery(120, 600, health: 40))
   fit(edit old_town, :ups_b, battery(200, 600, health: 35))
   fit(edit old_town, :till_ups, battery(90, 450, health: 45))
 
-  var meadow = typical_store("Meadow Park")
+  var meadow = sample("Meadow Park")
   fit(edit meadow, :ups_b, battery(400, 900))
   fit(edit meadow, :till_ups, battery(140, 450))
 
   var register = Register { target_minutes: 30, stores: Map() }
-  for store in [harbour, mill, station, northgate, old_town, typical_store("Riverside"), meadow] {
+  for store in [harbour, mill, station, northgate, old_town, sample("Riverside"), meadow] {
     register.add(store)
   }
 

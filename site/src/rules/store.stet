@@ -1,7 +1,9 @@
 // A store: its wiring, and the services that depend on it.
 
+import json { Json }
 import ./equipment { Id, Item, Name, Outlet, Plug }
 import ./ids
+import ./register { is_same_name }
 import ./wiring { Refusal, Wiring }
 
 pub const checkout_name = "Checkout"
@@ -10,8 +12,13 @@ pub const checkout_name = "Checkout"
 pub data Service { name: Name, needs: List<Id> = [] }
 
 // A saved store is only read back if it keeps these claims, so the page mustn't hold one that
-// doesn't.
-pub type Store { pub name: Name, pub readonly wiring: Wiring, pub readonly services: List<Service> }
+// doesn't. A sample is an invented store, and any other is the user's own.
+pub type Store {
+  pub readonly name: Name,
+  pub readonly is_sample: Bool,
+  pub readonly wiring: Wiring,
+  pub readonly services: List<Service>,
+}
   // The first service is always checkout, and a name picks out one service.
   claim @services.size >= 1 and @services[0].name == checkout_name
   claim every j, later in @services {
@@ -25,8 +32,17 @@ fn are_devices(items: Map<Id, Item>, needs: [Id]) -> Bool {
   needs.all(id => items.get(id)?.kind is some(:device(_)))
 }
 
-pub fn Store.new(name: Name) -> Store {
-  Store { name, wiring: Wiring(), services: [Service { name: checkout_name }] }
+pub fn Store.new(name: Name, is_sample: Bool = false) -> Store {
+  Store { name, is_sample, wiring: Wiring(), services: [Service { name: checkout_name }] }
+}
+
+// A copy is the user's own, even if it's of a sample.
+pub fn Store.copy_named(self, name: Name) -> Store { Store { ..self, name, is_sample: false } }
+
+// Another name makes a sample the user's own. The same name, spelled another way, doesn't.
+pub fn Store.rename(edit self, name: Name) {
+  if not is_same_name(@name, name) { @is_sample = false }
+  @name = name
 }
 
 pub fn Store.checkout(self) -> read Service { @services[0] }
@@ -158,19 +174,24 @@ pub fn Store.remove_service(edit self, service_name: Str) {
 pub data SavedItem { id: Id, item: Item }
 pub data SavedCord { plug: Plug, outlet: Outlet }
 
+// A store that was saved before samples were marked is the user's own.
 pub data SavedStore {
   name: Name,
+  is_sample: Bool = false,
   items: List<SavedItem>,
   cords: List<SavedCord>,
   checkout: List<Id>,
   other_services: List<Service>,
 }
 
+SavedStore is Json { omits_defaults = true }
+
 // A saved store is rebuilt one plug at a time, so a file that breaks a rule can't be loaded.
 pub Store is StandIn {
   fn stand_in(self) -> SavedStore {
     SavedStore {
       name: @name,
+      is_sample: @is_sample,
       items: @wiring.items.map((id, item) => SavedItem { id, item }),
       cords: @wiring.plugs.map((plug, outlet) => SavedCord { plug, outlet }),
       checkout: @checkout().needs,
@@ -189,7 +210,7 @@ pub Store is StandIn {
 }
 
 fn rebuild(saved: SavedStore) -> Store {
-  var store = Store(saved.name)
+  var store = Store(saved.name, is_sample: saved.is_sample)
   for entry in saved.items { store.put_item(entry.id, entry.item) }
   for cord in saved.cords { store.connect(cord.plug, cord.outlet) }
   store.set_needs(checkout_name, saved.checkout)

@@ -11,6 +11,8 @@ pub view VerdictBadge(verdict: Verdict) {
   </span>
 }
 
+pub view SampleMark() { <span class="sample-mark">"Sample"</span> }
+
 pub view KindIcon(kind: Kind) { <Icon name={icon_of(kind)}/> }
 
 fn icon_of(kind: Kind) -> icons.Drawing {

@@ -7,7 +7,7 @@ import ../rules/register { TargetMinutes }
 import ../saved
 import ../summary { Summary, summarize }
 import ../words
-import ./badges { VerdictBadge }
+import ./badges { SampleMark, VerdictBadge }
 import ./register_menu { RegisterMenu, SampleNotice }
 import ./store_forms { AddStore }
 
@@ -72,7 +72,7 @@ view StoreTable(summaries: List<Summary>) {
     view buttons() { <RegisterMenu summaries={summaries}/> }
     view cell(summary, field) {
       match field {
-        "name" => <a class="row-link" href="/stores/{summary.id}">{summary.name}</a>
+        "name" => <StoreLink summary={summary}/>
         "verdict" => <VerdictBadge verdict={summary.verdict}/>
         "checkout" => <Runtime summary={summary}/>
         "advice" => <Advice summary={summary}/>
@@ -80,6 +80,13 @@ view StoreTable(summaries: List<Summary>) {
       }
     }
   </DataTable>
+}
+
+view StoreLink(summary: Summary) {
+  <span>
+    <a class="row-link" href="/stores/{summary.id}">{summary.name}</a>
+    if summary.is_sample { " " <SampleMark/> }
+  </span>
 }
 
 // A bar whose middle is the target. Its striped part is what the best move would add.

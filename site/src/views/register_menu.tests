@@ -2,11 +2,11 @@ import test_tabs { BrowserTab, css, open_tab, role }
 
 with test_tabs
 
-fn last_download(tab: BrowserTab) -> Text {
+pub fn last_download(tab: BrowserTab) -> Text {
   (tab.downloads().last() else panic("nothing was downloaded")).text()
 }
 
-fn choose_backup(tab: BrowserTab, contents: Str) {
+pub fn choose_backup(tab: BrowserTab, contents: Str) {
   tab.add_file("backup.json", "application/json", contents.bytes)
   tab.click("Restore")
   tab.type(css("input[type=file]"), "backup.json")

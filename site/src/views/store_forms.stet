@@ -17,10 +17,9 @@ pub view AddStore() {
   fn add(name: Name) {
     var added = if @start == "typical" { samples.typical_store(name) } else { Store(name) }
     if @start.to_int() is some(id) and saved.register.stores.get(id) is some(model) {
-      added = copy model
+      added = model.copy_named(name)
     }
 
-    added.name = name
     router.push("/stores/{saved.add_store(added)}")
   }
 
@@ -34,12 +33,19 @@ pub view AddStore() {
         <select value={edit @start}>
           <option value="empty">"No equipment"</option>
           <option value="typical">"A typical store's equipment"</option>
-          for id in saved.register.stores.keys() {
-            <option value="{id}">"A copy of {saved.register.stores[id].name}"</option>
+          <CopyOptions of_samples={false}/>
+          if saved.register.has_samples() {
+            <optgroup label="Samples"><CopyOptions of_samples={true}/></optgroup>
           }
         </select>
       </label>
     </NameDialog>
+  }
+}
+
+view CopyOptions(of_samples: Bool) {
+  for id, store in saved.register.stores {
+    if store.is_sample == of_samples { <option value="{id}">"A copy of {store.name}"</option> }
   }
 }
 

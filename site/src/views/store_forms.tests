@@ -2,7 +2,7 @@ import test_tabs { BrowserTab, css, open_tab, role }
 
 with test_tabs
 
-fn add_store(tab: BrowserTab, name: Str, start: Str) {
+pub fn add_store(tab: BrowserTab, name: Str, start: Str) {
   tab.click("Add store")
   tab.type("Name", name)
   tab.type("Start with", start)

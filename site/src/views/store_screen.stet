@@ -11,7 +11,7 @@ import ../words
 import ../item_draft { Editing, ItemDraft, Sort }
 import ../rules/equipment { Id }
 import ./add_menu { AddMenu }
-import ./badges { VerdictBadge }
+import ./badges { SampleMark, VerdictBadge }
 import ./equipment_table { EquipmentTable }
 import ./item_form { ItemForm }
 import ./power_cut { PowerCut }
@@ -50,12 +50,13 @@ view OpenStore(id: StoreId, store: Store, edit section: Section) {
     @editing = none
   }
 
-  <title>{store.name}</title>
+  <title>{words.marked(store.name, store.is_sample)}</title>
   <header class="heading">
     <nav class="row" aria-label="Breadcrumb">
       <a href="/">"All stores"</a>
       <Icon name={icons.chevron_right}/>
       <h1>{store.name}</h1>
+      if store.is_sample { <SampleMark/> }
       <StoreMenu id={id} name={store.name}/>
     </nav>
     <Finding store={store}/>
