@@ -46,6 +46,8 @@ browser.
   or a backup that was saved before samples were marked.
 - While you have a store of your own, the headline and the CSV report leave the samples out. With
   samples alone both count them, and the report puts " (sample)" after each name.
+- The question before a restore counts the two kinds apart, and the Status filter shows no tallies
+  while there are both. The list's "1–8 of 8" is for paging, and numbers all its rows.
 - The first screen's notice stays while any sample does. Its link removes just the samples, as one
   change that can be undone.
 

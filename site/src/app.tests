@@ -58,8 +58,9 @@ test "a chain of 210 stores and a hypermarket can be worked on" {
   set_time_limit(120s)
   var chain = samples.sample_register()
   models = chain.stores.values()
-  for _ in 1..30 {
-    for model in models { chain.add(model) }
+  chain.stores.clear()
+  for _ in 0..30 {
+    for model in models { chain.add(model.copy_named(model.name)) }
   }
 
   largest = chain.add(hypermarket())

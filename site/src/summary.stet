@@ -26,6 +26,12 @@ pub fn summarize(register: Register) -> List<Summary> {
   register.stores.map((id, store) => summary_of(id, store, register.target()))
 }
 
+// The stores that the headline and the report are about. The samples only count while they're alone.
+pub fn counted(summaries: [Summary]) -> List<Summary> {
+  own = summaries.filter(summary => not summary.is_sample)
+  if own.is_empty() { summaries.list() } else { own }
+}
+
 fn summary_of(id: StoreId, store: Store, target: Seconds) -> Summary {
   (outage, needs) = (forecast(store.wiring), store.checkout().needs)
   checkout = service_stop(outage, needs)
@@ -65,9 +71,9 @@ pub fn report(summaries: [Summary], target: Seconds) -> Text {
     "Store", "Status", "Target minutes", "Checkout minutes", "First to stop", "Best single move",
     "Minutes after it",
   ])
-  for summary in summaries.sorted_by(summary => summary.checkout else Int.max_value()) {
+  for summary in counted(summaries).sorted_by(summary => summary.checkout else Int.max_value()) {
     sheet.write_row([
-      summary.name,
+      words.marked(summary.name, summary.is_sample),
       words.verdict(summary.verdict),
       minutes(target),
       minutes(summary.checkout),

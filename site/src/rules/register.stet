@@ -16,6 +16,11 @@ pub fn Register.target(self) -> Seconds { @target_minutes * 60 }
 
 pub fn Register.has_samples(self) -> Bool { @stores.any((_, store) => store.is_sample) }
 
+// It has both samples and stores of the user's own, which are never counted together.
+pub fn Register.is_mixed(self) -> Bool {
+  @has_samples() and @stores.any((_, store) => not store.is_sample)
+}
+
 pub fn Register.add(edit self, store: Store) -> ignorable StoreId {
   // The store goes last, and no other is overwritten or changed.
   claim not (old @stores).has(result) and @stores.keys() == (old @stores).keys() + [result]

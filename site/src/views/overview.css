@@ -14,6 +14,9 @@
 .row-link { font-weight: 600 }
 .after { white-space: nowrap }
 
+/* The Status filter's tallies are of all the rows, and would add the samples to real stores. */
+.mixed :global([popover] label > small) { display: none }
+
 .runtime {
   display: flex;
   align-items: center;

@@ -5,7 +5,7 @@ import ../rules/forecast { Verdict }
 import ../rules/outage { Seconds }
 import ../rules/register { TargetMinutes }
 import ../saved
-import ../summary { Summary, summarize }
+import ../summary { Summary, counted, summarize }
 import ../words
 import ./badges { SampleMark, VerdictBadge }
 import ./register_menu { RegisterMenu, SampleNotice }
@@ -17,13 +17,13 @@ view Overview() at "/" in Frame {
   <title>"Store Backup Power Register"</title>
   <header class="lead">
     <hgroup>
-      <h1>{headline(@summaries, saved.target)}</h1>
+      <h1>{headline(counted(@summaries), saved.target)}</h1>
       <p>"How long each checkout keeps going once the power fails, and the plug to move first."</p>
     </hgroup>
     <div class="controls"><TargetField/><AddStore/></div>
   </header>
   <SampleNotice/>
-  <section class="panel">
+  <section class="panel" class.mixed={saved.register.is_mixed()}>
     <StoreTable summaries={@summaries}/>
   </section>
   if not @summaries.is_empty() {

@@ -80,9 +80,9 @@ fn refuse(file_name: Str, reason: Str) {
 action replace_with(next: Register, description: Text) {
   skip if running
 
-  (present, coming) = (saved.register.stores.size, next.stores.size)
-  detail = "The {present.with_noun("store", "stores")} here will be replaced by {coming}, with a target of {next.target_minutes} minutes."
-  if present == 0
+  coming = if next.is_mixed() { contents(next) } else { "{next.stores.size}" }
+  detail = "The {contents(saved.register)} here will be replaced by {coming}, with a target of {next.target_minutes} minutes."
+  if saved.register.stores.is_empty()
       or await dialog.confirm(
         "Replace the register?",
         detail: detail,
@@ -91,6 +91,13 @@ action replace_with(next: Register, description: Text) {
       ) {
     saved.replace_register(next, description)
   }
+}
+
+fn contents(register: Register) -> Text {
+  if not register.is_mixed() { return register.stores.size.with_noun("store", "stores") }
+  own = register.stores.count((_, store) => not store.is_sample)
+  invented = register.stores.size - own
+  "{own.with_noun("store", "stores")} and {invented.with_noun("sample", "samples")}"
 }
 
 action delete_all() {

@@ -88,8 +88,9 @@ test "the report has each store's figures, worst first" {
   lines = report.lines()
   expect lines.size == 8
   expect lines[3]
-    == "Mill Lane,Misses target,30,13,Main till and Receipt printer,Move Label printer to Checkout wall outlet 2,48"
-  expect lines[7] == "Meadow Park,Meets target,30,75,Main till and Receipt printer,None needed,"
+    == "Mill Lane (sample),Misses target,30,13,Main till and Receipt printer,Move Label printer to Checkout wall outlet 2,48"
+  expect lines[7]
+    == "Meadow Park (sample),Meets target,30,75,Main till and Receipt printer,None needed,"
 }
 
 test "the samples can be cleared, stay cleared, and can be brought back" {

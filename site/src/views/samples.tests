@@ -26,6 +26,13 @@ fn add(tab: BrowserTab, name: Str, start: Str) {
   tab.click("All stores")
 }
 
+// The report's rows, without its headings.
+fn report(tab: BrowserTab) -> List<Text> {
+  tab.click("More")
+  tab.click("Download a CSV report")
+  last_download(tab).lines()[1..].map(line => "{line}")
+}
+
 fn delete_all(tab: BrowserTab) {
   tab.click("More")
   tab.click("Delete all stores")
@@ -41,6 +48,9 @@ test "a sample stays marked through a move and a reload" {
   tab.click("All stores")
   expect marks(tab) == 7
   expect tab.texts(css("h1")) == ["4 of 7 stores would stop selling in under 30 min"]
+  rows = report(tab)
+  expect rows.size == 7 and rows.all(row => row.contains(" (sample),"))
+  expect rows[0].starts_with("Northgate (sample),")
 }
 
 test "the samples are marked when they're loaded again" {
@@ -70,10 +80,53 @@ test "an added store is the user's own, and a backup keeps which is which" {
   expect tab.texts(css("dialog select > option")).last() == "A copy of High Street"
 }
 
+fn expect_high_street_alone_counts(tab: BrowserTab) {
+  expect marks(tab) == 7 and unmarked(tab) == ["High Street"]
+  expect tab.texts(css("h1")) == ["1 of 1 store would stop selling in under 30 min"]
+  expect report(tab) == [
+    "High Street,Misses target,30,13,Main till and Receipt printer,Move Label printer to Checkout wall outlet 2,48",
+  ]
+}
+
+test "beside a store of the user's own, the samples are listed but not counted" {
+  tab = open_tab("/")
+  add(tab, "High Street", "A copy of Mill Lane")
+  expect_high_street_alone_counts(tab)
+
+  tab.click("Back up")
+  delete_all(tab)
+  choose_backup(tab, last_download(tab))
+  expect_high_street_alone_counts(tab)
+}
+
+test "the question before a restore counts the samples apart" {
+  tab = open_tab("/")
+  add(tab, "High Street", "No equipment")
+  tab.click("Back up")
+  choose_backup(tab, last_download(tab))
+  expect tab.is_visible(
+    "The 1 store and 7 samples here will be replaced by 1 store and 7 samples, with a target of 30 minutes."
+  )
+}
+
+test "the Status filter has no tallies while they would add samples to real stores" {
+  tab = open_tab("/")
+  tab.resize(1280, 800)
+  tab.click("Filter by Status")
+  expect tab.texts(css("label > small")) == ["5", "0", "2"] and tab.is_visible(css("label > small"))
+
+  tab.press("escape")
+  add(tab, "High Street", "A copy of Mill Lane")
+  tab.click("Filter by Status")
+  expect tab.has_text(css("[popover]:popover-open"), "Misses target")
+  expect not tab.is_visible(css("label > small"))
+}
+
 test "another name makes a sample the user's own, until that's undone" {
   tab = open_tab("/")
   rename(tab, "Riverside", "Quay Street")
   expect marks(tab) == 6 and unmarked(tab) == ["Quay Street"]
+  expect tab.texts(css("h1")) == ["Every store can keep selling for 30 min"]
 
   tab.click("Undo")
   expect marks(tab) == 7
@@ -100,6 +153,7 @@ test "a new store isn't marked for having a deleted sample's name or number" {
   tab.click("Delete")
   add(tab, name, "No equipment")
   expect marks(tab) == 6 and unmarked(tab) == [name]
+  expect tab.texts(css("h1")) == ["1 store is still to be assessed"]
 }
 
 const first_backup: [u8] = embed "../rules/first-backup.json"
@@ -117,4 +171,5 @@ test "a Northgate that the first version backed up or saved is the user's own" {
 
   expect marks(tab) == 0 and unmarked(tab) == ["Northgate"]
   expect tab.texts(css("h1")) == ["1 of 1 store would stop selling in under 30 min"]
+  expect report(tab).map(row => row.starts_with("Northgate,Misses target,30,0,")) == [true]
 }

@@ -51,7 +51,8 @@ test "a copy is a store of its own, and needs a name of its own" {
   tab.click("Save")
   tab.click("Record: Move Network switch to Rack UPS B outlet 3")
   tab.click("All stores")
-  expect tab.texts(css("h1")) == ["5 of 8 stores would stop selling in under 30 min"]
+  expect tab.texts(css("h1")) == ["Every store can keep selling for 30 min"]
+  expect tab.count(css("a.row-link")) == 8 and tab.count(css("td .badge.danger")) == 5
 }
 
 test "a store is renamed, deleted, and brought back by Undo" {
