@@ -49,7 +49,8 @@ browser.
 - The question before a restore counts the two kinds apart, and the Status filter shows no tallies
   while there are both. The list's "1–8 of 8" is for paging, and numbers all its rows.
 - The first screen's notice stays while any sample does. Its link removes just the samples, as one
-  change that can be undone.
+  change that can be undone. While the saved register can't be read, that warning stands in its
+  place, since the link would replace what was saved.
 
 ## Limits
 

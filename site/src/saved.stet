@@ -24,7 +24,6 @@ live slot =
 
 pub live register = @slot.value
 pub live target = @register.target()
-pub live is_untouched = @slot.found is none and not @slot.is_unreadable
 pub live is_unreadable = @slot.is_unreadable
 pub live can_undo = @history.can_undo()
 pub live can_redo = @history.can_redo()
@@ -149,6 +148,8 @@ pub fn remove_store(id: StoreId, name: Str) {
 }
 
 pub fn remove_all_stores() { change("Deleted all stores", it => it.stores.clear()) }
+
+pub fn remove_samples() { change("Removed the sample stores", it => it.remove_samples()) }
 
 pub fn replace_register(next: Register, description: Str) {
   change(description, it => it = copy next)

@@ -33,6 +33,8 @@ pub fn Register.add(edit self, store: Store) -> ignorable StoreId {
   id
 }
 
+pub fn Register.remove_samples(edit self) { @stores.retain((_, store) => not store.is_sample) }
+
 // Names that differ only in case or in their outer spaces would be mixed up.
 pub fn is_same_name(a: Str, b: Str) -> Bool { unicode.name_key(a) == unicode.name_key(b) }
 

@@ -108,16 +108,22 @@ action delete_all() {
   }
 }
 
-// Says so if the stores on show aren't the person's own.
+// Says so if any store on show isn't the person's own. An unreadable register's notice says that
+// itself, and doesn't invite a change that would replace what was saved.
 pub view SampleNotice() {
-  if saved.is_untouched {
+  if saved.register.has_samples() and not saved.is_unreadable {
     <p class="alert primary">
       <span>
-        "These are sample stores. Open one and cut its power, or "
-        <button class="link" on.click={saved.remove_all_stores()}>
+        if saved.register.is_mixed() {
+          "The sample stores aren't counted in the headline or the report. "
+        } else {
+          "These are sample stores. "
+        }
+        "Open one and cut its power, or "
+        <button class="link" on.click={saved.remove_samples()}>
           "clear them and record your own"
         </button>
-        ". Everything stays in this browser."
+        ". Renaming a sample keeps it as your own. Everything stays in this browser."
       </span>
     </p>
   }

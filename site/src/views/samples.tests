@@ -1,5 +1,7 @@
 // The samples are kept apart from the user's own stores, on every screen and in every file.
+import json
 import test_tabs { BrowserTab, css, open_tab }
+import ../rules/register { Register }
 import ./register_menu { choose_backup, last_download }
 import ./store_forms { add_store }
 
@@ -10,6 +12,10 @@ fn marks(tab: BrowserTab) -> Int { tab.count(css(".sample-mark", text: "Sample")
 fn unmarked(tab: BrowserTab) -> List<Text> {
   tab.texts(css("tr:not(:has(.sample-mark)) a.row-link"))
 }
+
+fn notice(tab: BrowserTab) -> Text { tab.texts(css(".alert")).join("") }
+
+const remove_samples = "clear them and record your own"
 
 fn rename(tab: BrowserTab, name: Str, new_name: Str) {
   tab.click(name)
@@ -47,6 +53,7 @@ test "a sample stays marked through a move and a reload" {
 
   tab.click("All stores")
   expect marks(tab) == 7
+  expect notice(tab).contains("Renaming a sample keeps it") and not notice(tab).contains("counted")
   expect tab.texts(css("h1")) == ["4 of 7 stores would stop selling in under 30 min"]
   rows = report(tab)
   expect rows.size == 7 and rows.all(row => row.contains(" (sample),"))
@@ -83,6 +90,8 @@ test "an added store is the user's own, and a backup keeps which is which" {
 fn expect_high_street_alone_counts(tab: BrowserTab) {
   expect marks(tab) == 7 and unmarked(tab) == ["High Street"]
   expect tab.texts(css("h1")) == ["1 of 1 store would stop selling in under 30 min"]
+  expect notice(tab).contains("The sample stores aren't counted in the headline or the report.")
+  expect notice(tab).contains("Renaming a sample keeps it")
   expect report(tab) == [
     "High Street,Misses target,30,13,Main till and Receipt printer,Move Label printer to Checkout wall outlet 2,48",
   ]
@@ -97,6 +106,41 @@ test "beside a store of the user's own, the samples are listed but not counted" 
   delete_all(tab)
   choose_backup(tab, last_download(tab))
   expect_high_street_alone_counts(tab)
+}
+
+test "the notice's link removes just the samples, as one change" {
+  tab = open_tab("/")
+  add(tab, "High Street", "A copy of Mill Lane")
+  tab.click("Back up")
+  before = json.decode<Register>(last_download(tab))
+
+  tab.click(remove_samples)
+  expect tab.texts(css("a.row-link")) == ["High Street"] and notice(tab) == ""
+  tab.click("Back up")
+  expect json.decode<Register>(last_download(tab))
+    == Register { ..before, stores: Map.of_pairs([(8, before.stores[8])]) }
+
+  tab.click("Undo")
+  expect_high_street_alone_counts(tab)
+}
+
+test "the link spares what another tab has just made the user's own" {
+  (tab, other) = (open_tab("/"), open_tab("/"))
+  rename(other, "Riverside", "Quay Street")
+  add(other, "High Street", "No equipment")
+  tab.click(remove_samples)
+  expect other.texts(css("a.row-link")) == ["Quay Street", "High Street"]
+}
+
+test "the notice goes with the last sample, and not before" {
+  tab = open_tab("/")
+  for name in tab.texts(css("a.row-link")) {
+    expect tab.is_visible(remove_samples)
+    rename(tab, name, "Our {name}")
+  }
+
+  expect marks(tab) == 0 and notice(tab) == ""
+  expect tab.texts(css("h1")) == ["5 of 7 stores would stop selling in under 30 min"]
 }
 
 test "the question before a restore counts the samples apart" {
@@ -169,7 +213,7 @@ test "a Northgate that the first version backed up or saved is the user's own" {
     tab.reload()
   }
 
-  expect marks(tab) == 0 and unmarked(tab) == ["Northgate"]
+  expect marks(tab) == 0 and unmarked(tab) == ["Northgate"] and notice(tab) == ""
   expect tab.texts(css("h1")) == ["1 of 1 store would stop selling in under 30 min"]
   expect report(tab).map(row => row.starts_with("Northgate,Misses target,30,0,")) == [true]
 }
