@@ -149,7 +149,9 @@ pub fn remove_store(id: StoreId, name: Str) {
 
 pub fn remove_all_stores() { change("Deleted all stores", it => it.stores.clear()) }
 
-pub fn remove_samples() { change("Removed the sample stores", it => it.remove_samples()) }
+pub fn remove_samples() {
+  change("Removed the sample stores", it => it.remove_samples())
+}
 
 pub fn replace_register(next: Register, description: Str) {
   change(description, it => it = copy next)

@@ -26,7 +26,8 @@ pub fn summarize(register: Register) -> List<Summary> {
   register.stores.map((id, store) => summary_of(id, store, register.target()))
 }
 
-// The stores that the headline and the report are about. The samples only count while they're alone.
+// The stores that the headline and the report are about. The samples only count while they're
+// alone.
 pub fn counted(summaries: [Summary]) -> List<Summary> {
   own = summaries.filter(summary => not summary.is_sample)
   if own.is_empty() { summaries.list() } else { own }

@@ -120,11 +120,31 @@ fn is_backed(wiring: Wiring, outlet: Outlet) -> Bool {
   outlet.bank == :main and wiring.items.get(outlet.item)?.kind is some(:battery(_))
 }
 
-// Each of the device's two cords has a battery behind it, and no battery is behind both.
 pub fn is_on_two_batteries(wiring: Wiring, device: Id) -> Bool {
+  claim result == has_separate_batteries(wiring, device)
+
   a = route_of(wiring, Plug { item: device, cord: :a })
   b = route_of(wiring, Plug { item: device, cord: :b })
+  proof route_has_those_behind(wiring, Plug { item: device, cord: :a }, a)
+  proof route_has_those_behind(wiring, Plug { item: device, cord: :b }, b)
+  prove a.is_empty() or is_behind(wiring, a[0], Plug { item: device, cord: :a })
+  prove b.is_empty() or is_behind(wiring, b[0], Plug { item: device, cord: :b })
   not a.is_empty() and not b.is_empty() and not a.any(battery => b.has(battery))
+}
+
+// Each of the device's two cords has a battery behind it, and no battery is behind both.
+pub spec fn has_separate_batteries(wiring: Wiring, device: Id) -> Bool {
+  (a, b) = (Plug { item: device, cord: :a }, Plug { item: device, cord: :b })
+  (any battery: Id { is_behind(wiring, battery, a) })
+    and (any battery: Id { is_behind(wiring, battery, b) })
+    and every battery: Id {
+      not (is_behind(wiring, battery, a) and is_behind(wiring, battery, b))
+    }
+}
+
+// The battery could power this cord by itself.
+pub spec fn is_behind(wiring: Wiring, battery: Id, plug: Plug) -> Bool {
+  is_live(wiring, plug, [battery])
 }
 
 // The battery that's powering a route, given those that are still working.

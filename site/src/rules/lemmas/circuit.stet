@@ -10,6 +10,15 @@ pub proof fn runs_on_its_recorded_cords(wiring: Wiring, load: Load, working: [Id
   route_is_live(wiring, Plug { item: load.device, cord: :b }, load.route_b, working)
 }
 
+proof fn route_has_those_behind(wiring: Wiring, plug: Plug, route: [Id]) {
+  require is_route_of(wiring, plug, route)
+  claim every battery: Id { is_behind(wiring, battery, plug) == route.has(battery) }
+
+  prove every battery: Id { is_behind(wiring, battery, plug) == route.has(battery) } by {
+    route_is_live(wiring, plug, route, [battery])
+  }
+}
+
 proof fn route_is_live(wiring: Wiring, plug: Plug, route: [Id], working: [Id]) {
   require is_route_of(wiring, plug, route)
   claim is_live(wiring, plug, working) == any battery in route { working.has(battery) }
