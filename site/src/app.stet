@@ -17,6 +17,9 @@ claim before saved.replace_register(next, _) {
   Register.name_clash(next) returned none or samples.sample_register() returned next
 }
 
+// Nothing that the user adds can be taken for a sample, and removed with them.
+claim before saved.add_store(store) { not store.is_sample }
+
 type Shortcut = undo | redo
 
 pub view Frame(children: view()) {

@@ -23,17 +23,31 @@ pub data Summary {
 pub Summary is fields.Fields { writes_null = true }
 
 pub fn summarize(register: Register) -> List<Summary> {
+  claim result.size == register.stores.size and every i, store in register.stores.values() {
+    result[i].name == store.name and result[i].is_sample == store.is_sample
+  }
+
   register.stores.map((id, store) => summary_of(id, store, register.target()))
 }
 
 // The stores that the headline and the report are about. The samples only count while they're
 // alone.
 pub fn counted(summaries: [Summary]) -> List<Summary> {
+  // A sample is never counted together with a real store, and no real store is left out.
+  claim every one in result {
+    every other in result { one.is_sample == other.is_sample }
+  }
+
+  claim result.filter(row => not row.is_sample) == summaries.filter(row => not row.is_sample)
+  claim if every row in summaries { row.is_sample } { result == summaries }
+
   own = summaries.filter(summary => not summary.is_sample)
   if own.is_empty() { summaries.list() } else { own }
 }
 
 fn summary_of(id: StoreId, store: Store, target: Seconds) -> Summary {
+  claim result.name == store.name and result.is_sample == store.is_sample
+
   (outage, needs) = (forecast(store.wiring), store.checkout().needs)
   checkout = service_stop(outage, needs)
   standing = verdict(checkout, target)

@@ -33,7 +33,19 @@ pub fn Register.add(edit self, store: Store) -> ignorable StoreId {
   id
 }
 
-pub fn Register.remove_samples(edit self) { @stores.retain((_, store) => not store.is_sample) }
+pub fn Register.remove_samples(edit self) {
+  claim every id: StoreId {
+    @stores.has(id) == ((old @stores).get(id) is some(store) and not store.is_sample)
+  }
+
+  // Nothing that the user recorded is lost or changed.
+  claim @target_minutes == old @target_minutes
+  claim every id, store in old @stores {
+    store.is_sample or (@stores.get(id) is some(kept) and identical(kept, store))
+  }
+
+  @stores.retain((_, store) => not store.is_sample)
+}
 
 // Names that differ only in case or in their outer spaces would be mixed up.
 pub fn is_same_name(a: Str, b: Str) -> Bool { unicode.name_key(a) == unicode.name_key(b) }

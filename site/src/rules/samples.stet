@@ -52,6 +52,8 @@ fn fit(edit store: Store, part: Part, kind: Kind) {
 
 // A store that's wired as it should be.
 pub fn typical_store(name: Name, is_sample: Bool = false) -> Store {
+  claim result.is_sample == is_sample
+
   var store = Store(name, is_sample: is_sample)
   for part in Part.all { fit(edit store, part, part.kind) }
   plug(edit store, :ups_a, :office_wall, 1)

@@ -37,12 +37,23 @@ pub fn Store.new(name: Name, is_sample: Bool = false) -> Store {
 }
 
 // A copy is the user's own, even if it's of a sample.
-pub fn Store.copy_named(self, name: Name) -> Store { Store { ..self, name, is_sample: false } }
+pub fn Store.copy_named(self, name: Name) -> Store {
+  claim not result.is_sample and result.name == name and result.has_the_equipment_of(self)
+
+  Store { ..self, name, is_sample: false }
+}
 
 // Another name makes a sample the user's own. The same name, spelled another way, doesn't.
 pub fn Store.rename(edit self, name: Name) {
+  claim @is_sample == (old @is_sample and is_same_name(old @name, name))
+  claim @name == name and @has_the_equipment_of(old self)
+
   if not is_same_name(@name, name) { @is_sample = false }
   @name = name
+}
+
+spec fn Store.has_the_equipment_of(self, other: Store) -> Bool {
+  identical(@wiring, other.wiring) and @services == other.services
 }
 
 pub fn Store.checkout(self) -> read Service { @services[0] }
@@ -61,11 +72,11 @@ pub fn Store.unused_id(self) -> Id {
 }
 
 pub spec fn Store.changes_only_wiring(self, before: Store) -> Bool {
-  @name == before.name and @services == before.services
+  @name == before.name and @is_sample == before.is_sample and @services == before.services
 }
 
 spec fn Store.changes_only_services(self, before: Store) -> Bool {
-  @name == before.name and identical(@wiring, before.wiring)
+  @name == before.name and @is_sample == before.is_sample and identical(@wiring, before.wiring)
 }
 
 // Adds an item or replaces one. A device that a service needs has to stay a device.
@@ -83,7 +94,7 @@ pub fn Store.put_item(edit self, id: Id, item: Item) {
 }
 
 pub fn Store.remove_item(edit self, id: Id) {
-  claim @name == old @name and @wiring.lacks_only(old @wiring, id)
+  claim @name == old @name and @is_sample == old @is_sample and @wiring.lacks_only(old @wiring, id)
 
   // Each service goes on needing all its other devices.
   claim @services.size == old @services.size and every i, was in old @services {
