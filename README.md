@@ -84,20 +84,30 @@ browser.
 - A suggestion gains a minute or reaches the target. Or else it's a first step, which leaves fewer
   devices in the way of that, and lists just those. It also lists just the services that would stop
   sooner, with their new times, and says rightly whether a plug that's in use changes wall socket.
-- Moving a plug, saving or removing an item, and changing a service leave the rest of a store alone.
-  A removed item takes with it only the cords to and from it, and its place in each service.
+- A move's costs list just the devices that no service lists and that would stop sooner, with their
+  new times, and just those that go from two batteries to fewer. One that was on two and isn't listed
+  still has backup, whichever battery goes bad.
+- Moving a plug, saving or removing an item, and changing a service leave the rest of a store alone,
+  including a sample's mark. A removed item takes with it only the cords to and from it, and its
+  place in each service.
+- Renaming takes a sample's mark just when the name is another, and never gives one. "Add store"
+  never adds a sample.
+- The stores that are picked for the headline and the report are all of your own and no sample, or
+  all the samples if you have none of your own.
+- Removing the samples removes them all, and leaves your own stores and the target as they were.
 - Saving a form moves no plug whose own field was left alone, whatever happened while it was open,
   unless it takes that cord off the item.
 - A new store or item gets a number that's free, whatever numbers a restored file had.
 - Restore never brings in two stores with the same name, or two items or two services of one store.
   Back up never writes such a file.
 
-Where the proofs stop: they're about the values in site/src/rules and site/src/item_draft.stet, and
-not about what a view passes to them or draws. They take from the code which cords and outlets each
-kind of item has. Those on Restore and Back up are in site/src/app.stet and
-site/src/views/register_menu.stet, and trust Stet's experimental model of a page. They don't rule out
-a panic, except in numbering a store or an item. Those on suggestions would hold if none were offered,
-and those on forms and files if every one were refused.
+Where the proofs stop: they're about the values in site/src/rules, site/src/item_draft.stet and
+site/src/summary.stet, and not about what a view passes to them or draws. They take from the code
+which cords and outlets each kind of item has, and which names are the same. Those on Restore, Back up
+and "Add store" are in site/src/app.stet and site/src/views/register_menu.stet, and trust Stet's
+experimental model of a page. They don't rule out a panic, except in numbering a store or an item.
+Those on suggestions would hold if none were offered, and those on forms and files if every one were
+refused.
 
 **Checked at run time:** a backup, or the register saved in the browser, is rebuilt one plug at a
 time, and isn't loaded if a step is refused. A number's limits are checked as it's typed or read.
@@ -111,6 +121,10 @@ time, and isn't loaded if a step is refused. A number's limits are checked as it
 - That the moves for a store with sixty lanes are found in good time. The search is slowest when
   checkout needs many lanes whose batteries all go together: thirty of those take about a second.
 - Which devices a move would restart, against a model, on random wirings.
+- That a move's card gives its costs, with the devices in the order they were recorded.
+- That the samples start out marked, that the mark is shown and reported, and that it lasts through
+  reloads, backups and Undo.
+- That the headline and the report use just the stores that are picked for them.
 - That a store reads back as it was saved, after random edits, and that Restore accepts a good file,
   including one from the page's first version.
 - That a form or a question left open erases nothing else that another tab saved meanwhile.
@@ -118,7 +132,7 @@ time, and isn't loaded if a step is refused. A number's limits are checked as it
 - All that the page shows and saves: the board, the timeline, the words, the forms, Undo and files.
 
 Stopping times are also compared, on random wirings, with a separate model that steps through every
-second.
+second. A move's costs are compared with a model too, for every plug in every outlet.
 
 ## What it assumes
 
