@@ -77,6 +77,7 @@ pub fn Wiring.upstream(self, outlet: Outlet) -> List<Outlet> {
 
   var path: List<Outlet> = [outlet]
   while @plugs.get(Plug { item: path[path.size - 1].item }) is some(next) {
+    // No item comes twice, so the path has to end.
     invariant path.size <= @items.size + 1
     decreases @items.size + 1 - path.size
 
