@@ -18,18 +18,42 @@ browser.
   It starts with seven samples. Back up and restore the register there, or download a CSV report.
 - **Open a store and press "Cut the power"** to watch the batteries drain and the loads shift.
 - **Preview a suggested move, and record it** once the plug has really been moved. To try your own,
-  drag a plug to an outlet, or click one and then the other. Click a card to edit it.
+  drag a plug to an outlet, or click one and then the other. Click a card to edit it. On a phone, the
+  board opens on the devices, and scrolls sideways to the wall sockets.
 - **Record a new store** with "Add equipment", and then list what checkout needs under Services.
 - Undo takes back the last hundred changes, until the page is reloaded or another tab makes one.
 - An item's form isn't saved if another tab has changed that item since it was opened.
 - If the saved register can't be read, every screen says so and offers its text as a download, until
   the next change replaces it.
 
+## Lanes
+
+- Under Services, Checkout can have lanes, each of which lists the devices that it can't do without.
+  A device may be in several lanes and services. No lane has the name of another, or of a service.
+- "Lanes needed" is from 1 to 99. It starts at 1, and only you change it: it's kept even when the last
+  lane is removed, and applies again once one is added.
+- A lane stops when the first of its own devices does. Checkout stops when the first device on its own
+  list does, or when fewer lanes than needed are running. That list may be empty beside lanes.
+- A lane with no devices is never counted. A store with lanes, but too few that count, is "Not
+  assessed", and says why.
+- "First to stop" names the devices on Checkout's own list that stop in that second. If the lanes run
+  short then, it also names the devices that stop then in the lanes that stop then.
+- "Lanes at target" is how many lanes' own devices last to the target, of the lanes that count. It's
+  blank without lanes, or when the store isn't assessed.
+- A device is weak if it stops too soon for checkout to gain a minute or reach the target. Those in a
+  move's way are the weak ones on Checkout's own list and in its best lanes, each counted once. The
+  best lanes are the needed number with the fewest weak devices, and ties go to the lane added first.
+  They're chosen afresh after the move.
+- Restore refuses lanes that the page couldn't have recorded. Older registers and backups have none,
+  and nor do the samples.
+
 ## What a move costs
 
-- A move's card says "Cuts …" of each service that would stop sooner, and then of each device that
-  would and that no service lists, in the order they were recorded. The sentence is coloured if any
-  of them would miss the target. A device that a service lists is only reported through its services.
+- A move's card says "Cuts …" of each service that would stop sooner, then of each lane that would,
+  and then of each device that would and that no service or lane lists, in the order they were
+  recorded. The sentence is coloured if any of them would miss the target. A device that's listed is
+  only reported through its services and lanes.
+- A lane that's cut counts as a service does, in the ranking and in "at a cost to".
 - A device is on two batteries when each of its two cords has a battery behind it, and no battery is
   behind both. The card names every device for which that's so before the move and not after it.
   As in the forecast, a cord that doesn't reach a wall socket has no battery behind it, and a
@@ -147,16 +171,16 @@ The brief leaves these open.
   power through, and takes over when that one goes.
 - Two live cords carry half of a load each, and cord A takes an odd watt.
 - There's one target for all stores, and lasting exactly that long meets it. Times are shown rounded
-  down. A store whose checkout lists no devices is "Not assessed", and never counts as meeting it.
-- Every device that a service lists is indispensable. There's no "any one of these tills".
+  down. A store whose checkout has no devices and no lanes is "Not assessed", which never meets it.
+- Every device that a service or a lane lists is indispensable to it. Only Checkout has lanes.
 - A move is suggested if it gains checkout a minute or reaches the target. Where several devices
   stop together, saving one is offered as a first step. No move leaves a battery running from one
   that it didn't run from before, or takes a battery that's in service above its rating, or further
   above it, at the start of a cut. The register doesn't know how long a cord is, so it warns of a
   move to another wall socket.
 - Moves are ranked by how long checkout lasts, up to the target. Ties go to the one that leaves the
-  fewest devices in the way, then that cuts the fewest services to below the target, then that stays
-  on its wall socket, and then that lasts longest.
+  fewest devices in the way, then that cuts the fewest services and lanes to below the target, then
+  that stays on its wall socket, and then that lasts longest.
 - A move warns of each device that would go dark while the plug is out. A battery only prevents that
   if it has charge, and is rated for all the load that could fall on it.
 - Names that differ only in case or in their outer spaces are the same.
