@@ -2,7 +2,7 @@
 import random
 import ./equipment { Bank, Battery, Cord, Device, Id, Item, Kind, Outlet, Plug }
 import ./equipment { Percent, WattHours, Watts }
-import ./store { Store }
+import ./store { LaneName, Store }
 import ./wiring { Wiring }
 
 pub const wall = 0
@@ -104,4 +104,10 @@ pub fn store_of(wiring: Wiring, checkout: [Id]) -> Store {
   for placed, outlet in wiring.plugs { store.connect(placed, outlet) }
   store.set_needs("Checkout", checkout)
   store
+}
+
+pub fn add_lane(edit store: Store, needs: [Id]) {
+  name = LaneName("Lane {store.lanes.size + 1}")
+  store.add_lane(name)
+  store.set_lane_devices(name, needs)
 }

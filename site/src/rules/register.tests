@@ -2,7 +2,7 @@ import ./bench
 import ./equipment { Cord, Item, Kind, Outlet, Plug }
 import ./forecast { forecast, service_stop }
 import ./samples
-import ./store { Service }
+import ./store { LaneName, LanesNeeded, Service }
 
 test "the samples stop when a calculation by hand says" {
   stops = samples.sample_register().stores
@@ -30,6 +30,7 @@ test "a backup from the first version is restored whole" {
 
   // Only the cameras have backup for all that they need, which is 120 Wh for 180 W.
   store = register.stores[4]
+  expect store.lanes.is_empty() and store.lanes_needed == 1
   expect store.services.map(service => service_stop(forecast(store.wiring), service.needs) else -1)
     == [0, 0, 0, 2400]
 }
@@ -37,10 +38,11 @@ test "a backup from the first version is restored whole" {
 // With so few numbers and names, edits often run into one another.
 type Few = Int where 0 <= it <= 5
 
-table Label | text: Name {
+table Label | text: LaneName {
   checkout  | "Checkout"
   cards     | "Cards"
   phones    | "Phones"
+  shouted   | "PHONES"
 }
 
 type Edit =
@@ -51,6 +53,11 @@ type Edit =
   | add_service(Label, List<Few>)
   | set_needs(Label, List<Few>)
   | remove_service(Label)
+  | add_lane(Label)
+  | rename_lane(Label, Label)
+  | set_lane_devices(Label, List<Few>)
+  | remove_lane(Label)
+  | set_lanes_needed(LanesNeeded)
 
 fn make(edit store: Store, change: Edit) {
   match change {
@@ -63,6 +70,11 @@ fn make(edit store: Store, change: Edit) {
       store.add_service(Service { name: label.text, needs: needs.map(id => Int(id)) })
     :set_needs(label, needs) => store.set_needs(label.text, needs.map(id => Int(id)))
     :remove_service(label) => store.remove_service(label.text)
+    :add_lane(label) => store.add_lane(label.text)
+    :rename_lane(label, next) => store.rename_lane(label.text, next.text)
+    :set_lane_devices(label, needs) => store.set_lane_devices(label.text, needs.map(id => Int(id)))
+    :remove_lane(label) => store.remove_lane(label.text)
+    :set_lanes_needed(needed) => store.set_lanes_needed(needed)
   }
 }
 
@@ -106,6 +118,39 @@ test "a file that breaks a rule isn't loaded" {
   expect json.try_decode<Register>(sample.replace(`"checkout":[6,`, `"checkout":[99,`)) is none
   expect json.try_decode<Register>(sample.replace("Fridge alarms", "Card payments")) is none
   expect json.try_decode<Register>(sample.replace(`[[1,`, `[[2,`)) is none
+}
+
+test "a file isn't loaded if the page couldn't have recorded its lanes" {
+  var store = samples.typical_store("High Street")
+  bench.add_lane(edit store, [11, 12])
+  bench.add_lane(edit store, [])
+  store.set_lanes_needed(99)
+  register = Register { target_minutes: 30, stores: Map.of_pairs([(1, store)]) }
+  file = json.encode(register)
+  expect json.decode<Register>(file) == register
+  expect json.try_decode<Register>(file.replace("Lane 2", "é".repeat(60))) is not none
+
+  // Item 2 is a battery.
+  for needs in ["[11,2]", "[11,99]", "[11,11]"] {
+    expect json.try_decode<Register>(file.replace(`"needs":[11,12]`, `"needs":` + needs)) is none
+  }
+
+  for name in [
+    "Lane 1",
+    "lane 1",
+    "checkout",
+    "Fridge alarms",
+    "",
+    "\u{a0}",
+    "Lane 2 ",
+    "é".repeat(61),
+  ] {
+    expect json.try_decode<Register>(file.replace("Lane 2", name)) is none
+  }
+
+  for needed in ["0", "100", "1.5"] {
+    expect json.try_decode<Register>(file.replace(`_needed":99`, `_needed":` + needed)) is none
+  }
 }
 
 test "names only clash among stores, or among one store's items or its services" {
