@@ -1,7 +1,7 @@
 // Tells what happens in a power cut, and why checkout stops.
+import ./rules/checkout { first_to_stop_checkout, stop_of }
 import ./rules/circuit { Load, is_on_mains }
 import ./rules/equipment { Id }
-import ./rules/forecast { first_to_stop, service_stop }
 import ./rules/outage { Outage, Seconds }
 import ./rules/snapshot { Failure, failures_in, last_failure }
 import ./rules/store { Store }
@@ -19,7 +19,7 @@ pub fn headline(checkout: Seconds?) -> Text {
 }
 
 pub fn why_checkout_stops(store: Store, outage: Outage) -> Text {
-  first_to_stop(outage, store.checkout().needs)
+  first_to_stop_checkout(store, outage)
     .group_by(load => cause_of(store, outage, load))
     .map((cause, loads) => explain(store, cause, loads.map(load => load.device)))
     .join(" ")
@@ -61,12 +61,11 @@ fn describe(store: Store, failure: Failure) -> Text {
 
 pub fn events(store: Store, outage: Outage) -> List<Event> {
   times = Set.of([0] + outage.phases.map(phase => phase.end)).into_list()
+  stops = store.services.map(service => (service.name, stop_of(store, outage, service)))
   times.map(at => Event {
     at,
     lines: lines_at(store, outage, at),
-    stopped_services: store.services
-      .filter(service => service_stop(outage, service.needs) == at)
-      .map(service => service.name),
+    stopped_services: stops.filter(((_, stop)) => stop == at).map(((name, _)) => name),
   })
 }
 

@@ -1,7 +1,8 @@
 // One line about each store, for the list of stores.
 import csv
 import fields
-import ./rules/forecast { Verdict, first_to_stop, forecast, service_stop, verdict }
+import ./rules/checkout { checkout_stop, first_to_stop_checkout }
+import ./rules/forecast { Verdict, forecast, verdict }
 import ./rules/moves { suggest }
 import ./rules/outage { Seconds }
 import ./rules/register { Register, StoreId }
@@ -48,8 +49,8 @@ pub fn counted(summaries: [Summary]) -> List<Summary> {
 fn summary_of(id: StoreId, store: Store, target: Seconds) -> Summary {
   claim result.name == store.name and result.is_sample == store.is_sample
 
-  (outage, needs) = (forecast(store.wiring), store.checkout().needs)
-  checkout = service_stop(outage, needs)
+  outage = forecast(store.wiring)
+  checkout = checkout_stop(store, outage)
   standing = verdict(checkout, target)
   (advice, after_move) = match standing {
     :meets => ("None needed", none)
@@ -63,7 +64,7 @@ fn summary_of(id: StoreId, store: Store, target: Seconds) -> Summary {
     is_sample: store.is_sample,
     verdict: standing,
     checkout,
-    first_to_stop: words.names(store, first_to_stop(outage, needs).map(load => load.device)),
+    first_to_stop: words.names(store, first_to_stop_checkout(store, outage).map(load => load.device)),
     advice,
     after_move,
   }

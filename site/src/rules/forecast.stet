@@ -4,7 +4,7 @@ import ./equipment { Id }
 import ./outage { Outage, Seconds }
 import ./wiring { Wiring }
 
-// A store whose checkout lists no devices is `unknown`, and never counts as meeting the target.
+// A store that can't be assessed is `unknown`, and never counts as meeting the target.
 pub type Verdict = misses | unknown | meets
 
 pub fn forecast(wiring: Wiring) -> Outage {

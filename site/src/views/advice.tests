@@ -88,7 +88,7 @@ fn open_shop(target_minutes: TargetMinutes) -> BrowserTab {
   open_with(store, "/", target_minutes)
 }
 
-fn open_with(store: Store, address: Str, target_minutes: TargetMinutes) -> BrowserTab {
+pub fn open_with(store: Store, address: Str, target_minutes: TargetMinutes) -> BrowserTab {
   tab = open_tab(address)
   register = Register { target_minutes, stores: Map.of_pairs([(1, store)]) }
   tab.store(:local, "register", json.encode(register))
@@ -141,7 +141,7 @@ fn install(edit wiring: Wiring, name: Name, kind: Kind, feed: Id) -> ignorable I
 }
 
 // What a move's card says, below its title.
-fn card(tab: BrowserTab, title: Str) -> List<Text> {
+pub fn card(tab: BrowserTab, title: Str) -> List<Text> {
   if tab.count(css(".more", showing: "Show all")) > 0 { tab.click(css(".more")) }
   position = tab.texts(css(".move h3")).find(title) else panic("that move isn't offered")
   tab.texts(css(".move:nth-child({position + 1}) :is(.outcome, .cautions li)"))

@@ -1,7 +1,8 @@
 // Follows a power cut through one store.
 import ../axis { Axis }
+import ../rules/checkout { checkout_stop }
 import ../rules/equipment { Id }
-import ../rules/forecast { forecast, service_stop }
+import ../rules/forecast { forecast }
 import ../rules/moves { Move, suggest }
 import ../rules/register { StoreId }
 import ../rules/outage { Outage, Seconds }
@@ -19,17 +20,13 @@ pub view PowerCut(id: StoreId, store: Store, on.edit: Id) {
   var time: Seconds? = none
   var is_playing = false
   var previewed: Move? = none
-  live checkout = service_stop(forecast(store.wiring), store.checkout().needs)
+  live checkout = checkout_stop(store, forecast(store.wiring))
   live suggestions = suggest(store, saved.target)
 
   // Everything but the advice is drawn from the store as it would be after the previewed move.
   live shown = with_move(store, @previewed)
   live outage = forecast(@shown.wiring)
-  live axis = Axis.covering(
-    saved.target,
-    service_stop(@outage, @shown.checkout().needs) else 0,
-    @outage.end(),
-  )
+  live axis = Axis.covering(saved.target, checkout_stop(@shown, @outage) else 0, @outage.end())
   live snapshot = Snapshot.at(@outage, @time)
 
   task end_stale_preview {

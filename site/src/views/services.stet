@@ -3,8 +3,9 @@ import icons { Icon }
 import text_search
 import unicode
 import widgets/combobox { MultiSelect, Option }
+import ../rules/checkout { first_to_stop_checkout, stop_of }
 import ../rules/equipment { Id, Name }
-import ../rules/forecast { first_to_stop, forecast, service_stop, verdict }
+import ../rules/forecast { first_to_stop, forecast, verdict }
 import ../rules/outage { Outage }
 import ../rules/register { StoreId, is_same_name }
 import ../rules/store { Service, Store, checkout_name }
@@ -27,8 +28,8 @@ pub view Services(id: StoreId, store: Store) {
 
 view ServiceNeeds(id: StoreId, store: Store, outage: Outage, service: Service) {
   var search = ""
-  live stop = service_stop(outage, service.needs)
-  live weakest = first_to_stop(outage, service.needs).map(load => load.device)
+  live stop = stop_of(store, outage, service)
+  live weakest = blamed_for(store, outage, service)
   live devices = options_for(store, outage.circuit.loads.map(load => load.device))
 
   <div
@@ -71,6 +72,16 @@ view ServiceNeeds(id: StoreId, store: Store, outage: Outage, service: Service) {
       </button>
     }
   </div>
+}
+
+fn blamed_for(store: Store, outage: Outage, service: Service) -> List<Id> {
+  loads = if service.name == checkout_name {
+    first_to_stop_checkout(store, outage)
+  } else {
+    first_to_stop(outage, service.needs)
+  }
+
+  loads.map(load => load.device)
 }
 
 fn options_for(store: Store, devices: [Id]) -> List<Option> {

@@ -2,8 +2,9 @@
 import icons { Icon }
 import widgets/toasts
 import ../layout { Card, outlet_point, plug_point }
+import ../rules/checkout { checkout_stop }
 import ../rules/equipment { Outlet, Plug }
-import ../rules/forecast { forecast, service_stop }
+import ../rules/forecast { forecast }
 import ../rules/moves { moved }
 import ../rules/outage { Seconds }
 import ../rules/register { StoreId }
@@ -121,5 +122,5 @@ pub view HandBar(id: StoreId, store: Store, edit hand: Hand) {
 }
 
 fn checkout_after(store: Store, plug: Plug, outlet: Outlet) -> Seconds? {
-  service_stop(forecast(try moved(store.wiring, plug, outlet)), store.checkout().needs)
+  checkout_stop(store, forecast(try moved(store.wiring, plug, outlet)))
 }

@@ -2,7 +2,8 @@
 import icons { Icon }
 import widgets/tabs
 import ../app { Frame }
-import ../rules/forecast { forecast, service_stop, verdict }
+import ../rules/checkout { checkout_stop }
+import ../rules/forecast { forecast, verdict }
 import ../rules/register { StoreId }
 import ../rules/store { Store }
 import ../saved
@@ -88,7 +89,7 @@ view OpenStore(id: StoreId, store: Store, edit section: Section) {
 
 view Finding(store: Store) {
   live outage = forecast(store.wiring)
-  live checkout = service_stop(@outage, store.checkout().needs)
+  live checkout = checkout_stop(store, @outage)
 
   <div class="finding" aria-live="polite">
     <div class="row">

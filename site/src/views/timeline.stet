@@ -1,7 +1,8 @@
 // A bar for how long each service lasts, and a slope for each battery's charge.
 import ../axis { Axis }
+import ../rules/checkout { stop_of }
 import ../rules/equipment { Id }
-import ../rules/forecast { service_stop, verdict }
+import ../rules/forecast { verdict }
 import ../rules/outage { Outage, Seconds }
 import ../rules/snapshot { failures_in, percent_left }
 import ../rules/store { Service, Store }
@@ -21,7 +22,7 @@ pub view Timeline(store: Store, outage: Outage, axis: Axis, time: Seconds?) {
       }
     </div>
     for service in store.services key service.name {
-      <ServiceRow service={service} outage={outage} axis={axis} time={time}/>
+      <ServiceRow store={store} service={service} outage={outage} axis={axis} time={time}/>
     }
     for battery in outage.circuit.batteries.keys() {
       <BatteryRow name={store.name_of(battery)} id={battery} outage={outage} axis={axis}/>
@@ -29,8 +30,8 @@ pub view Timeline(store: Store, outage: Outage, axis: Axis, time: Seconds?) {
   </div>
 }
 
-view ServiceRow(service: Service, outage: Outage, axis: Axis, time: Seconds?) {
-  live stop = service_stop(outage, service.needs)
+view ServiceRow(store: Store, service: Service, outage: Outage, axis: Axis, time: Seconds?) {
+  live stop = stop_of(store, outage, service)
   live is_down = @stop is some(seconds) and time is some(now) and now >= seconds
 
   <div class="line service" class.down={@is_down} data-verdict={verdict(@stop, saved.target).name}>

@@ -1,0 +1,46 @@
+// When checkout stops. It needs every device on its own list, and enough whole lanes.
+import ./circuit { Load }
+import ./forecast { service_stop, stopping_before }
+import ./outage { Outage, Seconds }
+import ./store { Service, Store, checkout_name }
+
+// This is none for a store that can't be assessed.
+pub fn checkout_stop(store: Store, outage: Outage) -> Seconds? {
+  own = service_stop(outage, store.checkout().needs)
+  if store.lanes.is_empty() { return own }
+  short = try lanes_run_short(store, outage)
+  min(short, own else short)
+}
+
+// When any of a store's services or lanes stops.
+pub fn stop_of(store: Store, outage: Outage, service: Service) -> Seconds? {
+  if service.name == checkout_name {
+    checkout_stop(store, outage)
+  } else {
+    service_stop(outage, service.needs)
+  }
+}
+
+// When each lane stops, leaving out those that have no devices.
+pub fn lane_stops(store: Store, outage: Outage) -> List<Seconds> {
+  store.lanes.filter_map(lane => service_stop(outage, lane.needs))
+}
+
+// When fewer lanes than needed are left. This is none if too few have devices.
+fn lanes_run_short(store: Store, outage: Outage) -> Seconds? {
+  stops = lane_stops(store, outage).sorted()
+  try stops.get(stops.size - store.lanes_needed)
+}
+
+// The devices that bring checkout down, in the order that they were recorded.
+pub fn first_to_stop_checkout(store: Store, outage: Outage) -> List<Load> {
+  stop = checkout_stop(store, outage) else return []
+  var needs = copy store.checkout().needs
+  if lanes_run_short(store, outage) == stop {
+    for lane in store.lanes {
+      if service_stop(outage, lane.needs) == stop { needs.extend(lane.needs) }
+    }
+  }
+
+  stopping_before(outage, needs, stop + 1)
+}
