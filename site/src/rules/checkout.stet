@@ -1,8 +1,9 @@
 // When checkout stops. It needs every device on its own list, and enough whole lanes.
 import ./circuit { Load }
+import ./equipment { Id }
 import ./forecast { service_stop, stopping_before }
 import ./outage { Outage, Seconds }
-import ./store { Service, Store, checkout_name }
+import ./store { Lane, Service, Store, checkout_name }
 
 // This is none for a store that can't be assessed.
 pub fn checkout_stop(store: Store, outage: Outage) -> Seconds? {
@@ -43,4 +44,21 @@ pub fn first_to_stop_checkout(store: Store, outage: Outage) -> List<Load> {
   }
 
   stopping_before(outage, needs, stop + 1)
+}
+
+// The devices that keep checkout from lasting until `bar`. They're the weak ones, which stop before
+// then, on its own list and in its best lanes.
+pub fn in_the_way(store: Store, outage: Outage, bar: Seconds) -> List<Id> {
+  in_lanes = best_lanes(store, outage, bar).flat_map(lane => lane.needs)
+  stopping_before(outage, store.checkout().needs + in_lanes, bar).map(load => load.device)
+}
+
+// The needed number of lanes with the fewest weak devices. Ties go to the lane that was added first.
+fn best_lanes(store: Store, outage: Outage, bar: Seconds) -> List<Lane> {
+  store.lanes
+    .filter(lane => not lane.needs.is_empty())
+    .map(lane => (stopping_before(outage, lane.needs, bar).size, lane))
+    .sorted_by(((weak_count, _)) => weak_count)
+    .first_items(store.lanes_needed)
+    .map(((_, lane)) => lane)
 }

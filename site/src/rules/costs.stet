@@ -10,8 +10,8 @@ import ./wiring { Wiring }
 // A device that would stop sooner, and when it would stop.
 pub data DeviceLoss { device: Id, stop: Seconds }
 
-// The devices that no service lists, and that would stop sooner if the store were wired as `moved`
-// is. They're in the order that they were recorded.
+// The devices that no service or lane lists, and that would stop sooner if the store were wired as
+// `moved` is. They're in the order that they were recorded.
 pub fn unlisted_losses(store: Store, moved: Wiring) -> List<DeviceLoss> {
   // Just those devices are listed, each with its new time.
   claim every loss: DeviceLoss {
@@ -40,12 +40,7 @@ fn unlisted_devices(store: Store) -> List<Id> {
       == (store.wiring.items.get(id)?.kind is some(:device(_)) and not is_listed(store, id))
   }
 
-  store.wiring.items
-    .filter(
-      (id, item) => item.kind is :device(_)
-        and not store.services.any(service => service.needs.has(id))
-    )
-    .keys()
+  store.wiring.items.filter((id, item) => item.kind is :device(_) and not store.lists(id)).keys()
 }
 
 fn loss_of(before: Outage, after: Outage, device: Id) -> DeviceLoss? {
@@ -61,7 +56,8 @@ fn loss_of(before: Outage, after: Outage, device: Id) -> DeviceLoss? {
 }
 
 spec fn is_listed(store: Store, device: Id) -> Bool {
-  any service in store.services { service.needs.has(device) }
+  (any service in store.services { service.needs.has(device) })
+    or any lane in store.lanes { lane.needs.has(device) }
 }
 
 spec fn is_cut(before: Outage, after: Outage, loss: DeviceLoss) -> Bool {

@@ -32,16 +32,19 @@ fn dark_times(wiring: Wiring) -> Map<Id, Seconds> {
 test "just the unlisted devices that would go dark sooner are reported" (seed: u32) {
   wiring = bench.random_wiring(seed)
   var rng = random.new(seed), unlisted = List<Id>(), checkout = List<Id>(), cards = List<Id>()
+  var lane = List<Id>()
   for id in devices_of(wiring) {
-    match rng.below(4) {
+    match rng.below(6) {
       0 => checkout.push(id)
       1 => cards.push(id)
+      2 => lane.push(id)
       else => unlisted.push(id)
     }
   }
 
   var store = bench.store_of(wiring, checkout)
   store.add_service(Service { name: "Cards", needs: cards })
+  bench.add_lane(edit store, lane)
   was = dark_times(wiring)
   for after in all_moves(wiring) {
     now = dark_times(after)

@@ -1,5 +1,6 @@
 // Finds the single plug moves that would keep checkout going for longer. Each one is tried on a
 // copy of the wiring, so what it promises is what the forecast will say once it's made.
+import ./checkout { checkout_stop, in_the_way }
 import ./circuit {
   Circuit, Load, Route, batteries_behind, is_on_mains, is_wired_to_wall, route_of, route_to,
 }
@@ -12,11 +13,11 @@ import ./wiring { Wiring }
 // A smaller gain isn't worth a visit, unless it reaches the target.
 const worthwhile_gain = 60
 
-// Another service that a move would stop sooner, and when it would stop.
+// Another service or a lane that a move would stop sooner, and when it would stop.
 pub data Loss { service: Text, stop: Seconds }
 
 // `checkout` is when checkout would stop after the move. If several devices stop together, no one
-// move may save them all, and `still_weak` has those that this one leaves. A move that isn't
+// move may save them all, and `still_weak` has those left in the way. A move that isn't
 // `nearby` ends up on another wall socket, where the cord may not reach.
 pub data Move {
   plug: Plug,
@@ -27,13 +28,15 @@ pub data Move {
   is_nearby: Bool,
 }
 
-// How things stand before any move. A needed device is weak if it stops before `bar`.
+// How things stand before any move. `weak` has the devices, on checkout's own list or in any lane,
+// that stop before `bar`. `in_the_way` is how many of those hold checkout back.
 data Baseline {
   target: Seconds,
   outage: Outage,
   checkout: Seconds,
   bar: Seconds,
-  weak_count: Int,
+  weak: List<Id>,
+  in_the_way: Int,
   chains: Set<(Id, Id)>,
 }
 
@@ -74,28 +77,30 @@ spec fn keeps_its_promise(store: Store, target: Seconds, move: Move) -> Bool {
   after = moved(store.wiring, move.plug, move.to) else return false
   is_wired_to_wall(after, move.plug)
     and move.is_nearby == stays_on_its_socket(store.wiring, move.plug, move.to)
-    and helps_as_it_says(
-      store.services[0].needs,
-      target,
+    and helps_as_it_says(store, target, forecast(store.wiring), forecast(after), move)
+    and are_the_losses(
+      store.services[1..] + store.lanes,
       forecast(store.wiring),
       forecast(after),
-      move,
+      move.losses,
     )
-    and are_the_losses(store.services, forecast(store.wiring), forecast(after), move.losses)
 }
 
 spec fn helps_as_it_says(
-  needs: [Id],
+  store: Store,
   target: Seconds,
   before: Outage,
   after: Outage,
   move: Move,
 ) -> Bool {
-  now = service_stop(before, needs) else return false
-  service_stop(after, needs) == move.checkout
+  now = checkout_stop(store, before) else return false
+  checkout_stop(store, after) == move.checkout
     and move.checkout >= now
-    and move.still_weak == weak_devices(after, needs, now, target)
-    and move.still_weak.size < weak_devices(before, needs, now, target).size
+    and (any bar: Seconds {
+      is_bar(now, target, bar)
+        and move.still_weak == in_the_way(store, after, bar)
+        and move.still_weak.size < in_the_way(store, before, bar).size
+    })
     // A move that isn't offered as a first step is worth making by itself.
     and move.still_weak.is_empty() == is_worth_a_visit(now, move.checkout, target)
 }
@@ -105,16 +110,7 @@ spec fn is_worth_a_visit(now: Seconds, later: Seconds, target: Seconds) -> Bool 
   later >= now + 60 or now < target <= later
 }
 
-// The needed devices that stop too soon for checkout to make such a gain.
-spec fn weak_devices(outage: Outage, needs: [Id], now: Seconds, target: Seconds) -> [Id] {
-  outage.circuit.loads
-    .filter(
-      load => needs.has(load.device) and not is_worth_a_visit(now, outage.stop_of(load), target)
-    )
-    .map(load => load.device)
-}
-
-// Every service that would stop sooner is listed with its new time, and no other is.
+// Each of these that would stop sooner is listed with its new time, and no other is.
 spec fn are_the_losses(services: [Service], before: Outage, after: Outage, listed: [Loss]) -> Bool {
   (every service in services {
     if stops_sooner(service, before, after) {
@@ -167,26 +163,31 @@ fn baseline_of(store: Store, target: Seconds) -> Baseline? {
     baseline.target == target and is_baseline_of(store, baseline)
   }
 
-  needs = store.checkout().needs
   outage = forecast(store.wiring)
-  checkout = try service_stop(outage, needs)
+  checkout = try checkout_stop(store, outage)
   bar = if checkout < target {
     min(checkout + worthwhile_gain, target)
   } else {
     checkout + worthwhile_gain
   }
 
-  weak_count = stopping_before(outage, needs, bar).size
-  Baseline { target, outage, checkout, bar, weak_count, chains: Set.of(chains_in(store.wiring)) }
+  listed = store.checkout().needs + store.lanes.flat_map(lane => lane.needs)
+  Baseline {
+    target,
+    outage,
+    checkout,
+    bar,
+    weak: stopping_before(outage, listed, bar).map(load => load.device),
+    in_the_way: in_the_way(store, outage, bar).size,
+    chains: Set.of(chains_in(store.wiring)),
+  }
 }
 
 spec fn is_baseline_of(store: Store, baseline: Baseline) -> Bool {
-  needs = store.services[0].needs
   identical(baseline.outage, forecast(store.wiring))
-    and service_stop(baseline.outage, needs) == baseline.checkout
+    and checkout_stop(store, baseline.outage) == baseline.checkout
     and is_bar(baseline.checkout, baseline.target, baseline.bar)
-    and baseline.weak_count
-      == weak_devices(baseline.outage, needs, baseline.checkout, baseline.target).size
+    and baseline.in_the_way == in_the_way(store, baseline.outage, baseline.bar).size
 }
 
 spec fn is_bar(now: Seconds, target: Seconds, bar: Seconds) -> Bool {
@@ -196,7 +197,7 @@ spec fn is_bar(now: Seconds, target: Seconds, bar: Seconds) -> Bool {
 // Moving any other plug can only add to the load on the weak devices' batteries, which never helps.
 fn plugs_to_try(store: Store, baseline: Baseline) -> List<Plug> {
   wiring = store.wiring
-  weak = stopping_before(baseline.outage, store.checkout().needs, baseline.bar)
+  weak = stopping_before(baseline.outage, baseline.weak, baseline.bar)
   var items = Set<Id>()
   for load in linked_to(weak, baseline.outage.circuit.loads) {
     items.add(load.device)
@@ -256,14 +257,17 @@ fn try_move(store: Store, baseline: Baseline, plug: Plug, to: Outlet) -> Move? {
   proved require is_baseline_of(store, baseline)
   claim if result is some(move) { keeps_its_promise(store, baseline.target, move) }
 
-  needs = store.checkout().needs
   after = try moved(store.wiring, plug, to)
   outage = forecast(after)
-  checkout = try service_stop(outage, needs)
-  still_weak = stopping_before(outage, needs, baseline.bar).map(load => load.device)
-  prove still_weak == weak_devices(outage, needs, baseline.checkout, baseline.target)
+  checkout = try checkout_stop(store, outage)
+  if checkout < baseline.checkout { return none }
+  still_weak = in_the_way(store, outage, baseline.bar)
   prove still_weak.is_empty() == (checkout >= baseline.bar)
-  if checkout < baseline.checkout or still_weak.size >= baseline.weak_count { return none }
+  if still_weak.size >= baseline.in_the_way { return none }
+
+  // Where lanes share devices, a move that only does harm can change which lanes are best, and so
+  // leave fewer devices in the way. It's no step forward.
+  if stopping_before(outage, baseline.weak, baseline.bar).size == baseline.weak.size { return none }
   if not is_on_mains(after, plug) or overloads_a_battery(baseline.outage, outage) { return none }
 
   // Makers warn against running one battery from another, so a move never brings that about.
@@ -302,10 +306,12 @@ fn chains_in(wiring: Wiring) -> List<(Id, Id)> {
   chains
 }
 
+// Checkout is left out. No move stops it sooner, though one may cut into what its own list had to
+// spare.
 fn losses(store: Store, before: Outage, after: Outage) -> List<Loss> {
-  claim are_the_losses(store.services, before, after, result)
+  claim are_the_losses(store.services[1..] + store.lanes, before, after, result)
 
-  store.services.filter_map(service => {
+  (store.services[1..] + store.lanes).filter_map(service => {
     stop = try service_stop(after, service.needs)
     if stop >= try service_stop(before, service.needs) { return none }
     Loss { service: service.name, stop }
@@ -313,7 +319,7 @@ fn losses(store: Store, before: Outage, after: Outage) -> List<Loss> {
 }
 
 // Once checkout meets the target, extra minutes count for less than keeping the other services
-// above it, and than staying within reach.
+// and the lanes above it, and than staying within reach.
 fn rank(move: Move, target: Seconds) -> (Int, Int, Int, Bool, Int) {
   sacrificed = move.losses.count(loss => loss.stop < target)
   (

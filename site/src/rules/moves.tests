@@ -1,5 +1,7 @@
 import ./bench
+import ./samples
 import ./store { Service }
+import ../words
 
 const target = 1800
 
@@ -169,6 +171,55 @@ test "a printer that's two servers away from checkout's battery is still worth m
   // The batteries go at 180, 660 and 2,620 s, and without the printer at 720, 840 and 2,680 s.
   moves = suggest(bench.store_of(wiring, [till]), target)
   expect moves.first_where(move => move.plug.item == printer)?.checkout == 2680
+}
+
+test "a move that saves no device isn't a first step, though it changes which lane is best" {
+  var wiring = bench.new()
+  switch = bench.device(edit wiring, 40, bench.wall)
+  till = bench.device(edit wiring, 80, bench.wall)
+  printer = bench.device(edit wiring, 20, bench.battery(edit wiring, 100))
+  scanner = bench.device(edit wiring, 10, bench.battery(edit wiring, 100))
+  var store = bench.store_of(wiring, [switch])
+  bench.add_lane(edit store, [till, printer])
+  bench.add_lane(edit store, [switch, scanner])
+
+  // With the printer in the wall, the second lane is best, and only the switch is in the way.
+  bench.plug(edit wiring, printer, bench.wall)
+  baseline = baseline_of(store, target) else panic("the store is assessed")
+  expect baseline.in_the_way == 2 and in_the_way(store, forecast(wiring), baseline.bar) == [switch]
+  expect try_move(store, baseline, Plug { item: printer }, wiring.plugs[Plug { item: printer }])
+    is none
+  expect suggest(store, target).map(move => move.plug.item) == [switch, till]
+}
+
+// The last version without lanes gave these, so don't work them out afresh.
+test "the samples have no lanes, and get the moves that they always did" {
+  stores = samples.sample_register().stores.values()
+  expect stores.all(store => store.lanes.is_empty())
+  offered = stores.flat_map(
+    store => suggest(store, target).map(move => "{words.move(store, move)}: {move.checkout}")
+  )
+  expect offered == [
+    "Move Network switch to Rack UPS B outlet 3: 2892",
+    "Move Label printer to Checkout wall outlet 2: 2892",
+    "Move Main till to Rack UPS B outlet 3: 1055",
+    "Move Receipt printer to Rack UPS A outlet 3: 859",
+    "Move Router to Till UPS outlet 4: 2492",
+    "Move Network switch to Till UPS outlet 4: 2063",
+    "Move Rack strip to Till UPS outlet 4: 1770",
+    "Move Camera recorder to Rack UPS B outlet 3: 1620",
+    "Move Store server cord A to Till UPS outlet 4: 1396",
+    "Move Store server cord B to Till UPS outlet 4: 1288",
+    "Move Rack strip to Rack UPS B outlet 2: 0",
+    "Move Network switch to Rack UPS A outlet 3: 0",
+    "Move Receipt printer to Till UPS outlet 2: 0",
+    "Move Camera recorder to Office wall outlet 3: 1301",
+    "Move Router to Office wall outlet 3: 1253",
+    "Move Card terminal to Rack UPS A outlet 3: 3183",
+    "Move Receipt printer to Rack UPS B outlet 3: 3092",
+    "Move Receipt printer to Rack UPS B outlet 3: 5195",
+    "Move Card terminal to Rack UPS A outlet 3: 5040",
+  ]
 }
 
 // Each of sixty lanes has five devices on a battery of its own, which holds 40 Wh in the first lane

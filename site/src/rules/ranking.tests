@@ -6,6 +6,7 @@ import ./equipment { Id, Outlet, Plug }
 import ./forecast { forecast }
 import ./moves { suggest }
 import ./outage { Seconds }
+import ./shops
 import ./snapshot { Snapshot }
 import ./store { Service, Store }
 import ./wiring { Wiring }
@@ -14,7 +15,7 @@ import ./wiring { Wiring }
 data Trial { plug: Plug, to: Outlet, stops: Map<Id, Seconds>, is_nearby: Bool }
 
 // What a technician weighs in choosing a move.
-data Merits { checkout: Seconds, weak: Int, sacrificed: Int, is_nearby: Bool }
+data Merits { checkout: Seconds, weak: List<Id>, cuts: List<(Text, Seconds)>, is_nearby: Bool }
 
 fn stops_of(wiring: Wiring) -> Map<Id, Seconds> {
   outage = forecast(wiring)
@@ -23,6 +24,22 @@ fn stops_of(wiring: Wiring) -> Map<Id, Seconds> {
 
 fn lasts(stops: Map<Id, Seconds>, service: Service) -> Seconds {
   service.needs.map(id => stops[id]).min() else panic("each service here needs a device")
+}
+
+fn whole_lanes(store: Store) -> List<Service> {
+  store.lanes.filter(lane => not lane.needs.is_empty())
+}
+
+// The first time at which a device of its own has stopped, or too few lanes are left.
+fn checkout_lasts(store: Store, stops: Map<Id, Seconds>) -> Seconds {
+  if store.lanes.is_empty() { return lasts(stops, store.checkout()) }
+  stops.values()
+      .sorted()
+      .first_where(
+        time => store.checkout().needs.any(id => stops[id] <= time)
+          or whole_lanes(store).count(lane => lasts(stops, lane) > time) < store.lanes_needed
+      )
+    else panic("every lane stops in the end")
 }
 
 fn first_supply(wiring: Wiring, id: Id) -> Id {
@@ -76,24 +93,50 @@ fn all_trials(wiring: Wiring) -> List<Trial> {
 
 // This is none for a move that doesn't help.
 fn merits_of(store: Store, present: Map<Id, Seconds>, trial: Trial, target: Seconds) -> Merits? {
-  (now, checkout) = (lasts(present, store.checkout()), lasts(trial.stops, store.checkout()))
-  weak = count_weak(store, trial.stops, now, target)
-  if checkout < now or weak >= count_weak(store, present, now, target) { return none }
-  sacrificed = store.services.count(
-    service => lasts(trial.stops, service) < min(lasts(present, service), target)
-  )
-  Merits { checkout, weak, sacrificed, is_nearby: trial.is_nearby }
+  (now, checkout) = (checkout_lasts(store, present), checkout_lasts(store, trial.stops))
+  (was_weak, is_weak) = (all_weak(present, now, target), all_weak(trial.stops, now, target))
+  weak = blockers(store, is_weak)
+  if checkout < now or weak.size >= blockers(store, was_weak).size { return none }
+  saved = was_weak.filter(id => not is_weak.has(id))
+  if not (store.lanes + [store.checkout()]).any(list => list.needs.any(id => saved.has(id))) {
+    return none
+  }
+
+  cuts = (store.services[1..] + whole_lanes(store))
+    .filter(service => lasts(trial.stops, service) < lasts(present, service))
+    .map(service => (Text(service.name), lasts(trial.stops, service)))
+  Merits { checkout, weak, cuts, is_nearby: trial.is_nearby }
 }
 
-fn count_weak(store: Store, stops: Map<Id, Seconds>, now: Seconds, target: Seconds) -> Int {
-  store.checkout().needs.count(id => stops[id] - now < 60 and not (now < target <= stops[id]))
+fn all_weak(stops: Map<Id, Seconds>, now: Seconds, target: Seconds) -> List<Id> {
+  stops.filter((_, stop) => stop - now < 60 and not (now < target <= stop)).keys()
+}
+
+// The best lanes are picked one at a time: first those with no weak device, then one, and so on.
+fn blockers(store: Store, weak: [Id]) -> List<Id> {
+  var needs = copy store.checkout().needs, picked = 0
+  for weak_count in 0..=weak.size {
+    for lane in whole_lanes(store) {
+      if picked < store.lanes_needed and lane.needs.count(id => weak.has(id)) == weak_count {
+        needs.extend(lane.needs)
+        picked += 1
+      }
+    }
+  }
+
+  weak.filter(id => needs.has(id))
+}
+
+fn sacrificed(merits: Merits, target: Seconds) -> Int {
+  merits.cuts.count(((_, stop)) => stop < target)
 }
 
 fn is_better(a: Merits, b: Merits, target: Seconds) -> Bool {
   both_meet = a.checkout >= target and b.checkout >= target
   if a.checkout != b.checkout and not both_meet { return a.checkout > b.checkout }
-  if a.weak != b.weak { return a.weak < b.weak }
-  if a.sacrificed != b.sacrificed { return a.sacrificed < b.sacrificed }
+  if a.weak.size != b.weak.size { return a.weak.size < b.weak.size }
+  (by_a, by_b) = (sacrificed(a, target), sacrificed(b, target))
+  if by_a != by_b { return by_a < by_b }
   if a.is_nearby != b.is_nearby { return a.is_nearby }
   a.checkout > b.checkout
 }
@@ -113,20 +156,35 @@ fn random_store(seed: u32) -> Store {
 
 // These are just at and just past each time that a move gives, and out of every move's reach.
 fn telling_targets(store: Store, trials: [Trial]) -> Set<Seconds> {
-  reached = trials.map(trial => lasts(trial.stops, store.checkout()))
+  reached = trials.map(trial => checkout_lasts(store, trial.stops))
   Set.of(reached.flat_map(stop => [max(stop, 1), stop + 1]) + [86_400])
 }
 
 test "each plug that can help is offered its best outlet, with the best move first" (seed: u32) {
-  store = random_store(seed)
+  expect_the_best_moves(random_store(seed))
+}
+
+test "that's so with lanes too, and nothing is offered if too few have devices" (seed: u32) {
+  store = shops.random_shop(seed)
+  if whole_lanes(store).size < store.lanes_needed {
+    expect suggest(store, 300).is_empty()
+  } else {
+    expect_the_best_moves(store)
+  }
+}
+
+fn expect_the_best_moves(store: Store) {
   (present, trials) = (stops_of(store.wiring), all_trials(store.wiring))
   for target in telling_targets(store, trials) {
     helpful = trials.filter_map(
       trial => (trial.plug, trial.to, try merits_of(store, present, trial, target))
     )
     offered = suggest(store, target).map(move => {
-      helpful.first_where(((plug, to, _)) => plug == move.plug and to == move.to)
+      found = helpful.first_where(((plug, to, _)) => plug == move.plug and to == move.to)
         else panic("a move was offered that isn't allowed, or doesn't help")
+      expect (move.checkout, move.still_weak) == (found.2.checkout, found.2.weak)
+      expect move.losses.map(loss => (loss.service, loss.stop)) == found.2.cuts
+      found
     })
 
     for (plug, _, merits) in helpful {

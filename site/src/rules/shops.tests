@@ -75,6 +75,31 @@ pub fn shared_printer() -> Store {
   store
 }
 
+// The second lane's till shares a strip with a lamp, and Returns needs that till too.
+pub fn till_on_a_strip(needed: LanesNeeded) -> Store {
+  var store = empty_shop()
+  add_ups(edit store, "UPS", 60)
+  add_device(edit store, "Till 1", 100, "UPS")
+  install(edit store, "Strip", :strip(4), "UPS")
+  add_device(edit store, "Till 2", 130, "Strip")
+  add_device(edit store, "Lamp", 10, "Strip")
+  for n in 1..=2 { add_lane(edit store, ["Till {n}"]) }
+  store.add_service(Service { name: "Returns", needs: ids_of(store, ["Till 2"]) })
+  store.set_lanes_needed(needed)
+  store
+}
+
+pub fn all_in_the_wall(needed: LanesNeeded) -> Store {
+  var store = empty_shop()
+  add_ups(edit store, "UPS", 100)
+  devices = [("Till 1", 80), ("Printer 1", 20), ("Scanner 1", 10), ("Till 2", 80), ("Printer 2", 20)]
+  for (name, watts) in devices { add_device(edit store, name, watts, "Wall") }
+  add_lane(edit store, ["Till 1", "Printer 1", "Scanner 1"])
+  add_lane(edit store, ["Till 2", "Printer 2"])
+  store.set_lanes_needed(needed)
+  store
+}
+
 // Up to four lanes on a random wiring. They may be empty, or too few, and share devices with each
 // other, with checkout's own list and with another service.
 pub fn random_shop(seed: u32) -> Store {

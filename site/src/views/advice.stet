@@ -120,14 +120,14 @@ fn cautions(store: Store, move: Move, after: Wiring) -> List<Text> {
   found
 }
 
-// A service or a device that a move would stop sooner, and when it would stop.
+// A service, a lane or a device that a move would stop sooner, and when it would stop.
 data Cut { name: Text, stop: Seconds }
 
 fn cuts_of(store: Store, move: Move, after: Wiring) -> List<Cut> {
-  services = move.losses.map(loss => Cut { name: loss.service, stop: loss.stop })
+  listed = move.losses.map(loss => Cut { name: loss.service, stop: loss.stop })
   devices = unlisted_losses(store, after)
     .map(loss => Cut { name: store.name_of(loss.device), stop: loss.stop })
-  services + devices
+  listed + devices
 }
 
 fn describe_cuts(cuts: [Cut]) -> Text {

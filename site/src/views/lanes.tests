@@ -2,7 +2,7 @@
 import test_tabs { BrowserTab, css }
 import ../rules/shops
 import ../rules/store { Store }
-import ./advice { open_with }
+import ./advice { card, open_with }
 
 with test_tabs
 
@@ -29,4 +29,63 @@ test "every screen gives checkout's time with its lanes" {
   tab.click("All stores")
   expect tab.texts(css(".runtime b")) == ["45 min"]
   expect tab.texts(css("tbody .wraps")) == ["Till 2 and Printer 2", "None needed"]
+}
+
+fn moves(tab: BrowserTab) -> List<Text> {
+  if tab.count(css(".more", showing: "Show all")) > 0 { tab.click(css(".more")) }
+  tab.texts(css(".move h3"))
+}
+
+test "with every lane needed, the worst lane's till is moved" {
+  tab = open(shops.three_lanes(3))
+
+  // The server would have less to spare, which doesn't cut checkout.
+  expect moves(tab)[0] == "Move Till 3 to Rack UPS outlet 2"
+  expect card(tab, moves(tab)[0]) == ["Checkout: 6 min → 30 min", "Restarts Till 3."]
+  tab.click("Record: {moves(tab)[0]}")
+  expect headline(tab) == "Checkout keeps going for 30 min"
+}
+
+test "a lane that's cut but still meets the target is named, without colour" {
+  tab = open(shops.three_lanes(2, rack: 25))
+  expect moves(tab) == ["Move Server to UPS 1 outlet 3"]
+  expect card(tab, moves(tab)[0])
+    == ["Checkout: 15 min → 30 min", "Cuts Lane 1 to 30 min.", "Restarts Server."]
+  expect tab.count(css(".cautions .warning")) == 0
+}
+
+test "either of two half-saved lanes can be made whole" {
+  tab = open(shops.crossed_lanes())
+  expect moves(tab) == ["Move Printer 1 to UPS outlet 3", "Move Till 2 to UPS outlet 3"]
+  expect card(tab, moves(tab)[0]) == ["Checkout: 0 min → 50 min", "Restarts Printer 1."]
+  expect card(tab, moves(tab)[1]) == ["Checkout: 0 min → 33 min", "Restarts Till 2."]
+}
+
+test "a lane is cut after the services and before the unlisted devices, unless it's needed" {
+  tab = open(shops.till_on_a_strip(1))
+  expect moves(tab)[0] == "Move Strip to Wall outlet 2"
+  expect card(tab, moves(tab)[0])[..2]
+    == ["Checkout: 15 min → 36 min", "Cuts Returns to 0 min, Lane 2 to 0 min and Lamp to 0 min."]
+  tab.click("All stores")
+  expect tab.texts(css("tbody .wraps"))[1]
+    == "Move Strip to Wall outlet 2, at a cost to Returns and Lane 2 → 36 min"
+
+  expect moves(open(shops.till_on_a_strip(2))).is_empty()
+}
+
+test "first steps are towards the lanes with the fewest weak devices" {
+  held = "A first step. Checkout would still be held back by"
+  one = open(shops.all_in_the_wall(1))
+  expect moves(one) == ["Move Till 2 to UPS outlet 1", "Move Printer 2 to UPS outlet 1"]
+  expect one.texts(css(".outcome")) == ["{held} Printer 2.", "{held} Till 2."]
+
+  both = open(shops.all_in_the_wall(2))
+  expect moves(both).size == 5
+  expect both.texts(css(".outcome")) == [
+    "{held} Printer 1, Scanner 1, Till 2 and Printer 2.",
+    "{held} Till 1, Scanner 1, Till 2 and Printer 2.",
+    "{held} Till 1, Printer 1, Till 2 and Printer 2.",
+    "{held} Till 1, Printer 1, Scanner 1 and Printer 2.",
+    "{held} Till 1, Printer 1, Scanner 1 and Till 2.",
+  ]
 }
