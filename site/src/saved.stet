@@ -6,7 +6,7 @@ import widgets/toasts
 import ./rules/equipment { Id, Name, Outlet, Plug }
 import ./rules/register { Register, StoreId, TargetMinutes }
 import ./rules/samples
-import ./rules/store { Service, Store }
+import ./rules/store { LaneName, LanesNeeded, Service, Store }
 import ./rules/wiring { Refusal }
 import ./words
 
@@ -126,6 +126,26 @@ pub fn set_needs(id: StoreId, service: Str, needs: [Id]) {
 
 pub fn remove_service(id: StoreId, service: Str) {
   edit_store(id, "Removed {service}", it => it.remove_service(service))
+}
+
+pub fn add_lane(id: StoreId, name: LaneName) {
+  edit_store(id, "Added {name}", it => it.add_lane(name))
+}
+
+pub fn rename_lane(id: StoreId, lane: Str, name: LaneName) {
+  edit_store(id, "Renamed {lane} to {name}", it => it.rename_lane(lane, name))
+}
+
+pub fn set_lane_devices(id: StoreId, lane: Str, needs: [Id]) {
+  edit_store(id, "Changed what {lane} needs", it => it.set_lane_devices(lane, needs))
+}
+
+pub fn remove_lane(id: StoreId, lane: Str) {
+  edit_store(id, "Removed {lane}", it => it.remove_lane(lane))
+}
+
+pub fn set_lanes_needed(id: StoreId, needed: LanesNeeded) {
+  edit_store(id, "Set the lanes needed to {needed}", it => it.set_lanes_needed(needed))
 }
 
 pub fn add_store(store: Store) -> StoreId {

@@ -1,8 +1,9 @@
 // A store with lanes, on each of the page's screens.
-import test_tabs { BrowserTab, css }
+import test_tabs { BrowserTab, css, open_tab }
 import ../rules/shops
 import ../rules/store { Store }
 import ./advice { card, open_with }
+import ./services { add_need }
 
 with test_tabs
 
@@ -88,4 +89,79 @@ test "first steps are towards the lanes with the fewest weak devices" {
     "{held} Till 1, Printer 1, Scanner 1 and Printer 2.",
     "{held} Till 1, Printer 1, Scanner 1 and Till 2.",
   ]
+}
+
+const services_tab = "/stores/1?section=services"
+
+fn submit(tab: BrowserTab, field: Str, text: Str) {
+  tab.type(field, text)
+  tab.press("enter")
+}
+
+fn lanes(tab: BrowserTab) -> List<Text> { tab.texts(css(".lanes :is(h2, .lasts)")) }
+
+test "lanes are added, filled, renamed and counted, and last through a reload" {
+  var store = shops.three_lanes(1)
+  for lane in copy store.lanes { store.remove_lane(lane.name) }
+  tab = open(store, address: services_tab)
+  expect headline(tab) == "Checkout keeps going for 2 h" and not tab.is_visible("Lanes needed")
+
+  for (lane, till) in [("Express", "Till 3"), ("Kiosk", "Till 2")] {
+    submit(tab, "New lane", " {lane} ")
+    add_need(tab, lane, till)
+  }
+
+  expect tab.value("Lanes needed") == "1" and headline(tab) == "Checkout keeps going for 45 min"
+  submit(tab, "Lanes needed", "2")
+  tab.click("Rename lane Express")
+  expect tab.value("Name") == "Express"
+  submit(tab, "Name", "EXPRESS")
+  tab.reload()
+  expect lanes(tab) == ["EXPRESS", "Lasts 6 min", "Kiosk", "Lasts 45 min"]
+  expect tab.value("Lanes needed") == "2" and headline(tab) == "Checkout keeps going for 6 min"
+}
+
+test "a name that's taken is refused, and so is a number of lanes that's out of range" {
+  tab = open(shops.three_lanes(2), address: services_tab)
+  for (field, name, holder) in [
+    ("New lane", "lane 1", "lane"),
+    ("New lane", "Checkout", "service"),
+    ("New service", "Lane 2", "lane"),
+  ] {
+    submit(tab, field, name)
+    expect tab.is_visible("This store already has a {holder} called {name}.")
+  }
+
+  tab.click("Rename lane Lane 1")
+  submit(tab, "Name", "lane 3")
+  expect tab.is_visible("This store already has a lane called lane 3.")
+  tab.click("Cancel")
+
+  for mistake in ["0", "100", "1.5", ""] { submit(tab, "Lanes needed", mistake) }
+  expect tab.is_disabled("Undo")
+  tab.reload()
+  expect tab.value("Lanes needed") == "2"
+}
+
+test "without its lanes checkout has just its own list, and Undo brings back the last" {
+  tab = open(shops.three_lanes(2), address: services_tab)
+  for n in [3, 2, 1] { tab.click("Remove lane Lane {n}") }
+  expect headline(tab) == "Checkout keeps going for 2 h" and lanes(tab).is_empty()
+  tab.click("Undo")
+  expect lanes(tab) == ["Lane 1", "Lasts 1 h"] and tab.value("Lanes needed") == "2"
+  expect tab.texts(css(".lanes small")) == ["First to stop: Till 1 and Printer 1"]
+}
+
+test "renaming a lane erases nothing that another tab did meanwhile" {
+  first = open(shops.three_lanes(2), address: services_tab)
+  second = open_tab(services_tab)
+  first.click("Rename lane Lane 2")
+  second.click("Remove lane Lane 1")
+  add_need(second, "Lane 2", "Till 3")
+  submit(first, "Name", "Kiosk")
+  expect lanes(second) == ["Kiosk", "Lasts 6 min", "Lane 3", "Lasts 6 min"]
+
+  first.click("Rename lane Kiosk")
+  second.click("Remove lane Kiosk")
+  expect first.count(css("dialog")) == 0
 }

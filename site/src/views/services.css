@@ -1,8 +1,8 @@
-section { outline: none }
+section, .lanes { outline: none }
 
 .service {
   display: grid;
-  grid-template-columns: 12rem minmax(0, 1fr) 2.25rem;
+  grid-template-columns: 12rem minmax(0, 1fr) 4.5rem;
   align-items: start;
   gap: 0.5rem 1rem;
   padding-top: 1rem;
@@ -25,7 +25,29 @@ section { outline: none }
   [data-verdict="misses"] & { color: var(--destructive) }
 }
 
-.new-service {
+.buttons { display: flex; justify-content: end }
+
+.lanes {
+  padding-inline-start: 1rem;
+  border-inline-start: 3px solid var(--border);
+
+  > :first-child { padding-top: 0; border-top: none }
+  .service h2 { font-weight: 500 }
+
+  @media (width >= 40rem) {
+    .service { grid-template-columns: calc(11rem - 3px) minmax(0, 1fr) 4.5rem }
+  }
+}
+
+.needed {
+  display: flex;
+  align-items: center;
+  gap: 0.75rem;
+
+  input { width: 4.5rem }
+}
+
+.new-name {
   display: flex;
   flex-flow: row wrap;
   align-items: center;

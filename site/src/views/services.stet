@@ -1,4 +1,4 @@
-// A store's services, and the devices that each can't do without.
+// A store's services and checkout lanes, and the devices that each can't do without.
 import icons { Icon }
 import text_search
 import unicode
@@ -7,26 +7,104 @@ import ../rules/checkout { first_to_stop_checkout, stop_of }
 import ../rules/equipment { Id, Name }
 import ../rules/forecast { first_to_stop, forecast, verdict }
 import ../rules/outage { Outage }
-import ../rules/register { StoreId, is_same_name }
-import ../rules/store { Service, Store, checkout_name }
+import ../rules/register { StoreId }
+import ../rules/store { Lane, LaneName, LanesNeeded, Service, Store, checkout_name }
 import ../saved
 import ../words
+import ./store_forms { NameDialog }
 
 pub view Services(id: StoreId, store: Store) {
   live outage = forecast(store.wiring)
 
   <section class="panel stack" tabindex="-1">
     <p class="muted">
-      "List only what a service can't do without, since it stops as soon as any one of those does. If one till is enough to keep selling, list one."
+      "List only what a service can't do without, since it stops as soon as any one of those does. If a few tills are enough to keep selling, give each a lane, and leave them off Checkout's own list."
     </p>
     for service in store.services key service.name {
-      <ServiceNeeds id={id} store={store} outage={@outage} service={service}/>
+      <Needs
+        store={store}
+        outage={@outage}
+        service={service}
+        on.change={saved.set_needs(id, service.name, value)}
+      >
+        if service.name != checkout_name {
+          <RemoveButton
+            label="Remove service {service.name}"
+            on.click={saved.remove_service(id, service.name)}
+          />
+        }
+      </Needs>
+      if service.name == checkout_name { <Lanes id={id} store={store} outage={@outage}/> }
     }
-    <NewService id={id} store={store}/>
+    <NewName
+      noun="service"
+      placeholder="Another service, such as Phones"
+      objection={name => why_taken(store, name)}
+      on.add={saved.add_service(id, value)}
+    />
   </section>
 }
 
-view ServiceNeeds(id: StoreId, store: Store, outage: Outage, service: Service) {
+view Lanes(id: StoreId, store: Store, outage: Outage) {
+  live needed: LanesNeeded = store.lanes_needed
+
+  <div class="lanes stack" role="group" aria-label="Checkout's lanes" tabindex="-1">
+    if not store.lanes.is_empty() {
+      <label class="needed">
+        "Lanes needed"
+        <input inputmode="numeric" value={@needed} on.change={saved.set_lanes_needed(id, value)}/>
+      </label>
+    }
+    for lane in store.lanes key lane.name {
+      <LaneNeeds id={id} store={store} outage={outage} lane={lane}/>
+    }
+    <NewName
+      noun="lane"
+      placeholder="A checkout lane, such as Lane {store.lanes.size + 1}"
+      objection={name => why_no_lane(store, name)}
+      on.add={saved.add_lane(id, LaneName(value))}
+    />
+  </div>
+}
+
+view LaneNeeds(id: StoreId, store: Store, outage: Outage, lane: Lane) {
+  var is_renaming = false
+
+  <Needs
+    store={store}
+    outage={outage}
+    service={lane}
+    on.change={saved.set_lane_devices(id, lane.name, value)}
+  >
+    <button
+      class="ghost icon"
+      aria-label="Rename lane {lane.name}"
+      data-tip="Rename"
+      on.click={@is_renaming = true}
+    >
+      <Icon name={icons.pencil}/>
+    </button>
+    <RemoveButton label="Remove lane {lane.name}" on.click={saved.remove_lane(id, lane.name)}/>
+  </Needs>
+  if @is_renaming {
+    <NameDialog
+      title="Rename {lane.name}"
+      start={lane.name}
+      objection={name => why_no_lane(store, name, renamed: lane.name)}
+      on.save={saved.rename_lane(id, lane.name, LaneName(value))}
+      on.close={@is_renaming = false}
+    ></NameDialog>
+  }
+}
+
+view RemoveButton(label: Str, ...button) {
+  <button class="ghost icon" aria-label={label} data-tip="Remove" ...>
+    <Icon name={icons.trash_2}/>
+  </button>
+}
+
+// The row of a service or a lane, whose buttons are its children.
+view Needs(store: Store, outage: Outage, service: Service, children: view(), on.change: List<Id>) {
   var search = ""
   live stop = stop_of(store, outage, service)
   live weakest = blamed_for(store, outage, service)
@@ -51,26 +129,13 @@ view ServiceNeeds(id: StoreId, store: Store, outage: Outage, service: Service) {
         chosen={options_for(store, service.needs)}
         options={@devices.filter(device => text_search.contains(device.label, @search))}
         on.search={@search = value}
-        on.change={saved.set_needs(
-          id,
-          service.name,
-          value.filter_map(option => option.value.to_int()),
-        )}
+        on.change={on.change(value.filter_map(option => option.value.to_int()))}
       />
       if not @weakest.is_empty() {
         <small class="muted">"First to stop: {words.names(store, @weakest)}"</small>
       }
     </div>
-    if service.name != checkout_name {
-      <button
-        class="ghost icon"
-        aria-label="Remove service {service.name}"
-        data-tip="Remove"
-        on.click={saved.remove_service(id, service.name)}
-      >
-        <Icon name={icons.trash_2}/>
-      </button>
-    }
+    <div class="buttons">children()</div>
   </div>
 }
 
@@ -88,30 +153,32 @@ fn options_for(store: Store, devices: [Id]) -> List<Option> {
   devices.map(device => Option { value: "{device}", label: store.name_of(device) })
 }
 
-view NewService(id: StoreId, store: Store) {
+fn why_taken(store: Store, name: Name, renamed: Str? = none) -> Text? {
+  holder = try store.holder_of(name, renamed: renamed)
+  "This store already has a {holder.name} called {name}."
+}
+
+fn why_no_lane(store: Store, name: Name, renamed: Str? = none) -> Text? {
+  if LaneName.of(name) is none { return "Give it a shorter name." }
+  why_taken(store, name, renamed: renamed)
+}
+
+view NewName(noun: Str, placeholder: Str, objection: fn(Name) -> Text?, on.add: Name) {
   var typed = ""
   var problem: Text? = none
 
   fn add() {
     name = Name.of(copy unicode.trim(@typed)) else return complain("Give it a name.")
-    if store.services.any(service => is_same_name(service.name, name)) {
-      return complain("This store already has a service called {name}.")
-    }
-
-    saved.add_service(id, name)
+    if objection(name) is some(message) { return complain(message) }
+    on.add(name)
     @typed = ""
   }
 
   fn complain(message: Str) { @problem = message }
 
-  <form class="new-service" on.submit={add()} on.input={@problem = none}>
-    <input
-      aria-label="New service"
-      placeholder="Another service, such as Phones"
-      maxlength="60"
-      value={edit @typed}
-    />
-    <button><Icon name={icons.plus}/>"Add service"</button>
+  <form class="new-name" on.submit={add()} on.input={@problem = none}>
+    <input aria-label="New {noun}" placeholder={placeholder} maxlength="60" value={edit @typed}/>
+    <button><Icon name={icons.plus}/>"Add {noun}"</button>
     if @problem is some(message) { <p class="danger" role="alert">{message}</p> }
   </form>
 }

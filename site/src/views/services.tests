@@ -2,7 +2,7 @@ import test_tabs { BrowserTab, css, open_tab, role }
 
 with test_tabs
 
-fn add_need(tab: BrowserTab, service: Str, device: Str) {
+pub fn add_need(tab: BrowserTab, service: Str, device: Str) {
   tab.type("Devices for {service}", device)
   tab.click(role(:option, device))
 }

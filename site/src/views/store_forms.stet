@@ -27,7 +27,13 @@ pub view AddStore() {
     <Icon name={icons.plus}/>"Add store"
   </button>
   if @is_open {
-    <NameDialog title="Add a store" renamed={none} on.save={add(value)} on.close={@is_open = false}>
+    <NameDialog
+      title="Add a store"
+      start=""
+      objection={name => objection_to(name, none)}
+      on.save={add(value)}
+      on.close={@is_open = false}
+    >
       <label>
         "Start with"
         <select value={edit @start}>
@@ -60,7 +66,8 @@ pub view StoreMenu(id: StoreId, name: Str) {
   if @is_renaming {
     <NameDialog
       title="Rename {name}"
-      renamed={id}
+      start={name}
+      objection={typed => objection_to(typed, id)}
       on.save={saved.rename_store(id, value)}
       on.close={@is_renaming = false}
     ></NameDialog>
@@ -82,22 +89,27 @@ action delete(id: StoreId, name: Text) {
   }
 }
 
-// Asks for a name that no other store has.
-view NameDialog(title: Str, renamed: StoreId?, children: view(), on.save: Name, on.close) {
-  var typed: Text = if renamed is some(id) {
-    saved.register.stores.get(id)?.name else ""
-  } else {
-    ""
-  }
+fn objection_to(name: Name, renamed: StoreId?) -> Text? {
+  is_taken =
+    saved.register.stores.any((id, store) => renamed != id and is_same_name(store.name, name))
+  if is_taken { "There's already a store called {name}." } else { none }
+}
 
+// Asks for a name. `objection` says why one won't do.
+pub view NameDialog(
+  title: Str,
+  start: Str,
+  objection: fn(Name) -> Text?,
+  children: view(),
+  on.save: Name,
+  on.close,
+) {
+  var typed: Text = start
   var problem: Text? = none
 
   fn save() {
     name = Name.of(copy unicode.trim(@typed)) else return complain("Give it a name.")
-    if saved.register.stores.any((id, store) => renamed != id and is_same_name(store.name, name)) {
-      return complain("There's already a store called {name}.")
-    }
-
+    if objection(name) is some(message) { return complain(message) }
     on.save(name)
     on.close()
   }
