@@ -1,7 +1,7 @@
 // One line about each store, for the list of stores.
 import csv
 import fields
-import ./rules/checkout { checkout_stop, first_to_stop_checkout }
+import ./rules/checkout { checkout_stop, first_to_stop_checkout, lanes_at_target }
 import ./rules/forecast { Verdict, forecast, verdict }
 import ./rules/moves { suggest }
 import ./rules/outage { Seconds }
@@ -19,6 +19,7 @@ pub data Summary {
   first_to_stop: Text,
   advice: Text,
   after_move: Seconds? = none,
+  lanes_at_target: Text = "",
 }
 
 pub Summary is fields.Fields { writes_null = true }
@@ -54,7 +55,8 @@ fn summary_of(id: StoreId, store: Store, target: Seconds) -> Summary {
   standing = verdict(checkout, target)
   (advice, after_move) = match standing {
     :meets => ("None needed", none)
-    :unknown => ("List the devices that checkout needs", none)
+    :unknown if store.lanes.is_empty() => ("List the devices that checkout needs", none)
+    :unknown => (words.too_few_lanes(store), none)
     :misses => best_move(store, target)
   }
 
@@ -67,6 +69,7 @@ fn summary_of(id: StoreId, store: Store, target: Seconds) -> Summary {
     first_to_stop: words.names(store, first_to_stop_checkout(store, outage).map(load => load.device)),
     advice,
     after_move,
+    lanes_at_target: lanes_at_target(store, outage, target).map(((good, all)) => "{good} of {all}") else "",
   }
 }
 
@@ -85,7 +88,7 @@ pub fn report(summaries: [Summary], target: Seconds) -> Text {
   var sheet = csv.Writer.for_people(',')
   sheet.write_row([
     "Store", "Status", "Target minutes", "Checkout minutes", "First to stop", "Best single move",
-    "Minutes after it",
+    "Minutes after it", "Lanes at target",
   ])
   for summary in counted(summaries).sorted_by(summary => summary.checkout else Int.max_value()) {
     sheet.write_row([
@@ -96,6 +99,7 @@ pub fn report(summaries: [Summary], target: Seconds) -> Text {
       summary.first_to_stop,
       summary.advice,
       minutes(summary.after_move),
+      summary.lanes_at_target,
     ])
   }
 

@@ -23,7 +23,7 @@ pub fn stop_of(store: Store, outage: Outage, service: Service) -> Seconds? {
 }
 
 // When each lane stops, leaving out those that have no devices.
-pub fn lane_stops(store: Store, outage: Outage) -> List<Seconds> {
+fn lane_stops(store: Store, outage: Outage) -> List<Seconds> {
   store.lanes.filter_map(lane => service_stop(outage, lane.needs))
 }
 
@@ -31,6 +31,14 @@ pub fn lane_stops(store: Store, outage: Outage) -> List<Seconds> {
 fn lanes_run_short(store: Store, outage: Outage) -> Seconds? {
   stops = lane_stops(store, outage).sorted()
   try stops.get(stops.size - store.lanes_needed)
+}
+
+// How many lanes last to the target on their own devices, and how many count. This is none for a
+// store that has no lanes, or can't be assessed.
+pub fn lanes_at_target(store: Store, outage: Outage, target: Seconds) -> (Int, Int)? {
+  stops = lane_stops(store, outage)
+  if stops.size < store.lanes_needed { return none }
+  (stops.count(stop => stop >= target), stops.size)
 }
 
 // The devices that bring checkout down, in the order that they were recorded.

@@ -85,6 +85,10 @@ spec fn Store.has_the_lanes_of(self, other: Store) -> Bool {
 
 pub fn Store.checkout(self) -> read Service { @services[0] }
 
+pub fn Store.has_lanes_for(self, service: Service) -> Bool {
+  service.name == checkout_name and not @lanes.is_empty()
+}
+
 pub fn Store.name_of(self, id: Id) -> Str { @wiring.items[id].name }
 
 pub fn Store.services_needing(self, id: Id) -> List<Text> {

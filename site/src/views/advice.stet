@@ -28,7 +28,7 @@ pub view Advice(
 
   <section class="panel">
     <h2>"Plug moves that would help"</h2>
-    if suggestions.is_empty() { <p class="muted">{why_none(checkout)}</p> }
+    if suggestions.is_empty() { <p class="muted">{why_none(store, checkout)}</p> }
     <ol class="moves" tabindex="-1">
       for move in @shown key move.plug {
         <Suggestion
@@ -49,7 +49,11 @@ pub view Advice(
   </section>
 }
 
-fn why_none(checkout: Seconds?) -> Text {
+fn why_none(store: Store, checkout: Seconds?) -> Text {
+  if checkout is none and not store.lanes.is_empty() {
+    return "These appear once enough lanes have devices."
+  }
+
   stop = checkout else return "These appear once checkout has its devices."
   if stop >= saved.target { return "No single move would add another minute." }
   "No single move would add a minute. Look at a larger or newer battery, or at adding a strip if the outlets are full."

@@ -3,7 +3,9 @@ import test_tabs { BrowserTab, css, open_tab }
 import ../rules/shops
 import ../rules/store { Store }
 import ./advice { card, open_with }
+import ./register_menu { choose_backup, last_download }
 import ./services { add_need }
+import ./store_forms { add_store }
 
 with test_tabs
 
@@ -147,6 +149,8 @@ test "without its lanes checkout has just its own list, and Undo brings back the
   tab = open(shops.three_lanes(2), address: services_tab)
   for n in [3, 2, 1] { tab.click("Remove lane Lane {n}") }
   expect headline(tab) == "Checkout keeps going for 2 h" and lanes(tab).is_empty()
+  expect at_target(tab) == [""]
+  tab.back()
   tab.click("Undo")
   expect lanes(tab) == ["Lane 1", "Lasts 1 h"] and tab.value("Lanes needed") == "2"
   expect tab.texts(css(".lanes small")) == ["First to stop: Till 1 and Printer 1"]
@@ -164,4 +168,65 @@ test "renaming a lane erases nothing that another tab did meanwhile" {
   first.click("Rename lane Kiosk")
   second.click("Remove lane Kiosk")
   expect first.count(css("dialog")) == 0
+}
+
+fn at_target(tab: BrowserTab) -> List<Text> {
+  tab.click("All stores")
+  tab.texts(css("tbody .lanes"))
+}
+
+test "the list counts the lanes whose own devices last to the target" {
+  for needed in [1, 2, 3] {
+    expect at_target(open(shops.three_lanes(needed))) == ["2 of 3"]
+  }
+
+  expect at_target(open(shops.three_lanes(2, rack: 25))) == ["2 of 3"]
+  expect at_target(open(shops.crossed_lanes())) == ["0 of 2"]
+
+  tab = open(shops.shared_printer())
+  expect at_target(tab) == ["2 of 2"] and tab.texts(css("td .badge")) == ["Meets target"]
+}
+
+test "a store with too few lanes that have devices isn't assessed, and says why" {
+  var store = shops.three_lanes(3)
+  for name in ["Till 3", "Printer 3"] { store.remove_item(shops.id_of(store, name)) }
+  why = "3 lanes are needed, and 2 have devices"
+  tab = open(store)
+  expect tab.texts(css(".finding :is(.badge, p)"))
+    == ["Not assessed", "{why}. Both are set under Services."]
+  expect moves(tab).is_empty() and tab.is_visible("These appear once enough lanes have devices.")
+  expect tab.texts(css(".figure"))[0] == "Not assessed" and not tab.is_visible("Checkout down")
+  expect at_target(tab) == [""] and tab.texts(css("tbody .wraps")) == ["", why]
+
+  tab.visit(services_tab)
+  expect tab.texts(css(".lasts"))
+    == ["Not assessed", "Lasts 1 h", "Lasts 45 min", "Needs nothing yet"]
+  expect tab.value("Lanes needed") == "3"
+  submit(tab, "Lanes needed", "2")
+  expect headline(tab) == "Checkout keeps going for 45 min" and at_target(tab) == ["2 of 2"]
+}
+
+test "lanes last through a copy, a reload and a backup, and are in the report" {
+  tab = open(shops.three_lanes(2), address: "/")
+  add_store(tab, "Low Street", "A copy of High Street")
+  tab.reload()
+  tab.click("All stores")
+  tab.click("Back up")
+  backup = last_download(tab)
+  for control in ["More", "Delete all stores", "Delete"] { tab.click(control) }
+
+  // Item 2 is UPS 1.
+  choose_backup(tab, backup.replace(`"needs":[6,7]`, `"needs":[6,2]`))
+  expect tab.has_text(css(".toasts"), "a lane that couldn't have been recorded")
+  expect tab.is_visible("No stores yet")
+
+  choose_backup(tab, backup)
+  for control in ["More", "Download a CSV report"] { tab.click(control) }
+  expect last_download(tab).lines()[1]
+    == "High Street,Meets target,30,45,Till 2 and Printer 2,None needed,,2 of 3"
+  for id in [1, 2] {
+    tab.visit("/stores/{id}?section=services")
+    expect lanes(tab) == ["Lane 1", "Lasts 1 h", "Lane 2", "Lasts 45 min", "Lane 3", "Lasts 6 min"]
+    expect tab.value("Lanes needed") == "2"
+  }
 }

@@ -12,7 +12,7 @@
 .controls { display: flex; align-items: end; gap: 0.75rem }
 .target { width: 9rem }
 .row-link { font-weight: 600 }
-.after { white-space: nowrap }
+.after, .lanes { white-space: nowrap }
 
 /* The Status filter's tallies are of all the rows, and would add the samples to real stores. */
 .mixed :global([popover] label > small) { display: none }

@@ -62,6 +62,7 @@ view StoreTable(summaries: List<Summary>) {
     column("name", "Store"),
     column("verdict", "Status", filter: true, options: @verdicts),
     column("checkout", "Checkout lasts", searchable: false),
+    column("lanes_at_target", "Lanes at target", sortable: false, searchable: false),
     column("first_to_stop", "First to stop"),
     column("advice", "Best single move", sortable: false),
   ]
@@ -75,6 +76,7 @@ view StoreTable(summaries: List<Summary>) {
         "name" => <StoreLink summary={summary}/>
         "verdict" => <VerdictBadge verdict={summary.verdict}/>
         "checkout" => <Runtime summary={summary}/>
+        "lanes_at_target" => <span class="lanes">{summary.lanes_at_target}</span>
         "advice" => <Advice summary={summary}/>
         else => <span class="wraps">{summary.first_to_stop}</span>
       }

@@ -86,11 +86,11 @@ test "the report has each store's figures, worst first" {
   tab.click("Download a CSV report")
   report = last_download(tab)
   lines = report.lines()
-  expect lines.size == 8
+  expect lines.size == 8 and lines[0].ends_with(",Minutes after it,Lanes at target")
   expect lines[3]
-    == "Mill Lane (sample),Misses target,30,13,Main till and Receipt printer,Move Label printer to Checkout wall outlet 2,48"
+    == "Mill Lane (sample),Misses target,30,13,Main till and Receipt printer,Move Label printer to Checkout wall outlet 2,48,"
   expect lines[7]
-    == "Meadow Park (sample),Meets target,30,75,Main till and Receipt printer,None needed,"
+    == "Meadow Park (sample),Meets target,30,75,Main till and Receipt printer,None needed,,"
 }
 
 test "the samples can be cleared, stay cleared, and can be brought back" {

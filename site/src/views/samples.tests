@@ -93,7 +93,7 @@ fn expect_high_street_alone_counts(tab: BrowserTab) {
   expect notice(tab).contains("The sample stores aren't counted in the headline or the report.")
   expect notice(tab).contains("Renaming a sample keeps it")
   expect report(tab) == [
-    "High Street,Misses target,30,13,Main till and Receipt printer,Move Label printer to Checkout wall outlet 2,48",
+    "High Street,Misses target,30,13,Main till and Receipt printer,Move Label printer to Checkout wall outlet 2,48,",
   ]
 }
 

@@ -119,7 +119,13 @@ view Needs(store: Store, outage: Outage, service: Service, children: view(), on.
     <div>
       <h2>{service.name}</h2>
       <b class="lasts">
-        if @stop is some(seconds) { "Lasts {words.duration(seconds)}" } else { "Needs nothing yet" }
+        if @stop is some(seconds) {
+          "Lasts {words.duration(seconds)}"
+        } else if store.has_lanes_for(service) {
+          {words.verdict(:unknown)}
+        } else {
+          "Needs nothing yet"
+        }
       </b>
     </div>
     <div>

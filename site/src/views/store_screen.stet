@@ -97,10 +97,12 @@ view Finding(store: Store) {
       <VerdictBadge verdict={verdict(@checkout, saved.target)}/>
     </div>
     <p class="muted">
-      if @checkout is none {
+      if @checkout is not none {
+        "{story.why_checkout_stops(store, @outage)} The target is {words.duration(saved.target)}."
+      } else if store.lanes.is_empty() {
         "Record the equipment, and then say under Services which devices checkout needs."
       } else {
-        "{story.why_checkout_stops(store, @outage)} The target is {words.duration(saved.target)}."
+        "{words.too_few_lanes(store)}. Both are set under Services."
       }
     </p>
   </div>

@@ -42,6 +42,8 @@ view ServiceRow(store: Store, service: Service, outage: Outage, axis: Axis, time
     <span class="figure">
       if @stop is some(seconds) {
         if @is_down { "Down at " } {words.duration(seconds)}
+      } else if store.has_lanes_for(service) {
+        {words.verdict(:unknown)}
       } else {
         "No devices"
       }
