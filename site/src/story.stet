@@ -62,9 +62,10 @@ fn describe(store: Store, failure: Failure) -> Text {
 pub fn events(store: Store, outage: Outage) -> List<Event> {
   times = Set.of([0] + outage.phases.map(phase => phase.end)).into_list()
   stops = store.services.map(service => (service.name, stop_of(store, outage, service)))
+  lanes = store.lanes.filter_map(lane => (Text(lane.name), try stop_of(store, outage, lane)))
   times.map(at => Event {
     at,
-    lines: lines_at(store, outage, at),
+    lines: lines_at(store, outage, at) + lanes_closing(lanes, at),
     stopped_services: stops.filter(((_, stop)) => stop == at).map(((name, _)) => name),
   })
 }
@@ -80,6 +81,15 @@ fn lines_at(store: Store, outage: Outage, at: Seconds) -> List<Text> {
   stopped = outage.circuit.loads.filter(load => outage.stop_of(load) == at).map(load => load.device)
   if not stopped.is_empty() { lines.push("{subject(store, stopped, "goes", "go")} off.") }
   lines
+}
+
+// `lanes` has the name and the stopping time of each lane that counts.
+fn lanes_closing(lanes: [(Text, Seconds)], at: Seconds) -> List<Text> {
+  closing = lanes.filter(((_, stop)) => stop == at).map(((name, _)) => name)
+  if closing.is_empty() { return [] }
+  open = lanes.count(((_, stop)) => stop > at)
+  left = if open == 0 { "no lanes are" } else { open.with_noun("lane is", "lanes are") }
+  ["{words.list(closing)} {if closing.size == 1 { "stops" } else { "stop" }}, and {left} left."]
 }
 
 // Says which two-corded devices lose a cord to this failure, and put their whole load on the other.

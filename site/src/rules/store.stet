@@ -95,6 +95,10 @@ pub fn Store.services_needing(self, id: Id) -> List<Text> {
   @services.filter(service => service.needs.has(id)).map(service => service.name)
 }
 
+pub fn Store.lanes_needing(self, id: Id) -> List<Text> {
+  @lanes.filter(lane => lane.needs.has(id)).map(lane => lane.name)
+}
+
 pub fn Store.lists(self, id: Id) -> Bool {
   @services.any(service => service.needs.has(id)) or @lanes.any(lane => lane.needs.has(id))
 }

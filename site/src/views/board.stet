@@ -5,6 +5,7 @@ import ../rules/outage { Outage }
 import ../rules/register { StoreId }
 import ../rules/snapshot { Feed, Snapshot }
 import ../rules/store { Store }
+import ../words
 import ./badges { hue_of }
 import ./cards { CardFace }
 import ./sockets { Hand, HandBar, Sockets }
@@ -95,6 +96,7 @@ pub view Board(
           <button
             class="plain edit"
             aria-label="Edit {store.name_of(card.id)}"
+            data-tip={lanes_tip(store, card.id)}
             disabled={@carried is not none}
             on.click={on.edit(card.id)}
           ></button>
@@ -103,6 +105,12 @@ pub view Board(
       }
     </div>
   </div>
+}
+
+// A card may not have room for all of a device's lanes.
+fn lanes_tip(store: Store, id: Id) -> Text? {
+  lanes = store.lanes_needing(id)
+  if lanes.is_empty() { none } else { "In {words.list(lanes)}" }
 }
 
 fn cord_in_hand(store: Store, layout: Layout, plug: Plug, pointer: Point) -> Text {

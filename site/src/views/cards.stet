@@ -26,7 +26,9 @@ pub view CardFace(store: Store, outage: Outage, snapshot: Snapshot, id: Id) {
 
 view DeviceFace(store: Store, outage: Outage, id: Id, device: Device) {
   live stop = service_stop(outage, [id])
-  live is_needed = store.checkout().needs.has(id)
+  live is_on_checkout = store.checkout().needs.has(id)
+  live lanes = store.lanes_needing(id)
+  live is_needed = @is_on_checkout or not @lanes.is_empty()
 
   item = store.wiring.items.get(id) else return
 
@@ -35,7 +37,8 @@ view DeviceFace(store: Store, outage: Outage, id: Id, device: Device) {
     <div>
       <b>{item.name}</b>
       <small>
-        "{device.watts.with_commas()} W" if @is_needed { " · checkout" }
+        "{device.watts.with_commas()} W" if @is_on_checkout { " · checkout" }
+        if not @lanes.is_empty() { " · {@lanes.join(", ")}" }
       </small>
     </div>
     <span class="lasts">{words.duration(@stop else 0)}</span>

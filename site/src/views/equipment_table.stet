@@ -84,9 +84,13 @@ fn lines_of(store: Store) -> List<Line> {
     sort: sort_of(item.kind).label,
     details: details(item.kind),
     plugged_into: item.kind.plugs(id).map(plug => words.place_of(store, plug)).join(", "),
-    needed_by: store.services_needing(id).join(", "),
+    needed_by: needers(store, id).join(", "),
     lasts: service_stop(outage, [id]),
   })
+}
+
+fn needers(store: Store, id: Id) -> List<Text> {
+  store.services_needing(id) + store.lanes_needing(id)
 }
 
 fn details(kind: Kind) -> Text {
@@ -118,8 +122,10 @@ action remove(id: StoreId, store: Store, item: Id) {
 }
 
 fn effects_of_removing(store: Store, item: Id) -> Text {
-  services = store.services_needing(item)
-  if not services.is_empty() { return "{words.list(services)} will be assessed without it." }
+  if store.lists(item) {
+    return "{words.list(needers(store, item))} will be assessed without it."
+  }
+
   fed = store.wiring.plugs.filter((_, outlet) => outlet.item == item).keys()
   if fed.is_empty() { return "" }
   "{words.list(fed.map(plug => words.plug(store, plug)))} will be left unplugged."

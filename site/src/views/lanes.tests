@@ -1,7 +1,7 @@
 // A store with lanes, on each of the page's screens.
 import test_tabs { BrowserTab, css, open_tab }
 import ../rules/shops
-import ../rules/store { Store }
+import ../rules/store { Service, Store }
 import ./advice { card, open_with }
 import ./register_menu { choose_backup, last_download }
 import ./services { add_need }
@@ -229,4 +229,43 @@ test "lanes last through a copy, a reload and a backup, and are in the report" {
     expect lanes(tab) == ["Lane 1", "Lasts 1 h", "Lane 2", "Lasts 45 min", "Lane 3", "Lasts 6 min"]
     expect tab.value("Lanes needed") == "2"
   }
+}
+
+test "the timeline has each lane under Checkout, and the log says how many are left" {
+  var store = shops.three_lanes(2)
+  store.add_lane("Spare")
+  store.add_service(Service { name: "Stock", needs: store.checkout().needs })
+  tab = open(store)
+  expect tab.texts(css(".line.service .name"))
+    == ["Checkout", "Lane 1", "Lane 2", "Lane 3", "Spare", "Stock"]
+  expect tab.texts(css(".line.service .figure"))
+    == ["45 min", "1 h", "45 min", "6 min", "No devices", "2 h"]
+  expect tab.texts(css(".events b"))[1] == "0:06:00"
+  expect tab.texts(css(".events p"))[1..4] == [
+    "UPS 3 runs empty. Till 3 and Printer 3 go off. Lane 3 stops, and 2 lanes are left.",
+    "UPS 2 runs empty. Till 2 and Printer 2 go off. Lane 2 stops, and 1 lane is left.",
+    "UPS 1 runs empty. Till 1 and Printer 1 go off. Lane 1 stops, and no lanes are left.",
+  ]
+  tab.click("Go to 0:06:00")
+  expect tab.texts(css(".down .name")) == ["Lane 3"]
+
+  expect open(shops.crossed_lanes()).texts(css(".events p"))[0]
+    == "The power fails. Printer 1 and Till 2 go off. Lane 1 and Lane 2 stop, and no lanes are left."
+}
+
+test "the board and the equipment list say which lanes a device is in" {
+  expect open(shops.three_lanes(1)).texts(css(".device[data-verdict=misses] b"))
+    == ["Till 3", "Printer 3"]
+
+  tab = open(shops.shared_printer())
+  expect tab.texts(css(".device small"))
+    == ["80 W · Lane 1", "20 W · Lane 1, Lane 2", "80 W · Lane 2"]
+  expect tab.attribute("Edit Printer", "data-tip") == "In Lane 1 and Lane 2"
+
+  tab.click("Equipment")
+  expect tab.texts(css("tbody tr:nth-child(5) .wraps")).last() == "Lane 1, Lane 2"
+  tab.click("Remove Printer")
+  expect tab.is_visible("Lane 1 and Lane 2 will be assessed without it.")
+  tab.click("Remove")
+  expect headline(tab) == "Checkout keeps going for 1 h 15 min"
 }

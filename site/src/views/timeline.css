@@ -18,6 +18,8 @@
   &.down { color: var(--destructive) }
 }
 
+.lane .name { padding-inline-start: 0.75rem }
+
 .battery {
   color: var(--muted-foreground);
 

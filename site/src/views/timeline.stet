@@ -1,4 +1,4 @@
-// A bar for how long each service lasts, and a slope for each battery's charge.
+// A bar for how long each service and lane lasts, and a slope for each battery's charge.
 import ../axis { Axis }
 import ../rules/checkout { stop_of }
 import ../rules/equipment { Id }
@@ -23,6 +23,11 @@ pub view Timeline(store: Store, outage: Outage, axis: Axis, time: Seconds?) {
     </div>
     for service in store.services key service.name {
       <ServiceRow store={store} service={service} outage={outage} axis={axis} time={time}/>
+      if store.has_lanes_for(service) {
+        for lane in store.lanes key lane.name {
+          <ServiceRow class="lane" store={store} service={lane} outage={outage} axis={axis} time={time}/>
+        }
+      }
     }
     for battery in outage.circuit.batteries.keys() {
       <BatteryRow name={store.name_of(battery)} id={battery} outage={outage} axis={axis}/>
@@ -30,11 +35,11 @@ pub view Timeline(store: Store, outage: Outage, axis: Axis, time: Seconds?) {
   </div>
 }
 
-view ServiceRow(store: Store, service: Service, outage: Outage, axis: Axis, time: Seconds?) {
+view ServiceRow(store: Store, service: Service, outage: Outage, axis: Axis, time: Seconds?, ...div) {
   live stop = stop_of(store, outage, service)
   live is_down = @stop is some(seconds) and time is some(now) and now >= seconds
 
-  <div class="line service" class.down={@is_down} data-verdict={verdict(@stop, saved.target).name}>
+  <div class="line service" class.down={@is_down} data-verdict={verdict(@stop, saved.target).name} ...>
     <span class="name">{service.name}</span>
     <div class="track">
       if @stop is some(seconds) { <i style.width="{axis.percent(seconds).round_to(2)}%"></i> }
