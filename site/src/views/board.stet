@@ -37,6 +37,15 @@ pub view Board(
     @hand = Hand {}
   }
 
+  // A phone can't show the whole board, and the devices are in its last column.
+  task open_on_the_devices {
+    run while not outage.circuit.loads.is_empty()
+    restart on id
+
+    await next_draw()
+    if Window.matches_media("(width < 56rem)") { Window.scroll("board", @layout.width, 0) }
+  }
+
   fn follow(move: PointerEvent) {
     x = (move.x * F64(@layout.width) / max(move.width, 1.0)).to_int_clamped(0, @layout.width)
     y = move.y.to_int_clamped(0, @layout.height)
@@ -44,7 +53,7 @@ pub view Board(
   }
 
   if previewed is none { <HandBar id={id} store={store} hand={edit @hand}/> }
-  <div class="scroller">
+  <div id="board" class="scroller">
     <div
       class="board"
       class.is-cut={snapshot.time is not none}

@@ -1,7 +1,9 @@
 import json
 import test_tabs { BrowserTab, css, open_blank_tab, open_tab }
 import ../rules/samples
+import ../rules/shops
 import ../words
+import ./advice { open_with }
 
 with test_tabs
 
@@ -134,4 +136,29 @@ test "a plug is moved by two taps on a phone" {
   tab.tap("Plug of {name}")
   tab.tap("Till UPS outlet 4")
   expect headline(tab) == "Checkout keeps going for 34 min"
+}
+
+fn are_within_a_phone(tab: BrowserTab, target: Str) -> Bool {
+  boxes = tab.bounding_boxes(target)
+  not boxes.is_empty() and boxes.all(box => box.x >= 0.0 and box.x + box.width <= 360.0)
+}
+
+test "on a phone the board opens on the devices, and then stays where it's put" {
+  tab = open_tab("/")
+  tab.resize(360, 740)
+  tab.click("Harbour Road")
+  expect are_within_a_phone(tab, css(".device, .item:has(.device) .plug"))
+  tab.reload()
+  expect are_within_a_phone(tab, css(".device"))
+
+  tab.scroll_by(css(".scroller"), -1000.0, 0.0)
+  tab.click("Record: Move Network switch to Rack UPS B outlet 3")
+  expect are_within_a_phone(tab, css(".item[aria-label='Office wall']"))
+}
+
+test "a board with no devices yet opens on its wall socket" {
+  tab = open_with(shops.empty_shop(), "/", 30)
+  tab.resize(360, 740)
+  tab.click("Bench")
+  expect are_within_a_phone(tab, css(".item"))
 }
