@@ -66,10 +66,14 @@ fn summary_of(id: StoreId, store: Store, target: Seconds) -> Summary {
     is_sample: store.is_sample,
     verdict: standing,
     checkout,
-    first_to_stop: words.names(store, first_to_stop_checkout(store, outage).map(load => load.device)),
+    first_to_stop: words.names(
+      store,
+      first_to_stop_checkout(store, outage).map(load => load.device),
+    ),
     advice,
     after_move,
-    lanes_at_target: lanes_at_target(store, outage, target).map(((good, all)) => "{good} of {all}") else "",
+    lanes_at_target: lanes_at_target(store, outage, target).map(((good, all)) => "{good} of {all}")
+      else "",
   }
 }
 

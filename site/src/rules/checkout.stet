@@ -1,9 +1,9 @@
 // When checkout stops. It needs every device on its own list, and enough whole lanes.
 import ./circuit { Load }
 import ./equipment { Id }
-import ./forecast { service_stop, stopping_before }
+import ./forecast { service_stop, service_stops, stopping_before }
 import ./outage { Outage, Seconds }
-import ./store { Lane, Service, Store, checkout_name }
+import ./store { Service, Store, checkout_name }
 
 // This is none for a store that can't be assessed.
 pub fn checkout_stop(store: Store, outage: Outage) -> Seconds? {
@@ -24,7 +24,7 @@ pub fn stop_of(store: Store, outage: Outage, service: Service) -> Seconds? {
 
 // When each lane stops, leaving out those that have no devices.
 fn lane_stops(store: Store, outage: Outage) -> List<Seconds> {
-  store.lanes.filter_map(lane => service_stop(outage, lane.needs))
+  service_stops(outage, store.lanes).filter_map(stop => stop)
 }
 
 // When fewer lanes than needed are left. This is none if too few have devices.
@@ -54,19 +54,26 @@ pub fn first_to_stop_checkout(store: Store, outage: Outage) -> List<Load> {
   stopping_before(outage, needs, stop + 1)
 }
 
-// The devices that keep checkout from lasting until `bar`. They're the weak ones, which stop before
-// then, on its own list and in its best lanes.
+// The devices that keep checkout from lasting until `bar`: the weak ones on its own list and in its
+// best lanes.
 pub fn in_the_way(store: Store, outage: Outage, bar: Seconds) -> List<Id> {
-  in_lanes = best_lanes(store, outage, bar).flat_map(lane => lane.needs)
-  stopping_before(outage, store.checkout().needs + in_lanes, bar).map(load => load.device)
+  own = store.checkout().needs
+  if store.lanes.is_empty() {
+    return stopping_before(outage, own, bar).map(load => load.device)
+  }
+
+  weak = outage.circuit.loads.filter(load => outage.stop_of(load) < bar).map(load => load.device)
+  in_lanes = Set.of(best_lanes(store, Set.of(weak)).flat_map(at => store.lanes[at].needs))
+  weak.filter(id => own.has(id) or in_lanes.has(id))
 }
 
-// The needed number of lanes with the fewest weak devices. Ties go to the lane that was added first.
-fn best_lanes(store: Store, outage: Outage, bar: Seconds) -> List<Lane> {
-  store.lanes
-    .filter(lane => not lane.needs.is_empty())
-    .map(lane => (stopping_before(outage, lane.needs, bar).size, lane))
-    .sorted_by(((weak_count, _)) => weak_count)
+// The positions of the needed number of lanes that have the fewest weak devices.
+fn best_lanes(store: Store, weak: Set<Id>) -> List<Int> {
+  weak_counts = store.lanes.map(lane => lane.needs.count(id => weak.has(id)))
+  List
+    .filled_by(store.lanes.size, at => at)
+    .filter(at => not store.lanes[at].needs.is_empty())
+    .sorted_by(at => (weak_counts[at], at))
     .first_items(store.lanes_needed)
-    .map(((_, lane)) => lane)
+    .list()
 }

@@ -2,6 +2,7 @@
 import ./circuit { Circuit, Load, has_live_cord, runs_on_its_recorded_cords }
 import ./equipment { Id }
 import ./outage { Outage, Seconds }
+import ./store { Service }
 import ./wiring { Wiring }
 
 // A store that can't be assessed is `unknown`, and never counts as meeting the target.
@@ -62,6 +63,13 @@ pub fn service_stop(outage: Outage, needs: [Id]) -> Seconds? {
   }
 
   first
+}
+
+// The same for many services or lanes, with one pass over the devices in place of one for each.
+pub fn service_stops(outage: Outage, services: [Service]) -> List<Seconds?> {
+  if services.is_empty() { return [] }
+  stops = Map.of(outage.circuit.loads, load => (load.device, outage.stop_of(load)))
+  services.map(service => service.needs.filter_map(id => try stops.get(id)).min())
 }
 
 // The needed devices that stop before `deadline`.

@@ -5,7 +5,7 @@ import ./circuit {
   Circuit, Load, Route, batteries_behind, is_on_mains, is_wired_to_wall, route_of, route_to,
 }
 import ./equipment { Cord, Id, Outlet, Plug }
-import ./forecast { forecast, service_stop, stopping_before }
+import ./forecast { forecast, service_stop, service_stops, stopping_before }
 import ./outage { Outage, Seconds }
 import ./store { Service, Store }
 import ./wiring { Wiring }
@@ -29,7 +29,8 @@ pub data Move {
 }
 
 // How things stand before any move. `weak` has the devices, on checkout's own list or in any lane,
-// that stop before `bar`. `in_the_way` is how many of those hold checkout back.
+// that stop before `bar`. `in_the_way` is how many of those hold checkout back. `others` has
+// the other services, and then the lanes.
 data Baseline {
   target: Seconds,
   outage: Outage,
@@ -37,6 +38,8 @@ data Baseline {
   bar: Seconds,
   weak: List<Id>,
   in_the_way: Int,
+  others: List<Service>,
+  other_stops: List<Seconds?>,
   chains: Set<(Id, Id)>,
 }
 
@@ -171,6 +174,7 @@ fn baseline_of(store: Store, target: Seconds) -> Baseline? {
     checkout + worthwhile_gain
   }
 
+  others = store.services[1..] + store.lanes
   listed = store.checkout().needs + store.lanes.flat_map(lane => lane.needs)
   Baseline {
     target,
@@ -179,6 +183,8 @@ fn baseline_of(store: Store, target: Seconds) -> Baseline? {
     bar,
     weak: stopping_before(outage, listed, bar).map(load => load.device),
     in_the_way: in_the_way(store, outage, bar).size,
+    others,
+    other_stops: service_stops(outage, others),
     chains: Set.of(chains_in(store.wiring)),
   }
 }
@@ -277,7 +283,7 @@ fn try_move(store: Store, baseline: Baseline, plug: Plug, to: Outlet) -> Move? {
     to,
     checkout,
     still_weak,
-    losses: losses(store, baseline.outage, outage),
+    losses: losses(store, baseline, outage),
     is_nearby: is_nearby(store.wiring, plug, to),
   }
 }
@@ -308,14 +314,19 @@ fn chains_in(wiring: Wiring) -> List<(Id, Id)> {
 
 // Checkout is left out. No move stops it sooner, though one may cut into what its own list had to
 // spare.
-fn losses(store: Store, before: Outage, after: Outage) -> List<Loss> {
-  claim are_the_losses(store.services[1..] + store.lanes, before, after, result)
+fn losses(store: Store, baseline: Baseline, after: Outage) -> List<Loss> {
+  proved require is_baseline_of(store, baseline)
+  claim are_the_losses(store.services[1..] + store.lanes, baseline.outage, after, result)
 
-  (store.services[1..] + store.lanes).filter_map(service => {
-    stop = try service_stop(after, service.needs)
-    if stop >= try service_stop(before, service.needs) { return none }
-    Loss { service: service.name, stop }
-  })
+  stops = service_stops(after, baseline.others)
+  var found = List<Loss>()
+  for at, service in baseline.others {
+    if stops[at] is some(stop) and baseline.other_stops[at] is some(was) and stop < was {
+      found.push(Loss { service: service.name, stop })
+    }
+  }
+
+  found
 }
 
 // Once checkout meets the target, extra minutes count for less than keeping the other services

@@ -222,12 +222,12 @@ test "the samples have no lanes, and get the moves that they always did" {
   ]
 }
 
-// Each of sixty lanes has five devices on a battery of its own, which holds 40 Wh in the first lane
+// Each of the lanes has five devices on a battery of its own, which holds 40 Wh in the first lane
 // and `growth` more in each of the next. Checkout needs some lanes' tills, and a server that's on
 // two more batteries.
-fn hypermarket(needed_lanes: Int, growth: Int) -> Store {
+fn hypermarket(needed_lanes: Int, growth: Int, lanes: Int = 60) -> Store {
   var wiring = bench.new(), needs = List<Id>()
-  for lane in 0..60 {
+  for lane in 0..lanes {
     wall = bench.add(edit wiring, :wall(2))
     strip = bench.add(edit wiring, :strip(6))
     bench.plug(edit wiring, strip, bench.battery(edit wiring, 40 + lane * growth, feed: wall))
@@ -247,4 +247,17 @@ test "a store with sixty lanes is searched within a test's usual limit" {
   (needed_lanes, growth, best) =
     each((1, 1, 5478), (1, 0, 5478), (4, 0, 1058), (60, 1, 1085), (60, 5, 1191))
   expect suggest(hypermarket(needed_lanes, growth), target).first()?.checkout == best
+}
+
+// This too relies on the test's limit on steps.
+test "so is a store of thirty identical lanes, of which checkout needs some" {
+  var store = hypermarket(0, 0, lanes: 30)
+  devices = forecast(store.wiring).circuit.loads.map(load => load.device)
+  for lane in devices[..150].chunks(5) { bench.add_lane(edit store, lane) }
+
+  // A lane's strip moves to the battery that has 350 Wh for it and half of the server. Any other
+  // lane has 40 Wh for 136 W.
+  (needed, best) = each((1, 4405), (15, 1058), (30, 1058))
+  store.set_lanes_needed(needed)
+  expect suggest(store, target).first()?.checkout == best
 }

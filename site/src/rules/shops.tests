@@ -34,7 +34,8 @@ pub fn add_lane(edit store: Store, devices: [Str]) {
   bench.add_lane(edit store, needs)
 }
 
-// The lanes last 1 h, 45 min and 6 min, and the server lasts 36 s for each of the rack's watt-hours.
+// The lanes last 1 h, 45 min and 6 min, and the server lasts 36 s for each of the rack's
+// watt-hours.
 pub fn three_lanes(needed: LanesNeeded, rack: WattHours = 200) -> Store {
   var store = empty_shop()
   add_ups(edit store, "Rack UPS", rack)
@@ -92,7 +93,9 @@ pub fn till_on_a_strip(needed: LanesNeeded) -> Store {
 pub fn all_in_the_wall(needed: LanesNeeded) -> Store {
   var store = empty_shop()
   add_ups(edit store, "UPS", 100)
-  devices = [("Till 1", 80), ("Printer 1", 20), ("Scanner 1", 10), ("Till 2", 80), ("Printer 2", 20)]
+  devices = [
+    ("Till 1", 80), ("Printer 1", 20), ("Scanner 1", 10), ("Till 2", 80), ("Printer 2", 20),
+  ]
   for (name, watts) in devices { add_device(edit store, name, watts, "Wall") }
   add_lane(edit store, ["Till 1", "Printer 1", "Scanner 1"])
   add_lane(edit store, ["Till 2", "Printer 2"])
@@ -111,7 +114,10 @@ pub fn random_shop(seed: u32) -> Store {
   store.add_service(Service { name: "Cards", needs: devices.first_items(1) })
   for _ in 0..1 + rng.below(4) {
     rng.shuffle(edit devices)
-    bench.add_lane(edit store, devices.first_items(if rng.below(8) == 0 { 0 } else { 1 + rng.below(3) }))
+    bench.add_lane(
+      edit store,
+      devices.first_items(if rng.below(8) == 0 { 0 } else { 1 + rng.below(3) }),
+    )
   }
 
   store.set_lanes_needed(1 + rng.below(store.lanes.size))

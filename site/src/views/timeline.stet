@@ -25,7 +25,14 @@ pub view Timeline(store: Store, outage: Outage, axis: Axis, time: Seconds?) {
       <ServiceRow store={store} service={service} outage={outage} axis={axis} time={time}/>
       if store.has_lanes_for(service) {
         for lane in store.lanes key lane.name {
-          <ServiceRow class="lane" store={store} service={lane} outage={outage} axis={axis} time={time}/>
+          <ServiceRow
+            class="lane"
+            store={store}
+            service={lane}
+            outage={outage}
+            axis={axis}
+            time={time}
+          />
         }
       }
     }
@@ -35,11 +42,23 @@ pub view Timeline(store: Store, outage: Outage, axis: Axis, time: Seconds?) {
   </div>
 }
 
-view ServiceRow(store: Store, service: Service, outage: Outage, axis: Axis, time: Seconds?, ...div) {
+view ServiceRow(
+  store: Store,
+  service: Service,
+  outage: Outage,
+  axis: Axis,
+  time: Seconds?,
+  ...div,
+) {
   live stop = stop_of(store, outage, service)
   live is_down = @stop is some(seconds) and time is some(now) and now >= seconds
 
-  <div class="line service" class.down={@is_down} data-verdict={verdict(@stop, saved.target).name} ...>
+  <div
+    class="line service"
+    class.down={@is_down}
+    data-verdict={verdict(@stop, saved.target).name}
+    ...
+  >
     <span class="name">{service.name}</span>
     <div class="track">
       if @stop is some(seconds) { <i style.width="{axis.percent(seconds).round_to(2)}%"></i> }
