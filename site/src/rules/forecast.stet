@@ -67,6 +67,11 @@ pub fn service_stop(outage: Outage, needs: [Id]) -> Seconds? {
 
 // The same for many services or lanes, with one pass over the devices in place of one for each.
 pub fn service_stops(outage: Outage, services: [Service]) -> List<Seconds?> {
+  claim result.size == services.size
+  claim if outage.circuit.loads.all_distinct(load => load.device) {
+    every at, service in services { result[at] == service_stop(outage, service.needs) }
+  }
+
   if services.is_empty() { return [] }
   stops = Map.of(outage.circuit.loads, load => (load.device, outage.stop_of(load)))
   services.map(service => service.needs.filter_map(id => try stops.get(id)).min())

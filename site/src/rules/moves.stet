@@ -194,6 +194,11 @@ spec fn is_baseline_of(store: Store, baseline: Baseline) -> Bool {
     and checkout_stop(store, baseline.outage) == baseline.checkout
     and is_bar(baseline.checkout, baseline.target, baseline.bar)
     and baseline.in_the_way == in_the_way(store, baseline.outage, baseline.bar).size
+    and baseline.others == store.services[1..] + store.lanes
+    and baseline.other_stops.size == baseline.others.size
+    and every at, other in baseline.others {
+      baseline.other_stops[at] == service_stop(baseline.outage, other.needs)
+    }
 }
 
 spec fn is_bar(now: Seconds, target: Seconds, bar: Seconds) -> Bool {
@@ -316,6 +321,7 @@ fn chains_in(wiring: Wiring) -> List<(Id, Id)> {
 // spare.
 fn losses(store: Store, baseline: Baseline, after: Outage) -> List<Loss> {
   proved require is_baseline_of(store, baseline)
+  proved require after.circuit.loads.all_distinct(load => load.device)
   claim are_the_losses(store.services[1..] + store.lanes, baseline.outage, after, result)
 
   stops = service_stops(after, baseline.others)

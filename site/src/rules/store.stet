@@ -45,7 +45,9 @@ pub type Store {
   claim every lane in @lanes { lane.needs.all_distinct(id => id) }
   // No lane's name could be taken for another's, or for a service's.
   claim every j, later in @lanes {
-    every i in 0..j { not is_same_name(@lanes[i].name, later.name) }
+    every i in 0..j {
+      @lanes[i].name != later.name and not is_same_name(@lanes[i].name, later.name)
+    }
   }
   claim every lane in @lanes {
     every service in @services { not is_same_name(service.name, lane.name) }
