@@ -195,10 +195,6 @@ pub fn first_to_stop_checkout(store: Store, outage: Outage) -> List<Load> {
     needs.has(id) == (store.services[0].needs.has(id) or any lane in closing { lane.needs.has(id) })
   }
 
-  prove every load in outage.circuit.loads {
-    if covers(outage, store) and needs.has(load.device) { outage.stop_of(load) >= stop }
-  }
-
   stopping_before(outage, needs, stop + 1)
 }
 

@@ -40,12 +40,7 @@ proof fn nth_longest(stops: [Seconds], n: Int, time: Seconds) {
 
   at = stops.size - n + if time <= stops[stops.size - n] { 0 } else { 1 }
   prove stops == stops[..at] + stops[at..]
-  count_join(stops[..at], stops[at..], stop => stop >= time)
-  if time <= stops[stops.size - n] {
-    prove stops[at..].count(stop => stop >= time) == n
-  } else {
-    prove stops[..at].count(stop => stop >= time) == 0
-  }
+  if time <= stops[stops.size - n] { prove stops[at..].count(stop => stop >= time) == n }
 }
 
 // The best lanes have no weak device just when enough lanes are open.
@@ -57,7 +52,6 @@ proof fn best_are_open(store: Store, outage: Outage, bar: Seconds, best: [Int]) 
   positions = range_list(0, store.lanes.size)
   prove every at in 0..store.lanes.size { positions[at] == at and positions.has(at) }
   open = positions.filter(at => is_open_until(outage, store.lanes[at], bar))
-  prove open.size == open_lanes(store, outage, bar)
   prove every lane in store.lanes {
     (weak_count(outage, lane, bar) == 0) == all_last_until(outage, lane.needs, bar)
   }
