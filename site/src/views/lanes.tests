@@ -1,7 +1,7 @@
 // A store with lanes, on each of the page's screens.
 import test_tabs { BrowserTab, css, open_tab }
 import ../rules/shops
-import ../rules/store { Service, Store }
+import ../rules/store { LaneName, Service, Store }
 import ./advice { card, open_with }
 import ./register_menu { choose_backup, last_download }
 import ./services { add_need }
@@ -268,4 +268,14 @@ test "the board and the equipment list say which lanes a device is in" {
   expect tab.is_visible("Lane 1 and Lane 2 will be assessed without it.")
   tab.click("Remove")
   expect headline(tab) == "Checkout keeps going for 1 h 15 min"
+}
+
+test "a store with lanes fits a phone, and random clicking and typing never breaks it" {
+  set_time_limit(120s)
+  var store = shops.three_lanes(2)
+  store.rename_lane("Lane 1", LaneName("W".repeat(60)))
+  tab = open(store, address: each("/", "/stores/1", services_tab))
+  tab.resize(360, 740)
+  expect not tab.overflows_horizontally(css("html"))
+  tab.run_random_steps(40)
 }
