@@ -12,6 +12,13 @@ browser.
     stet prove      # proves the claims
     stet release    # writes site/dist, whose host has to answer /stores/… with index.html
 
+## A question for the owner
+
+Where lanes share devices, a move that only does harm can leave fewer devices in the way. Say the
+switch is on Checkout's own list and in Lane 2, and it and Lane 1's till have no battery. Taking Lane
+1's printer off its battery makes Lane 2 the best lane, and leaves just the switch in the way. Should
+that count as a first step? For now it doesn't: a move has to save at least one weak device.
+
 ## Using it
 
 - **The first screen** lists every store against the target, worst first, with its best single move.
@@ -20,7 +27,8 @@ browser.
 - **Preview a suggested move, and record it** once the plug has really been moved. To try your own,
   drag a plug to an outlet, or click one and then the other. Click a card to edit it. On a phone, the
   board opens on the devices, and scrolls sideways to the wall sockets.
-- **Record a new store** with "Add equipment", and then list what checkout needs under Services.
+- **Record a new store** with "Add equipment", and then list what checkout needs under Services,
+  with its lanes if it has any.
 - Undo takes back the last hundred changes, until the page is reloaded or another tab makes one.
 - An item's form isn't saved if another tab has changed that item since it was opened.
 - If the saved register can't be read, every screen says so and offers its text as a download, until
@@ -44,8 +52,10 @@ browser.
   move's way are the weak ones on Checkout's own list and in its best lanes, each counted once. The
   best lanes are the needed number with the fewest weak devices, and ties go to the lane added first.
   They're chosen afresh after the move.
-- Restore refuses lanes that the page couldn't have recorded. Older registers and backups have none,
-  and nor do the samples.
+- A device's card on the board names its lanes. If they don't all fit, its tooltip and the Equipment
+  list have them.
+- Restore refuses lanes that the page couldn't have recorded, which includes a name with outer spaces
+  or over 60 characters. Older registers and backups have none, and nor do the samples.
 
 ## What a move costs
 
@@ -84,6 +94,21 @@ browser.
   minute of changes.
 - A register already saved with a repeated name still opens, and can't be backed up until the name is
   changed.
+- A version of the page from before lanes ignores them, and drops them if it saves the register.
+- Opening a store searches for its moves, and the page waits for that. These times were measured in
+  Chromium, with five devices and a battery in each lane:
+
+  | Store | Opens in |
+  |-|-|
+  | 30 identical lanes' devices all on Checkout's own list, before there were lanes | 1.0 s |
+  | 30 identical lanes, all needed | 0.9 s |
+  | 30 identical lanes, 1 or 15 needed | 1.2 to 1.3 s |
+  | 30 lanes whose batteries all differ, 4 needed | 3 s |
+  | 60 identical lanes, all or 4 needed | 6 s or 9 s |
+  | 60 lanes whose batteries all differ, 4 needed | 53 s |
+
+  It's slowest when few of many lanes are needed, since saving any of the others could help, and when
+  their batteries go one by one, since each move's forecast is then longer.
 
 ## The rules
 
@@ -101,19 +126,29 @@ browser.
 - No battery gives more of its own energy than it holds, or gives it faster than its rating allows.
   One goes just when it can't carry its load for another second. Working out a forecast never goes on
   forever.
-- A service stops when its first indispensable device does, and just the devices that stop then are
-  blamed.
+- A lane, or any service but Checkout, stops when its first indispensable device does, and just the
+  devices that stop then are blamed. The same goes for Checkout in a store without lanes.
+- Checkout runs just as long as all its own devices and the needed number of whole lanes do. A lane
+  with no devices never counts, and a store with lanes is unassessed just when too few count.
+- Checkout's "First to stop" has just the devices that "Lanes" above gives, and "Lanes at target" has
+  the right two numbers.
+- The devices in a move's way are just the weak ones on Checkout's own list and in its best lanes,
+  which are those with the fewest weak devices, and then the first added.
+- A lane lists only devices that the store has, each once, and its name is no other lane's or
+  service's. That's true of every store that the page can hold.
 - A suggested move can be made, moves only its own plug, and leaves that connected to a wall socket.
   Checkout then stops just when the suggestion says, and no sooner than before.
 - A suggestion gains a minute or reaches the target. Or else it's a first step, which leaves fewer
-  devices in the way of that, and lists just those. It also lists just the services that would stop
-  sooner, with their new times, and says rightly whether a plug that's in use changes wall socket.
-- A move's costs list just the devices that no service lists and that would stop sooner, with their
-  new times, and just those that go from two batteries to fewer. One that was on two and isn't listed
-  still has backup, whichever battery goes bad.
-- Moving a plug, saving or removing an item, and changing a service leave the rest of a store alone,
-  including a sample's mark. A removed item takes with it only the cords to and from it, and its
-  place in each service.
+  devices in the way of that, and lists just those. It also lists just the services and lanes that
+  would stop sooner, with their new times, and says rightly whether a plug that's in use changes wall
+  socket.
+- A move's costs list just the devices that no service or lane lists and that would stop sooner, with
+  their new times, and just those that go from two batteries to fewer. One that was on two and isn't
+  listed still has backup, whichever battery goes bad.
+- Moving a plug, saving or removing an item, and changing a service or a lane leave the rest of a
+  store alone, including a sample's mark and the number of lanes needed. A removed item takes with it
+  only the cords to and from it, and its place in each service and lane. A copy of a store has its
+  lanes and their number.
 - Renaming takes a sample's mark just when the name is another, and never gives one. "Add store"
   never adds a sample.
 - The stores that are picked for the headline and the report are all of your own and no sample, or
@@ -133,30 +168,34 @@ experimental model of a page. They don't rule out a panic, except in numbering a
 Those on suggestions would hold if none were offered, and those on forms and files if every one were
 refused.
 
-**Checked at run time:** a backup, or the register saved in the browser, is rebuilt one plug at a
-time, and isn't loaded if a step is refused. A number's limits are checked as it's typed or read.
+**Checked at run time:** a backup, or the register saved in the browser, is rebuilt one plug and one
+lane at a time, and isn't loaded if a step is refused. A number's limits are checked as it's typed or read.
 
 **Only tested:**
 
 - That no helpful move is missed, that each plug gets its best outlet, that the best move comes
   first, and that none makes a new chain of batteries, overloads one or takes mains power from
-  anything. On random stores, they're compared with trying every plug in every outlet, at and just
-  past each time that a move reaches.
-- That the moves for a store with sixty lanes are found in good time. The search is slowest when
-  checkout needs many lanes whose batteries all go together: thirty of those take about a second.
+  anything. On random stores, with lanes and without, they're compared with trying every plug in every
+  outlet, at and just past each time that a move reaches.
+- That a move saves at least one weak device, and that the samples get the moves that they got before
+  there were lanes.
+- That the moves are found within a test's limit on steps for thirty identical lanes, and for sixty
+  tills on batteries of their own in a store that records no lanes.
+- That "First to stop" is in recorded order, and that a move's lanes come after its services.
 - Which devices a move would restart, against a model, on random wirings.
 - That a move's card gives its costs, with the devices in the order they were recorded.
 - That the samples start out marked, that the mark is shown and reported, and that it lasts through
   reloads, backups and Undo.
 - That the headline and the report use just the stores that are picked for them.
-- That a store reads back as it was saved, after random edits, and that Restore accepts a good file,
-  including one from the page's first version.
+- That a store reads back as it was saved, with its lanes, after random edits, and that Restore
+  accepts a good file, including one from the page's first version.
 - That a form or a question left open erases nothing else that another tab saved meanwhile.
 - That the forms refuse a name that's taken, and that a refused form saves nothing.
 - All that the page shows and saves: the board, the timeline, the words, the forms, Undo and files.
 
 Stopping times are also compared, on random wirings, with a separate model that steps through every
-second. A move's costs are compared with a model too, for every plug in every outlet.
+second. Checkout's time and blame are compared with one that watches the board, and a move's costs
+with another, for every plug in every outlet.
 
 ## What it assumes
 
