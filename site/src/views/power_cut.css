@@ -7,7 +7,7 @@
   @media (width < 80rem) { grid-template-columns: minmax(0, 1fr) }
 }
 
-aside { display: grid; gap: 1.25rem }
+aside { display: grid; gap: 1.25rem; overflow-wrap: anywhere }
 
 .events {
   display: grid;
