@@ -10,6 +10,8 @@ import ./badges { hue_of }
 import ./cards { CardFace }
 import ./sockets { Hand, HandBar, Sockets }
 
+const widest_phone = 960
+
 // While a move is previewed, `store` isn't what's saved, so the board can't be changed.
 pub view Board(
   id: StoreId,
@@ -37,13 +39,15 @@ pub view Board(
     @hand = Hand {}
   }
 
-  // A phone can't show the whole board, and the devices are in its last column.
+  // A phone can't show the whole board, and the devices are in its last column. One that's on
+  // its side may have room until it's turned upright.
   task open_on_the_devices {
     run while not outage.circuit.loads.is_empty()
     restart on id
 
     await next_draw()
-    if Window.matches_media("(width < 56rem)") { Window.scroll("board", @layout.width, 0) }
+    while Window.size().0 >= min(@layout.width, widest_phone) { await Window.wait_for(["resize"]) }
+    Window.scroll("board", @layout.width, 0)
   }
 
   fn follow(move: PointerEvent) {

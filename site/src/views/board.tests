@@ -162,3 +162,11 @@ test "a board with no devices yet opens on its wall socket" {
   tab.click("Bench")
   expect are_within_a_phone(tab, css(".item"))
 }
+
+test "a phone that's turned upright shows the devices" {
+  tab = open_tab("/")
+  tab.resize(860, 360)
+  tab.click("Harbour Road")
+  tab.resize(360, 860)
+  expect are_within_a_phone(tab, css(".device"))
+}
