@@ -169,7 +169,8 @@ Those on suggestions would hold if none were offered, and those on forms and fil
 refused.
 
 **Checked at run time:** a backup, or the register saved in the browser, is rebuilt one plug and one
-lane at a time, and isn't loaded if a step is refused. A number's limits are checked as it's typed or read.
+lane at a time, and isn't loaded if a step is refused. A number's limits are checked as it's typed or
+read.
 
 **Only tested:**
 
@@ -182,6 +183,8 @@ lane at a time, and isn't loaded if a step is refused. A number's limits are che
 - That the moves are found within a test's limit on steps for thirty identical lanes, and for sixty
   tills on batteries of their own in a store that records no lanes.
 - That "First to stop" is in recorded order, and that a move's lanes come after its services.
+- That each row under Services and on the timeline is given the right rule: Checkout's for Checkout,
+  and the plain one for a lane or another service.
 - Which devices a move would restart, against a model, on random wirings.
 - That a move's card gives its costs, with the devices in the order they were recorded.
 - That the samples start out marked, that the mark is shown and reported, and that it lasts through
