@@ -12,27 +12,34 @@ browser.
     stet prove      # proves the claims
     stet release    # writes site/dist, whose host has to answer /stores/… with index.html
 
-## A question for the owner
-
-Where lanes share devices, a move that only does harm can leave fewer devices in the way. Say the
-switch is on Checkout's own list and in Lane 2, and it and Lane 1's till have no battery. Taking Lane
-1's printer off its battery makes Lane 2 the best lane, and leaves just the switch in the way. Should
-that count as a first step? For now it doesn't: a move has to save at least one weak device.
-
 ## Using it
 
 - **The first screen** lists every store against the target, worst first, with its best single move.
   It starts with seven samples. Back up and restore the register there, or download a CSV report.
 - **Open a store and press "Cut the power"** to watch the batteries drain and the loads shift.
 - **Preview a suggested move, and record it** once the plug has really been moved. To try your own,
-  drag a plug to an outlet, or click one and then the other. Click a card to edit it. On a phone, the
-  board opens on the devices, and scrolls sideways to the wall sockets.
+  drag a plug to an outlet, or click one and then the other. If the outlet is taken, the two plugs
+  swap. Click a card to edit it. On a phone, the board opens on the devices, and scrolls sideways to
+  the wall sockets.
 - **Record a new store** with "Add equipment", and then list what checkout needs under Services,
   with its lanes if it has any.
 - Undo takes back the last hundred changes, until the page is reloaded or another tab makes one.
 - An item's form isn't saved if another tab has changed that item since it was opened.
 - If the saved register can't be read, every screen says so and offers its text as a download, until
   the next change replaces it.
+
+## Swapping two plugs
+
+- When the plug in hand comes from an outlet, putting it on a taken one swaps the two: it goes there,
+  and the other plug goes to the outlet that it left. That goes for strips and batteries too, and for
+  the two cords of one device. A plug that's in no outlet is refused at a taken one.
+- The outlets that it can swap with have a dashed ring, and the free ones a solid one. At one of them,
+  the line above the board names the other plug, and says how long checkout would last if the store
+  is assessed.
+- Two plugs can't swap if one's power comes through the other, since that would loop it back. Such an
+  outlet isn't marked. Choosing it says why, moves neither plug, and leaves a clicked plug in hand.
+- A swap is one change, which one Undo takes back. It's only made on the board: an item's form and
+  the suggested moves offer free outlets.
 
 ## Lanes
 
@@ -52,6 +59,8 @@ that count as a first step? For now it doesn't: a move has to save at least one 
   move's way are the weak ones on Checkout's own list and in its best lanes, each counted once. The
   best lanes are the needed number with the fewest weak devices, and ties go to the lane added first.
   They're chosen afresh after the move.
+- A move has to save at least one weak device. One that only does harm is never a first step, even if
+  it changes which lanes are best and so leaves fewer devices in the way.
 - A device's card on the board names its lanes. If they don't all fit, its tooltip and the Equipment
   list have them.
 - Restore refuses lanes that the page couldn't have recorded, which includes a name with outer spaces
