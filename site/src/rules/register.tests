@@ -50,6 +50,7 @@ type Edit =
   | remove(Few)
   | connect(Few, Cord, Few, Few)
   | disconnect(Few, Cord)
+  | swap(Few, Cord, Few, Cord)
   | add_service(Label, List<Few>)
   | set_needs(Label, List<Few>)
   | remove_service(Label)
@@ -66,6 +67,8 @@ fn make(edit store: Store, change: Edit) {
     :connect(item, cord, feed, number) =>
       store.connect(Plug { item, cord }, Outlet { item: feed, number })
     :disconnect(item, cord) => store.disconnect(Plug { item, cord })
+    :swap(item, cord, other, other_cord) =>
+      store.swap(Plug { item, cord }, Plug { item: other, cord: other_cord })
     :add_service(label, needs) =>
       store.add_service(Service { name: label.text, needs: needs.map(id => Int(id)) })
     :set_needs(label, needs) => store.set_needs(label.text, needs.map(id => Int(id)))

@@ -188,6 +188,14 @@ pub fn Store.disconnect(edit self, plug: Plug) {
   @wiring.disconnect(plug)
 }
 
+pub fn Store.swap(edit self, one: Plug, other: Plug) {
+  claim succeeds == ((old @wiring).objection_to_swap(one, other) is none)
+  claim if fails { identical(self, old self) } else { @wiring.swaps_only(old @wiring, one, other) }
+  claim @changes_only_wiring(old self)
+
+  @wiring.swap(one, other)
+}
+
 spec fn Store.has_service(self, name: Str) -> Bool {
   any service in @services { service.name == name }
 }

@@ -132,10 +132,15 @@ spec fn Wiring.is_reason(self, refusal: Refusal, plug: Plug, outlet: Outlet) -> 
   match refusal {
     :missing => not is_plug_of(@items, plug) or not is_outlet_of(@items, outlet)
     :outlet_taken => any other, taken in @plugs { other != plug and taken == outlet }
-    :would_loop => any path: List<Outlet> {
-      @is_upstream(outlet, path) and any step in path { step.item == plug.item }
-    }
+    :would_loop => @feeds(plug.item, outlet)
     :in_use => false
+  }
+}
+
+// The outlet is one of this item's, or its power comes through one.
+spec fn Wiring.feeds(self, item: Id, outlet: Outlet) -> Bool {
+  any path: List<Outlet> {
+    @is_upstream(outlet, path) and any step in path { step.item == item }
   }
 }
 
@@ -166,6 +171,53 @@ pub fn Wiring.disconnect(edit self, plug: Plug) {
   claim not @plugs.has(plug) and @changes_only_plug(old self, plug)
 
   @plugs.swap_remove(plug)
+}
+
+// Why these two plugs can't change places, or none if they can.
+pub fn Wiring.objection_to_swap(self, one: Plug, other: Plug) -> Refusal? {
+  claim result
+    == if @plugs.get(one) is some(here) and @plugs.get(other) is some(there) {
+      if @feeds(one.item, there) or @feeds(other.item, here) {
+        some(Refusal.would_loop)
+      } else {
+        none
+      }
+    } else {
+      some(Refusal.missing)
+    }
+
+  here = @plugs.get(one) else return :missing
+  there = @plugs.get(other) else return :missing
+  if @upstream(there).any(step => step.item == one.item) { return :would_loop }
+  if @upstream(here).any(step => step.item == other.item) { return :would_loop }
+  none
+}
+
+// Each of the two plugs is where the other was. The equipment and every other plug are as they
+// were.
+pub spec fn Wiring.swaps_only(self, before: Wiring, one: Plug, other: Plug) -> Bool {
+  @plugs.get(one) == before.plugs.get(other)
+    and @plugs.get(other) == before.plugs.get(one)
+    and identical(@items, before.items)
+    and every plug: Plug {
+      plug == one or plug == other or @plugs.get(plug) == before.plugs.get(plug)
+    }
+}
+
+pub fn Wiring.swap(edit self, one: Plug, other: Plug) {
+  claim succeeds == ((old self).objection_to_swap(one, other) is none)
+  claim if fails { identical(self, old self) } else { @swaps_only(old self, one, other) }
+
+  // No plug is left hanging, and no outlet is freed or filled.
+  claim every plug: Plug { @plugs.has(plug) == (old @plugs).has(plug) }
+  claim every outlet: Outlet {
+    (@occupant(outlet) is none) == ((old self).occupant(outlet) is none)
+  }
+
+  if @objection_to_swap(one, other) is some(refusal) { fail refusal }
+  (here, there) = (@plugs[one], @plugs[other])
+  @plugs[one] = there
+  @plugs[other] = here
 }
 
 // Every plug is where it was, and every other item is as it was.

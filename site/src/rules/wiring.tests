@@ -1,3 +1,4 @@
+import ./bench { random_wiring }
 import ./equipment { Device }
 
 const wall = 0
@@ -37,6 +38,50 @@ test "a strip can't be fed by itself, however long the way round" {
   expect not wiring.reaches_wall(outlet(third_strip, 1))
   wiring.connect(Plug { item: first_strip }, outlet(wall, 1))
   expect wiring.reaches_wall(outlet(third_strip, 1))
+}
+
+test "a strip can't swap with anything that it feeds, and nor can a plug that's in no outlet" {
+  var wiring = bench()
+  wiring.connect(Plug { item: first_strip }, outlet(wall, 1))
+  wiring.connect(Plug { item: second_strip }, outlet(first_strip, 1))
+  wiring.connect(Plug { item: server }, outlet(second_strip, 1))
+  before = copy wiring
+  for (item, refusal) in [
+    (second_strip, Refusal.would_loop),
+    (server, :would_loop),
+    (third_strip, :missing),
+  ] {
+    expect wiring.objection_to_swap(Plug { item: first_strip }, Plug { item }) == refusal
+    expect wiring.objection_to_swap(Plug { item }, Plug { item: first_strip }) == refusal
+  }
+
+  expect wiring.swap(Plug { item: server }, Plug { item: first_strip }) fails :would_loop
+  expect wiring == before
+}
+
+// This is none if a step is refused.
+fn swapped_in_three_changes(wiring: Wiring, one: Plug, other: Plug) -> Wiring? {
+  var after = copy wiring
+  after.disconnect(other)
+  after.connect(one, try wiring.plugs.get(other)) catch _ { return none }
+  after.connect(other, try wiring.plugs.get(one)) catch _ { return none }
+  after
+}
+
+test "a swap does just what three changes would, or else nothing" (seed: u32) {
+  wiring = random_wiring(seed)
+  for one in wiring.all_plugs() {
+    for other in wiring.all_plugs() {
+      expected = swapped_in_three_changes(wiring, one, other)
+      var after = copy wiring
+      after.swap(one, other) catch _ {
+        expect expected is none and after == wiring
+        continue
+      }
+
+      expect expected == after
+    }
+  }
 }
 
 test "plugs and outlets that don't exist are refused" {
