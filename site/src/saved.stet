@@ -4,6 +4,7 @@ import storage
 import extra/undo { History }
 import widgets/toasts
 import ./rules/equipment { Id, Name, Outlet, Plug }
+import ./rules/placing
 import ./rules/register { Register, StoreId, TargetMinutes }
 import ./rules/samples
 import ./rules/store { LaneName, LanesNeeded, Service, Store }
@@ -100,6 +101,14 @@ pub fn connect(id: StoreId, plug: Plug, outlet: Outlet) -> ignorable Bool {
   store = copy (@register.stores.get(id) else return false)
   description = "Plugged {words.plug(store, plug)} into {words.outlet(store, outlet)}"
   edit_store(id, description, it => it.connect(plug, outlet))
+}
+
+// The same for the plug in hand, which may also swap with the one that's there.
+pub fn place(id: StoreId, plug: Plug, outlet: Outlet) -> Bool {
+  store = copy (@register.stores.get(id) else return false)
+  other = placing.displaced(store.wiring, plug, outlet) else return connect(id, plug, outlet)
+  description = "Swapped {words.plug(store, plug)} and {words.plug(store, other)}"
+  edit_store(id, description, it => placing.place(edit it, plug, outlet))
 }
 
 pub fn disconnect(id: StoreId, plug: Plug) {

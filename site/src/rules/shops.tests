@@ -1,4 +1,4 @@
-// Small stores with lanes, whose times are easily worked out by hand.
+// Small stores, whose times are easily worked out by hand.
 import random
 import ./bench
 import ./equipment { Battery, Device, Id, Item, Kind, Name, Outlet, Plug, WattHours, Watts }
@@ -54,9 +54,9 @@ pub fn three_lanes(needed: LanesNeeded, rack: WattHours = 200) -> Store {
 }
 
 // One lane's till has a battery, and so does the other's printer.
-pub fn crossed_lanes() -> Store {
+pub fn crossed_lanes(is_full: Bool = false) -> Store {
   var store = empty_shop()
-  add_ups(edit store, "UPS", 100)
+  if is_full { add_small_ups(edit store, "UPS") } else { add_ups(edit store, "UPS", 100) }
   add_device(edit store, "Till 1", 80, "UPS")
   add_device(edit store, "Printer 1", 20, "Wall")
   add_device(edit store, "Till 2", 80, "Wall")
@@ -100,6 +100,37 @@ pub fn all_in_the_wall(needed: LanesNeeded) -> Store {
   add_lane(edit store, ["Till 1", "Printer 1", "Scanner 1"])
   add_lane(edit store, ["Till 2", "Printer 2"])
   store.set_lanes_needed(needed)
+  store
+}
+
+pub fn add_small_ups(edit store: Store, name: Str) {
+  battery = Battery { watt_hours: 100, health: 100, rated_watts: 600, outlets: 2, surge_outlets: 1 }
+  install(edit store, name, :battery(battery), "Wall")
+}
+
+// The battery is full, with a label printer where the switch should be.
+pub fn full_battery(has_strip: Bool = false) -> Store {
+  var store = empty_shop()
+  add_small_ups(edit store, "UPS")
+  add_device(edit store, "Server", 100, "UPS")
+  add_device(edit store, "Label printer", 100, "UPS")
+  if has_strip {
+    install(edit store, "Strip", :strip(4), "Wall")
+    for name in ["Switch", "Lamp"] { add_device(edit store, name, 50, "Strip") }
+  } else {
+    add_device(edit store, "Switch", 50, "Wall")
+  }
+
+  store.set_needs("Checkout", ids_of(store, ["Server", "Switch"]))
+  store
+}
+
+pub fn server_on_two_batteries() -> Store {
+  var store = empty_shop()
+  for n in 1..=2 { add_small_ups(edit store, "UPS {n}") }
+  install(edit store, "Server", :device(Device { watts: 101, has_two_cords: true }), "UPS 1")
+  (server, second) = (id_of(store, "Server"), id_of(store, "UPS 2"))
+  store.connect(Plug { item: server, cord: :b }, Outlet { item: second, number: 1 })
   store
 }
 

@@ -43,14 +43,16 @@ test "a plug is moved by two clicks, or by dragging" {
   expect tab.count(css(".plug[aria-pressed=true]")) == 0
 }
 
-test "a taken outlet and a loop are refused, and the plug stays in hand" {
+test "a loop is refused, at a free outlet or a taken one, and the plug stays in hand" {
+  outlet = each("Rack strip outlet 4", "Rack strip outlet 2")
   tab = open_tab("/stores/1")
   tab.click("Plug of Rack UPS B")
-  expect tab.count(css(".item[aria-label='Rack strip'] .open")) == 0
+  expect tab.count(css(".item[aria-label='Rack strip'] :is(.open, .swappable)")) == 0
   expect tab.count(css(".item[aria-label='Office wall'] .open")) == 3
-  tab.click("Office wall outlet 1")
-  expect tab.is_visible("That outlet already holds a plug.")
-  tab.click("Rack strip outlet 4")
+  expect tab.count(css(".item[aria-label='Office wall'] .swappable")) == 2
+  tab.hover(outlet)
+  expect tab.texts(css(".board-bar [role=status]")) == ["Choose an outlet for Rack UPS B."]
+  tab.click(outlet)
   expect tab.is_visible("That would loop the power back to where it comes from.")
   expect tab.is_disabled("Undo") and tab.is_visible("Choose an outlet for Rack UPS B.")
 }

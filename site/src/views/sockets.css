@@ -37,5 +37,6 @@
   &.surge { --hue: var(--input); border-radius: 4px }
   &.taken { background: color-mix(in srgb, var(--hue) 40%, var(--card)); color: var(--foreground) }
   &.open { border-color: var(--ring); box-shadow: 0 0 0 2px color-mix(in srgb, var(--ring) 40%, transparent) }
-  &.open:hover { background: var(--ring); color: var(--card) }
+  &.swappable { border: 2px dashed var(--ring) }
+  &.open:hover, &.swappable:hover { background: var(--ring); color: var(--card) }
 }

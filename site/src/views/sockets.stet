@@ -1,12 +1,9 @@
-// The plugs and outlets on a card. A plug is moved by dragging it, or by two clicks.
+// The plugs and outlets on a card. A plug is moved or swapped by dragging it, or by two clicks.
 import icons { Icon }
 import widgets/toasts
 import ../layout { Card, outlet_point, plug_point }
-import ../rules/checkout { checkout_stop }
 import ../rules/equipment { Outlet, Plug }
-import ../rules/forecast { forecast }
-import ../rules/moves { moved }
-import ../rules/outage { Seconds }
+import ../rules/placing { checkout_after, swap_partner }
 import ../rules/register { StoreId }
 import ../rules/store { Store }
 import ../saved
@@ -27,7 +24,7 @@ pub view Sockets(id: StoreId, store: Store, card: Card, edit hand: Hand) {
 
   fn put_in(outlet: Outlet) {
     plug = @carried else return
-    if saved.connect(id, plug, outlet) { @hand = Hand {} }
+    if saved.place(id, plug, outlet) { @hand = Hand {} }
   }
 
   fn click(outlet: Outlet) {
@@ -67,6 +64,7 @@ pub view Sockets(id: StoreId, store: Store, card: Card, edit hand: Hand) {
       class.open={
         occupant is none and @carried is some(plug) and store.wiring.objection(plug, outlet) is none
       }
+      class.swappable={@carried is some(plug) and swap_partner(store.wiring, plug, outlet) is not none}
       aria-label={words.outlet(store, outlet)}
       data-tip={describe(store, outlet, occupant)}
       data-tip-side="right"
@@ -94,6 +92,9 @@ pub view HandBar(id: StoreId, store: Store, edit hand: Hand) {
     if @hand.carried(store) is some(plug) {
       <span role="status">
         "Choose an outlet for " <b>{words.plug(store, plug)}</b> "."
+        if @hand.over is some(outlet) and swap_partner(store.wiring, plug, outlet) is some(other) {
+          " Swaps with " <b>{words.plug(store, other)}</b> "."
+        }
         if @hand.over is some(outlet) and checkout_after(store, plug, outlet) is some(stop) {
           " With this one, checkout lasts " <b>{words.duration(stop)}</b> "."
         }
@@ -114,13 +115,9 @@ pub view HandBar(id: StoreId, store: Store, edit hand: Hand) {
       }
     } else {
       <span class="muted">
-        "To move a plug, drag it to an outlet, or click one and then the other. Grey cords have no battery behind them."
+        "To move a plug, drag it to an outlet, or click one and then the other. If it's taken, the two plugs swap. Grey cords have no battery behind them."
         <span class="narrow-only">" The board scrolls sideways."</span>
       </span>
     }
   </div>
-}
-
-fn checkout_after(store: Store, plug: Plug, outlet: Outlet) -> Seconds? {
-  checkout_stop(store, forecast(try moved(store.wiring, plug, outlet)))
 }
