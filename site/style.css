@@ -65,7 +65,7 @@ html, body { background: var(--sidebar) }
 [data-hue="4"] { --hue: light-dark(#2f6fed, #74a7ff) }
 [data-hue="5"] { --hue: light-dark(#7d8f00, #c0dd45) }
 
-/* The line above the wiring board keeps its height, so that picking up a plug doesn't move it. */
+/* The line above the wiring board. */
 .board-bar {
   display: flex;
   align-items: center;

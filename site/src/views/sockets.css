@@ -37,6 +37,12 @@
   &.surge { --hue: var(--input); border-radius: 4px }
   &.taken { background: color-mix(in srgb, var(--hue) 40%, var(--card)); color: var(--foreground) }
   &.open { border-color: var(--ring); box-shadow: 0 0 0 2px color-mix(in srgb, var(--ring) 40%, transparent) }
-  &.swappable { border: 2px dashed var(--ring) }
+  &.swappable { border: 2px dashed var(--ring); background-clip: padding-box }
   &.open:hover, &.swappable:hover { background: var(--ring); color: var(--card) }
 }
+
+/* The line about the plug in hand lies over the hint, and takes no room of its own. It grows upward,
+   so that the outlets stay under the pointer however long its names are. The hint's margin makes way
+   for the extra gap in the panel's grid. */
+.board-bar.covered { margin-bottom: 0; visibility: hidden }
+.board-bar.active { align-self: end; margin-top: -100vh; overflow-wrap: anywhere }

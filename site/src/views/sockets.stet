@@ -56,7 +56,7 @@ pub view Sockets(id: StoreId, store: Store, card: Card, edit hand: Hand) {
     occupant = store.wiring.occupant(outlet)
 
     // Tab is released on the outlet that it leads to. The focus won't do in its place, since a
-    // finger brings that too, and more words in the bar could move the outlet from under it.
+    // finger brings that too, and more words in the bar could cover the outlet that's under it.
     <button
       class="plain outlet"
       class.surge={outlet.bank == :surge}
@@ -88,8 +88,14 @@ fn describe(store: Store, outlet: Outlet, occupant: Plug?) -> Text {
 
 // Says how to move a plug, and then offers what else can be done with the one in hand.
 pub view HandBar(id: StoreId, store: Store, edit hand: Hand) {
-  <div class="board-bar" class.active={@hand.carried(store) is not none}>
-    if @hand.carried(store) is some(plug) {
+  <div class="board-bar" class.covered={@hand.carried(store) is not none}>
+    <span class="muted">
+      "To move a plug, drag it to an outlet, or click one and then the other. If it's taken, the two plugs swap. Grey cords have no battery behind them."
+      <span class="narrow-only">" The board scrolls sideways."</span>
+    </span>
+  </div>
+  if @hand.carried(store) is some(plug) {
+    <div class="board-bar active">
       <span role="status">
         "Choose an outlet for " <b>{words.plug(store, plug)}</b> "."
         if @hand.over is some(outlet) and swap_partner(store.wiring, plug, outlet) is some(other) {
@@ -113,11 +119,6 @@ pub view HandBar(id: StoreId, store: Store, edit hand: Hand) {
         }
         <button class="small" on.click={@hand = Hand {}}>"Cancel"</button>
       }
-    } else {
-      <span class="muted">
-        "To move a plug, drag it to an outlet, or click one and then the other. If it's taken, the two plugs swap. Grey cords have no battery behind them."
-        <span class="narrow-only">" The board scrolls sideways."</span>
-      </span>
-    }
-  </div>
+    </div>
+  }
 }

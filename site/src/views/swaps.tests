@@ -1,7 +1,7 @@
 // Swapping two plugs on the board.
 import json
 import test_tabs { BrowserTab, css, open_blank_tab }
-import ../rules/equipment { Outlet, Plug }
+import ../rules/equipment { Item, Name, Outlet, Plug }
 import ../rules/register { Register }
 import ../rules/shops { full_battery, id_of }
 import ../rules/store { Store }
@@ -188,4 +188,28 @@ test "the hint mentions swapping, but no move or form offers a swap" {
   tab.click("Edit Switch")
   expect tab.texts(css("option", showing: "UPS")) == ["UPS surge-only outlet 1 (no backup)"]
   expect tab.count(css("option"), showing: "Wall outlet 2") == 1
+}
+
+// If the board moved, a click could land on the next outlet, and swap the wrong plug.
+test "the board stays still while the line above it grows, and the line stays in sight" {
+  set_time_limit(120s)
+  var store = full_battery()
+  long_name: Name = "Label printer in the cupboard behind the bakery's cold room"
+  printer = id_of(store, "Label printer")
+  store.put_item(printer, Item { ..store.wiring.items[printer], name: long_name })
+  tab = open(store)
+  tab.resize(each(360, 420, 900, 1280), 1400)
+  at_rest = tab.bounding_box(css(".board"))
+  tab.click("Plug of Switch")
+  expect tab.bounding_box(css(".board")) == at_rest
+  tab.hover("UPS outlet 2")
+  expect line(tab) == at_the_printer.replace("Label printer", long_name)
+  expect tab.bounding_box(css(".board")).y == at_rest.y
+  bar = tab.bounding_box(css(".board-bar.active"))
+  expect bar.y + bar.height <= at_rest.y
+
+  tab.resize(360, 400)
+  tab.scroll_by(css("html"), 0.0, tab.bounding_box(css(".board")).y)
+  expect tab.bounding_box(css(".board")).y < 1.0
+  expect tab.bounding_box(css(".board-bar.active")).y >= 0.0
 }
