@@ -1,10 +1,14 @@
 // Swapping two plugs on the board.
 import json
+import random
 import test_tabs { BrowserTab, css, open_blank_tab }
+import ../rules/checkout { checkout_stop }
 import ../rules/equipment { Item, Name, Outlet, Plug }
+import ../rules/forecast { forecast }
 import ../rules/register { Register }
 import ../rules/shops { full_battery, id_of }
 import ../rules/store { Store }
+import ../story
 import ../words
 import ./advice { open_with }
 
@@ -212,4 +216,37 @@ test "the board stays still while the line above it grows, and the line stays in
   tab.scroll_by(css("html"), 0.0, tab.bounding_box(css(".board")).y)
   expect tab.bounding_box(css(".board")).y < 1.0
   expect tab.bounding_box(css(".board-bar.active")).y >= 0.0
+}
+
+test "on a random store, a marked outlet swaps as the line said, and no other taken one does" {
+  set_time_limit(120s)
+  seed = u32(each(0..40))
+  var rng = random.new(seed), expected = shops.random_shop(seed)
+  store = copy expected
+  var plugs = store.wiring.plugs.keys()
+  rng.shuffle(edit plugs)
+  [one, other, ..] = plugs[..] else return
+  (here, there) = (store.wiring.plugs[one], store.wiring.plugs[other])
+  outlet = words.outlet(store, there)
+
+  tab = open(store)
+  tab.press_in("Plug of {words.plug(store, one)}", "enter")
+  tab.press_in(outlet, "x")
+  (said, was_marked) = (line(tab), is_marked(tab, outlet, "swappable"))
+  tab.press("enter")
+  var told = "Choose an outlet for {words.plug(store, one)}."
+  if was_marked {
+    expected.disconnect(other)
+    expected.connect(one, there)
+    expected.connect(other, here)
+    told.add(" Swaps with {words.plug(store, other)}.")
+    if checkout_stop(expected, forecast(expected.wiring)) is some(stop) {
+      told.add(" With this one, checkout lasts {words.duration(stop)}.")
+      expect headline(tab) == story.headline(stop)
+    }
+  } else {
+    expect tab.is_visible("That would loop the power back to where it comes from.")
+  }
+
+  expect said == told and saved_store(tab) == expected
 }
