@@ -10,7 +10,8 @@ import ./wiring { Wiring }
 // The plug that would have to make way. There's none for a plug that has no outlet to give it.
 pub fn displaced(wiring: Wiring, plug: Plug, outlet: Outlet) -> Plug? {
   claim every other: Plug {
-    (result == other) == (wiring.plugs.has(plug) and other != plug and wiring.plugs.get(other) == outlet)
+    (result == other)
+      == (wiring.plugs.has(plug) and other != plug and wiring.plugs.get(other) == outlet)
   }
 
   if (try wiring.plugs.get(plug)) == outlet { none } else { wiring.occupant(outlet) }
@@ -18,6 +19,13 @@ pub fn displaced(wiring: Wiring, plug: Plug, outlet: Outlet) -> Plug? {
 
 // The same, if the two can swap.
 pub fn swap_partner(wiring: Wiring, plug: Plug, outlet: Outlet) -> Plug? {
+  claim every other: Plug {
+    (result == other)
+      == (other != plug
+        and wiring.plugs.get(other) == outlet
+        and wiring.objection_to_swap(plug, other) is none)
+  }
+
   other = try displaced(wiring, plug, outlet)
   if wiring.objection_to_swap(plug, other) is none { other } else { none }
 }
@@ -41,7 +49,19 @@ pub fn place(edit store: Store, plug: Plug, outlet: Outlet) {
 
 // This is none if the plug can't go there, or the store isn't assessed.
 pub fn checkout_after(store: Store, plug: Plug, outlet: Outlet) -> Seconds? {
+  // Once the plug is placed, checkout lasts just as long as this said.
+  claim match placed(store, plug, outlet) {
+    some(later) => result == checkout_stop(later, forecast(later.wiring))
+    none => result is none
+  }
+
   var after = copy store
   place(edit after, plug, outlet) catch _ { return none }
   checkout_stop(after, forecast(after.wiring))
+}
+
+spec fn placed(store: Store, plug: Plug, outlet: Outlet) -> Store? {
+  var later = store
+  place(edit later, plug, outlet) catch _ { return none }
+  later
 }

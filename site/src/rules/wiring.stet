@@ -216,8 +216,13 @@ pub fn Wiring.swap(edit self, one: Plug, other: Plug) {
 
   if @objection_to_swap(one, other) is some(refusal) { fail refusal }
   (here, there) = (@plugs[one], @plugs[other])
+  spec before = self
   @plugs[one] = there
+  spec halfway = @plugs
   @plugs[other] = here
+  prove every group: List<Id> { not is_loop(@plugs, group) } by {
+    swap_stays_loop_free(before, halfway, @plugs, one, other, group)
+  }
 }
 
 // Every plug is where it was, and every other item is as it was.

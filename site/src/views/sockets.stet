@@ -64,7 +64,9 @@ pub view Sockets(id: StoreId, store: Store, card: Card, edit hand: Hand) {
       class.open={
         occupant is none and @carried is some(plug) and store.wiring.objection(plug, outlet) is none
       }
-      class.swappable={@carried is some(plug) and swap_partner(store.wiring, plug, outlet) is not none}
+      class.swappable={
+        @carried is some(plug) and swap_partner(store.wiring, plug, outlet) is not none
+      }
       aria-label={words.outlet(store, outlet)}
       data-tip={describe(store, outlet, occupant)}
       data-tip-side="right"

@@ -65,3 +65,40 @@ proof fn stays_loop_free(
     prove group.has(path[path.size - 1].item)
   }
 }
+
+// A swap is two moves, and the first doesn't change the way from the second's outlet to the wall.
+proof fn swap_stays_loop_free(
+  before: Wiring,
+  halfway: Map<Plug, Outlet>,
+  after: Map<Plug, Outlet>,
+  one: Plug,
+  other: Plug,
+  group: [Id],
+) {
+  require before.objection_to_swap(one, other) is none
+  require halfway.get(one) == before.plugs.get(other) and after.get(other) == before.plugs.get(one)
+  require every plug: Plug { plug == one or halfway.get(plug) == before.plugs.get(plug) }
+  require every plug: Plug { plug == other or after.get(plug) == halfway.get(plug) }
+  claim not is_loop(after, group)
+
+  first = before.upstream(before.plugs[other])
+  second = before.upstream(before.plugs[one])
+  prove every step in first { is_outlet_of(before.items, step) }
+  prove every step in second { is_outlet_of(before.items, step) }
+  stays_loop_free(before.plugs, halfway, one, first, group)
+  never_feeds_itself(before, one, second)
+  stays_loop_free(halfway, after, other, second, group)
+}
+
+proof fn never_feeds_itself(wiring: Wiring, plug: Plug, path: List<Outlet>) {
+  require wiring.plugs.get(plug) is some(outlet) and wiring.is_upstream(outlet, path)
+  claim every step in path { step.item != plug.item }
+
+  prove every step in path { is_outlet_of(wiring.items, step) }
+
+  if path.find_where(step => step.item == plug.item) is some(at) {
+    prove plug.cord == :a
+    prove at + 1 < path.size and path[at + 1] == path[0]
+    never_returns(wiring, path, 0, at + 1)
+  }
+}
