@@ -38,6 +38,7 @@ proof fn nth_longest(stops: [Seconds], n: Int, time: Seconds) {
 
   claim (time <= stops[stops.size - n]) == (stops.count(stop => stop >= time) >= n)
 
+  // The stops are in order, so those that last until `time` are all at the end.
   at = stops.size - n + if time <= stops[stops.size - n] { 0 } else { 1 }
   prove stops == stops[..at] + stops[at..]
   if time <= stops[stops.size - n] { prove stops[at..].count(stop => stop >= time) == n }
