@@ -126,6 +126,10 @@ browser.
 - An outlet holds one plug, and power never loops back to its source. That's true of every store
   that the page can hold, including one restored from a file. A plug is only refused if it or the
   outlet doesn't exist, the outlet is taken, or the plug's own item feeds that outlet.
+- A swap moves both plugs or neither, each to the other's outlet, and changes nothing else in the
+  store. It's refused just when one of them is in no outlet, or one's item feeds the other's outlet.
+- The time that's worked out for the plug in hand and an outlet is just how long checkout lasts once
+  it's put there, whether that's a move or a swap.
 - The forecast is of just the recorded devices, and the recorded batteries that reach a wall socket.
   A device runs for as long as a battery behind either of its recorded cords is working, and no
   longer.
@@ -195,6 +199,9 @@ read.
 - That each row under Services and on the timeline is given the right rule: Checkout's for Checkout,
   and the plain one for a lane or another service.
 - Which devices a move would restart, against a model, on random wirings.
+- That the board marks the outlets that a plug can swap with, that the line above it shows the time
+  that was worked out, and that choosing the outlet saves that swap, as one change. The line and the
+  saved store are also compared on random stores.
 - That a move's card gives its costs, with the devices in the order they were recorded.
 - That the samples start out marked, that the mark is shown and reported, and that it lasts through
   reloads, backups and Undo.
@@ -207,7 +214,8 @@ read.
 
 Stopping times are also compared, on random wirings, with a separate model that steps through every
 second. Checkout's time and blame are compared with one that watches the board, and a move's costs
-with another, for every plug in every outlet.
+with another, for every plug in every outlet. A swap is compared with the three changes that it
+replaces, for every two plugs.
 
 ## What it assumes
 
