@@ -121,65 +121,81 @@ browser.
 
 ## The rules
 
-**Proved**, for calls that return:
+### Proved
+
+Plugs:
 
 - An outlet holds one plug, and power never loops back to its source. That's true of every store
-  that the page can hold, including one restored from a file. A plug is only refused if it or the
-  outlet doesn't exist, the outlet is taken, or the plug's own item feeds that outlet.
+  that the page can hold, including one restored from a file.
+- A plug is only refused if it or the outlet doesn't exist, the outlet is taken, or it would loop the
+  power.
 - A swap moves both plugs or neither, each to the other's outlet, and changes nothing else in the
-  store. It's refused just when one of them is in no outlet, or one's item feeds the other's outlet.
-- The time that's worked out for the plug in hand and an outlet is just how long checkout lasts once
-  it's put there, whether that's a move or a swap.
-- The forecast is of just the recorded devices, and the recorded batteries that reach a wall socket.
-  A device runs for as long as a battery behind either of its recorded cords is working, and no
-  longer.
-- Each device has one load. At each stage of a cut, a cord's part of it falls on the working battery
-  behind that cord that's nearest the wall. The batteries together give just what the running
-  devices use.
+  store. It's refused just when one of them is in no outlet, or it would loop the power.
+- The time that's worked out for putting a plug in an outlet is how long checkout lasts once it's
+  there, whether that's a move or a swap.
+
+The forecast:
+
+- It uses every recorded device, every recorded battery that reaches a wall socket, and nothing else.
+- A device runs for as long as a battery behind either of its cords is working, and no longer.
+- A device's load is counted once. Each cord's share falls on the working battery behind it that's
+  nearest the wall, and the batteries together give just what the running devices use.
 - No battery gives more of its own energy than it holds, or gives it faster than its rating allows.
-  One goes just when it can't carry its load for another second. Working out a forecast never goes on
-  forever.
-- A lane, or any service but Checkout, stops when its first indispensable device does, and just the
-  devices that stop then are blamed. The same goes for Checkout in a store without lanes.
-- Checkout runs just as long as all its own devices and the needed number of whole lanes do. A lane
-  with no devices never counts, and a store with lanes is unassessed just when too few count.
-- Checkout's "First to stop" has just the devices that "Lanes" above gives, and "Lanes at target" has
-  the right two numbers.
-- The devices in a move's way are just the weak ones on Checkout's own list and in its best lanes,
-  which are those with the fewest weak devices, and then the first added.
-- A lane lists only devices that the store has, each once, and its name is no other lane's or
-  service's. That's true of every store that the page can hold.
-- A suggested move can be made, moves only its own plug, and leaves that connected to a wall socket.
-  Checkout then stops just when the suggestion says, and no sooner than before.
-- A suggestion gains a minute or reaches the target. Or else it's a first step, which leaves fewer
-  devices in the way of that, and lists just those. It also lists just the services and lanes that
-  would stop sooner, with their new times, and says rightly whether a plug that's in use changes wall
-  socket.
-- A move's costs list just the devices that no service or lane lists and that would stop sooner, with
-  their new times, and just those that go from two batteries to fewer. One that was on two and isn't
-  listed still has backup, whichever battery goes bad.
-- Moving a plug, saving or removing an item, and changing a service or a lane leave the rest of a
-  store alone, including a sample's mark and the number of lanes needed. A removed item takes with it
-  only the cords to and from it, and its place in each service and lane. A copy of a store has its
-  lanes and their number.
-- Renaming takes a sample's mark just when the name is another, and never gives one. "Add store"
-  never adds a sample.
-- The stores that are picked for the headline and the report are all of your own and no sample, or
-  all the samples if you have none of your own.
-- Removing the samples removes them all, and leaves your own stores and the target as they were.
-- Saving a form moves no plug whose own field was left alone, whatever happened while it was open,
-  unless it takes that cord off the item.
-- A new store or item gets a number that's free, whatever numbers a restored file had.
+  It goes just when it can't carry its load for another second.
+- Working out a forecast never goes on forever.
+
+Services and lanes:
+
+- A service or a lane stops when the first device that it lists does, and just the devices that stop
+  then are named as "First to stop". Checkout differs only in a store with lanes.
+- There, Checkout runs just as long as all its own devices and the needed number of whole lanes do.
+  A lane with no devices never counts, and the store is "Not assessed" just when too few count.
+- Checkout's "First to stop", "Lanes at target" and the devices in a move's way are worked out as
+  "Lanes" above says.
+- A lane lists only devices that the store has, each once. Its name is no other lane's or service's.
+
+Suggested moves:
+
+- A move can be made, moves only its own plug, and leaves that connected to a wall socket. Checkout
+  then stops just when the move says, and no sooner than before.
+- A move gains a minute, reaches the target, or is a first step. A first step leaves fewer devices in
+  the way, and names just those that are left.
+- A move names just the services, lanes and unlisted devices that would stop sooner, with their new
+  times. It also says rightly whether a plug that's in use goes to another wall socket.
+- A move names just the devices that go from two batteries to fewer. One that was on two and isn't
+  named is still wired to two, but either may be worn out, or too small to carry it alone.
+
+Changes and files:
+
+- Moving a plug, saving an item, or changing a service or a lane leaves the rest of the store alone.
+- Removing an item also removes the cords to and from it, and its place in each service and lane, and
+  nothing else.
+- Saving a form only moves a plug if you changed that plug's field or took that cord off the item,
+  whatever happened while the form was open.
+- A new store or item never takes the place of another, whatever a restored file held. A copy of a
+  store has its equipment, services and lanes, and needs as many lanes.
 - Restore never brings in two stores with the same name, or two items or two services of one store.
   Back up never writes such a file.
 
-Where the proofs stop: they're about the values in site/src/rules, site/src/item_draft.stet and
-site/src/summary.stet, and not about what a view passes to them or draws. They take from the code
-which cords and outlets each kind of item has, and which names are the same. Those on Restore, Back up
-and "Add store" are in site/src/app.stet and site/src/views/register_menu.stet, and trust Stet's
-experimental model of a page. They don't rule out a panic, except in numbering a store or an item.
-Those on suggestions would hold if none were offered, and those on forms and files if every one were
-refused.
+Samples:
+
+- A sample loses its mark just when it's given another name. Neither renaming nor "Add store" makes
+  a sample.
+- The stores that are picked for the headline and the report are all of your own and no sample, or
+  all the samples if you have none of your own.
+- Removing the samples removes them all, and leaves your own stores and the target as they were.
+
+### Where the proofs stop
+
+- They cover how each answer is worked out. That the page asks about the right store, outlet and
+  target, and shows and saves that answer, is only tested. That includes each store's status, times,
+  "First to stop", "Lanes at target" and best move in the list and the report.
+- They don't say that any move is suggested, or that any form or file is accepted.
+- They don't rule out a crash, except in numbering a new store or item.
+- They take on trust which cords and outlets each kind of item has, and which names are the same.
+  Those on Restore, Back up and "Add store" also trust Stet's experimental model of a page.
+
+### Checked or tested
 
 **Checked at run time:** a backup, or the register saved in the browser, is rebuilt one plug and one
 lane at a time, and isn't loaded if a step is refused. A number's limits are checked as it's typed or
