@@ -84,3 +84,81 @@ Each was tried, and is deliberate or within what README.md says.
 - **A version from before lanes drops them.** After it changed just the target, a store that lasted
   23 min had no lanes, and was said to last 2 h 25 min.
 - **A killed browser loses recent changes.** A move recorded 2 s before was gone, with no notice.
+
+## 2027-01-09, of ce675c8
+
+A second review of the same code, which looked where the first didn't. Its bugs are numbered on from
+the first's, which weren't tried again.
+
+The built page was driven in Chromium. On 250 random stores, about half with lanes, the moves and their
+order agreed with a separate model that tries every plug in every outlet. So did the words on 488
+cards, apart from "Restarts", and the gauges and the log's stops at 690 moments of a cut. About 3,500
+random clicks and keys in two tabs caused no crash. Nothing was wrong with Back to a cached page, a
+suspended tab, Ctrl+Z in a form, held keys, numbers such as "1.000" and "0,500", restoring a file
+twice, Back up while the storage is full, or playing a cut in a store of 30 lanes.
+
+### Bugs, worst first
+
+Batteries have full health and four outlets and are rated 600 W, unless it says otherwise. The target
+is 30 minutes.
+
+6. **Undo, pressed while the page is busy, erases for good what another tab saves meanwhile.**
+   - Input: two stores, of which one has 30 lanes as in bug 2. Open that one, and in a second tab open
+     the other's Services. In the first tab press "Record this move", which freezes it for about 4 s,
+     and a second later press Undo. A second after that, add a service called Phones in the second
+     tab. The freeze is longer in a larger store: README.md gives 53 s for 60 lanes.
+   - Right: Phones is kept. README.md says that Undo ends once another tab makes a change.
+   - Seen, four times in four: the second tab said "Added Phones." and saved it. When the first tab
+     woke, Phones went from both, with no warning. The second tab's Undo was disabled, and Redo in the
+     first didn't bring it back. Without the press on Undo, it's kept.
+
+7. **A double click on "Record this move" can record a second move that nobody made.**
+   - Input: Wall (2 outlets) feeds UPS (100 Wh) and Till (100 W). UPS feeds Monitor (10 W) and Recorder
+     (20 W). Office wall (2 outlets) feeds Rack UPS (300 Wh). No battery has a surge-only outlet.
+     Checkout needs Till, Fridge alarms needs Monitor, and Security cameras needs Recorder. In a window
+     1,400 px wide, double-click the button of the only move, "Move Till to UPS outlet 3".
+   - Right: that move alone is recorded, for 46 min. A test says so too: "a double click records one
+     move, and not the next that takes its place".
+   - Seen: it then also announces "Plugged Till into Rack UPS outlet 1.", and says that checkout lasts
+     3 h. So the register has Till on a battery that it isn't on, and one Undo only takes back the
+     second move. It happened with 80 to 300 ms between the clicks, and with a double tap on a phone.
+     No move in the untouched samples does it.
+
+8. **A drag is silently dropped when the pointer crosses an outlet's tooltip.**
+   - Input: in Harbour Road, drag Network switch's plug to Rack UPS B outlet 3, and rest there to read
+     the line above the board. A third of a second is enough. With the button still down, move
+     straight on to Rack strip outlet 2, and let go.
+   - Right: "Swapped Network switch and Router.", as happens without the rest. The ticket and README.md
+     say that dragging a plug to an outlet moves or swaps it.
+   - Seen: the plug leaves the hand as the pointer passes over the tooltip "Free". Letting go saves
+     nothing and says nothing. It's the same for a free outlet, as from Office wall outlet 4 on to Rack
+     UPS B outlet 3. So comparing outlets in one drag fails whenever the way leads over a tooltip.
+
+9. **A question or a form that's left open can change a different store.**
+   - Input: add a store with a typical store's equipment. Under Equipment, press Remove on Network
+     switch, and leave the question open. In a second tab, delete that store, and add Quay Street as a
+     copy of Harbour Road. Press Remove in the first tab.
+   - Right: it's refused, since the store that was asked about has gone. README.md says that a question
+     left open erases nothing else that another tab saved meanwhile.
+   - Seen: Quay Street loses its Network switch, and goes from 0 min to 48 min and "Meets target".
+     Only the page behind the question had changed to Quay Street. Likewise, "Add a device" was left
+     open in High Street while a second tab restored a backup in which Quay Street had High Street's
+     number. Save put the device in Quay Street.
+
+### Gaps for the owner to decide
+
+Each was tried, and is deliberate or within what README.md says.
+
+- **A move can take all backup from a listed device without saying so.** Fridge alarms needs Fridge
+  monitor, which is on the till's battery, and Router, which is on the wall. The only move puts Fridge
+  monitor on the wall, from 27 min to 0 min, and its card has no "Cuts …", since the service was
+  already at 0 min. An unlisted device would have been named.
+- **Backspace in "Add a device" removes devices, and each removal is saved.** In Harbour Road's
+  Checkout, typing "ro" and pressing Backspace five times removed three, and the store then met the
+  target at 1 h 3 min. The messages say only "Changed what Checkout needs." Holding the key is safe.
+- **"Clear them and record your own" doesn't ask, even for a sample that you've worked on.** A device
+  added to Harbour Road went with it, and after a reload there was no Undo.
+- **The headline counts unassessed stores as if they passed.** With one store that misses the target
+  and two that aren't assessed, it says only "1 of 3 stores would stop selling".
+- **Rounding can fail a store that's sized exactly to the target.** A 140 W server on a 30 Wh and a
+  40 Wh battery has just 30 minutes of energy. It stops at 0:29:59, and "Misses target".
