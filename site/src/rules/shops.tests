@@ -2,6 +2,7 @@
 import random
 import ./bench
 import ./equipment { Battery, Device, Id, Item, Kind, Name, Outlet, Plug, WattHours, Watts }
+import ./equipment { OutletCount, Percent }
 import ./store { LanesNeeded, Service, Store }
 
 pub fn id_of(store: Store, name: Str) -> Id {
@@ -131,6 +132,27 @@ pub fn server_on_two_batteries() -> Store {
   install(edit store, "Server", :device(Device { watts: 101, has_two_cords: true }), "UPS 1")
   (server, second) = (id_of(store, "Server"), id_of(store, "UPS 2"))
   store.connect(Plug { item: server, cord: :b }, Outlet { item: second, number: 1 })
+  store
+}
+
+fn ups(outlets: OutletCount, health: Percent = 100, rated_watts: Watts = 600) -> Kind {
+  :battery(Battery { watt_hours: 100, health, rated_watts, outlets, surge_outlets: 0 })
+}
+
+// The server has one cord in Old, and shares the till's battery with the other. The only free
+// outlet is Small's.
+pub fn server_on_an_old_battery(old_health: Percent, old_rating: Watts, small_rating: Watts) -> Store {
+  var store = empty_shop()
+  store.put_item(bench.wall, Item { name: "Wall", kind: :wall(3) })
+  install(edit store, "Old", ups(1, health: old_health, rated_watts: old_rating), "Wall")
+  install(edit store, "UPS", ups(2), "Wall")
+  install(edit store, "Small", ups(2, rated_watts: small_rating), "Wall")
+  add_device(edit store, "Till", 100, "UPS")
+  add_device(edit store, "Fridge monitor", 8, "Small")
+  install(edit store, "Server", :device(Device { watts: 240, has_two_cords: true }), "Old")
+  (server, second) = (id_of(store, "Server"), id_of(store, "UPS"))
+  store.connect(Plug { item: server, cord: :b }, Outlet { item: second, number: 2 })
+  store.set_needs("Checkout", ids_of(store, ["Till"]))
   store
 }
 

@@ -3,8 +3,10 @@ import test_tabs { BrowserTab, css, open_tab }
 import ../rules/bench
 import ../rules/equipment { Battery, Device, Id, Item, Kind, Name, OutletCount, WattHours, Watts }
 import ../rules/register { Register, TargetMinutes }
+import ../rules/shops
 import ../rules/store { Service, Store }
 import ../rules/wiring { Wiring }
+import ./register_menu { last_download }
 
 with test_tabs
 
@@ -236,4 +238,35 @@ test "a server's cord that goes to a third battery leaves it on two" {
   lines = card(open_tab("/stores/3"), "Move Store server cord A to Till UPS outlet 4")
   expect lines[0].starts_with("Checkout: 18 min → ")
   expect not lines.any(line => line.contains("on one battery"))
+}
+
+const till_to_small = "Move Till to Small outlet 2"
+const cord_a_to_small = "Move Server cord A to Small outlet 2"
+const cord_b_to_small = "Move Server cord B to Small outlet 2"
+
+// Old is dead or overloaded, so with cord B, Small would have all of the server and the monitor.
+test "no move trips a battery with the load that it takes over as the power fails" {
+  (health, rating, small_rating) = each((0, 600, 200), (100, 100, 200), (0, 600, 247))
+  tab = open_with(shops.server_on_an_old_battery(health, rating, small_rating), "/stores/1", 30)
+  expect tab.texts(css(".move h3")) == [till_to_small, cord_a_to_small]
+    and tab.count(css(".more")) == 0
+  expect tab.texts(css(".outcome"))
+    == ["Checkout: 17 min → 55 min", "Checkout: 17 min → 27 min, still short of the target"]
+
+  tab.click("All stores")
+  expect tab.texts(css("tbody .wraps")) == ["Till", "{till_to_small} → 55 min"]
+  for control in ["More", "Download a CSV report"] { tab.click(control) }
+  expect last_download(tab).lines()[1] == "Bench,Misses target,30,17,Till,{till_to_small},55,"
+}
+
+test "a move may take a battery up to its rating" {
+  tab = open_with(shops.server_on_an_old_battery(0, 600, 248), "/stores/1", 30)
+  expect card(tab, cord_b_to_small)[0] == "Checkout: 17 min → 1 h"
+  expect tab.texts(css(".move h3")) == [cord_b_to_small, till_to_small, cord_a_to_small]
+}
+
+test "a move may overload a battery later in the cut, and says what that costs" {
+  tab = open_with(shops.server_on_an_old_battery(1, 600, 200), "/stores/1", 30)
+  expect tab.texts(css(".move h3"))[0] == cord_b_to_small
+  expect card(tab, cord_b_to_small)[1] == "Cuts Fridge monitor to 30 s and Server to 30 s."
 }
