@@ -47,6 +47,12 @@ data Baseline {
 pub fn suggest(store: Store, target: Seconds) -> List<Move> {
   claim every move in result { keeps_its_promise(store, target, move) }
 
+  // Following the advice never costs a store a battery in the moment that it's needed.
+  claim every move in result {
+    moved(store.wiring, move.plug, move.to) is some(after)
+      and trips_nothing_new(forecast(store.wiring), forecast(after))
+  }
+
   baseline = baseline_of(store, target) else return []
   destinations = free_outlets_by_route(store.wiring)
   var moves = List<Move>()
@@ -81,6 +87,7 @@ spec fn keeps_its_promise(store: Store, target: Seconds, move: Move) -> Bool {
   is_wired_to_wall(after, move.plug)
     and move.is_nearby == stays_on_its_socket(store.wiring, move.plug, move.to)
     and helps_as_it_says(store, target, forecast(store.wiring), forecast(after), move)
+    and spares_the_batteries(forecast(store.wiring), forecast(after))
     and are_the_losses(
       store.services[1..] + store.lanes,
       forecast(store.wiring),
@@ -111,6 +118,40 @@ spec fn helps_as_it_says(
 // It gains a minute, or reaches a target that was being missed.
 spec fn is_worth_a_visit(now: Seconds, later: Seconds, target: Seconds) -> Bool {
   later >= now + 60 or now < target <= later
+}
+
+// At 0:00:00, no battery that was in service is asked for more than its rating, unless it was
+// already asked for as much then.
+spec fn spares_the_batteries(before: Outage, after: Outage) -> Bool {
+  every id, battery in before.circuit.batteries {
+    every phase in after.phases {
+      if phase.start == 0 and phase.watts.get(id) is some(watts) and watts > battery.rated_watts {
+        is_asked_at_once(before, id, watts)
+      }
+    }
+  }
+}
+
+spec fn is_asked_at_once(outage: Outage, battery: Id, watts: Int) -> Bool {
+  any phase in outage.phases {
+    phase.start == 0 and phase.watts.get(battery) is some(asked) and asked >= watts
+  }
+}
+
+spec fn trips_nothing_new(before: Outage, after: Outage) -> Bool {
+  every id, _ in before.circuit.batteries {
+    if trips_at_once(after, id) { trips_at_once(before, id) }
+  }
+}
+
+// The log would say at 0:00:00 that this battery shuts down, overloaded.
+spec fn trips_at_once(outage: Outage, id: Id) -> Bool {
+  outage.circuit.batteries.get(id) is some(battery) and any phase in outage.phases {
+    phase.end == 0
+      and phase.failing.has(id)
+      and phase.watts.get(id) is some(watts)
+      and watts > battery.rated_watts
+  }
 }
 
 // Each of these that would stop sooner is listed with its new time, and no other is.

@@ -2,12 +2,12 @@
 // times and loads from the forecast, and shares nothing with the search.
 import random
 import ./bench
+import ./circuit { Circuit, battery_loads }
 import ./equipment { Id, Outlet, Plug }
 import ./forecast { forecast }
 import ./moves { suggest }
 import ./outage { Seconds }
 import ./shops
-import ./snapshot { Snapshot }
 import ./store { Service, Store }
 import ./wiring { Wiring }
 
@@ -62,11 +62,25 @@ fn makes_a_chain(before: Wiring, after: Wiring) -> Bool {
   )
 }
 
-// By the readings on the board, a battery that was in service goes above its rating, or further
-// above it.
+// The most that each battery is asked for at 0:00:00, as those that can't last a second drop out.
+fn first_demands(wiring: Wiring) -> Map<Id, Int> {
+  circuit = Circuit.of(wiring)
+  var working = circuit.batteries.keys(), most = Map<Id, Int>()
+  loop {
+    asked = battery_loads(circuit.loads, working)
+    for id, watts in asked { most[id] = max(watts, most.get(id) else 0) }
+    gone = asked.filter(
+      (id, watts) => watts > min(circuit.batteries[id].rated_watts, circuit.batteries[id].joules())
+    )
+    if gone.is_empty() { return most }
+    working.retain(id => not gone.has(id))
+  }
+}
+
+// A battery that was in service goes above its rating, or further above it.
 fn overloads_a_battery(before: Wiring, after: Wiring) -> Bool {
-  was = Snapshot.at(forecast(before), none).watts
-  Snapshot.at(forecast(after), none).watts.any(
+  was = first_demands(before)
+  first_demands(after).any(
     (id, watts) => before.items[id].kind is :battery(battery)
       and is_charging(before, id)
       and watts > battery.rated_watts
