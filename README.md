@@ -160,6 +160,8 @@ Suggested moves:
   then stops just when the move says, and no sooner than before.
 - A move gains a minute, reaches the target, or is a first step. A first step leaves fewer devices in
   the way, and names just those that are left.
+- No move asks a battery that's in service for more than its rating at 0:00:00, unless it was already
+  asked for at least as much then. So none makes one newly shut down from overload at 0:00:00.
 - A move names just the services, lanes and unlisted devices that would stop sooner, with their new
   times. It also says rightly whether a plug that's in use goes to another wall socket.
 - A move names just the devices that go from two batteries to fewer. One that was on two and isn't
@@ -204,9 +206,9 @@ read.
 **Only tested:**
 
 - That no helpful move is missed, that each plug gets its best outlet, that the best move comes
-  first, and that none makes a new chain of batteries, overloads one or takes mains power from
-  anything. On random stores, with lanes and without, they're compared with trying every plug in every
-  outlet, at and just past each time that a move reaches.
+  first, and that none makes a new chain of batteries or takes mains power from anything. On random
+  stores, with lanes and without, they're compared with trying every plug in every outlet, at and just
+  past each time that a move reaches.
 - That a move saves at least one weak device, and that the samples get the moves that they got before
   there were lanes.
 - That the moves are found within a test's limit on steps for thirty identical lanes, and for sixty
@@ -250,9 +252,12 @@ The brief leaves these open.
 - Every device that a service or a lane lists is indispensable to it. Only Checkout has lanes.
 - A move is suggested if it gains checkout a minute or reaches the target. Where several devices
   stop together, saving one is offered as a first step. No move leaves a battery running from one
-  that it didn't run from before, or takes a battery that's in service above its rating, or further
-  above it, at the start of a cut. The register doesn't know how long a cord is, so it warns of a
+  that it didn't run from before. The register doesn't know how long a cord is, so it warns of a
   move to another wall socket.
+- No move asks a battery that's in service for more than its rating at 0:00:00, unless it was already
+  asked for at least as much then. That counts any load that it takes over from batteries that go at
+  once, dead or overloaded. A battery is in service if it reaches a wall socket before the move. An
+  overload later in the cut doesn't rule a move out, and the card gives its cost.
 - Moves are ranked by how long checkout lasts, up to the target. Ties go to the one that leaves the
   fewest devices in the way, then that cuts the fewest services and lanes to below the target, then
   that stays on its wall socket, and then that lasts longest.

@@ -4,7 +4,7 @@ import ./checkout { checkout_stop, in_the_way }
 import ./circuit {
   Circuit, Load, Route, batteries_behind, is_on_mains, is_wired_to_wall, route_of, route_to,
 }
-import ./equipment { Cord, Id, Outlet, Plug }
+import ./equipment { Battery, Cord, Id, Outlet, Plug }
 import ./forecast { forecast, service_stop, service_stops, stopping_before }
 import ./outage { Outage, Seconds }
 import ./store { Service, Store }
@@ -47,12 +47,6 @@ data Baseline {
 pub fn suggest(store: Store, target: Seconds) -> List<Move> {
   claim every move in result { keeps_its_promise(store, target, move) }
 
-  // Following the advice never costs a store a battery in the moment that it's needed.
-  claim every move in result {
-    moved(store.wiring, move.plug, move.to) is some(after)
-      and trips_nothing_new(forecast(store.wiring), forecast(after))
-  }
-
   baseline = baseline_of(store, target) else return []
   destinations = free_outlets_by_route(store.wiring)
   var moves = List<Move>()
@@ -88,6 +82,7 @@ spec fn keeps_its_promise(store: Store, target: Seconds, move: Move) -> Bool {
     and move.is_nearby == stays_on_its_socket(store.wiring, move.plug, move.to)
     and helps_as_it_says(store, target, forecast(store.wiring), forecast(after), move)
     and spares_the_batteries(forecast(store.wiring), forecast(after))
+    and trips_nothing_new(forecast(store.wiring), forecast(after))
     and are_the_losses(
       store.services[1..] + store.lanes,
       forecast(store.wiring),
@@ -138,15 +133,16 @@ spec fn is_asked_at_once(outage: Outage, battery: Id, watts: Int) -> Bool {
   }
 }
 
+// Following the advice never costs a store a battery in the moment that it's needed.
 spec fn trips_nothing_new(before: Outage, after: Outage) -> Bool {
-  every id, _ in before.circuit.batteries {
-    if trips_at_once(after, id) { trips_at_once(before, id) }
+  every id, battery in before.circuit.batteries {
+    if trips_at_once(after, id, battery) { trips_at_once(before, id, battery) }
   }
 }
 
 // The log would say at 0:00:00 that this battery shuts down, overloaded.
-spec fn trips_at_once(outage: Outage, id: Id) -> Bool {
-  outage.circuit.batteries.get(id) is some(battery) and any phase in outage.phases {
+spec fn trips_at_once(outage: Outage, id: Id, battery: Battery) -> Bool {
+  any phase in outage.phases {
     phase.end == 0
       and phase.failing.has(id)
       and phase.watts.get(id) is some(watts)
@@ -334,16 +330,38 @@ fn try_move(store: Store, baseline: Baseline, plug: Plug, to: Outlet) -> Move? {
   }
 }
 
-// A battery that was in service would start the cut above its rating, or further above it. It may
+// At 0:00:00, a battery that was in service would be above its rating, or further above it. It may
 // hold only devices that no service lists, so a move's losses can't be relied on to say so.
 fn overloads_a_battery(before: Outage, after: Outage) -> Bool {
-  before.circuit.batteries.any(
-    (id, battery) => opening_watts(after, id) > max(battery.rated_watts, opening_watts(before, id))
-  )
+  claim result == not spares_the_batteries(before, after)
+  claim result or trips_nothing_new(before, after)
+
+  for id, battery in before.circuit.batteries {
+    peak = opening_peak(after, id)
+    if peak > max(battery.rated_watts, opening_peak(before, id)) {
+      prove is_asked_at_once(after, id, peak) and not is_asked_at_once(before, id, peak)
+      return true
+    }
+  }
+
+  false
 }
 
-fn opening_watts(outage: Outage, battery: Id) -> Int {
-  outage.phases.first()?.watts.get(battery) else 0
+// The most that a battery is asked for at 0:00:00. Several phases start then if others go at once,
+// and leave it their loads.
+fn opening_peak(outage: Outage, battery: Id) -> Int {
+  claim every watts: Int {
+    if watts > 0 {
+      (watts <= result) == is_asked_at_once(outage, battery, watts)
+    }
+  }
+
+  var peak = 0
+  for phase in outage.phases {
+    if phase.start == 0 and phase.watts.get(battery) is some(watts) { peak = max(peak, watts) }
+  }
+
+  peak
 }
 
 // Each battery that runs from another, paired with that one, whether or not they reach a wall

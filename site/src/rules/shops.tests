@@ -141,7 +141,11 @@ fn ups(outlets: OutletCount, health: Percent = 100, rated_watts: Watts = 600) ->
 
 // The server has one cord in Old, and shares the till's battery with the other. The only free
 // outlet is Small's.
-pub fn server_on_an_old_battery(old_health: Percent, old_rating: Watts, small_rating: Watts) -> Store {
+pub fn server_on_an_old_battery(
+  old_health: Percent,
+  old_rating: Watts,
+  small_rating: Watts,
+) -> Store {
   var store = empty_shop()
   store.put_item(bench.wall, Item { name: "Wall", kind: :wall(3) })
   install(edit store, "Old", ups(1, health: old_health, rated_watts: old_rating), "Wall")
