@@ -1,5 +1,5 @@
 import json
-import test_tabs { BrowserTab, css, open_tab }
+import test_tabs { BrowserTab, css, open_blank_tab, open_tab, wait }
 import ../rules/bench
 import ../rules/equipment { Battery, Device, Id, Item, Kind, Name, OutletCount, WattHours, Watts }
 import ../rules/register { Register, TargetMinutes }
@@ -92,10 +92,14 @@ fn open_shop(target_minutes: TargetMinutes) -> BrowserTab {
 
 pub fn open_with(store: Store, address: Str, target_minutes: TargetMinutes) -> BrowserTab {
   tab = open_tab(address)
-  register = Register { target_minutes, stores: Map.of_pairs([(1, store)]) }
-  tab.store(:local, "register", json.encode(register))
+  save(tab, store, target_minutes)
   tab.reload()
   tab
+}
+
+fn save(tab: BrowserTab, store: Store, target_minutes: TargetMinutes) {
+  register = Register { target_minutes, stores: Map.of_pairs([(1, store)]) }
+  tab.store(:local, "register", json.encode(register))
 }
 
 const move_the_till = "Move Item 3 to Item 2 outlet 3"
@@ -269,4 +273,62 @@ test "a move may overload a battery later in the cut, and says what that costs" 
   tab = open_with(shops.server_on_an_old_battery(1, 600, 200), "/stores/1", 30)
   expect tab.texts(css(".move h3"))[0] == cord_b_to_small
   expect card(tab, cord_b_to_small)[1] == "Cuts Fridge monitor to 30 s and Server to 30 s."
+}
+
+// The till's best move is to UPS, and from there its best is to Rack UPS.
+fn till_with_two_batteries_to_go_to() -> Store {
+  var wiring = wall_with(2)
+  battery = install(edit wiring, "UPS", ups(100), bench.wall)
+  till = install(edit wiring, "Till", device(100), bench.wall)
+  monitor = install(edit wiring, "Monitor", device(10), battery)
+  recorder = install(edit wiring, "Recorder", device(20), battery)
+  office_wall = wiring.items.size
+  wiring.put(office_wall, Item { name: "Office wall", kind: :wall(2) })
+  install(edit wiring, "Rack UPS", ups(300), office_wall)
+  var store = bench.store_of(wiring, [till])
+  store.add_service(Service { name: "Fridge alarms", needs: [monitor] })
+  store.add_service(Service { name: "Security cameras", needs: [recorder] })
+  store
+}
+
+const record_first_move = "Record: Move Till to UPS outlet 3"
+
+test "a double click or tap records one move, though the same plug has another" {
+  (is_phone, gap) = (each(false, true), each(80ms, 300ms))
+  tab = open_blank_tab()
+  if is_phone { tab.add_touch_screen() }
+  tab.resize(if is_phone { 390 } else { 1400 }, 900)
+  save(tab, till_with_two_batteries_to_go_to(), 30)
+  tab.visit("/stores/1")
+  expect tab.texts(css(".move h3")) == ["Move Till to UPS outlet 3"]
+
+  // The second press is on the same spot of the screen, whatever has come there.
+  tab.hover(record_first_move)
+  button = tab.bounding_box(record_first_move)
+  (x, y) = (button.x + button.width / 2.0, button.y + button.height / 2.0)
+  for _ in 0..2 {
+    now = tab.bounding_box(css("body"))
+    if is_phone {
+      tab.finger_down(css("body"), x - now.x, y - now.y)
+      tab.finger_up()
+    } else {
+      tab.pointer_down()
+      tab.pointer_up()
+    }
+
+    wait(gap)
+  }
+
+  expect tab.texts(css(".toast")) == ["Plugged Till into UPS outlet 3. ×"]
+  expect headline(tab) == "Checkout keeps going for 46 min"
+  tab.click("Undo")
+  expect headline(tab) == "Checkout stops the moment the power fails" and tab.is_disabled("Undo")
+}
+
+test "a separate click records the next move" {
+  tab = open_with(till_with_two_batteries_to_go_to(), "/stores/1", 30)
+  tab.click(record_first_move)
+  wait(2s)
+  tab.click("Record: Move Till to Rack UPS outlet 1")
+  expect headline(tab) == "Checkout keeps going for 3 h"
 }
