@@ -2,10 +2,12 @@ import json
 import test_tabs { BrowserTab, css, open_blank_tab, open_tab, wait }
 import ../rules/bench
 import ../rules/equipment { Battery, Device, Id, Item, Kind, Name, OutletCount, WattHours, Watts }
+import ../rules/moves { Move, suggest }
 import ../rules/register { Register, TargetMinutes }
 import ../rules/shops
 import ../rules/store { Service, Store }
 import ../rules/wiring { Wiring }
+import ../words
 import ./register_menu { last_download }
 
 with test_tabs
@@ -331,4 +333,32 @@ test "a separate click records the next move" {
   wait(2s)
   tab.click("Record: Move Till to Rack UPS outlet 1")
   expect headline(tab) == "Checkout keeps going for 3 h"
+}
+
+// A random store and a target, with a move on show that leaves another in the same place in the
+// list. That's of the same plug, or else of another one.
+fn move_with_a_sequel(first_seed: Int, is_same_plug: Bool) -> (Store, TargetMinutes, Move) {
+  for seed in first_seed..first_seed + 1000 {
+    (store, minutes) = (shops.random_shop(u32(seed)), TargetMinutes(1 + seed % 3))
+    for at, move in suggest(store, minutes * 60).first_items(2) {
+      var after = copy store
+      after.connect(move.plug, move.to)
+      if suggest(after, minutes * 60).get(at) is some(next)
+          and (next.plug == move.plug) == is_same_plug {
+        return (store, minutes, move)
+      }
+    }
+  }
+
+  panic("no store has such a move")
+}
+
+test "a double click changes the register by just its own move, whatever comes next" {
+  set_time_limit(120s)
+  (store, minutes, move) = move_with_a_sequel(1000 * each(0..8), each(true, false))
+  tab = open_with(store, "/stores/1", minutes)
+  tab.double_click("Record: {words.move(store, move)}")
+  var after = copy store
+  after.connect(move.plug, move.to)
+  expect tab.stored(:local, "register").map(text => json.decode<Register>(text).stores[1]) == after
 }
