@@ -23,6 +23,7 @@ browser.
   the wall sockets.
 - **Record a new store** with "Add equipment", and then list what checkout needs under Services,
   with its lanes if it has any.
+- A double click or a double tap on "Record this move" records just the move that it began on.
 - Undo takes back the last hundred changes, until the page is reloaded or another tab makes one.
 - An item's form isn't saved if another tab has changed that item since it was opened.
 - If the saved register can't be read, every screen says so and offers its text as a download, until
@@ -220,6 +221,7 @@ read.
 - That the board marks the outlets that a plug can swap with, that the line above it shows the time
   that was worked out, and that choosing the outlet saves that swap, as one change. The line and the
   saved store are also compared on random stores.
+- That a double click records one move, on random stores, and that a double tap does.
 - That a move's card gives its costs, with the devices in the order they were recorded.
 - That the samples start out marked, that the mark is shown and reported, and that it lasts through
   reloads, backups and Undo.

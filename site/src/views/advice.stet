@@ -9,6 +9,7 @@ import ../saved
 import ../words
 
 const shown_at_first = 2
+const double_press_ms = 500.0
 
 // `checkout` is when checkout stops as things are.
 pub view Advice(
@@ -67,9 +68,19 @@ view Suggestion(
   on.preview: Move?,
   on.make,
 ) {
+  var last_press: F64? = none
   live title = words.move(store, move)
   live after = moved(store.wiring, move.plug, move.to) else panic("a suggested move can be made")
   live cuts = cuts_of(store, move, @after)
+
+  // The page drops the rest of a double click if another button has come under it. But this one
+  // stays if the plug has a next move. Not every browser counts taps, so their times are compared
+  // too.
+  fn record(press: PointerEvent) {
+    is_soon = @last_press is some(last) and press.time_stamp - last < double_press_ms
+    @last_press = press.time_stamp
+    if press.click_count <= 1 and not is_soon { on.make() }
+  }
 
   <li class="move" class.previewed={is_previewed}>
     <h3>{@title}</h3>
@@ -93,7 +104,7 @@ view Suggestion(
       }
     </ul>
     <div class="row">
-      <button class="small" aria-label="Record: {@title}" on.click={on.make()}>
+      <button class="small" aria-label="Record: {@title}" on.click={record(event)}>
         <Icon name={icons.check}/>"Record this move"
       </button>
       <button
