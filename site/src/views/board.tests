@@ -1,5 +1,5 @@
 import json
-import test_tabs { BrowserTab, css, open_blank_tab, open_tab }
+import test_tabs { BrowserTab, css, open_blank_tab, open_tab, role, wait }
 import ../rules/samples
 import ../rules/shops
 import ../words
@@ -67,6 +67,50 @@ test "a move that's given up changes nothing" {
   tab.click("Plug of Router")
   tab.click("Rack strip outlet 2")
   expect tab.is_disabled("Undo") and tab.count(css(".plug[aria-pressed=true]")) == 0
+}
+
+fn point_at_middle(tab: BrowserTab, target: Str) {
+  box = tab.bounding_box(target)
+  tab.point_at(target, box.width / 2.0, box.height / 2.0)
+}
+
+fn start_dragging_the_switch() -> BrowserTab {
+  tab = open_tab("/stores/1")
+  tab.resize(1400, 1100)
+  point_at_middle(tab, "Plug of Network switch")
+  tab.pointer_down()
+  tab
+}
+
+fn go_to_tooltip_of(tab: BrowserTab, outlet: Str) {
+  point_at_middle(tab, outlet)
+  wait(500ms)
+  point_at_middle(tab, role(:tooltip))
+}
+
+test "a drag carries on across a tooltip, to a taken outlet or a free one" {
+  (first, last, line, outcome) = each(
+    (
+      "Rack UPS B outlet 3",
+      "Rack strip outlet 2",
+      "Swaps with Router. With this one, checkout lasts 48 min.",
+      "Swapped Network switch and Router.",
+    ),
+    (
+      "Office wall outlet 4",
+      "Rack UPS B outlet 3",
+      "With this one, checkout lasts 48 min.",
+      "Plugged Network switch into Rack UPS B outlet 3.",
+    ),
+  )
+  tab = start_dragging_the_switch()
+  go_to_tooltip_of(tab, first)
+  expect tab.texts(role(:tooltip)) == ["Free"]
+  point_at_middle(tab, last)
+  expect tab.texts(css(".board-bar [role=status]"))
+    == ["Choose an outlet for Network switch. {line}"]
+  tab.pointer_up()
+  expect tab.is_visible(outcome) and headline(tab) == "Checkout keeps going for 48 min"
 }
 
 test "a server runs on one cord, and stops without both" {
