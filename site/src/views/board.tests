@@ -113,6 +113,40 @@ test "a drag carries on across a tooltip, to a taken outlet or a free one" {
   expect tab.is_visible(outcome) and headline(tab) == "Checkout keeps going for 48 min"
 }
 
+fn is_in_hand(tab: BrowserTab) -> Bool { tab.count(css(".plug[aria-pressed=true]")) == 1 }
+
+test "a dragged plug stays in hand over everything, rests and tooltips included" {
+  set_time_limit(120s)
+  tab = start_dragging_the_switch()
+  store = copy samples.sample_register().stores[1]
+  for outlet in store.wiring.all_outlets() {
+    go_to_tooltip_of(tab, words.outlet(store, outlet))
+    expect is_in_hand(tab)
+  }
+
+  cards = store.wiring.items.values().map(item => "Edit {item.name}")
+  for target in cards + [css(".board-bar.active"), css("h1")] {
+    point_at_middle(tab, target)
+    expect is_in_hand(tab)
+  }
+
+  point_at_middle(tab, "Rack UPS B outlet 3")
+  tab.pointer_up()
+  expect not is_in_hand(tab) and headline(tab) == "Checkout keeps going for 48 min"
+}
+
+test "letting go anywhere but on an outlet empties the hand, and changes nothing" {
+  place = each(role(:tooltip), "Edit Till UPS", css(".board-bar.active"), css("h1"))
+  tab = start_dragging_the_switch()
+  go_to_tooltip_of(tab, "Office wall outlet 4")
+  point_at_middle(tab, place)
+  expect is_in_hand(tab)
+  tab.pointer_up()
+  expect not is_in_hand(tab)
+  tab.click("Rack UPS B outlet 3")
+  expect tab.stored(:local, "register") is none and tab.is_disabled("Undo")
+}
+
 test "a server runs on one cord, and stops without both" {
   tab = open_tab("/stores/6")
   tab.click("Rack UPS A outlet 2")
