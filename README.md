@@ -23,6 +23,8 @@ browser.
   the wall sockets.
 - **Record a new store** with "Add equipment", and then list what checkout needs under Services,
   with its lanes if it has any.
+- A dragged plug stays in hand until you let go, whatever it passes over, even off the board. Letting
+  go anywhere but on an outlet changes nothing.
 - A double click or a double tap on "Record this move" records just the move that it began on.
 - Undo takes back the last hundred changes, until the page is reloaded or another tab makes one.
 - An item's form isn't saved if another tab has changed that item since it was opened.
@@ -221,6 +223,7 @@ read.
 - That the board marks the outlets that a plug can swap with, that the line above it shows the time
   that was worked out, and that choosing the outlet saves that swap, as one change. The line and the
   saved store are also compared on random stores.
+- That a dragged plug stays in hand over every outlet, tooltip and card, until it's let go.
 - That a double click records one move, on random stores, and that a double tap does.
 - That a move's card gives its costs, with the devices in the order they were recorded.
 - That the samples start out marked, that the mark is shown and reported, and that it lasts through

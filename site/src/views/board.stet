@@ -33,6 +33,15 @@ pub view Board(
     @hand = Hand {}
   }
 
+  // The board itself can't tell when a drag ends, since tooltips and toasts lie over it and are no
+  // part of it.
+  task let_go_at_release {
+    run while @hand.dragged is not none
+
+    await Window.wait_for(["pointerup", "pointercancel"])
+    (@hand.dragged, @pointer) = (none, none)
+  }
+
   task let_go_at_preview {
     run while previewed is not none
 
@@ -66,9 +75,7 @@ pub view Board(
       style.min-width="{@layout.width}px"
       style.max-width="{@layout.width * 3 / 2}px"
       on.pointermove={follow(event)}
-      on.pointerup={@hand.dragged = none}
-      on.pointercancel={@hand.dragged = none}
-      on.pointerleave={(@hand.dragged, @pointer) = (none, none)}
+      on.pointerleave={if @hand.dragged is none { @pointer = none }}
     >
       <svg
         viewBox="0 0 {@layout.width} {@layout.height}"

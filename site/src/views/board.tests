@@ -124,7 +124,7 @@ test "a dragged plug stays in hand over everything, rests and tooltips included"
     expect is_in_hand(tab)
   }
 
-  cards = store.wiring.items.values().map(item => "Edit {item.name}")
+  cards = store.wiring.items.values().map(item => role(:group, item.name))
   for target in cards + [css(".board-bar.active"), css("h1")] {
     point_at_middle(tab, target)
     expect is_in_hand(tab)
@@ -136,7 +136,7 @@ test "a dragged plug stays in hand over everything, rests and tooltips included"
 }
 
 test "letting go anywhere but on an outlet empties the hand, and changes nothing" {
-  place = each(role(:tooltip), "Edit Till UPS", css(".board-bar.active"), css("h1"))
+  place = each(role(:tooltip), role(:group, "Till UPS"), css(".board-bar.active"), css("h1"))
   tab = start_dragging_the_switch()
   go_to_tooltip_of(tab, "Office wall outlet 4")
   point_at_middle(tab, place)
