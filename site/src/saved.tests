@@ -1,7 +1,8 @@
-// Another tab may change the register while this one waits for an answer in a dialog.
+// Another tab may change the register while this one waits for an answer in a dialog, or is too
+// busy to hear of it.
 import json
 import random
-import test_tabs { BrowserTab, css, open_tab }
+import test_tabs { BrowserTab, css, open_tab, wait }
 import ./rules/equipment { Battery, Device, Item, Kind }
 
 with test_tabs
@@ -68,4 +69,27 @@ test "a yes removes nothing that has taken the place of what was asked about" {
   tab.store(:local, "register", theirs)
   tab.click(answer)
   expect saved_register(tab) == json.decode<Register>(theirs)
+}
+
+fn press(tab: BrowserTab, button: Str) {
+  tab.click(button)
+  wait(1s)
+}
+
+fn overtaken(button: Str) -> Text {
+  "Another tab has changed the register, so there's nothing to {button.lower_ascii()}."
+}
+
+test "Undo and Redo erase nothing that another tab saved before this one heard of it" {
+  button = each("Undo", "Redo")
+  tab = open_tab("/stores/1")
+  tab.click("Record: Move Network switch to Rack UPS B outlet 3")
+  if button == "Redo" { press(tab, "Undo") }
+  var theirs = saved_register(tab)
+  theirs.stores[2].add_service(Service { name: "Phones" })
+  tab.store(:local, "register", json.encode(theirs), is_heard: false)
+
+  press(tab, button)
+  expect saved_register(tab) == theirs and tab.is_visible(overtaken(button))
+  expect tab.is_disabled("Undo") and tab.is_disabled("Redo")
 }
