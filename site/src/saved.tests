@@ -2,7 +2,7 @@
 // busy to hear of it.
 import json
 import random
-import test_tabs { BrowserTab, css, open_tab, wait }
+import test_tabs { BrowserTab, css, open_blank_tab, open_tab, wait }
 import ./rules/equipment { Battery, Device, Item, Kind }
 
 with test_tabs
@@ -92,4 +92,45 @@ test "Undo and Redo erase nothing that another tab saved before this one heard o
   press(tab, button)
   expect saved_register(tab) == theirs and tab.is_visible(overtaken(button))
   expect tab.is_disabled("Undo") and tab.is_disabled("Redo")
+}
+
+type Step = change | change_elsewhere(is_heard: Bool) | undo | redo
+type Steps = List<Step> where it.size <= 12
+
+// The model is the list of registers since another tab last saved one, and a place in that list.
+test "Undo and Redo only ever go through this tab's changes since another tab's last" (
+  steps: Steps,
+) {
+  tab = open_blank_tab()
+  var versions: List<Register> = [Register { target_minutes: 30, stores: Map() }], at = 0
+  var is_overtaken = false
+  tab.store(:local, "register", json.encode(versions[0]))
+  tab.visit("/")
+  for number, step in steps {
+    var next = copy versions[at]
+    match step {
+      :change => {
+        next.target_minutes = TargetMinutes(number + 1)
+        tab.type("Target in minutes", "{next.target_minutes}")
+        tab.press("enter")
+        versions = versions[..at + 1].list() + [next]
+        (at, is_overtaken) = (at + 1, false)
+      }
+      :change_elsewhere(is_heard) => {
+        next.add(Store(Name("Store {number}")))
+        tab.store(:local, "register", json.encode(next), is_heard: is_heard)
+        (versions, at, is_overtaken) = ([next], 0, true)
+      }
+      :undo | :redo => {
+        tab.press_in("Add store", if step == :undo { "ctrl+z" } else { "ctrl+shift+z" })
+        wait(1s)
+        expect tab.is_visible(overtaken(if step == :undo { "Undo" } else { "Redo" }))
+          == is_overtaken
+        at = if step == :undo { max(at - 1, 0) } else { min(at + 1, versions.size - 1) }
+        wait(10s)
+      }
+    }
+
+    expect saved_register(tab) == versions[at]
+  }
 }
