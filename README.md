@@ -26,7 +26,9 @@ browser.
 - A dragged plug stays in hand until you let go, whatever it passes over, even off the board. Letting
   go anywhere but on an outlet changes nothing.
 - A double click or a double tap on "Record this move" records just the move that it began on.
-- Undo takes back the last hundred changes, until the page is reloaded or another tab makes one.
+- Undo takes back the last hundred changes, until the page is reloaded or another tab makes one. After
+  that, Undo and Redo change nothing, and say so if they're pressed. Each waits a tenth of a second to
+  hear from the other tabs, and is called off if you make another change in that time.
 - An item's form isn't saved if another tab has changed that item since it was opened.
 - If the saved register can't be read, every screen says so and offers its text as a download, until
   the next change replaces it.

@@ -7,7 +7,7 @@ import widgets/toasts
 import widgets/tooltips
 import ./rules/register { Register }
 import ./rules/samples
-import ./saved
+import ./saved { Direction }
 import ./views/overview
 import ./views/register_menu { UnreadableNotice }
 import ./views/store_screen
@@ -20,21 +20,19 @@ claim before saved.replace_register(next, _) {
 // Nothing that the user adds can be taken for a sample, and removed with them.
 claim before saved.add_store(store) { not store.is_sample }
 
-type Shortcut = undo | redo
-
 pub view Frame(children: view()) {
   var listener = shortcuts.Listener()
   live commands = [
-    Command { id: Shortcut.undo, label: "Undo", keys: "mod+z" },
-    Command { id: Shortcut.redo, label: "Redo", keys: "mod+shift+z" },
+    Command { id: Direction.undo, label: "Undo", keys: "mod+z" },
+    Command { id: Direction.redo, label: "Redo", keys: "mod+shift+z" },
   ]
 
-  fn press(key: KeyEvent) {
-    shortcut = @listener.press(key, @commands) else return
-    match shortcut {
-      :undo => saved.undo()
-      :redo => saved.redo()
-    }
+  fn press(key: KeyEvent) { saved.step(@listener.press(key, @commands) else return) }
+
+  // Another tab's change may have disabled the button just before the press, which then makes no
+  // click.
+  fn explain(direction: Direction, release: PointerEvent) {
+    if saved.is_overtaken and release.button == 0 { saved.step(direction) }
   }
 
   <div on.keydown={press(event)}>
@@ -45,7 +43,8 @@ pub view Frame(children: view()) {
         aria-label="Undo"
         data-tip="Undo"
         disabled={not saved.can_undo}
-        on.click={saved.undo()}
+        on.click={saved.step(:undo)}
+        on.pointerup={explain(:undo, event)}
       >
         <Icon name={icons.undo_2}/>
       </button>
@@ -54,7 +53,8 @@ pub view Frame(children: view()) {
         aria-label="Redo"
         data-tip="Redo"
         disabled={not saved.can_redo}
-        on.click={saved.redo()}
+        on.click={saved.step(:redo)}
+        on.pointerup={explain(:redo, event)}
       >
         <Icon name={icons.redo_2}/>
       </button>

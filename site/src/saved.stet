@@ -16,18 +16,27 @@ const storage_key = "register"
 // A register, and the change that led to it.
 data Version { register: Register, change: Text }
 
+pub type Direction = undo | redo
+
 var history = History<Version>.new(max_steps: 100)
 var last_change = ""
 
-// Undoing past another tab's change would erase it.
-live slot =
-  storage.slot(storage_key, samples.sample_register(), on.outside_change: @history.clear())
+// The last change was another tab's.
+pub var is_overtaken = false
+
+live slot = storage.slot(storage_key, samples.sample_register(), on.outside_change: give_way())
 
 pub live register = @slot.value
 pub live target = @register.target()
 pub live is_unreadable = @slot.is_unreadable
 pub live can_undo = @history.can_undo()
 pub live can_redo = @history.can_redo()
+
+// Undoing past another tab's change would erase it.
+fn give_way() {
+  @history.clear()
+  @is_overtaken = true
+}
 
 // This is there even if it can't be read as a register.
 pub fn stored_text() -> Text? { Storage.get(:local, storage_key) }
@@ -41,6 +50,10 @@ fn change<E>(description: Str, make_change: pure fn(edit Register) fails E) fail
   })
 
   if before == @slot.value { return }
+
+  // An Undo that's still waiting was meant for an earlier change, and mustn't take this one back.
+  step.stop()
+  @is_overtaken = false
   @history.record(Version { register: before, change: @last_change })
   @last_change = description
   toasts.show("{description}.", kind: :success, duration: 3s)
@@ -73,14 +86,37 @@ pub fn edit_store(
 
 fn warn_of(refusal: Refusal) { toasts.show(words.refusal(refusal), kind: :warning) }
 
-pub fn undo() {
+pub action step(direction: Direction) {
+  queue if running
+
+  await catch_up()
+  if @is_overtaken {
+    refusal = "Another tab has changed the register, so there's nothing to {direction.name}."
+    return toasts.show(refusal, kind: :warning)
+  }
+
+  match direction {
+    :undo => undo()
+    :redo => redo()
+  }
+}
+
+// A busy tab is given the presses that it missed before the other tabs' saves, and until then even
+// its storage has the older register. One wait won't do, since it may run out while the tab is
+// busy.
+fn catch_up() {
+  for _ in 0..4 { await sleep(25ms) }
+  @slot.read_again()
+}
+
+fn undo() {
   var version = Version { register: @register, change: @last_change }
   if not @history.undo(edit version) { return }
   toasts.show("Undone: {@last_change}.", duration: 3s)
   restore(version)
 }
 
-pub fn redo() {
+fn redo() {
   var version = Version { register: @register, change: @last_change }
   if not @history.redo(edit version) { return }
   toasts.show("Redone: {version.change}.", duration: 3s)

@@ -71,9 +71,10 @@ test "a yes removes nothing that has taken the place of what was asked about" {
   expect saved_register(tab) == json.decode<Register>(theirs)
 }
 
-fn press(tab: BrowserTab, button: Str) {
+// Undo and Redo take a moment, in which the tab hears from the others.
+pub fn step_by(tab: BrowserTab, button: Str) {
   tab.click(button)
-  wait(1s)
+  wait(150ms)
 }
 
 fn overtaken(button: Str) -> Text {
@@ -84,14 +85,57 @@ test "Undo and Redo erase nothing that another tab saved before this one heard o
   button = each("Undo", "Redo")
   tab = open_tab("/stores/1")
   tab.click("Record: Move Network switch to Rack UPS B outlet 3")
-  if button == "Redo" { press(tab, "Undo") }
+  if button == "Redo" { step_by(tab, "Undo") }
   var theirs = saved_register(tab)
   theirs.stores[2].add_service(Service { name: "Phones" })
   tab.store(:local, "register", json.encode(theirs), is_heard: false)
 
-  press(tab, button)
+  step_by(tab, button)
   expect saved_register(tab) == theirs and tab.is_visible(overtaken(button))
   expect tab.is_disabled("Undo") and tab.is_disabled("Redo")
+}
+
+test "a press on a button that another tab's change has just disabled is answered too" {
+  button = each("Undo", "Redo")
+  (first, second) = (open_tab("/stores/1"), open_tab("/stores/2?section=services"))
+  first.click("Record: Move Network switch to Rack UPS B outlet 3")
+  if button == "Redo" { step_by(first, "Undo") }
+  first.hover(button)
+  second.type("New service", "Phones")
+  second.press("enter")
+  expect first.is_disabled(button) and not first.is_visible(overtaken(button))
+  first.pointer_down()
+  first.pointer_up()
+  wait(150ms)
+  expect first.is_visible(overtaken(button)) and second.is_visible("Phones")
+}
+
+test "quick presses each take a step, but none takes back a change that came after it" {
+  tab = open_tab("/stores/1?section=services")
+  for name in ["Phones", "Music", "Ovens"] {
+    tab.type("New service", name)
+    tab.press("enter")
+  }
+
+  for _ in 0..2 { tab.click("Undo") }
+  wait(1s)
+  expect tab.texts(css(".service h2")).last() == "Phones"
+
+  for _ in 0..2 { tab.click("Undo") }
+  tab.type("New service", "Doors")
+  tab.press("enter")
+  wait(1s)
+  expect tab.texts(css(".service h2")).reversed()[..2] == ["Doors", "Phones"]
+}
+
+test "Undo and Redo work while the storage is full" {
+  tab = open_tab("/stores/1")
+  tab.set_storage_full(true)
+  tab.click("Record: Move Network switch to Rack UPS B outlet 3")
+  step_by(tab, "Undo")
+  expect tab.is_visible("Checkout stops the moment the power fails")
+  step_by(tab, "Redo")
+  expect tab.is_visible("Checkout keeps going for 48 min")
 }
 
 type Step = change | change_elsewhere(is_heard: Bool) | undo | redo
@@ -103,7 +147,7 @@ test "Undo and Redo only ever go through this tab's changes since another tab's 
 ) {
   tab = open_blank_tab()
   var versions: List<Register> = [Register { target_minutes: 30, stores: Map() }], at = 0
-  var is_overtaken = false
+  var is_theirs = false
   tab.store(:local, "register", json.encode(versions[0]))
   tab.visit("/")
   for number, step in steps {
@@ -114,18 +158,17 @@ test "Undo and Redo only ever go through this tab's changes since another tab's 
         tab.type("Target in minutes", "{next.target_minutes}")
         tab.press("enter")
         versions = versions[..at + 1].list() + [next]
-        (at, is_overtaken) = (at + 1, false)
+        (at, is_theirs) = (at + 1, false)
       }
       :change_elsewhere(is_heard) => {
         next.add(Store(Name("Store {number}")))
         tab.store(:local, "register", json.encode(next), is_heard: is_heard)
-        (versions, at, is_overtaken) = ([next], 0, true)
+        (versions, at, is_theirs) = ([next], 0, true)
       }
       :undo | :redo => {
         tab.press_in("Add store", if step == :undo { "ctrl+z" } else { "ctrl+shift+z" })
         wait(1s)
-        expect tab.is_visible(overtaken(if step == :undo { "Undo" } else { "Redo" }))
-          == is_overtaken
+        expect tab.is_visible(overtaken(if step == :undo { "Undo" } else { "Redo" })) == is_theirs
         at = if step == :undo { max(at - 1, 0) } else { min(at + 1, versions.size - 1) }
         wait(10s)
       }

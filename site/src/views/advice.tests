@@ -7,6 +7,7 @@ import ../rules/register { Register, TargetMinutes }
 import ../rules/shops
 import ../rules/store { Service, Store }
 import ../rules/wiring { Wiring }
+import ../saved { step_by }
 import ../words
 import ./register_menu { last_download }
 
@@ -49,7 +50,7 @@ test "a preview doesn't come back when its move is undone" {
   tab = open_tab("/stores/1")
   tab.click("Preview: {save_the_switch}")
   tab.click("Record: {save_the_switch}")
-  tab.click("Undo")
+  step_by(tab, "Undo")
   expect tab.texts(css(".figure"))[0] == "0 min" and not tab.is_visible("End preview")
 }
 
@@ -73,7 +74,7 @@ test "a double click records one move, and not the next that takes its place" {
   tab = open_tab("/stores/4")
   tab.resize(1440, 900)
   tab.double_click("Record: Move Rack strip to Rack UPS B outlet 2")
-  tab.click("Undo")
+  step_by(tab, "Undo")
   expect tab.is_disabled("Undo")
 }
 
@@ -323,7 +324,7 @@ test "a double click or tap records one move, though the same plug has another" 
 
   expect tab.texts(css(".toast")) == ["Plugged Till into UPS outlet 3. ×"]
   expect headline(tab) == "Checkout keeps going for 46 min"
-  tab.click("Undo")
+  step_by(tab, "Undo")
   expect headline(tab) == "Checkout stops the moment the power fails" and tab.is_disabled("Undo")
 }
 

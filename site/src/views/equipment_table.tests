@@ -1,4 +1,5 @@
 import test_tabs { BrowserTab, css, open_tab }
+import ../saved { step_by }
 
 with test_tabs
 
@@ -32,7 +33,7 @@ test "removing a strip warns of what it holds, and Undo plugs all that back in" 
   tab.click("Remove Rack strip")
   tab.click("Remove")
   expect tab.has_text(css(".finding"), "Network switch isn't connected to a wall socket.")
-  tab.click("Undo")
+  step_by(tab, "Undo")
   expect tab.texts(css(".finding h2")) == ["Checkout keeps going for 48 min"]
 }
 

@@ -2,6 +2,7 @@
 import test_tabs { BrowserTab, css, open_tab }
 import ../rules/shops
 import ../rules/store { LaneName, Service, Store }
+import ../saved { step_by }
 import ./advice { card, open_with }
 import ./register_menu { choose_backup, last_download }
 import ./services { add_need }
@@ -151,7 +152,7 @@ test "without its lanes checkout has just its own list, and Undo brings back the
   expect headline(tab) == "Checkout keeps going for 2 h" and lanes(tab).is_empty()
   expect at_target(tab) == [""]
   tab.back()
-  tab.click("Undo")
+  step_by(tab, "Undo")
   expect lanes(tab) == ["Lane 1", "Lasts 1 h"] and tab.value("Lanes needed") == "2"
   expect tab.texts(css(".lanes small")) == ["First to stop: Till 1 and Printer 1"]
 }

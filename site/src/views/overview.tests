@@ -1,4 +1,5 @@
-import test_tabs { BrowserTab, css, open_tab }
+import test_tabs { BrowserTab, css, open_tab, wait }
+import ../saved { step_by }
 
 with test_tabs
 
@@ -40,12 +41,13 @@ test "a change can be undone and redone, by button or by key" {
   expect tab.is_disabled("Undo")
   set_target(tab, "18")
   set_target(tab, "45")
-  tab.click("Undo")
+  step_by(tab, "Undo")
   expect tab.value("Target in minutes") == "18"
     and tab.is_visible("Undone: Set the target to 45 min.")
   tab.press("ctrl+z")
+  wait(150ms)
   expect tab.value("Target in minutes") == "30" and tab.is_disabled("Undo")
-  tab.click("Redo")
+  step_by(tab, "Redo")
   expect tab.value("Target in minutes") == "18"
     and tab.is_visible("Redone: Set the target to 18 min.")
 }
@@ -55,7 +57,7 @@ test "Undo can't erase what another tab did" {
   set_target(first, "18")
   set_target(second, "45")
   expect first.value("Target in minutes") == "45" and first.is_disabled("Undo")
-  second.click("Undo")
+  step_by(second, "Undo")
   expect first.value("Target in minutes") == "18"
 }
 

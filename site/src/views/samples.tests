@@ -2,6 +2,7 @@
 import json
 import test_tabs { BrowserTab, css, open_tab }
 import ../rules/register { Register }
+import ../saved { step_by }
 import ./register_menu { choose_backup, last_download }
 import ./store_forms { add_store }
 
@@ -120,7 +121,7 @@ test "the notice's link removes just the samples, as one change" {
   expect json.decode<Register>(last_download(tab))
     == Register { ..before, stores: Map.of_pairs([(8, before.stores[8])]) }
 
-  tab.click("Undo")
+  step_by(tab, "Undo")
   expect_high_street_alone_counts(tab)
 }
 
@@ -172,12 +173,12 @@ test "another name makes a sample the user's own, until that's undone" {
   expect marks(tab) == 6 and unmarked(tab) == ["Quay Street"]
   expect tab.texts(css("h1")) == ["Every store can keep selling for 30 min"]
 
-  tab.click("Undo")
+  step_by(tab, "Undo")
   expect marks(tab) == 7
   expect tab.texts(css("h1")) == ["5 of 7 stores would stop selling in under 30 min"]
 
   // A sample's old name doesn't make it a sample again.
-  tab.click("Redo")
+  step_by(tab, "Redo")
   rename(tab, "Quay Street", "Riverside")
   expect unmarked(tab) == ["Riverside"]
 }

@@ -1,4 +1,5 @@
 import test_tabs { BrowserTab, css, open_tab, role }
+import ../saved { step_by }
 
 with test_tabs
 
@@ -67,7 +68,7 @@ test "a store is renamed, deleted, and brought back by Undo" {
   tab.click("Delete store")
   tab.click("Delete")
   expect tab.texts(css("h1")) == ["4 of 6 stores would stop selling in under 30 min"]
-  tab.click("Undo")
+  step_by(tab, "Undo")
   expect tab.is_visible("Mill Street")
 }
 

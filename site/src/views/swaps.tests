@@ -9,6 +9,7 @@ import ../rules/register { Register }
 import ../rules/shops { full_battery, id_of }
 import ../rules/store { Store }
 import ../story
+import ../saved { step_by }
 import ../words
 import ./advice { open_with }
 
@@ -64,10 +65,10 @@ test "the line says what a swap would gain, and making it is one change" {
   expect saved_store(tab) == with_the_switch_saved()
   expect headline(tab) == "Checkout keeps going for 40 min"
 
-  tab.click("Undo")
+  step_by(tab, "Undo")
   expect saved_store(tab) == full_battery() and tab.is_disabled("Undo")
   expect headline(tab) == "Checkout stops the moment the power fails"
-  tab.click("Redo")
+  step_by(tab, "Redo")
   expect headline(tab) == "Checkout keeps going for 40 min"
   tab.reload()
   expect headline(tab) == "Checkout keeps going for 40 min"
