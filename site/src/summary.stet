@@ -29,6 +29,9 @@ pub fn summarize(register: Register) -> List<Summary> {
     result[i].name == store.name and result[i].is_sample == store.is_sample
   }
 
+  // A search can take seconds, and the whole list would wait for each.
+  claim suggest never called
+
   register.stores.map((id, store) => summary_of(id, store, register.target()))
 }
 
