@@ -1,7 +1,8 @@
 // The list's best moves come after the rest of it, and have to keep up with the register.
 import json
 import random
-import test_tabs { BrowserTab, css, open_blank_tab, wait }
+import test_tabs { BrowserTab, becomes_true, css, open_blank_tab, open_tab, wait }
+import ./rules/bench
 import ./rules/checkout { checkout_stop }
 import ./rules/forecast { forecast }
 import ./rules/moves { suggest }
@@ -9,11 +10,18 @@ import ./rules/register { Register, StoreId }
 import ./rules/shops
 import ./rules/store { Store }
 import ./rules/equipment { Name }
+import ./rules/samples
+import ./views/advice { open_with, save }
+import ./views/register_menu { last_download }
 import ./words
 
 with test_tabs
 
 const waiting = "Working it out…"
+
+pub fn wait_for_moves(tab: BrowserTab) {
+  expect becomes_true(1s, () => tab.count(css("td", text: waiting)) == 0)
+}
 
 fn advice_for(tab: BrowserTab, name: Str) -> Text {
   row = tab.texts(css("a.row-link")).find(name) else panic("that store isn't listed")
@@ -69,4 +77,96 @@ test "a row waits just when its store or the target is new, and never has anothe
 
     tab.store(:local, "register", json.encode(register))
   }
+}
+
+test "back from a store, just that one waits" {
+  tab = open_tab("/")
+  wait_for_moves(tab)
+  tab.click("Harbour Road")
+  tab.click("Record: Move Network switch to Rack UPS B outlet 3")
+  tab.click("All stores")
+  expect advice_for(tab, "Harbour Road") == "None needed" and not tab.is_visible(waiting)
+  expect advice_for(tab, "Mill Lane") == "Move Label printer to Checkout wall outlet 2 → 48 min"
+
+  tab.click("Northgate")
+  tab.click("Record: Move Rack strip to Rack UPS B outlet 2")
+  tab.click("All stores")
+  expect advice_for(tab, "Northgate") == waiting and tab.count(css("td", text: waiting)) == 1
+  wait_for_moves(tab)
+  expect advice_for(tab, "Northgate") == "Move Receipt printer to Till UPS outlet 2 → 48 min"
+}
+
+test "the same equipment in another order is searched afresh, since that settles ties" {
+  var wiring = bench.new()
+  _ = bench.battery(edit wiring, 100)
+  needs = [40, 20].map(watts => bench.device(edit wiring, watts, bench.wall))
+  store = bench.store_of(wiring, needs)
+  tab = open_with(store, "/", 30)
+  wait_for_moves(tab)
+  expect advice_for(tab, "Bench") == "Move Item 2 to Item 1 outlet 1, as a first step"
+
+  var reordered = Store(store.name)
+  for id in wiring.items.keys().reversed() { reordered.put_item(id, wiring.items[id]) }
+  for plug, outlet in wiring.plugs { reordered.connect(plug, outlet) }
+  reordered.set_needs("Checkout", needs)
+  expect reordered == store
+  save(tab, reordered, 30)
+  wait_for_moves(tab)
+  expect advice_for(tab, "Bench") == "Move Item 3 to Item 1 outlet 1, as a first step"
+  tab.click("Bench")
+  expect tab.texts(css(".move h3"))[0] == "Move Item 3 to Item 1 outlet 1"
+}
+
+const preparing = "The report is being prepared, and will download once it has every best move."
+
+// A search takes 10 ms in a test, so these ninety take long enough to do something meanwhile.
+fn open_chain() -> BrowserTab {
+  var chain = Register { target_minutes: 30, stores: Map() }
+  model = copy samples.sample_register().stores[1]
+  for number in 1..=90 { chain.add(model.copy_named(Name("Store {number}"))) }
+  tab = open_blank_tab()
+  tab.store(:local, "register", json.encode(chain))
+  tab.visit("/")
+  tab
+}
+
+fn ask_for_report(tab: BrowserTab) {
+  for control in ["More", "Download a CSV report"] { tab.click(control) }
+}
+
+test "a report that's asked for early comes once, complete and up to date, on any screen" {
+  tab = open_chain()
+  for _ in 0..2 { ask_for_report(tab) }
+  wait(50ms)
+  expect tab.count(css(".toast"), showing: preparing) == 1 and tab.downloads().is_empty()
+
+  // This store's search is over, so the change has to start another.
+  tab.click("Store 1")
+  tab.click("Plug of Store server cord A")
+  tab.click("Unplug")
+  best = tab.texts(css(".move h3"))[0]
+  wait(1s)
+  expect tab.downloads().size == 1 and not tab.is_visible(preparing)
+  rows = last_download(tab).lines()[1..].map(line => "{line}")
+  expect rows.size == 90 and rows[0].starts_with("Store 1,Misses target,30,0,Network switch,{best}")
+  expect rows.count(row => row.ends_with(",Move Network switch to Rack UPS B outlet 3,48,")) == 89
+}
+
+test "a report can be called off, and closing its notice doesn't do that" {
+  (button, downloads) = each(("Cancel", 0), ("Dismiss", 1))
+  tab = open_chain()
+  ask_for_report(tab)
+  tab.click(button)
+  wait(1s)
+  expect tab.downloads().size == downloads and not tab.is_visible(preparing)
+}
+
+test "the list stays where it's put while the moves come" {
+  tab = open_chain()
+  tab.type(css("input[type=search]"), "Store")
+  tab.click("Next page")
+  shown = tab.texts(css("a.row-link"))
+  expect shown[0] == "Store 26" and tab.count(css("td", text: waiting)) == 25
+  wait_for_moves(tab)
+  expect tab.texts(css("a.row-link")) == shown
 }

@@ -9,7 +9,8 @@ import ./rules/register { Register, StoreId }
 import ./rules/store { Store }
 import ./words
 
-// `after_move` is when checkout would stop after the best move, if that's any later than now.
+// `after_move` is when checkout would stop after the best move, if that's any later than now. While
+// `is_waiting`, that move has yet to be found.
 pub data Summary {
   id: StoreId,
   name: Text,
@@ -20,10 +21,12 @@ pub data Summary {
   advice: Text,
   after_move: Seconds? = none,
   lanes_at_target: Text = "",
+  is_waiting: Bool,
 }
 
 pub Summary is fields.Fields { writes_null = true }
 
+// This has all but the best moves.
 pub fn summarize(register: Register) -> List<Summary> {
   claim result.size == register.stores.size and every i, store in register.stores.values() {
     result[i].name == store.name and result[i].is_sample == store.is_sample
@@ -56,11 +59,11 @@ fn summary_of(id: StoreId, store: Store, target: Seconds) -> Summary {
   outage = forecast(store.wiring)
   checkout = checkout_stop(store, outage)
   standing = verdict(checkout, target)
-  (advice, after_move) = match standing {
-    :meets => ("None needed", none)
-    :unknown if store.lanes.is_empty() => ("List the devices that checkout needs", none)
-    :unknown => (words.too_few_lanes(store), none)
-    :misses => best_move(store, target)
+  advice: Text = match standing {
+    :meets => "None needed"
+    :unknown if store.lanes.is_empty() => "List the devices that checkout needs"
+    :unknown => words.too_few_lanes(store)
+    :misses => "Working it out…"
   }
 
   Summary {
@@ -74,24 +77,52 @@ fn summary_of(id: StoreId, store: Store, target: Seconds) -> Summary {
       first_to_stop_checkout(store, outage).map(load => load.device),
     ),
     advice,
-    after_move,
     lanes_at_target: lanes_at_target(store, outage, target).map(((good, all)) => "{good} of {all}")
       else "",
+    is_waiting: standing == :misses,
   }
 }
 
-fn best_move(store: Store, target: Seconds) -> (Text, Seconds?) {
+pub data BestMove { advice: Text, after_move: Seconds? = none }
+
+// The search for one store's best move at one target. `best` is none until it's over.
+pub data Search { store: Store, target: Seconds, best: BestMove? = none }
+
+// `==` ignores the order of the equipment, which settles ties between moves.
+pub fn Search.is_for(self, register: Register, id: StoreId) -> Bool {
+  store = register.stores.get(id) else return false
+  @target == register.target()
+    and @store == store
+    and @store.wiring.items.keys() == store.wiring.items.keys()
+}
+
+pub fn with_best_moves(
+  summaries: [Summary],
+  register: Register,
+  searches: Map<StoreId, Search>,
+) -> List<Summary> {
+  summaries.map(row => {
+    search = searches.get(row.id) else return row
+    best = search.best else return row
+    if not search.is_for(register, row.id) { return row }
+    Summary { ..row, advice: best.advice, after_move: best.after_move, is_waiting: false }
+  })
+}
+
+pub fn best_move(store: Store, target: Seconds) -> BestMove {
   moves = suggest(store, target)
-  best = moves.first() else return ("No single move helps", none)
+  best = moves.first() else return BestMove { advice: "No single move helps" }
   var advice = words.move(store, best)
   if not best.still_weak.is_empty() { advice.add(", as a first step") }
   sacrificed = best.losses.filter(loss => loss.stop < target).map(loss => loss.service)
   if not sacrificed.is_empty() { advice.add(", at a cost to {words.list(sacrificed)}") }
-  (advice, if best.still_weak.is_empty() { best.checkout } else { none })
+  BestMove { advice, after_move: if best.still_weak.is_empty() { best.checkout } else { none } }
 }
 
 // A CSV file for a spreadsheet, with the worst store first.
 pub fn report(summaries: [Summary], target: Seconds) -> Text {
+  require not counted(summaries).any(row => row.is_waiting)
+
   var sheet = csv.Writer.for_people(',')
   sheet.write_row([
     "Store", "Status", "Target minutes", "Checkout minutes", "First to stop", "Best single move",

@@ -1,5 +1,6 @@
 import json
 import test_tabs { BrowserTab, css, open_blank_tab, open_tab, wait }
+import ../listing { wait_for_moves }
 import ../rules/bench
 import ../rules/equipment { Battery, Device, Id, Item, Kind, Name, OutletCount, WattHours, Watts }
 import ../rules/moves { Move, suggest }
@@ -100,7 +101,7 @@ pub fn open_with(store: Store, address: Str, target_minutes: TargetMinutes) -> B
   tab
 }
 
-fn save(tab: BrowserTab, store: Store, target_minutes: TargetMinutes) {
+pub fn save(tab: BrowserTab, store: Store, target_minutes: TargetMinutes) {
   register = Register { target_minutes, stores: Map.of_pairs([(1, store)]) }
   tab.store(:local, "register", json.encode(register))
 }
@@ -109,6 +110,7 @@ const move_the_till = "Move Item 3 to Item 2 outlet 3"
 
 test "a move that just meets the target lists every caution, and raises no alarm" {
   tab = open_shop(30)
+  wait_for_moves(tab)
   expect tab.has_text(css("tbody"), "{move_the_till} → 30 min")
   tab.click("Bench")
   expect tab.texts(css(".outcome")) == ["Checkout: 0 min → 30 min"]
@@ -122,6 +124,7 @@ test "a move that just meets the target lists every caution, and raises no alarm
 
 test "a move that leaves other services short of the target warns of that" {
   tab = open_shop(31)
+  wait_for_moves(tab)
   expect tab.has_text(css("tbody"), "{move_the_till}, at a cost to Security and Phones → 30 min")
   tab.click("Bench")
   expect tab.texts(css(".outcome")) == ["Checkout: 0 min → 30 min, still short of the target"]
@@ -176,6 +179,7 @@ test "a device that no service lists is cut by name, after the services" {
 
   // The list of stores still only weighs the services.
   tab.click("All stores")
+  wait_for_moves(tab)
   expect tab.texts(css("tbody .wraps")) == ["Till", "Move Strip to Wall outlet 2 → 36 min"]
 
   store.add_service(Service { name: "Cameras", needs: [recorder] })
@@ -261,6 +265,7 @@ test "no move trips a battery with the load that it takes over as the power fail
     == ["Checkout: 17 min → 55 min", "Checkout: 17 min → 27 min, still short of the target"]
 
   tab.click("All stores")
+  wait_for_moves(tab)
   expect tab.texts(css("tbody .wraps")) == ["Till", "{till_to_small} → 55 min"]
   for control in ["More", "Download a CSV report"] { tab.click(control) }
   expect last_download(tab).lines()[1] == "Bench,Misses target,30,17,Till,{till_to_small},55,"

@@ -1,5 +1,6 @@
 // A store with lanes, on each of the page's screens.
 import test_tabs { BrowserTab, css, open_tab }
+import ../listing { wait_for_moves }
 import ../rules/shops
 import ../rules/store { LaneName, Service, Store }
 import ../saved { step_by }
@@ -71,6 +72,7 @@ test "a lane is cut after the services and before the unlisted devices, unless i
   expect card(tab, moves(tab)[0])[..2]
     == ["Checkout: 15 min → 36 min", "Cuts Returns to 0 min, Lane 2 to 0 min and Lamp to 0 min."]
   tab.click("All stores")
+  wait_for_moves(tab)
   expect tab.texts(css("tbody .wraps"))[1]
     == "Move Strip to Wall outlet 2, at a cost to Returns and Lane 2 → 36 min"
 

@@ -1,32 +1,33 @@
 // The first screen: every store against the target, with the worst first.
 import extra/data_table { DataTable, FilterOption, column }
 import ../app { Frame }
+import ../listing
 import ../rules/forecast { Verdict }
 import ../rules/outage { Seconds }
 import ../rules/register { TargetMinutes }
 import ../saved
-import ../summary { Summary, counted, summarize }
+import ../summary { Summary, counted }
 import ../words
 import ./badges { SampleMark, VerdictBadge }
 import ./register_menu { RegisterMenu, SampleNotice }
 import ./store_forms { AddStore }
 
 view Overview() at "/" in Frame {
-  live summaries = summarize(saved.register)
+  task find_best_moves { await listing.keep_up() }
 
   <title>"Store Backup Power Register"</title>
   <header class="lead">
     <hgroup>
-      <h1>{headline(counted(@summaries), saved.target)}</h1>
+      <h1>{headline(counted(listing.summaries), saved.target)}</h1>
       <p>"How long each checkout keeps going once the power fails, and the plug to move first."</p>
     </hgroup>
     <div class="controls"><TargetField/><AddStore/></div>
   </header>
   <SampleNotice/>
   <section class="panel" class.mixed={saved.register.is_mixed()}>
-    <StoreTable summaries={@summaries}/>
+    <StoreTable summaries={listing.summaries}/>
   </section>
-  if not @summaries.is_empty() {
+  if not listing.summaries.is_empty() {
     <p class="muted">
       "The line across each bar is the target, and the stripes are what the best move would add."
     </p>
@@ -70,7 +71,7 @@ view StoreTable(summaries: List<Summary>) {
     data_table.table(summaries, summary => "{summary.id}", @columns, default_sort: "checkout")
 
   <DataTable table={@table} label="Stores" empty="Add a store to begin.">
-    view buttons() { <RegisterMenu summaries={summaries}/> }
+    view buttons() { <RegisterMenu/> }
     view cell(summary, field) {
       match field {
         "name" => <StoreLink summary={summary}/>
@@ -109,7 +110,7 @@ view Runtime(summary: Summary) {
 fn percent(seconds: Seconds, target: Seconds) -> Int { min(seconds * 50 / target, 100) }
 
 view Advice(summary: Summary) {
-  <span class="wraps">
+  <span class="wraps" class.muted={summary.is_waiting}>
     {summary.advice}
     if summary.after_move is some(seconds) {
       " " <b class="after" class.success={seconds >= saved.target}>"→ {words.duration(seconds)}"</b>

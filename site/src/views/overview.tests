@@ -1,4 +1,5 @@
 import test_tabs { BrowserTab, css, open_tab, wait }
+import ../listing { wait_for_moves }
 import ../saved { step_by }
 
 with test_tabs
@@ -19,6 +20,7 @@ test "the stores are listed worst first, with their times, weak links and moves"
     == ["0 min", "0 min", "13 min", "18 min", "19 min", "48 min", "1 h 15 min"]
   expect tab.texts(css("td .badge"))
     == List<Text>.filled(5, "Misses target") + List<Text>.filled(2, "Meets target")
+  wait_for_moves(tab)
   expect tab.texts(css("tbody tr:first-child .wraps"))
     == ["Network switch", "Move Network switch to Rack UPS B outlet 3 → 48 min"]
   expect tab.texts(css("tbody tr:nth-child(2) .wraps"))[1]
@@ -63,6 +65,7 @@ test "Undo can't erase what another tab did" {
 
 test "each bar is drawn against the target, which is half way along" {
   tab = open_tab("/")
+  wait_for_moves(tab)
   track = tab.bounding_boxes(css(".track"))[2].width
   (now, gain) =
     (tab.bounding_box(css("tr:nth-child(3) .now")), tab.bounding_box(css("tr:nth-child(3) .gain")))

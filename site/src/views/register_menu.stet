@@ -6,13 +6,13 @@ import uploads
 import widgets/dialog
 import widgets/menus
 import widgets/toasts
+import ../listing
 import ../rules/register { Register }
 import ../rules/samples
 import ../saved
-import ../summary { Summary, report }
 import ../words
 
-pub view RegisterMenu(summaries: [Summary]) {
+pub view RegisterMenu() {
   <div class="row">
     <uploads.FileButton
       class="ghost"
@@ -27,13 +27,7 @@ pub view RegisterMenu(summaries: [Summary]) {
     </button>
     <menus.Menu class="ghost icon" aria-label="More">
       view label() { <Icon name={icons.ellipsis}/> }
-      <menus.MenuItem
-        on.click={Files.download(
-          File([report(summaries, saved.target)], "backup-power-report.csv")
-        )}
-      >
-        "Download a CSV report"
-      </menus.MenuItem>
+      <menus.MenuItem on.click={listing.download_report()}>"Download a CSV report"</menus.MenuItem>
       <menus.MenuItem
         on.click={replace_with(samples.sample_register(), "Loaded the sample stores")}
       >

@@ -1,4 +1,5 @@
 import test_tabs { BrowserTab, css, open_tab, role }
+import ../listing { wait_for_moves }
 
 with test_tabs
 
@@ -23,6 +24,7 @@ test "a backup restores the same register in another browser" {
   expect other.is_visible("The 7 stores here will be replaced by 7, with a target of 30 minutes.")
   other.click("Replace")
   expect other.texts(css("h1")) == ["4 of 7 stores would stop selling in under 30 min"]
+  for browser_tab in [tab, other] { wait_for_moves(browser_tab) }
   expect other.texts(css("td")) == tab.texts(css("td"))
 }
 
@@ -82,6 +84,7 @@ test "a register with a repeated name isn't backed up to a file that Restore wou
 
 test "the report has each store's figures, worst first" {
   tab = open_tab("/")
+  wait_for_moves(tab)
   tab.click("More")
   tab.click("Download a CSV report")
   report = last_download(tab)

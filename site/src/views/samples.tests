@@ -1,6 +1,7 @@
 // The samples are kept apart from the user's own stores, on every screen and in every file.
 import json
 import test_tabs { BrowserTab, css, open_tab }
+import ../listing { wait_for_moves }
 import ../rules/register { Register }
 import ../saved { step_by }
 import ./register_menu { choose_backup, last_download }
@@ -35,6 +36,7 @@ fn add(tab: BrowserTab, name: Str, start: Str) {
 
 // The report's rows, without its headings.
 fn report(tab: BrowserTab) -> List<Text> {
+  wait_for_moves(tab)
   tab.click("More")
   tab.click("Download a CSV report")
   last_download(tab).lines()[1..].map(line => "{line}")

@@ -2,6 +2,7 @@
 import json
 import random
 import test_tabs { BrowserTab, css, open_blank_tab }
+import ../listing { wait_for_moves }
 import ../rules/checkout { checkout_stop }
 import ../rules/equipment { Item, Name, Outlet, Plug }
 import ../rules/forecast { forecast }
@@ -187,6 +188,7 @@ test "a store that isn't assessed is told only what it swaps with" {
 
 test "the hint mentions swapping, but no move or form offers a swap" {
   tab = open_with(full_battery(), "/", 30)
+  wait_for_moves(tab)
   expect tab.is_visible("No single move helps")
   tab.click("Bench")
   expect tab.has_text(css(".board-bar"), "the two plugs swap") and tab.count(css(".move")) == 0
