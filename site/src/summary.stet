@@ -101,12 +101,31 @@ pub fn with_best_moves(
   register: Register,
   searches: Map<StoreId, Search>,
 ) -> List<Summary> {
+  // A row is only ever given a move that was found for its store as it is now, at today's target.
+  claim result.size == summaries.size and every at, row in result {
+    row == summaries[at] or is_answered(summaries[at], register, searches, row)
+  }
+
   summaries.map(row => {
     search = searches.get(row.id) else return row
     best = search.best else return row
     if not search.is_for(register, row.id) { return row }
     Summary { ..row, advice: best.advice, after_move: best.after_move, is_waiting: false }
   })
+}
+
+spec fn is_answered(
+  was: Summary,
+  register: Register,
+  searches: Map<StoreId, Search>,
+  row: Summary,
+) -> Bool {
+  searches.get(was.id) is some(search)
+    and register.stores.get(was.id) == search.store
+    and search.target == register.target_minutes * 60
+    and search.best is some(best)
+    and row
+      == Summary { ..was, advice: best.advice, after_move: best.after_move, is_waiting: false }
 }
 
 pub fn best_move(store: Store, target: Seconds) -> BestMove {
