@@ -8,7 +8,7 @@ It's written in Stet, whose pages are experimental. It has no server, and keeps 
 browser.
 
     stet run        # serves it at http://127.0.0.1:8080
-    stet test       # runs the tests, some of which need Chromium
+    stet test       # runs the tests, some of which need Chromium; --scripts adds those in test/
     stet prove      # proves the claims
     stet release    # writes site/dist, whose host has to answer /stores/… with index.html
 
@@ -29,9 +29,21 @@ browser.
 - Undo takes back the last hundred changes, until the page is reloaded or another tab makes one. After
   that, Undo and Redo change nothing, and say so if they're pressed. Each waits a tenth of a second to
   hear from the other tabs, and is called off if you make another change in that time.
-- An item's form isn't saved if another tab has changed that item since it was opened.
+- An item's form isn't saved if another tab has changed that item since it was opened, though see
+  Limits for what another tab's change can still lose.
 - If the saved register can't be read, every screen says so and offers its text as a download, until
-  the next change replaces it.
+  the next save replaces it.
+
+## The list's best moves
+
+- The list shows at once, apart from the best moves. Those are found in the background, three at a
+  time with the worst store first, and that goes on while you're in a store. Until its move comes, a
+  row says "Working it out…". It never shows one for an earlier wiring or target.
+- The moves are kept until the page is reloaded. Only a store that has changed waits again, or all of
+  them if the target has.
+- The CSV report has every best move. If you ask for it early, a notice says that it's being prepared,
+  and has a Cancel button. It downloads once it's complete, on any screen, with the register as it is
+  then.
 
 ## Swapping two plugs
 
@@ -40,7 +52,7 @@ browser.
   the two cords of one device. A plug that's in no outlet is refused at a taken one.
 - The outlets that it can swap with have a dashed ring, and the free ones a solid one. At one of them,
   the line above the board names the other plug, and says how long checkout would last if the store
-  is assessed.
+  is assessed. Limits says when mixing the mouse and the keys makes that line wrong.
 - Two plugs can't swap if one's power comes through the other, since that would loop it back. Such an
   outlet isn't marked. Choosing it says why, moves neither plug, and leaves a clicked plug in hand.
 - A swap is one change, which one Undo takes back. It's only made on the board: an item's form and
@@ -123,6 +135,35 @@ browser.
 
   It's slowest when few of many lanes are needed, since saving any of the others could help, and when
   their batteries go one by one, since each move's forecast is then longer.
+- The list doesn't wait for those searches. These times were measured in Chromium on four cores, for 50
+  stores that miss the target, each of 30 lanes whose batteries all differ, 4 needed:
+
+  | The list | Takes |
+  |-|-|
+  | The headline and the rows, apart from the best moves | 0.4 s |
+  | A search, while the moves are still to come | under 0.1 s |
+  | The first best moves | 3 s |
+  | All fifty, and so a report that's asked for at once | 48 s |
+  | Coming back from a store | 0.1 s |
+
+  With fewer cores, a store is slower to open while moves are still to come. If the script for the
+  background work can't be loaded, the page does it itself, and freezes for a few stores at a time.
+- A browser has no lock on its storage. If two tabs save within a few milliseconds of each other, one
+  change may be lost, even if the other is an Undo or a Redo.
+- Only Undo and Redo wait to hear from the other tabs. Any other change that's pressed for while a
+  large store has frozen the page can erase what another tab saves during the freeze.
+
+These bugs remain, and REVIEWS.md has their inputs:
+
+- Restore's question, left open, also replaces a store that another tab has added meanwhile. Undo
+  brings it back, until a reload (bug 3).
+- With a plug in hand, the line above the board follows the last key or the mouse, whichever came
+  later. So after a key it may be about another outlet than the one that's clicked, and after the mouse
+  has moved, another than the one that Enter chooses (bug 4).
+- Saving an item's form untouched counts as a change to what's saved. Other tabs lose their Undo, and a
+  register that can't be read is replaced by the samples, with nothing to undo (bug 5).
+- A question or a form that's left open acts on a different store, if another tab has meanwhile given
+  that store its number, by a restore or by deleting one and adding another (bug 9).
 
 ## The rules
 
@@ -172,6 +213,12 @@ Suggested moves:
 - A move names just the devices that go from two batteries to fewer. One that was on two and isn't
   named is still wired to two, but either may be worn out, or too small to carry it alone.
 
+The list:
+
+- Working out its rows, apart from their best moves, never searches for a move.
+- A row is only given the answer that's kept for an equal store, at the same target. That this answer
+  is the first move on the store's own screen is only tested.
+
 Changes and files:
 
 - Moving a plug, saving an item, or changing a service or a lane leaves the rest of the store alone.
@@ -206,7 +253,7 @@ Samples:
 
 **Checked at run time:** a backup, or the register saved in the browser, is rebuilt one plug and one
 lane at a time, and isn't loaded if a step is refused. A number's limits are checked as it's typed or
-read.
+read. A report is checked to have no best move still to come.
 
 **Only tested:**
 
@@ -233,7 +280,13 @@ read.
 - That the headline and the report use just the stores that are picked for them.
 - That a store reads back as it was saved, with its lanes, after random edits, and that Restore
   accepts a good file, including one from the page's first version.
-- That a form or a question left open erases nothing else that another tab saved meanwhile.
+- That an item's or a lane's form, or a question about removing something, erases nothing else that
+  another tab saved meanwhile, so long as the store keeps its number.
+- That Undo and Redo never go past another tab's change, against a model, on random steps. A script
+  also tries two real tabs, one of which is frozen by a large store.
+- That a row waits just when its store or the target is new, on random registers, and that an early
+  report comes once and is complete. Scripts time the list of fifty large stores, and the one for its
+  report is in slow/, to be run by hand.
 - That the forms refuse a name that's taken, and that a refused form saves nothing.
 - All that the page shows and saves: the board, the timeline, the words, the forms, Undo and files.
 
@@ -275,8 +328,9 @@ The brief leaves these open.
 ## The code
 
 site/src/rules has the rules, with no vars or views, and their lemmas are in its lemmas folder.
-site/src/saved.stet holds the register and its history, site/src/views draws it, and the files
-between them lay it out and put it into words.
+site/src/saved.stet holds the register and its history, and site/src/listing.stet finds and keeps the
+list's best moves. site/src/views draws them, and the other files lay them out and put them into
+words. The scripts in test/ and slow/ drive the built page in Chromium, and need Python.
 
 It uses Stet's look, icons, data table, dialogs, toasts, tabs, menus, tooltips, shortcuts,
 MultiSelect, file button and undo. Three parts that might have fitted were left:
