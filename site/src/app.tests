@@ -1,5 +1,6 @@
 import json
 import test_tabs { css, open_tab, wait }
+import ./browsing { headline, open_register, save_text }
 import ./rules/bench
 import ./rules/equipment { Id }
 import ./rules/samples
@@ -64,14 +65,12 @@ test "a chain of 210 stores and a hypermarket can be worked on" {
   }
 
   largest = chain.add(hypermarket())
-  tab = open_tab("/")
-  tab.store(:local, "register", json.encode(chain))
-  tab.reload()
+  tab = open_register(chain)
   expect tab.texts(css("h1")) == ["151 of 211 stores would stop selling in under 30 min"]
 
   // The first battery has 100 Wh for two lanes of 136 W and half of a server.
   tab.visit("/stores/{largest}")
-  expect tab.texts(css(".finding h2")) == ["Checkout keeps going for 14 min"]
+  expect headline(tab) == "Checkout keeps going for 14 min"
   tab.click(css(".move:first-child button:first-child"))
   expect tab.is_enabled("Undo")
   tab.click("Cut the power")
@@ -92,7 +91,7 @@ test "every screen warns of a register that can't be read, and hands over what w
   // One figure of one store is out of range, and all the rest could be rescued.
   damaged = json.encode(samples.sample_register()).replace(`"health":35`, `"health":135`)
   tab = open_tab(address)
-  tab.store(:local, "register", damaged)
+  save_text(tab, damaged)
   tab.reload()
   expect tab.has_text(css("main"), "can't be read")
   expect tab.count(css(".alert")) == 1

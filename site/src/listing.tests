@@ -1,7 +1,10 @@
 // The list's best moves come after the rest of it, and have to keep up with the register.
-import json
 import random
-import test_tabs { BrowserTab, becomes_true, css, open_blank_tab, open_tab, wait }
+import test_tabs { BrowserTab, css, open_tab, wait }
+import ./browsing {
+  ask_for_report, open_register, open_store, register_of, report_rows, save_register,
+  wait_for_moves, waiting,
+}
 import ./rules/bench
 import ./rules/checkout { checkout_stop }
 import ./rules/forecast { forecast }
@@ -11,17 +14,9 @@ import ./rules/shops
 import ./rules/store { Store }
 import ./rules/equipment { Name }
 import ./rules/samples
-import ./views/advice { open_with, save }
-import ./views/register_menu { last_download }
 import ./words
 
 with test_tabs
-
-const waiting = "Working it out…"
-
-pub fn wait_for_moves(tab: BrowserTab) {
-  expect becomes_true(1s, () => tab.count(css("td", text: waiting)) == 0)
-}
 
 fn advice_for(tab: BrowserTab, name: Str) -> Text {
   row = tab.texts(css("a.row-link")).find(name) else panic("that store isn't listed")
@@ -42,9 +37,7 @@ test "a row waits just when its store or the target is new, and never has anothe
   var rng = random.new(u32(each(0..20)))
   var register = Register { target_minutes: 5, stores: Map() }
   for id in 1..=4 { register.stores[id] = shop(id, rng.below(10_000)) }
-  tab = open_blank_tab()
-  tab.store(:local, "register", json.encode(register))
-  tab.visit("/")
+  tab = open_register(register)
 
   // No time has passed since these stores changed, so none can have been searched.
   var fresh = register.stores.keys()
@@ -75,7 +68,7 @@ test "a row waits just when its store or the target is new, and never has anothe
       }
     }
 
-    tab.store(:local, "register", json.encode(register))
+    save_register(tab, register)
   }
 }
 
@@ -101,7 +94,7 @@ test "the same equipment in another order is searched afresh, since that settles
   _ = bench.battery(edit wiring, 100)
   needs = [40, 20].map(watts => bench.device(edit wiring, watts, bench.wall))
   store = bench.store_of(wiring, needs)
-  tab = open_with(store, "/", 30)
+  tab = open_store(store, address: "/")
   wait_for_moves(tab)
   expect advice_for(tab, "Bench") == "Move Item 2 to Item 1 outlet 1, as a first step"
 
@@ -110,7 +103,7 @@ test "the same equipment in another order is searched afresh, since that settles
   for plug, outlet in wiring.plugs { reordered.connect(plug, outlet) }
   reordered.set_needs("Checkout", needs)
   expect reordered == store
-  save(tab, reordered, 30)
+  save_register(tab, register_of(reordered))
   wait_for_moves(tab)
   expect advice_for(tab, "Bench") == "Move Item 3 to Item 1 outlet 1, as a first step"
   tab.click("Bench")
@@ -124,14 +117,7 @@ fn open_chain() -> BrowserTab {
   var chain = Register { target_minutes: 30, stores: Map() }
   model = copy samples.sample_register().stores[1]
   for number in 1..=90 { chain.add(model.copy_named(Name("Store {number}"))) }
-  tab = open_blank_tab()
-  tab.store(:local, "register", json.encode(chain))
-  tab.visit("/")
-  tab
-}
-
-fn ask_for_report(tab: BrowserTab) {
-  for control in ["More", "Download a CSV report"] { tab.click(control) }
+  open_register(chain)
 }
 
 test "a report that's asked for early comes once, complete and up to date, on any screen" {
@@ -147,7 +133,7 @@ test "a report that's asked for early comes once, complete and up to date, on an
   best = tab.texts(css(".move h3"))[0]
   wait(1s)
   expect tab.downloads().size == 1 and not tab.is_visible(preparing)
-  rows = last_download(tab).lines()[1..].map(line => "{line}")
+  rows = report_rows(tab)
   expect rows.size == 90 and rows[0].starts_with("Store 1,Misses target,30,0,Network switch,{best}")
   expect rows.count(row => row.ends_with(",Move Network switch to Rack UPS B outlet 3,48,")) == 89
 }

@@ -2,14 +2,13 @@
 // busy to hear of it.
 import json
 import random
-import test_tabs { BrowserTab, css, open_blank_tab, open_tab, wait }
+import test_tabs { css, open_tab, wait }
+import ./browsing {
+  open_register, save_register, save_text, saved_register, step_by, submit, type_target,
+}
 import ./rules/equipment { Battery, Device, Item, Kind }
 
 with test_tabs
-
-fn saved_register(tab: BrowserTab) -> Register {
-  json.decode<Register>(tab.stored(:local, "register") else panic("nothing was saved"))
-}
 
 // This moves or pulls one of the item's plugs, or changes one of its figures.
 fn tamper(edit store: Store, id: Id, seed: u32) {
@@ -43,7 +42,7 @@ test "saving a form erases nothing that another tab saved meanwhile" {
 
   tab = open_tab("/stores/6?section=equipment")
   tab.click("Edit {opened.items[edited].name}")
-  tab.store(:local, "register", json.encode(theirs))
+  save_register(tab, theirs)
   tab.type("Name", "Renamed")
   tab.click("Save")
 
@@ -66,15 +65,9 @@ test "a yes removes nothing that has taken the place of what was asked about" {
   tab = open_tab("/stores/6")
   for control in clicks[..] { tab.click(control) }
   theirs = json.encode(samples.sample_register()).replace(name, "Something else")
-  tab.store(:local, "register", theirs)
+  save_text(tab, theirs)
   tab.click(answer)
   expect saved_register(tab) == json.decode<Register>(theirs)
-}
-
-// Undo and Redo take a moment, in which the tab hears from the others.
-pub fn step_by(tab: BrowserTab, button: Str) {
-  tab.click(button)
-  wait(150ms)
 }
 
 fn overtaken(button: Str) -> Text {
@@ -88,7 +81,7 @@ test "Undo and Redo erase nothing that another tab saved before this one heard o
   if button == "Redo" { step_by(tab, "Undo") }
   var theirs = saved_register(tab)
   theirs.stores[2].add_service(Service { name: "Phones" })
-  tab.store(:local, "register", json.encode(theirs), is_heard: false)
+  save_register(tab, theirs, is_heard: false)
 
   step_by(tab, button)
   expect saved_register(tab) == theirs and tab.is_visible(overtaken(button))
@@ -101,8 +94,7 @@ test "a press on a button that another tab's change has just disabled is answere
   first.click("Record: Move Network switch to Rack UPS B outlet 3")
   if button == "Redo" { step_by(first, "Undo") }
   first.hover(button)
-  second.type("New service", "Phones")
-  second.press("enter")
+  submit(second, "New service", "Phones")
   expect first.is_disabled(button) and not first.is_visible(overtaken(button))
   first.pointer_down()
   first.pointer_up()
@@ -112,18 +104,14 @@ test "a press on a button that another tab's change has just disabled is answere
 
 test "quick presses each take a step, but none takes back a change that came after it" {
   tab = open_tab("/stores/1?section=services")
-  for name in ["Phones", "Music", "Ovens"] {
-    tab.type("New service", name)
-    tab.press("enter")
-  }
+  for name in ["Phones", "Music", "Ovens"] { submit(tab, "New service", name) }
 
   for _ in 0..2 { tab.click("Undo") }
   wait(1s)
   expect tab.texts(css(".service h2")).last() == "Phones"
 
   for _ in 0..2 { tab.click("Undo") }
-  tab.type("New service", "Doors")
-  tab.press("enter")
+  submit(tab, "New service", "Doors")
   wait(1s)
   expect tab.texts(css(".service h2")).reversed()[..2] == ["Doors", "Phones"]
 }
@@ -145,24 +133,21 @@ type Steps = List<Step> where it.size <= 12
 test "Undo and Redo only ever go through this tab's changes since another tab's last" (
   steps: Steps,
 ) {
-  tab = open_blank_tab()
   var versions: List<Register> = [Register { target_minutes: 30, stores: Map() }], at = 0
   var is_theirs = false
-  tab.store(:local, "register", json.encode(versions[0]))
-  tab.visit("/")
+  tab = open_register(versions[0])
   for number, step in steps {
     var next = copy versions[at]
     match step {
       :change => {
         next.target_minutes = TargetMinutes(number + 1)
-        tab.type("Target in minutes", "{next.target_minutes}")
-        tab.press("enter")
+        type_target(tab, "{next.target_minutes}")
         versions = versions[..at + 1].list() + [next]
         (at, is_theirs) = (at + 1, false)
       }
       :change_elsewhere(is_heard) => {
         next.add(Store(Name("Store {number}")))
-        tab.store(:local, "register", json.encode(next), is_heard: is_heard)
+        save_register(tab, next, is_heard: is_heard)
         (versions, at, is_theirs) = ([next], 0, true)
       }
       :undo | :redo => {

@@ -1,22 +1,20 @@
-import json
 import test_tabs { BrowserTab, css, open_blank_tab, open_tab, wait }
-import ../listing { wait_for_moves }
+import ../browsing {
+  download_report, headline, move_card, open_store, register_of, save_register, saved_register,
+  step_by, wait_for_moves,
+}
 import ../rules/bench
 import ../rules/equipment { Battery, Device, Id, Item, Kind, Name, OutletCount, WattHours, Watts }
 import ../rules/moves { Move, suggest }
-import ../rules/register { Register, TargetMinutes }
+import ../rules/register { TargetMinutes }
 import ../rules/shops
 import ../rules/store { Service, Store }
 import ../rules/wiring { Wiring }
-import ../saved { step_by }
 import ../words
-import ./register_menu { last_download }
 
 with test_tabs
 
 const save_the_switch = "Move Network switch to Rack UPS B outlet 3"
-
-fn headline(tab: BrowserTab) -> Text { tab.texts(css(".finding h2")).join("") }
 
 test "a move says what it gains and costs, and recording it gives just that" {
   tab = open_tab("/stores/1")
@@ -91,19 +89,7 @@ fn open_shop(target_minutes: TargetMinutes) -> BrowserTab {
   store.add_service(Service { name: "Security", needs: [cameras] })
   store.add_service(Service { name: "Phones", needs: [phones] })
 
-  open_with(store, "/", target_minutes)
-}
-
-pub fn open_with(store: Store, address: Str, target_minutes: TargetMinutes) -> BrowserTab {
-  tab = open_tab(address)
-  save(tab, store, target_minutes)
-  tab.reload()
-  tab
-}
-
-pub fn save(tab: BrowserTab, store: Store, target_minutes: TargetMinutes) {
-  register = Register { target_minutes, stores: Map.of_pairs([(1, store)]) }
-  tab.store(:local, "register", json.encode(register))
+  open_store(store, address: "/", target_minutes: target_minutes)
 }
 
 const move_the_till = "Move Item 3 to Item 2 outlet 3"
@@ -152,13 +138,6 @@ fn install(edit wiring: Wiring, name: Name, kind: Kind, feed: Id) -> ignorable I
   id
 }
 
-// What a move's card says, below its title.
-pub fn card(tab: BrowserTab, title: Str) -> List<Text> {
-  if tab.count(css(".more", showing: "Show all")) > 0 { tab.click(css(".more")) }
-  position = tab.texts(css(".move h3")).find(title) else panic("that move isn't offered")
-  tab.texts(css(".move:nth-child({position + 1}) :is(.outcome, .cautions li)"))
-}
-
 test "a device that no service lists is cut by name, after the services" {
   var wiring = wall_with(4)
   battery = install(edit wiring, "UPS", ups(60), bench.wall)
@@ -168,13 +147,13 @@ test "a device that no service lists is cut by name, after the services" {
   install(edit wiring, "Alarm panel", device(20), strip)
   var store = bench.store_of(wiring, [till])
 
-  tab = open_with(store, "/stores/1", 30)
-  expect card(tab, "Move Strip to Wall outlet 2") == [
+  tab = open_store(store)
+  expect move_card(tab, "Move Strip to Wall outlet 2") == [
     "Checkout: 18 min → 36 min",
     "Cuts Recorder to 0 min and Alarm panel to 0 min.",
     "Restarts Recorder and Alarm panel.",
   ]
-  expect card(tab, "Move Recorder to Wall outlet 2")
+  expect move_card(tab, "Move Recorder to Wall outlet 2")
     == ["Checkout: 18 min → 30 min", "Cuts Recorder to 0 min.", "Restarts Recorder."]
 
   // The list of stores still only weighs the services.
@@ -183,7 +162,7 @@ test "a device that no service lists is cut by name, after the services" {
   expect tab.texts(css("tbody .wraps")) == ["Till", "Move Strip to Wall outlet 2 → 36 min"]
 
   store.add_service(Service { name: "Cameras", needs: [recorder] })
-  expect card(open_with(store, "/stores/1", 30), "Move Strip to Wall outlet 2")[1]
+  expect move_card(open_store(store), "Move Strip to Wall outlet 2")[1]
     == "Cuts Cameras to 0 min and Alarm panel to 0 min."
 }
 
@@ -195,14 +174,15 @@ test "a device's cut is coloured if it misses the target, and one with nothing t
   till = install(edit wiring, "Till", device(100), bench.wall)
   install(edit wiring, "Lamp", device(10), bench.wall)
 
-  tab = open_with(bench.store_of(wiring, [till]), "/stores/1", target_minutes)
-  [outcome, cuts, _] = card(tab, "Move Till to UPS outlet 2") else panic("the card has three lines")
+  tab = open_store(bench.store_of(wiring, [till]), target_minutes: target_minutes)
+  [outcome, cuts, _] =
+    move_card(tab, "Move Till to UPS outlet 2") else panic("the card has three lines")
   expect outcome.starts_with("Checkout: 0 min → 50 min") and cuts == "Cuts Alarm panel to 50 min."
   expect tab.count(css(".cautions .warning")) == warnings
 }
 
 test "Mill Lane's best move says that it takes the label printer's backup" {
-  expect card(open_tab("/stores/2"), "Move Label printer to Checkout wall outlet 2")
+  expect move_card(open_tab("/stores/2"), "Move Label printer to Checkout wall outlet 2")
     == ["Checkout: 13 min → 48 min", "Cuts Label printer to 0 min.", "Restarts Label printer."]
 }
 
@@ -221,11 +201,11 @@ test "a move says when it takes a server from two batteries to one" {
   server = install_server(edit wiring, "Server", ups_a, ups_b)
   switch = install(edit wiring, "Switch", device(60), ups_a)
 
-  tab = open_with(bench.store_of(wiring, [server, switch]), "/stores/1", 30)
+  tab = open_store(bench.store_of(wiring, [server, switch]))
   expect tab.texts(css(".move h3")) == ["Move Switch to UPS B outlet 2", second_move]
-  expect card(tab, "Move Switch to UPS B outlet 2")
+  expect move_card(tab, "Move Switch to UPS B outlet 2")
     == ["Checkout: 22 min → 1 h 23 min", "Restarts Switch."]
-  expect card(tab, second_move) == ["Checkout: 22 min → 1 h", "Leaves Server on one battery."]
+  expect move_card(tab, second_move) == ["Checkout: 22 min → 1 h", "Leaves Server on one battery."]
 }
 
 test "a strip's move names every server that it leaves on one battery" {
@@ -237,8 +217,8 @@ test "a strip's move names every server that it leaves on one battery" {
   for name in ["Server", "Spare"] { install_server(edit wiring, Name(name), strip, ups_b) }
 
   // As things are, UPS B gives 200 W for 20 minutes, and then 400 W for another 50.
-  tab = open_with(bench.store_of(wiring, [till]), "/stores/1", 30)
-  expect card(tab, "Move Strip to Wall outlet 3") == [
+  tab = open_store(bench.store_of(wiring, [till]))
+  expect move_card(tab, "Move Strip to Wall outlet 3") == [
     "Checkout: 20 min → 1 h",
     "Cuts Server to 1 h and Spare to 1 h.",
     "Leaves Server and Spare on one battery.",
@@ -246,7 +226,7 @@ test "a strip's move names every server that it leaves on one battery" {
 }
 
 test "a server's cord that goes to a third battery leaves it on two" {
-  lines = card(open_tab("/stores/3"), "Move Store server cord A to Till UPS outlet 4")
+  lines = move_card(open_tab("/stores/3"), "Move Store server cord A to Till UPS outlet 4")
   expect lines[0].starts_with("Checkout: 18 min → ")
   expect not lines.any(line => line.contains("on one battery"))
 }
@@ -258,7 +238,7 @@ const cord_b_to_small = "Move Server cord B to Small outlet 2"
 // Old is dead or overloaded, so with cord B, Small would have all of the server and the monitor.
 test "no move trips a battery with the load that it takes over as the power fails" {
   (health, rating, small_rating) = each((0, 600, 200), (100, 100, 200), (0, 600, 247))
-  tab = open_with(shops.server_on_an_old_battery(health, rating, small_rating), "/stores/1", 30)
+  tab = open_store(shops.server_on_an_old_battery(health, rating, small_rating))
   expect tab.texts(css(".move h3")) == [till_to_small, cord_a_to_small]
     and tab.count(css(".more")) == 0
   expect tab.texts(css(".outcome"))
@@ -267,20 +247,19 @@ test "no move trips a battery with the load that it takes over as the power fail
   tab.click("All stores")
   wait_for_moves(tab)
   expect tab.texts(css("tbody .wraps")) == ["Till", "{till_to_small} → 55 min"]
-  for control in ["More", "Download a CSV report"] { tab.click(control) }
-  expect last_download(tab).lines()[1] == "Bench,Misses target,30,17,Till,{till_to_small},55,"
+  expect download_report(tab) == ["Bench,Misses target,30,17,Till,{till_to_small},55,"]
 }
 
 test "a move may take a battery up to its rating" {
-  tab = open_with(shops.server_on_an_old_battery(0, 600, 248), "/stores/1", 30)
-  expect card(tab, cord_b_to_small)[0] == "Checkout: 17 min → 1 h"
+  tab = open_store(shops.server_on_an_old_battery(0, 600, 248))
+  expect move_card(tab, cord_b_to_small)[0] == "Checkout: 17 min → 1 h"
   expect tab.texts(css(".move h3")) == [cord_b_to_small, till_to_small, cord_a_to_small]
 }
 
 test "a move may overload a battery later in the cut, and says what that costs" {
-  tab = open_with(shops.server_on_an_old_battery(1, 600, 200), "/stores/1", 30)
+  tab = open_store(shops.server_on_an_old_battery(1, 600, 200))
   expect tab.texts(css(".move h3"))[0] == cord_b_to_small
-  expect card(tab, cord_b_to_small)[1] == "Cuts Fridge monitor to 30 s and Server to 30 s."
+  expect move_card(tab, cord_b_to_small)[1] == "Cuts Fridge monitor to 30 s and Server to 30 s."
 }
 
 // The till's best move is to UPS, and from there its best is to Rack UPS.
@@ -306,7 +285,7 @@ test "a double click or tap records one move, though the same plug has another" 
   tab = open_blank_tab()
   if is_phone { tab.add_touch_screen() }
   tab.resize(if is_phone { 390 } else { 1400 }, 900)
-  save(tab, till_with_two_batteries_to_go_to(), 30)
+  save_register(tab, register_of(till_with_two_batteries_to_go_to()))
   tab.visit("/stores/1")
   expect tab.texts(css(".move h3")) == ["Move Till to UPS outlet 3"]
 
@@ -334,7 +313,7 @@ test "a double click or tap records one move, though the same plug has another" 
 }
 
 test "a separate click records the next move" {
-  tab = open_with(till_with_two_batteries_to_go_to(), "/stores/1", 30)
+  tab = open_store(till_with_two_batteries_to_go_to())
   tab.click(record_first_move)
   wait(2s)
   tab.click("Record: Move Till to Rack UPS outlet 1")
@@ -362,9 +341,9 @@ fn move_with_a_sequel(first_seed: Int, is_same_plug: Bool) -> (Store, TargetMinu
 test "a double click changes the register by just its own move, whatever comes next" {
   set_time_limit(120s)
   (store, minutes, move) = move_with_a_sequel(1000 * each(0..8), each(true, false))
-  tab = open_with(store, "/stores/1", minutes)
+  tab = open_store(store, target_minutes: minutes)
   tab.double_click("Record: {words.move(store, move)}")
   var after = copy store
   after.connect(move.plug, move.to)
-  expect tab.stored(:local, "register").map(text => json.decode<Register>(text).stores[1]) == after
+  expect saved_register(tab).stores[1] == after
 }

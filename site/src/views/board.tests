@@ -1,13 +1,14 @@
 import json
 import test_tabs { BrowserTab, css, open_blank_tab, open_tab, role, wait }
+import ../browsing { headline, open_store, save_text, saved_text }
 import ../rules/samples
 import ../rules/shops
 import ../words
-import ./advice { open_with }
 
 with test_tabs
 
-fn card(tab: BrowserTab, name: Str, part: Str) -> List<Text> {
+// What one part of an item's card on the board says.
+fn item_card(tab: BrowserTab, name: Str, part: Str) -> List<Text> {
   tab.texts(css(".item[aria-label='{name}'] {part}"))
 }
 
@@ -15,9 +16,9 @@ test "the board shows each device's time, each battery's load, and which cords h
   tab = open_tab("/stores/1")
 
   // Rack UPS A has 120 Wh for 180 W. By then B has 369,600 J left, for 266 W.
-  expect card(tab, "Camera recorder", ".lasts") == ["40 min"]
-  expect card(tab, "Store server", ".lasts") == ["1 h 3 min"]
-  expect card(tab, "Network switch", ".lasts") == ["0 min"]
+  expect item_card(tab, "Camera recorder", ".lasts") == ["40 min"]
+  expect item_card(tab, "Store server", ".lasts") == ["1 h 3 min"]
+  expect item_card(tab, "Network switch", ".lasts") == ["0 min"]
   expect tab.texts(css(".reading")) == ["180 of 600 W", "146 of 600 W", "112 of 450 W"]
 
   // The three batteries, the switch and the label printer are straight in the wall.
@@ -25,8 +26,6 @@ test "the board shows each device's time, each battery's load, and which cords h
   expect [0, 1, 2].map(hue => tab.count(css(".wire[data-hue='{hue}']"))) == [2, 4, 3]
   expect tab.count(css(".outlet.taken")) == 14 and tab.count(css(".item.off")) == 0
 }
-
-fn headline(tab: BrowserTab) -> Text { tab.texts(css(".finding h2")).join("") }
 
 test "a plug is moved by two clicks, or by dragging" {
   tab = open_tab("/stores/1")
@@ -144,7 +143,7 @@ test "letting go anywhere but on an outlet empties the hand, and changes nothing
   tab.pointer_up()
   expect not is_in_hand(tab)
   tab.click("Rack UPS B outlet 3")
-  expect tab.stored(:local, "register") is none and tab.is_disabled("Undo")
+  expect saved_text(tab) is none and tab.is_disabled("Undo")
 }
 
 test "a server runs on one cord, and stops without both" {
@@ -164,7 +163,7 @@ test "a battery that's unplugged counts as flat" {
   tab = open_tab("/stores/6")
   tab.click("Plug of Till UPS")
   tab.click("Unplug")
-  expect card(tab, "Till UPS", ".reading") == ["Not charging"]
+  expect item_card(tab, "Till UPS", ".reading") == ["Not charging"]
   expect headline(tab) == "Checkout stops the moment the power fails"
 }
 
@@ -208,11 +207,7 @@ test "a plug is moved by two taps on a phone" {
   tab.add_touch_screen()
   tab.resize(360, 740)
   tab.visit("/stores/1")
-  tab.store(
-    :local,
-    "register",
-    json.encode(samples.sample_register()).replace("Network switch", name),
-  )
+  save_text(tab, json.encode(samples.sample_register()).replace("Network switch", name))
   tab.tap("Plug of {name}")
   tab.tap("Till UPS outlet 4")
   expect headline(tab) == "Checkout keeps going for 34 min"
@@ -237,7 +232,7 @@ test "on a phone the board opens on the devices, and then stays where it's put" 
 }
 
 test "a board with no devices yet opens on its wall socket" {
-  tab = open_with(shops.empty_shop(), "/", 30)
+  tab = open_store(shops.empty_shop(), address: "/")
   tab.resize(360, 740)
   tab.click("Bench")
   expect are_within_a_phone(tab, css(".item"))

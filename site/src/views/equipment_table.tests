@@ -1,5 +1,5 @@
 import test_tabs { BrowserTab, css, open_tab }
-import ../saved { step_by }
+import ../browsing { headline, step_by }
 
 with test_tabs
 
@@ -34,7 +34,7 @@ test "removing a strip warns of what it holds, and Undo plugs all that back in" 
   tab.click("Remove")
   expect tab.has_text(css(".finding"), "Network switch isn't connected to a wall socket.")
   step_by(tab, "Undo")
-  expect tab.texts(css(".finding h2")) == ["Checkout keeps going for 48 min"]
+  expect headline(tab) == "Checkout keeps going for 48 min"
 }
 
 test "removing a needed device warns which services it leaves" {
@@ -42,7 +42,7 @@ test "removing a needed device warns which services it leaves" {
   tab.click("Remove Network switch")
   expect tab.is_visible("Checkout and Card payments will be assessed without it.")
   tab.click("Remove")
-  expect tab.texts(css(".finding h2")) == ["Checkout keeps going for 48 min"]
+  expect headline(tab) == "Checkout keeps going for 48 min"
 }
 
 test "a form and a held plug go when another tab removes their device" {

@@ -1,21 +1,13 @@
-import test_tabs { BrowserTab, css, open_tab, role }
+import test_tabs { css, open_tab, role }
+import ../browsing { add_item, headline, saved_text, start_adding }
 
 with test_tabs
 
-fn start_adding(tab: BrowserTab, sort: Str, name: Str) {
-  tab.click("Add equipment")
-  tab.click(role(:menuitem, sort))
-  tab.type("Name", name)
-}
-
-fn headline(tab: BrowserTab) -> Text { tab.texts(css(".finding h2")).join("") }
-
 test "a new device is plugged in, and drains its battery" {
   tab = open_tab("/stores/6")
-  start_adding(tab, "Device", "Second till")
-  tab.type("Power in watts", "88")
-  tab.type("Plugged into", "Till UPS outlet 4")
-  tab.click("Save")
+  add_item(tab, "Device", [
+    ("Name", "Second till"), ("Power in watts", "88"), ("Plugged into", "Till UPS outlet 4"),
+  ])
 
   // 90 Wh for 200 W.
   expect headline(tab) == "Checkout keeps going for 27 min" and tab.count(css("dialog")) == 0
@@ -43,8 +35,7 @@ test "a battery's form shows what was recorded, and a change of health counts" {
 
 test "a half-filled form says what's wrong, and Cancel leaves nothing behind" {
   tab = open_tab("/stores/6")
-  start_adding(tab, "Device", " ")
-  tab.click("Save")
+  add_item(tab, "Device", [("Name", " ")])
   expect tab.is_visible("Give it a name.")
   tab.type("Name", "router ")
   tab.click("Save")
@@ -58,8 +49,8 @@ test "a half-filled form says what's wrong, and Cancel leaves nothing behind" {
   }
 
   tab.click("Cancel")
-  start_adding(tab, "Device", "Scale")
-  expect tab.value("Power in watts") == "" and tab.stored(:local, "register") is none
+  start_adding(tab, "Device", [("Name", "Scale")])
+  expect tab.value("Power in watts") == "" and saved_text(tab) is none
 }
 
 test "an item can't be renamed to another's name" {

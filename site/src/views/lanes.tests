@@ -1,22 +1,16 @@
 // A store with lanes, on each of the page's screens.
 import test_tabs { BrowserTab, css, open_tab }
-import ../listing { wait_for_moves }
+import ../browsing {
+  add_need, add_store, ask_for_report, choose_backup, delete_all_stores, headline, last_download,
+  move_card, move_titles, open_store, report_rows, step_by, submit, wait_for_moves,
+}
 import ../rules/shops
-import ../rules/store { LaneName, Service, Store }
-import ../saved { step_by }
-import ./advice { card, open_with }
-import ./register_menu { choose_backup, last_download }
-import ./services { add_need }
-import ./store_forms { add_store }
+import ../rules/store { LaneName, Service }
 
 with test_tabs
 
-fn open(store: Store, address: Str = "/stores/1") -> BrowserTab { open_with(store, address, 30) }
-
-fn headline(tab: BrowserTab) -> Text { tab.texts(css(".finding h2")).join("") }
-
 test "every screen gives checkout's time with its lanes" {
-  tab = open(shops.three_lanes(2))
+  tab = open_store(shops.three_lanes(2))
   expect headline(tab) == "Checkout keeps going for 45 min"
   expect tab.has_text(css(".finding"), "Till 2 and Printer 2 go off when UPS 2 runs empty.")
   expect tab.texts(css(".figure"))[0] == "45 min"
@@ -36,57 +30,52 @@ test "every screen gives checkout's time with its lanes" {
   expect tab.texts(css("tbody .wraps")) == ["Till 2 and Printer 2", "None needed"]
 }
 
-fn moves(tab: BrowserTab) -> List<Text> {
-  if tab.count(css(".more", showing: "Show all")) > 0 { tab.click(css(".more")) }
-  tab.texts(css(".move h3"))
-}
-
 test "with every lane needed, the worst lane's till is moved" {
-  tab = open(shops.three_lanes(3))
+  tab = open_store(shops.three_lanes(3))
 
   // The server would have less to spare, which doesn't cut checkout.
-  expect moves(tab)[0] == "Move Till 3 to Rack UPS outlet 2"
-  expect card(tab, moves(tab)[0]) == ["Checkout: 6 min → 30 min", "Restarts Till 3."]
-  tab.click("Record: {moves(tab)[0]}")
+  expect move_titles(tab)[0] == "Move Till 3 to Rack UPS outlet 2"
+  expect move_card(tab, move_titles(tab)[0]) == ["Checkout: 6 min → 30 min", "Restarts Till 3."]
+  tab.click("Record: {move_titles(tab)[0]}")
   expect headline(tab) == "Checkout keeps going for 30 min"
 }
 
 test "a lane that's cut but still meets the target is named, without colour" {
-  tab = open(shops.three_lanes(2, rack: 25))
-  expect moves(tab) == ["Move Server to UPS 1 outlet 3"]
-  expect card(tab, moves(tab)[0])
+  tab = open_store(shops.three_lanes(2, rack: 25))
+  expect move_titles(tab) == ["Move Server to UPS 1 outlet 3"]
+  expect move_card(tab, move_titles(tab)[0])
     == ["Checkout: 15 min → 30 min", "Cuts Lane 1 to 30 min.", "Restarts Server."]
   expect tab.count(css(".cautions .warning")) == 0
 }
 
 test "either of two half-saved lanes can be made whole" {
-  tab = open(shops.crossed_lanes())
-  expect moves(tab) == ["Move Printer 1 to UPS outlet 3", "Move Till 2 to UPS outlet 3"]
-  expect card(tab, moves(tab)[0]) == ["Checkout: 0 min → 50 min", "Restarts Printer 1."]
-  expect card(tab, moves(tab)[1]) == ["Checkout: 0 min → 33 min", "Restarts Till 2."]
+  tab = open_store(shops.crossed_lanes())
+  expect move_titles(tab) == ["Move Printer 1 to UPS outlet 3", "Move Till 2 to UPS outlet 3"]
+  expect move_card(tab, move_titles(tab)[0]) == ["Checkout: 0 min → 50 min", "Restarts Printer 1."]
+  expect move_card(tab, move_titles(tab)[1]) == ["Checkout: 0 min → 33 min", "Restarts Till 2."]
 }
 
 test "a lane is cut after the services and before the unlisted devices, unless it's needed" {
-  tab = open(shops.till_on_a_strip(1))
-  expect moves(tab)[0] == "Move Strip to Wall outlet 2"
-  expect card(tab, moves(tab)[0])[..2]
+  tab = open_store(shops.till_on_a_strip(1))
+  expect move_titles(tab)[0] == "Move Strip to Wall outlet 2"
+  expect move_card(tab, move_titles(tab)[0])[..2]
     == ["Checkout: 15 min → 36 min", "Cuts Returns to 0 min, Lane 2 to 0 min and Lamp to 0 min."]
   tab.click("All stores")
   wait_for_moves(tab)
   expect tab.texts(css("tbody .wraps"))[1]
     == "Move Strip to Wall outlet 2, at a cost to Returns and Lane 2 → 36 min"
 
-  expect moves(open(shops.till_on_a_strip(2))).is_empty()
+  expect move_titles(open_store(shops.till_on_a_strip(2))).is_empty()
 }
 
 test "first steps are towards the lanes with the fewest weak devices" {
   held = "A first step. Checkout would still be held back by"
-  one = open(shops.all_in_the_wall(1))
-  expect moves(one) == ["Move Till 2 to UPS outlet 1", "Move Printer 2 to UPS outlet 1"]
+  one = open_store(shops.all_in_the_wall(1))
+  expect move_titles(one) == ["Move Till 2 to UPS outlet 1", "Move Printer 2 to UPS outlet 1"]
   expect one.texts(css(".outcome")) == ["{held} Printer 2.", "{held} Till 2."]
 
-  both = open(shops.all_in_the_wall(2))
-  expect moves(both).size == 5
+  both = open_store(shops.all_in_the_wall(2))
+  expect move_titles(both).size == 5
   expect both.texts(css(".outcome")) == [
     "{held} Printer 1, Scanner 1, Till 2 and Printer 2.",
     "{held} Till 1, Scanner 1, Till 2 and Printer 2.",
@@ -98,17 +87,12 @@ test "first steps are towards the lanes with the fewest weak devices" {
 
 const services_tab = "/stores/1?section=services"
 
-fn submit(tab: BrowserTab, field: Str, text: Str) {
-  tab.type(field, text)
-  tab.press("enter")
-}
-
 fn lanes(tab: BrowserTab) -> List<Text> { tab.texts(css(".lanes :is(h2, .lasts)")) }
 
 test "lanes are added, filled, renamed and counted, and last through a reload" {
   var store = shops.three_lanes(1)
   for lane in copy store.lanes { store.remove_lane(lane.name) }
-  tab = open(store, address: services_tab)
+  tab = open_store(store, address: services_tab)
   expect headline(tab) == "Checkout keeps going for 2 h" and not tab.is_visible("Lanes needed")
 
   for (lane, till) in [("Express", "Till 3"), ("Kiosk", "Till 2")] {
@@ -127,7 +111,7 @@ test "lanes are added, filled, renamed and counted, and last through a reload" {
 }
 
 test "a name that's taken is refused, and so is a number of lanes that's out of range" {
-  tab = open(shops.three_lanes(2), address: services_tab)
+  tab = open_store(shops.three_lanes(2), address: services_tab)
   for (field, name, holder) in [
     ("New lane", "lane 1", "lane"),
     ("New lane", "Checkout", "service"),
@@ -149,7 +133,7 @@ test "a name that's taken is refused, and so is a number of lanes that's out of 
 }
 
 test "without its lanes checkout has just its own list, and Undo brings back the last" {
-  tab = open(shops.three_lanes(2), address: services_tab)
+  tab = open_store(shops.three_lanes(2), address: services_tab)
   for n in [3, 2, 1] { tab.click("Remove lane Lane {n}") }
   expect headline(tab) == "Checkout keeps going for 2 h" and lanes(tab).is_empty()
   expect at_target(tab) == [""]
@@ -160,7 +144,7 @@ test "without its lanes checkout has just its own list, and Undo brings back the
 }
 
 test "renaming a lane erases nothing that another tab did meanwhile" {
-  first = open(shops.three_lanes(2), address: services_tab)
+  first = open_store(shops.three_lanes(2), address: services_tab)
   second = open_tab(services_tab)
   first.click("Rename lane Lane 2")
   second.click("Remove lane Lane 1")
@@ -180,13 +164,13 @@ fn at_target(tab: BrowserTab) -> List<Text> {
 
 test "the list counts the lanes whose own devices last to the target" {
   for needed in [1, 2, 3] {
-    expect at_target(open(shops.three_lanes(needed))) == ["2 of 3"]
+    expect at_target(open_store(shops.three_lanes(needed))) == ["2 of 3"]
   }
 
-  expect at_target(open(shops.three_lanes(2, rack: 25))) == ["2 of 3"]
-  expect at_target(open(shops.crossed_lanes())) == ["0 of 2"]
+  expect at_target(open_store(shops.three_lanes(2, rack: 25))) == ["2 of 3"]
+  expect at_target(open_store(shops.crossed_lanes())) == ["0 of 2"]
 
-  tab = open(shops.shared_printer())
+  tab = open_store(shops.shared_printer())
   expect at_target(tab) == ["2 of 2"] and tab.texts(css("td .badge")) == ["Meets target"]
 }
 
@@ -194,10 +178,11 @@ test "a store with too few lanes that have devices isn't assessed, and says why"
   var store = shops.three_lanes(3)
   for name in ["Till 3", "Printer 3"] { store.remove_item(shops.id_of(store, name)) }
   why = "3 lanes are needed, and 2 have devices"
-  tab = open(store)
+  tab = open_store(store)
   expect tab.texts(css(".finding :is(.badge, p)"))
     == ["Not assessed", "{why}. Both are set under Services."]
-  expect moves(tab).is_empty() and tab.is_visible("These appear once enough lanes have devices.")
+  expect move_titles(tab).is_empty()
+    and tab.is_visible("These appear once enough lanes have devices.")
   expect tab.texts(css(".figure"))[0] == "Not assessed" and not tab.is_visible("Checkout down")
   expect at_target(tab) == [""] and tab.texts(css("tbody .wraps")) == ["", why]
 
@@ -210,13 +195,13 @@ test "a store with too few lanes that have devices isn't assessed, and says why"
 }
 
 test "lanes last through a copy, a reload and a backup, and are in the report" {
-  tab = open(shops.three_lanes(2), address: "/")
+  tab = open_store(shops.three_lanes(2), address: "/")
   add_store(tab, "Low Street", "A copy of High Street")
   tab.reload()
   tab.click("All stores")
   tab.click("Back up")
   backup = last_download(tab)
-  for control in ["More", "Delete all stores", "Delete"] { tab.click(control) }
+  delete_all_stores(tab)
 
   // Item 2 is UPS 1.
   choose_backup(tab, backup.replace(`"needs":[6,7]`, `"needs":[6,2]`))
@@ -224,8 +209,8 @@ test "lanes last through a copy, a reload and a backup, and are in the report" {
   expect tab.is_visible("No stores yet")
 
   choose_backup(tab, backup)
-  for control in ["More", "Download a CSV report"] { tab.click(control) }
-  expect last_download(tab).lines()[1]
+  ask_for_report(tab)
+  expect report_rows(tab)[0]
     == "High Street,Meets target,30,45,Till 2 and Printer 2,None needed,,2 of 3"
   for id in [1, 2] {
     tab.visit("/stores/{id}?section=services")
@@ -238,7 +223,7 @@ test "the timeline has each lane under Checkout, and the log says how many are l
   var store = shops.three_lanes(2)
   store.add_lane("Spare")
   store.add_service(Service { name: "Stock", needs: store.checkout().needs })
-  tab = open(store)
+  tab = open_store(store)
   expect tab.texts(css(".line.service .name"))
     == ["Checkout", "Lane 1", "Lane 2", "Lane 3", "Spare", "Stock"]
   expect tab.texts(css(".line.service .figure"))
@@ -252,15 +237,15 @@ test "the timeline has each lane under Checkout, and the log says how many are l
   tab.click("Go to 0:06:00")
   expect tab.texts(css(".down .name")) == ["Lane 3"]
 
-  expect open(shops.crossed_lanes()).texts(css(".events p"))[0]
+  expect open_store(shops.crossed_lanes()).texts(css(".events p"))[0]
     == "The power fails. Printer 1 and Till 2 go off. Lane 1 and Lane 2 stop, and no lanes are left."
 }
 
 test "the board and the equipment list say which lanes a device is in" {
-  expect open(shops.three_lanes(1)).texts(css(".device[data-verdict=misses] b"))
+  expect open_store(shops.three_lanes(1)).texts(css(".device[data-verdict=misses] b"))
     == ["Till 3", "Printer 3"]
 
-  tab = open(shops.shared_printer())
+  tab = open_store(shops.shared_printer())
   expect tab.texts(css(".device small"))
     == ["80 W · Lane 1", "20 W · Lane 1, Lane 2", "80 W · Lane 2"]
   expect tab.attribute("Edit Printer", "data-tip") == "In Lane 1 and Lane 2"
@@ -277,7 +262,7 @@ test "a store with lanes fits a phone, and random clicking and typing never brea
   set_time_limit(120s)
   var store = shops.three_lanes(2)
   store.rename_lane("Lane 1", LaneName("W".repeat(60)))
-  tab = open(store, address: each("/", "/stores/1", services_tab))
+  tab = open_store(store, address: each("/", "/stores/1", services_tab))
   tab.resize(360, 740)
   expect not tab.overflows_horizontally(css("html"))
   tab.run_random_steps(40)

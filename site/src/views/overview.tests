@@ -1,13 +1,7 @@
-import test_tabs { BrowserTab, css, open_tab, wait }
-import ../listing { wait_for_moves }
-import ../saved { step_by }
+import test_tabs { css, open_tab, wait }
+import ../browsing { step_by, type_target, wait_for_moves }
 
 with test_tabs
-
-fn set_target(tab: BrowserTab, minutes: Str) {
-  tab.type("Target in minutes", minutes)
-  tab.press("enter")
-}
 
 test "the stores are listed worst first, with their times, weak links and moves" {
   tab = open_tab("/")
@@ -31,9 +25,9 @@ test "the stores are listed worst first, with their times, weak links and moves"
 
 test "a new target changes who misses it, and is kept" {
   tab = open_tab("/")
-  set_target(tab, "18")
+  type_target(tab, "18")
   expect tab.texts(css("h1")) == ["3 of 7 stores would stop selling in under 18 min"]
-  for mistake in ["0", "", "soon"] { set_target(tab, mistake) }
+  for mistake in ["0", "", "soon"] { type_target(tab, mistake) }
   tab.reload()
   expect tab.value("Target in minutes") == "18"
 }
@@ -41,8 +35,8 @@ test "a new target changes who misses it, and is kept" {
 test "a change can be undone and redone, by button or by key" {
   tab = open_tab("/")
   expect tab.is_disabled("Undo")
-  set_target(tab, "18")
-  set_target(tab, "45")
+  type_target(tab, "18")
+  type_target(tab, "45")
   step_by(tab, "Undo")
   expect tab.value("Target in minutes") == "18"
     and tab.is_visible("Undone: Set the target to 45 min.")
@@ -56,8 +50,8 @@ test "a change can be undone and redone, by button or by key" {
 
 test "Undo can't erase what another tab did" {
   (first, second) = (open_tab("/"), open_tab("/"))
-  set_target(first, "18")
-  set_target(second, "45")
+  type_target(first, "18")
+  type_target(second, "45")
   expect first.value("Target in minutes") == "45" and first.is_disabled("Undo")
   step_by(second, "Undo")
   expect first.value("Target in minutes") == "18"

@@ -1,15 +1,16 @@
 import test_tabs { css, open_tab, role, wait }
+import ../browsing { headline }
 
 with test_tabs
 
 test "each store says why its checkout stops" {
   tab = open_tab("/")
   tab.click("Harbour Road")
-  expect tab.texts(css(".finding h2")) == ["Checkout stops the moment the power fails"]
+  expect headline(tab) == "Checkout stops the moment the power fails"
   expect tab.is_visible("Network switch has no battery. The target is 30 min.")
 
   tab.visit("/stores/2")
-  expect tab.texts(css(".finding h2")) == ["Checkout keeps going for 13 min"]
+  expect headline(tab) == "Checkout keeps going for 13 min"
   expect tab.has_text(
     css(".finding"),
     "Main till and Receipt printer go off when Till UPS runs empty.",

@@ -1,17 +1,9 @@
-import test_tabs { BrowserTab, css, open_tab, role }
-import ../listing { wait_for_moves }
+import test_tabs { BrowserTab, css, open_tab }
+import ../browsing {
+  add_item, ask_for_report, choose_backup, last_download, rename_store, save_text, wait_for_moves,
+}
 
 with test_tabs
-
-pub fn last_download(tab: BrowserTab) -> Text {
-  (tab.downloads().last() else panic("nothing was downloaded")).text()
-}
-
-pub fn choose_backup(tab: BrowserTab, contents: Str) {
-  tab.add_file("backup.json", "application/json", contents.bytes)
-  tab.click("Restore")
-  tab.type(css("input[type=file]"), "backup.json")
-}
 
 test "a backup restores the same register in another browser" {
   tab = open_tab("/stores/1")
@@ -58,15 +50,12 @@ test "a backup is refused if it has two names that the forms would take for the 
 test "a register that was saved with a repeated name still opens, and can be mended" {
   tab = open_tab("/")
   tab.click("Back up")
-  tab.store(:local, "register", last_download(tab).replace("Mill Lane", "Harbour Road"))
+  save_text(tab, last_download(tab).replace("Mill Lane", "Harbour Road"))
   tab.reload()
   expect tab.count(css("a.row-link", text: "Harbour Road")) == 2
 
   tab.visit("/stores/2")
-  tab.click("Store options")
-  tab.click("Rename store")
-  tab.type("Name", "Mill Street")
-  tab.click("Save")
+  rename_store(tab, "Mill Street")
   tab.click("All stores")
   tab.click("Back up")
   choose_backup(tab, last_download(tab))
@@ -76,7 +65,7 @@ test "a register that was saved with a repeated name still opens, and can be men
 test "a register with a repeated name isn't backed up to a file that Restore would refuse" {
   tab = open_tab("/")
   tab.click("Back up")
-  tab.store(:local, "register", last_download(tab).replace("Mill Lane", "Harbour Road"))
+  save_text(tab, last_download(tab).replace("Mill Lane", "Harbour Road"))
   tab.click("Back up")
   expect tab.downloads().size == 1
   expect tab.has_text(css(".toasts"), "It has two stores called Harbour Road.")
@@ -85,8 +74,7 @@ test "a register with a repeated name isn't backed up to a file that Restore wou
 test "the report has each store's figures, worst first" {
   tab = open_tab("/")
   wait_for_moves(tab)
-  tab.click("More")
-  tab.click("Download a CSV report")
+  ask_for_report(tab)
   report = last_download(tab)
   lines = report.lines()
   expect lines.size == 8 and lines[0].ends_with(",Minutes after it,Lanes at target")
@@ -108,14 +96,14 @@ test "the samples can be cleared, stay cleared, and can be brought back" {
 
 test "a damaged register is reported" {
   tab = open_tab("/")
-  tab.store(:local, "register", "damaged")
+  save_text(tab, "damaged")
   tab.reload()
   expect tab.has_text(css(".alert"), "can't be read")
 }
 
 test "a link to a store doesn't show a sample in its place without saying so" {
   tab = open_tab("/stores/1")
-  tab.store(:local, "register", "damaged")
+  save_text(tab, "damaged")
   tab.reload()
   expect tab.has_text(css("main"), "can't be read")
 }
@@ -148,9 +136,6 @@ test "equipment can be added after restoring an item with the highest number" {
   tab = open_tab("/")
   restore_highest_numbers(tab)
   tab.click("Riverside")
-  tab.click("Add equipment")
-  tab.click(role(:menuitem, "Wall socket"))
-  tab.type("Name", "Bakery wall")
-  tab.click("Save")
+  add_item(tab, "Wall socket", [("Name", "Bakery wall")])
   expect tab.is_visible("Edit Bakery wall") and tab.is_visible("Edit Label printer")
 }

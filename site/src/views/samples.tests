@@ -1,11 +1,11 @@
 // The samples are kept apart from the user's own stores, on every screen and in every file.
 import json
 import test_tabs { BrowserTab, css, open_tab }
-import ../listing { wait_for_moves }
+import ../browsing {
+  add_store, choose_backup, delete_all_stores, download_report, last_download, rename_store,
+  save_text, step_by,
+}
 import ../rules/register { Register }
-import ../saved { step_by }
-import ./register_menu { choose_backup, last_download }
-import ./store_forms { add_store }
 
 with test_tabs
 
@@ -21,10 +21,7 @@ const remove_samples = "clear them and record your own"
 
 fn rename(tab: BrowserTab, name: Str, new_name: Str) {
   tab.click(name)
-  tab.click("Store options")
-  tab.click("Rename store")
-  tab.type("Name", new_name)
-  tab.click("Save")
+  rename_store(tab, new_name)
   tab.click("All stores")
 }
 
@@ -32,20 +29,6 @@ fn add(tab: BrowserTab, name: Str, start: Str) {
   add_store(tab, name, start)
   expect marks(tab) == 0 and tab.title() == name
   tab.click("All stores")
-}
-
-// The report's rows, without its headings.
-fn report(tab: BrowserTab) -> List<Text> {
-  wait_for_moves(tab)
-  tab.click("More")
-  tab.click("Download a CSV report")
-  last_download(tab).lines()[1..].map(line => "{line}")
-}
-
-fn delete_all(tab: BrowserTab) {
-  tab.click("More")
-  tab.click("Delete all stores")
-  tab.click("Delete")
 }
 
 test "a sample stays marked through a move and a reload" {
@@ -58,14 +41,14 @@ test "a sample stays marked through a move and a reload" {
   expect marks(tab) == 7
   expect notice(tab).contains("Renaming a sample keeps it") and not notice(tab).contains("counted")
   expect tab.texts(css("h1")) == ["4 of 7 stores would stop selling in under 30 min"]
-  rows = report(tab)
+  rows = download_report(tab)
   expect rows.size == 7 and rows.all(row => row.contains(" (sample),"))
   expect rows[0].starts_with("Northgate (sample),")
 }
 
 test "the samples are marked when they're loaded again" {
   tab = open_tab("/")
-  delete_all(tab)
+  delete_all_stores(tab)
   tab.click("More")
   tab.click("Load the sample stores")
   expect marks(tab) == 7
@@ -81,7 +64,7 @@ test "an added store is the user's own, and a backup keeps which is which" {
   expect marks(tab) == 7 and unmarked(tab) == ["High Street"]
 
   tab.click("Back up")
-  delete_all(tab)
+  delete_all_stores(tab)
   choose_backup(tab, last_download(tab))
   expect marks(tab) == 7 and unmarked(tab) == ["High Street"]
 
@@ -95,7 +78,7 @@ fn expect_high_street_alone_counts(tab: BrowserTab) {
   expect tab.texts(css("h1")) == ["1 of 1 store would stop selling in under 30 min"]
   expect notice(tab).contains("The sample stores aren't counted in the headline or the report.")
   expect notice(tab).contains("Renaming a sample keeps it")
-  expect report(tab) == [
+  expect download_report(tab) == [
     "High Street,Misses target,30,13,Main till and Receipt printer,Move Label printer to Checkout wall outlet 2,48,",
   ]
 }
@@ -106,7 +89,7 @@ test "beside a store of the user's own, the samples are listed but not counted" 
   expect_high_street_alone_counts(tab)
 
   tab.click("Back up")
-  delete_all(tab)
+  delete_all_stores(tab)
   choose_backup(tab, last_download(tab))
   expect_high_street_alone_counts(tab)
 }
@@ -212,11 +195,11 @@ test "a Northgate that the first version backed up or saved is the user's own" {
     choose_backup(tab, text)
     tab.click("Replace")
   } else {
-    tab.store(:local, "register", text)
+    save_text(tab, text)
     tab.reload()
   }
 
   expect marks(tab) == 0 and unmarked(tab) == ["Northgate"] and notice(tab) == ""
   expect tab.texts(css("h1")) == ["1 of 1 store would stop selling in under 30 min"]
-  expect report(tab).map(row => row.starts_with("Northgate,Misses target,30,0,")) == [true]
+  expect download_report(tab).map(row => row.starts_with("Northgate,Misses target,30,0,")) == [true]
 }

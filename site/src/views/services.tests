@@ -1,11 +1,7 @@
-import test_tabs { BrowserTab, css, open_tab, role }
+import test_tabs { css, open_tab }
+import ../browsing { add_need, headline }
 
 with test_tabs
-
-pub fn add_need(tab: BrowserTab, service: Str, device: Str) {
-  tab.type("Devices for {service}", device)
-  tab.click(role(:option, device))
-}
 
 test "a service lasts as long as the first device that it needs" {
   tab = open_tab("/stores/6?section=services")
@@ -13,11 +9,11 @@ test "a service lasts as long as the first device that it needs" {
     == ["Lasts 48 min", "Lasts 48 min", "Lasts 54 min", "Lasts 40 min"]
 
   add_need(tab, "Checkout", "Camera recorder")
-  expect tab.texts(css(".finding h2")) == ["Checkout keeps going for 40 min"]
+  expect headline(tab) == "Checkout keeps going for 40 min"
   expect tab.texts(css("[aria-label=Checkout] small")) == ["First to stop: Camera recorder"]
 
   tab.click(css("[aria-label=Checkout] [aria-label='Remove: Camera recorder']"))
-  expect tab.texts(css(".finding h2")) == ["Checkout keeps going for 48 min"]
+  expect headline(tab) == "Checkout keeps going for 48 min"
 }
 
 test "services are added once each, and any but checkout can be removed" {

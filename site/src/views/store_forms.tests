@@ -1,26 +1,12 @@
-import test_tabs { BrowserTab, css, open_tab, role }
-import ../saved { step_by }
+import test_tabs { css, open_tab }
+import ../browsing { add_item, add_need, add_store, headline, rename_store, step_by }
 
 with test_tabs
-
-pub fn add_store(tab: BrowserTab, name: Str, start: Str) {
-  tab.click("Add store")
-  tab.type("Name", name)
-  tab.type("Start with", start)
-  tab.click("Save")
-}
-
-fn add_item(tab: BrowserTab, sort: Str, answers: [(Str, Str)]) {
-  tab.click("Add equipment")
-  tab.click(role(:menuitem, sort))
-  for (label, answer) in answers { tab.type(label, answer) }
-  tab.click("Save")
-}
 
 test "a store is recorded from nothing, and isn't assessed until checkout has a device" {
   tab = open_tab("/")
   add_store(tab, "Corner Shop", "No equipment")
-  expect tab.texts(css(".finding h2")) == ["Checkout can't be assessed yet"]
+  expect headline(tab) == "Checkout can't be assessed yet"
   expect tab.is_visible("Nothing has been recorded here yet")
 
   add_item(tab, "Wall socket", [("Name", "Wall")])
@@ -37,11 +23,9 @@ test "a store is recorded from nothing, and isn't assessed until checkout has a 
   expect tab.is_visible("Not assessed")
 
   tab.click("Services")
-  tab.type("Devices for Checkout", "Till")
-  tab.click(role(:option, "Till"))
+  add_need(tab, "Checkout", "Till")
   tab.reload()
-  expect tab.texts(css(".finding h2")) == ["Checkout keeps going for 40 min"]
-    and tab.is_visible("Meets target")
+  expect headline(tab) == "Checkout keeps going for 40 min" and tab.is_visible("Meets target")
 }
 
 test "a copy is a store of its own, and needs a name of its own" {
@@ -74,10 +58,7 @@ test "a store is renamed, deleted, and brought back by Undo" {
 
 test "a store can't be renamed to another's name, but can respell its own" {
   tab = open_tab("/stores/2")
-  tab.click("Store options")
-  tab.click("Rename store")
-  tab.type("Name", "riverside")
-  tab.click("Save")
+  rename_store(tab, "riverside")
   expect tab.is_visible("There's already a store called riverside.")
   tab.type("Name", "MILL LANE")
   tab.click("Save")

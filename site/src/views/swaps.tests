@@ -2,33 +2,24 @@
 import json
 import random
 import test_tabs { BrowserTab, css, open_blank_tab }
-import ../listing { wait_for_moves }
+import ../browsing {
+  headline, open_store, register_of, save_register, saved_register, step_by, wait_for_moves,
+}
 import ../rules/checkout { checkout_stop }
 import ../rules/equipment { Item, Name, Outlet, Plug }
 import ../rules/forecast { forecast }
-import ../rules/register { Register }
 import ../rules/shops { full_battery, id_of }
 import ../rules/store { Store }
 import ../story
-import ../saved { step_by }
 import ../words
-import ./advice { open_with }
 
 with test_tabs
 
 const at_the_printer =
   "Choose an outlet for Switch. Swaps with Label printer. With this one, checkout lasts 40 min."
 
-fn open(store: Store) -> BrowserTab { open_with(store, "/stores/1", 30) }
-
-fn headline(tab: BrowserTab) -> Text { tab.texts(css(".finding h2")).join("") }
-
 // This is empty when nothing is in hand.
 fn line(tab: BrowserTab) -> Text { tab.texts(css(".board-bar [role=status]")).join("") }
-
-fn saved_store(tab: BrowserTab) -> Store {
-  json.decode<Register>(tab.stored(:local, "register") else panic("nothing was saved")).stores[1]
-}
 
 fn places(tab: BrowserTab, plugs: [Str]) -> List<Text> {
   plugs.map(name => tab.attribute("Plug of {name}", "data-tip") else panic("a plug has a tip"))
@@ -49,7 +40,7 @@ fn with_the_switch_saved() -> Store {
 }
 
 test "the line says what a swap would gain, and making it is one change" {
-  tab = open(full_battery())
+  tab = open_store(full_battery())
   expect tab.count(css(".swappable")) == 0
   tab.click("Plug of Switch")
   tab.hover("UPS outlet 2")
@@ -59,15 +50,15 @@ test "the line says what a swap would gain, and making it is one change" {
   expect tab.count(css(".swappable")) == 3 and tab.count(css(".open.taken")) == 0
   expect is_marked(tab, "UPS surge-only outlet 1", "open")
   expect line(tab) == at_the_printer
-  expect saved_store(tab) == full_battery() and tab.is_disabled("Undo")
+  expect saved_register(tab).stores[1] == full_battery() and tab.is_disabled("Undo")
 
   tab.click("UPS outlet 2")
   expect tab.is_visible("Swapped Switch and Label printer.") and line(tab) == ""
-  expect saved_store(tab) == with_the_switch_saved()
+  expect saved_register(tab).stores[1] == with_the_switch_saved()
   expect headline(tab) == "Checkout keeps going for 40 min"
 
   step_by(tab, "Undo")
-  expect saved_store(tab) == full_battery() and tab.is_disabled("Undo")
+  expect saved_register(tab).stores[1] == full_battery() and tab.is_disabled("Undo")
   expect headline(tab) == "Checkout stops the moment the power fails"
   step_by(tab, "Redo")
   expect headline(tab) == "Checkout keeps going for 40 min"
@@ -77,11 +68,11 @@ test "the line says what a swap would gain, and making it is one change" {
 
 fn expect_the_printer_swapped(tab: BrowserTab) {
   expect tab.is_visible("Swapped Label printer and Switch.") and line(tab) == ""
-  expect saved_store(tab) == with_the_switch_saved()
+  expect saved_register(tab).stores[1] == with_the_switch_saved()
 }
 
 test "two plugs are swapped by dragging" {
-  tab = open(full_battery())
+  tab = open_store(full_battery())
   tab.drag("Plug of Label printer", "Wall outlet 2")
   expect_the_printer_swapped(tab)
 }
@@ -91,15 +82,14 @@ test "two plugs are swapped by two taps on a phone" {
   tab.add_touch_screen()
   tab.resize(360, 740)
   tab.visit("/stores/1")
-  register = Register { target_minutes: 30, stores: Map.of_pairs([(1, full_battery())]) }
-  tab.store(:local, "register", json.encode(register))
+  save_register(tab, register_of(full_battery()))
   tab.tap("Plug of Label printer")
   tab.tap("Wall outlet 2")
   expect_the_printer_swapped(tab)
 }
 
 test "two plugs are swapped by the keyboard, which is told what it would gain" {
-  tab = open(full_battery())
+  tab = open_store(full_battery())
   tab.press_in("Plug of Label printer", "enter")
   tab.focus("Wall outlet 1")
   tab.press("tab")
@@ -113,7 +103,7 @@ test "the other plug gets the outlet that was left, even if that's surge-only" {
   var store = full_battery()
   surge_only = Outlet { item: id_of(store, "UPS"), number: 1, bank: :surge }
   store.connect(Plug { item: id_of(store, "Switch") }, surge_only)
-  tab = open(store)
+  tab = open_store(store)
   tab.click("Plug of Switch")
   tab.click("UPS outlet 1")
   expect places(tab, ["Switch", "Server"]) == ["UPS outlet 1", "UPS surge-only outlet 1"]
@@ -123,7 +113,7 @@ test "the other plug gets the outlet that was left, even if that's surge-only" {
 }
 
 test "a strip that's swapped takes its plugs with it" {
-  tab = open(full_battery(has_strip: true))
+  tab = open_store(full_battery(has_strip: true))
   tab.click("Plug of Strip")
   tab.click("UPS outlet 2")
   expect places(tab, ["Strip", "Label printer", "Switch", "Lamp"])
@@ -134,7 +124,7 @@ test "a strip that's swapped takes its plugs with it" {
 }
 
 test "a plug that's in no outlet is refused at a taken one, and stays in hand" {
-  tab = open(full_battery())
+  tab = open_store(full_battery())
   tab.click("Plug of Switch")
   tab.click("Unplug")
   tab.click("Plug of Switch")
@@ -146,14 +136,16 @@ test "a plug that's in no outlet is refused at a taken one, and stays in hand" {
 }
 
 test "choosing a plug's own outlet just puts it down" {
-  tab = open(full_battery())
+  tab = open_store(full_battery())
   tab.click("Plug of Server")
   tab.click("UPS outlet 1")
-  expect line(tab) == "" and tab.is_disabled("Undo") and saved_store(tab) == full_battery()
+  expect line(tab) == ""
+    and tab.is_disabled("Undo")
+    and saved_register(tab).stores[1] == full_battery()
 }
 
 test "the two cords of one device swap, and the odd watt goes with cord A" {
-  tab = open(shops.server_on_two_batteries())
+  tab = open_store(shops.server_on_two_batteries())
   expect tab.texts(css(".reading")) == ["51 of 600 W", "50 of 600 W"]
   tab.click("Plug of Server cord A")
   tab.click("UPS 2 outlet 1")
@@ -162,7 +154,7 @@ test "the two cords of one device swap, and the odd watt goes with cord A" {
 }
 
 test "a swap can make a lane whole" {
-  tab = open_with(shops.crossed_lanes(is_full: true), "/", 30)
+  tab = open_store(shops.crossed_lanes(is_full: true), address: "/")
   expect tab.is_visible("0 of 2")
   tab.click("Bench")
   tab.click("Plug of Printer 1")
@@ -178,7 +170,7 @@ test "a swap can make a lane whole" {
 test "a store that isn't assessed is told only what it swaps with" {
   var store = shops.crossed_lanes(is_full: true)
   store.set_lanes_needed(3)
-  tab = open(store)
+  tab = open_store(store)
   tab.click("Plug of Printer 1")
   tab.hover("UPS outlet 2")
   expect line(tab) == "Choose an outlet for Printer 1. Swaps with Printer 2."
@@ -187,7 +179,7 @@ test "a store that isn't assessed is told only what it swaps with" {
 }
 
 test "the hint mentions swapping, but no move or form offers a swap" {
-  tab = open_with(full_battery(), "/", 30)
+  tab = open_store(full_battery(), address: "/")
   wait_for_moves(tab)
   expect tab.is_visible("No single move helps")
   tab.click("Bench")
@@ -204,7 +196,7 @@ test "the board stays still while the line above it grows, and the line stays in
   long_name: Name = "Label printer in the cupboard behind the bakery's cold room"
   printer = id_of(store, "Label printer")
   store.put_item(printer, Item { ..store.wiring.items[printer], name: long_name })
-  tab = open(store)
+  tab = open_store(store)
   tab.resize(each(360, 420, 900, 1280), 1400)
   at_rest = tab.bounding_box(css(".board"))
   tab.click("Plug of Switch")
@@ -232,7 +224,7 @@ test "on a random store, a marked outlet swaps as the line said, and no other ta
   (here, there) = (store.wiring.plugs[one], store.wiring.plugs[other])
   outlet = words.outlet(store, there)
 
-  tab = open(store)
+  tab = open_store(store)
   tab.press_in("Plug of {words.plug(store, one)}", "enter")
   tab.press_in(outlet, "x")
   (said, was_marked) = (line(tab), is_marked(tab, outlet, "swappable"))
@@ -251,5 +243,5 @@ test "on a random store, a marked outlet swaps as the line said, and no other ta
     expect tab.is_visible("That would loop the power back to where it comes from.")
   }
 
-  expect said == told and saved_store(tab) == expected
+  expect said == told and saved_register(tab).stores[1] == expected
 }
