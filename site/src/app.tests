@@ -33,16 +33,16 @@ test "random clicking and typing never breaks a screen" {
   open_tab(address).run_random_steps(40)
 }
 
-// Sixteen lanes of five devices each, on eight batteries, with two servers behind them all.
-fn hypermarket() -> Store {
+// Sixteen tills, each on a strip with four more devices, on eight batteries. Two servers are on
+// those too, and checkout needs them and all of the first strip. No lanes are recorded.
+fn tills_that_share_batteries() -> Store {
   var wiring = bench.new(), needs = List<Id>()
   batteries = List.filled_by(8, index => bench.battery(edit wiring, 100 + index * 10))
-  for lane in 0..16 {
-    strip = bench.add(edit wiring, :strip(6))
-    bench.plug(edit wiring, strip, batteries[lane / 2])
+  for till in 0..16 {
+    strip = bench.strip(edit wiring, batteries[till / 2], outlets: 6)
     for watts in [80, 15, 12, 20, 9] {
       device = bench.device(edit wiring, watts, strip)
-      if lane == 0 { needs.push(device) }
+      if till == 0 { needs.push(device) }
     }
   }
 
@@ -64,11 +64,11 @@ test "a chain of 210 stores and a hypermarket can be worked on" {
     for model in models { chain.add(model.copy_named(model.name)) }
   }
 
-  largest = chain.add(hypermarket())
+  largest = chain.add(tills_that_share_batteries())
   tab = open_register(chain)
   expect tab.texts(css("h1")) == ["151 of 211 stores would stop selling in under 30 min"]
 
-  // The first battery has 100 Wh for two lanes of 136 W and half of a server.
+  // The first battery has 100 Wh for two strips of 136 W and half of a server.
   tab.visit("/stores/{largest}")
   expect headline(tab) == "Checkout keeps going for 14 min"
   tab.click(css(".move:first-child button:first-child"))

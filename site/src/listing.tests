@@ -91,7 +91,7 @@ test "back from a store, just that one waits" {
 
 test "the same equipment in another order is searched afresh, since that settles ties" {
   var wiring = bench.new()
-  _ = bench.battery(edit wiring, 100)
+  bench.battery(edit wiring, 100)
   needs = [40, 20].map(watts => bench.device(edit wiring, watts, bench.wall))
   store = bench.store_of(wiring, needs)
   tab = open_store(store, address: "/")

@@ -1,3 +1,4 @@
+import ./bench
 import ./equipment { Id, WattHours }
 import ./forecast { forecast }
 import ./shops
@@ -30,7 +31,7 @@ test "parts of different lanes don't make up a lane" {
 test "a device in two lanes is one load, and is named once" {
   store = shops.shared_printer()
   expect minutes_and_blame(store) == (30, "Printer")
-  expect Snapshot.at(forecast(store.wiring), none).watts[shops.id_of(store, "Small UPS")] == 20
+  expect Snapshot.at(forecast(store.wiring), none).watts[bench.id_of(store, "Small UPS")] == 20
 }
 
 test "a lane with no devices isn't counted" {

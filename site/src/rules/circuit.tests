@@ -4,8 +4,8 @@ test "a two-corded load is split, and moves to the cord that's left" {
   var wiring = bench.new()
   left = bench.battery(edit wiring, 100)
   right = bench.battery(edit wiring, 100)
-  _ = bench.device(edit wiring, 301, left, second_feed: right)
-  _ = bench.device(edit wiring, 40, bench.strip(edit wiring, right))
+  bench.device(edit wiring, 301, left, second_feed: right)
+  bench.device(edit wiring, 40, bench.strip(edit wiring, right))
 
   loads = Circuit.of(wiring).loads
   expect battery_loads(loads, [left, right]) == Map.of_pairs([(left, 151), (right, 190)])
@@ -16,8 +16,8 @@ test "a two-corded load is split, and moves to the cord that's left" {
 test "two cords on one battery count once, and a cord in the wall carries nothing" {
   var wiring = bench.new()
   battery = bench.battery(edit wiring, 100)
-  _ = bench.device(edit wiring, 300, battery, second_feed: battery)
-  _ = bench.device(edit wiring, 50, bench.wall, second_feed: battery)
+  bench.device(edit wiring, 300, battery, second_feed: battery)
+  bench.device(edit wiring, 50, bench.wall, second_feed: battery)
   expect battery_loads(Circuit.of(wiring).loads, [battery]) == Map.of_pairs([(battery, 350)])
 }
 

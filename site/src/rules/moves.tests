@@ -31,7 +31,7 @@ test "taking load off a battery helps, and what that costs is given" {
 
 test "when two devices stop together, saving either is offered as a first step" {
   var wiring = bench.new()
-  _ = bench.battery(edit wiring, 100)
+  bench.battery(edit wiring, 100)
   switch = bench.device(edit wiring, 40, bench.wall)
   router = bench.device(edit wiring, 20, bench.wall)
 
@@ -42,12 +42,12 @@ test "when two devices stop together, saving either is offered as a first step" 
 
 test "a move that would overload a battery, or chain two, isn't offered" {
   var wiring = bench.new()
-  _ = bench.battery(edit wiring, 500, rated_watts: 199)
+  bench.battery(edit wiring, 500, rated_watts: 199)
   server = bench.device(edit wiring, 200, bench.battery(edit wiring, 10))
   expect suggest(bench.store_of(wiring, [server]), target).is_empty()
 
   var roomy = bench.new()
-  _ = bench.battery(edit roomy, 500)
+  bench.battery(edit roomy, 500)
   till = bench.device(edit roomy, 200, bench.battery(edit roomy, 10))
   expect suggest(bench.store_of(roomy, [till]), target).map(move => move.plug.item) == [till]
 }
@@ -57,7 +57,7 @@ test "a printer goes to the wall that it's already beside" {
   near_wall = bench.add(edit wiring, :wall(2))
   battery = bench.battery(edit wiring, 100, feed: near_wall)
   till = bench.device(edit wiring, 100, battery)
-  _ = bench.device(edit wiring, 300, battery)
+  bench.device(edit wiring, 300, battery)
 
   [move] = suggest(bench.store_of(wiring, [till]), target) else panic("one move helps")
   expect move.to == Outlet { item: near_wall, number: 2 } and move.is_nearby
@@ -67,7 +67,7 @@ test "a gain of under a minute is only offered if it reaches the target" {
   var wiring = bench.new()
   battery = bench.battery(edit wiring, 100)
   server = bench.device(edit wiring, 200, battery)
-  _ = bench.device(edit wiring, 1, battery)
+  bench.device(edit wiring, 1, battery)
   store = bench.store_of(wiring, [server])
   expect suggest(store, 1800).map(move => move.checkout) == [1800]
   expect suggest(store, 3600).is_empty()
@@ -78,7 +78,7 @@ test "pulling a plug darkens what hangs on it, unless there's a battery or a sec
   battery = bench.battery(edit wiring, 100)
   strip = bench.strip(edit wiring, battery)
   till = bench.device(edit wiring, 50, strip)
-  _ = bench.device(edit wiring, 200, strip, second_feed: bench.wall)
+  bench.device(edit wiring, 200, strip, second_feed: bench.wall)
   lamp = bench.device(edit wiring, 10, battery, bank: :surge)
   expect interrupted_by(wiring, Plug { item: strip }) == [till]
   expect interrupted_by(wiring, Plug { item: battery }) == [lamp]
@@ -127,7 +127,7 @@ test "trying every plug in every outlet finds nothing better" (seed: u32) {
 test "a battery that runs from another is never moved to a third" {
   var wiring = bench.new()
   small = bench.battery(edit wiring, 10)
-  _ = bench.battery(edit wiring, 500)
+  bench.battery(edit wiring, 500)
   till = bench.device(edit wiring, 200, bench.battery(edit wiring, 10, feed: small))
   expect suggest(bench.store_of(wiring, [till]), target).map(move => move.plug.item) == [till]
 }
@@ -147,12 +147,10 @@ test "a printer isn't moved to a battery that's too small for it, however near t
   small = bench.battery(edit wiring, 100, feed: near_wall, rated_watts: 100)
   till = bench.device(edit wiring, 100, battery)
   printer = bench.device(edit wiring, 300, battery)
-  _ = bench.device(edit wiring, 60, small)
+  bench.device(edit wiring, 60, small)
 
   // That leaves no outlet without backup on this wall socket.
-  for full in [battery, battery, small, small] {
-    _ = bench.device(edit wiring, 5, full, bank: :surge)
-  }
+  for full in [battery, battery, small, small] { bench.device(edit wiring, 5, full, bank: :surge) }
 
   [move] = suggest(bench.store_of(wiring, [till]), target) else panic("one move helps")
   expect (move.plug.item, move.to.item) == (printer, bench.wall)
@@ -163,7 +161,7 @@ test "a printer that's two servers away from checkout's battery is still worth m
   batteries = [200, 50, 20].map(watt_hours => bench.battery(edit wiring, watt_hours))
   till = bench.device(edit wiring, 100, batteries[0])
   for at in 0..2 {
-    _ = bench.device(edit wiring, 200, batteries[at], second_feed: batteries[at + 1])
+    bench.device(edit wiring, 200, batteries[at], second_feed: batteries[at + 1])
   }
 
   printer = bench.device(edit wiring, 300, batteries[2])
@@ -222,17 +220,17 @@ test "the samples have no lanes, and get the moves that they always did" {
   ]
 }
 
-// Each of the lanes has five devices on a battery of its own, which holds 40 Wh in the first lane
-// and `growth` more in each of the next. Checkout needs some lanes' tills, and a server that's on
-// two more batteries.
-fn hypermarket(needed_lanes: Int, growth: Int, lanes: Int = 60) -> Store {
+// Each till is on a strip with four more devices, and has a battery of its own. The first holds
+// 40 Wh, and each of the next `growth` more. Checkout needs some of the tills, and a server that's
+// on two more batteries. No lanes are recorded.
+fn tills_on_their_own_batteries(needed_tills: Int, growth: Int, tills: Int = 60) -> Store {
   var wiring = bench.new(), needs = List<Id>()
-  for lane in 0..lanes {
+  for till in 0..tills {
     wall = bench.add(edit wiring, :wall(2))
     strip = bench.add(edit wiring, :strip(6))
-    bench.plug(edit wiring, strip, bench.battery(edit wiring, 40 + lane * growth, feed: wall))
+    bench.plug(edit wiring, strip, bench.battery(edit wiring, 40 + till * growth, feed: wall))
     devices = [80, 15, 12, 20, 9].map(watts => bench.device(edit wiring, watts, strip))
-    if lane < needed_lanes { needs.push(devices[0]) }
+    if till < needed_tills { needs.push(devices[0]) }
   }
 
   (one, other) = (bench.battery(edit wiring, 300), bench.battery(edit wiring, 350))
@@ -243,15 +241,16 @@ fn hypermarket(needed_lanes: Int, growth: Int, lanes: Int = 60) -> Store {
 // It's the test's limit on steps that this relies on, so it mustn't be given a time limit.
 test "a store with sixty lanes is searched within a test's usual limit" {
   // A lone till moves to the battery that has 350 Wh for it and half of the server. If there are
-  // more, the second lane then holds checkout back, with 136 W on its battery.
-  (needed_lanes, growth, best) =
+  // more, the second till then holds checkout back, with 136 W on its battery.
+  (needed_tills, growth, best) =
     each((1, 1, 5478), (1, 0, 5478), (4, 0, 1058), (60, 1, 1085), (60, 5, 1191))
-  expect suggest(hypermarket(needed_lanes, growth), target).first()?.checkout == best
+  expect suggest(tills_on_their_own_batteries(needed_tills, growth), target).first()?.checkout
+    == best
 }
 
 // This too relies on the test's limit on steps.
 test "so is a store of thirty identical lanes, of which checkout needs some" {
-  var store = hypermarket(0, 0, lanes: 30)
+  var store = tills_on_their_own_batteries(0, 0, tills: 30)
   devices = forecast(store.wiring).circuit.loads.map(load => load.device)
   for lane in devices[..150].chunks(5) { bench.add_lane(edit store, lane) }
 

@@ -9,15 +9,15 @@ fn stops(wiring: Wiring) -> List<Seconds> {
 
 test "a server has an hour while the switch in the wall has nothing" {
   var wiring = bench.new()
-  _ = bench.device(edit wiring, 200, bench.battery(edit wiring, 200))
-  _ = bench.device(edit wiring, 30, bench.wall)
+  bench.device(edit wiring, 200, bench.battery(edit wiring, 200))
+  bench.device(edit wiring, 30, bench.wall)
   expect stops(wiring) == [3600, 0]
 }
 
 test "a worn battery lasts for its share of the time" {
   var wiring = bench.new()
-  _ = bench.device(edit wiring, 200, bench.battery(edit wiring, 200, health: 25))
-  _ = bench.device(edit wiring, 200, bench.battery(edit wiring, 200, health: 0))
+  bench.device(edit wiring, 200, bench.battery(edit wiring, 200, health: 25))
+  bench.device(edit wiring, 200, bench.battery(edit wiring, 200, health: 0))
   expect stops(wiring) == [900, 0]
 }
 
@@ -25,8 +25,8 @@ test "a server's whole load moves to the battery that's left, and drains it soon
   var wiring = bench.new()
   small = bench.battery(edit wiring, 50)
   large = bench.battery(edit wiring, 200)
-  _ = bench.device(edit wiring, 200, small, second_feed: large)
-  _ = bench.device(edit wiring, 50, large)
+  bench.device(edit wiring, 200, small, second_feed: large)
+  bench.device(edit wiring, 50, large)
 
   // The small one gives 100 W for 30 minutes. The large has 125 Wh left by then, for 250 W.
   expect stops(wiring) == [3600, 3600]
@@ -36,30 +36,30 @@ test "a load that moves can overload the second battery, which takes the rest do
   var wiring = bench.new()
   first = bench.battery(edit wiring, 50)
   second = bench.battery(edit wiring, 500, rated_watts: 249)
-  _ = bench.device(edit wiring, 200, first, second_feed: second)
-  _ = bench.device(edit wiring, 50, second)
+  bench.device(edit wiring, 200, first, second_feed: second)
+  bench.device(edit wiring, 50, second)
   expect stops(wiring) == [1800, 1800]
 }
 
 test "a battery carries exactly its rating" {
   var wiring = bench.new()
-  _ = bench.device(edit wiring, 100, bench.battery(edit wiring, 100, rated_watts: 100))
-  _ = bench.device(edit wiring, 101, bench.battery(edit wiring, 100, rated_watts: 100))
+  bench.device(edit wiring, 100, bench.battery(edit wiring, 100, rated_watts: 100))
+  bench.device(edit wiring, 101, bench.battery(edit wiring, 100, rated_watts: 100))
   expect stops(wiring) == [3600, 0]
 }
 
 test "a battery that's plugged into another waits its turn" {
   var wiring = bench.new()
   upper = bench.battery(edit wiring, 100)
-  _ = bench.device(edit wiring, 100, upper)
-  _ = bench.device(edit wiring, 100, bench.battery(edit wiring, 100, feed: upper))
+  bench.device(edit wiring, 100, upper)
+  bench.device(edit wiring, 100, bench.battery(edit wiring, 100, feed: upper))
   expect stops(wiring) == [1800, 5400]
 }
 
 test "the largest battery under the smallest load, and a store with nothing in it" {
   var wiring = bench.new()
   expect Outage.of(Circuit.of(wiring)).end() == 0
-  _ = bench.device(edit wiring, 1, bench.battery(edit wiring, 50_000))
+  bench.device(edit wiring, 1, bench.battery(edit wiring, 50_000))
   expect stops(wiring) == [180_000_000]
 }
 

@@ -24,9 +24,7 @@ test "each device's stop is blamed on its own battery, and for the right reason"
   roomy = bench.battery(edit wiring, 100)
   too_small = bench.battery(edit wiring, 100, rated_watts: 99)
   worn_out = bench.battery(edit wiring, 100, health: 0)
-  for battery in [at_rating, roomy, too_small, worn_out] {
-    _ = bench.device(edit wiring, 100, battery)
-  }
+  for battery in [at_rating, roomy, too_small, worn_out] { bench.device(edit wiring, 100, battery) }
 
   outage = forecast(wiring)
   expect outage.circuit.loads.filter_map(load => last_failure(outage, load)) == [

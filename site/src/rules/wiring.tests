@@ -1,28 +1,22 @@
-import ./bench { random_wiring }
+import ./bench { random_wiring, wall }
 import ./equipment { Device }
 
-const wall = 0
 const first_strip = 1
 const second_strip = 2
 const third_strip = 3
 const server = 4
 
-fn bench() -> Wiring {
-  var wiring = Wiring()
-  wiring.put(wall, Item { name: "Wall", kind: :wall(2) })
-  for id in first_strip..=third_strip { wiring.put(id, Item { name: "Strip", kind: :strip(2) }) }
-  wiring.put(server, Item {
-    name: "Server",
-    kind: :device(Device { watts: 9, has_two_cords: true }),
-  })
-
+fn nothing_plugged_in() -> Wiring {
+  var wiring = bench.new(outlets: 2)
+  for _ in first_strip..=third_strip { bench.add(edit wiring, :strip(2), name: "Strip") }
+  bench.add(edit wiring, :device(Device { watts: 9, has_two_cords: true }), name: "Server")
   wiring
 }
 
 fn outlet(item: Id, number: Int) -> Outlet { Outlet { item, number } }
 
 test "an outlet holds one plug, until that plug moves" {
-  var wiring = bench()
+  var wiring = nothing_plugged_in()
   wiring.connect(Plug { item: server }, outlet(wall, 1))
   expect wiring.connect(Plug { item: server, cord: :b }, outlet(wall, 1)) fails :outlet_taken
   wiring.connect(Plug { item: server }, outlet(wall, 2))
@@ -30,7 +24,7 @@ test "an outlet holds one plug, until that plug moves" {
 }
 
 test "a strip can't be fed by itself, however long the way round" {
-  var wiring = bench()
+  var wiring = nothing_plugged_in()
   expect wiring.connect(Plug { item: first_strip }, outlet(first_strip, 1)) fails :would_loop
   wiring.connect(Plug { item: second_strip }, outlet(first_strip, 1))
   wiring.connect(Plug { item: third_strip }, outlet(second_strip, 1))
@@ -41,7 +35,7 @@ test "a strip can't be fed by itself, however long the way round" {
 }
 
 test "a strip can't swap with anything that it feeds, and nor can a plug that's in no outlet" {
-  var wiring = bench()
+  var wiring = nothing_plugged_in()
   wiring.connect(Plug { item: first_strip }, outlet(wall, 1))
   wiring.connect(Plug { item: second_strip }, outlet(first_strip, 1))
   wiring.connect(Plug { item: server }, outlet(second_strip, 1))
@@ -85,7 +79,7 @@ test "a swap does just what three changes would, or else nothing" (seed: u32) {
 }
 
 test "plugs and outlets that don't exist are refused" {
-  var wiring = bench()
+  var wiring = nothing_plugged_in()
   for place in [outlet(wall, 0), outlet(wall, 3), outlet(server, 1), outlet(9, 1)] {
     expect wiring.connect(Plug { item: first_strip }, place) fails :missing
   }
@@ -95,7 +89,7 @@ test "plugs and outlets that don't exist are refused" {
 }
 
 test "an outlet in use can't be edited away, and removing a strip unplugs what it held" {
-  var wiring = bench()
+  var wiring = nothing_plugged_in()
   wiring.connect(Plug { item: first_strip }, outlet(wall, 1))
   wiring.connect(Plug { item: server }, outlet(first_strip, 2))
   wiring.connect(Plug { item: server, cord: :b }, outlet(wall, 2))

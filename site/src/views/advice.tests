@@ -4,12 +4,11 @@ import ../browsing {
   step_by, wait_for_moves,
 }
 import ../rules/bench
-import ../rules/equipment { Battery, Device, Id, Item, Kind, Name, OutletCount, WattHours, Watts }
+import ../rules/equipment { OutletCount }
 import ../rules/moves { Move, suggest }
 import ../rules/register { TargetMinutes }
 import ../rules/shops
 import ../rules/store { Service, Store }
-import ../rules/wiring { Wiring }
 import ../words
 
 with test_tabs
@@ -118,33 +117,13 @@ test "a move that leaves other services short of the target warns of that" {
   expect tab.count(css(".outcome .success")) == 0
 }
 
-fn wall_with(outlets: OutletCount) -> Wiring {
-  var wiring = Wiring()
-  wiring.put(bench.wall, Item { name: "Wall", kind: :wall(outlets) })
-  wiring
-}
-
-fn ups(watt_hours: WattHours) -> Kind {
-  :battery(Battery { watt_hours, health: 100, rated_watts: 600, outlets: 4, surge_outlets: 0 })
-}
-
-fn device(watts: Watts) -> Kind { :device(Device { watts }) }
-
-// Adds an item, with its first cord in the first free outlet of `feed`.
-fn install(edit wiring: Wiring, name: Name, kind: Kind, feed: Id) -> ignorable Id {
-  id = wiring.items.size
-  wiring.put(id, Item { name, kind })
-  bench.plug(edit wiring, id, feed)
-  id
-}
-
 test "a device that no service lists is cut by name, after the services" {
-  var wiring = wall_with(4)
-  battery = install(edit wiring, "UPS", ups(60), bench.wall)
-  till = install(edit wiring, "Till", device(100), battery)
-  strip = install(edit wiring, "Strip", :strip(4), battery)
-  recorder = install(edit wiring, "Recorder", device(80), strip)
-  install(edit wiring, "Alarm panel", device(20), strip)
+  var wiring = bench.new(outlets: 4)
+  battery = bench.battery(edit wiring, 60, name: "UPS", model: :plain)
+  till = bench.device(edit wiring, 100, battery, name: "Till")
+  strip = bench.strip(edit wiring, battery, name: "Strip")
+  recorder = bench.device(edit wiring, 80, strip, name: "Recorder")
+  bench.device(edit wiring, 20, strip, name: "Alarm panel")
   var store = bench.store_of(wiring, [till])
 
   tab = open_store(store)
@@ -168,11 +147,11 @@ test "a device that no service lists is cut by name, after the services" {
 
 test "a device's cut is coloured if it misses the target, and one with nothing to lose has none" {
   (target_minutes, warnings) = each((30, 0), (50, 0), (51, 1))
-  var wiring = wall_with(4)
-  battery = install(edit wiring, "UPS", ups(100), bench.wall)
-  install(edit wiring, "Alarm panel", device(20), battery)
-  till = install(edit wiring, "Till", device(100), bench.wall)
-  install(edit wiring, "Lamp", device(10), bench.wall)
+  var wiring = bench.new(outlets: 4)
+  battery = bench.battery(edit wiring, 100, name: "UPS", model: :plain)
+  bench.device(edit wiring, 20, battery, name: "Alarm panel")
+  till = bench.device(edit wiring, 100, bench.wall, name: "Till")
+  bench.device(edit wiring, 10, bench.wall, name: "Lamp")
 
   tab = open_store(bench.store_of(wiring, [till]), target_minutes: target_minutes)
   [outcome, cuts, _] =
@@ -186,20 +165,14 @@ test "Mill Lane's best move says that it takes the label printer's backup" {
     == ["Checkout: 13 min → 48 min", "Cuts Label printer to 0 min.", "Restarts Label printer."]
 }
 
-fn install_server(edit wiring: Wiring, name: Name, feed_a: Id, feed_b: Id) -> ignorable Id {
-  id = install(edit wiring, name, :device(Device { watts: 200, has_two_cords: true }), feed_a)
-  bench.plug(edit wiring, id, feed_b, cord: :b)
-  id
-}
-
 test "a move says when it takes a server from two batteries to one" {
   (wall_outlets, second_move) =
     each((4, "Move Server cord A to Wall outlet 3"), (2, "Move Server cord A to UPS B outlet 2"))
-  var wiring = wall_with(OutletCount(wall_outlets))
-  ups_a = install(edit wiring, "UPS A", ups(60), bench.wall)
-  ups_b = install(edit wiring, "UPS B", ups(300), bench.wall)
-  server = install_server(edit wiring, "Server", ups_a, ups_b)
-  switch = install(edit wiring, "Switch", device(60), ups_a)
+  var wiring = bench.new(outlets: OutletCount(wall_outlets))
+  ups_a = bench.battery(edit wiring, 60, name: "UPS A", model: :plain)
+  ups_b = bench.battery(edit wiring, 300, name: "UPS B", model: :plain)
+  server = bench.device(edit wiring, 200, ups_a, name: "Server", second_feed: ups_b)
+  switch = bench.device(edit wiring, 60, ups_a, name: "Switch")
 
   tab = open_store(bench.store_of(wiring, [server, switch]))
   expect tab.texts(css(".move h3")) == ["Move Switch to UPS B outlet 2", second_move]
@@ -209,12 +182,14 @@ test "a move says when it takes a server from two batteries to one" {
 }
 
 test "a strip's move names every server that it leaves on one battery" {
-  var wiring = wall_with(4)
-  ups_a = install(edit wiring, "UPS A", ups(100), bench.wall)
-  ups_b = install(edit wiring, "UPS B", ups(400), bench.wall)
-  till = install(edit wiring, "Till", device(100), ups_a)
-  strip = install(edit wiring, "Strip", :strip(4), ups_a)
-  for name in ["Server", "Spare"] { install_server(edit wiring, Name(name), strip, ups_b) }
+  var wiring = bench.new(outlets: 4)
+  ups_a = bench.battery(edit wiring, 100, name: "UPS A", model: :plain)
+  ups_b = bench.battery(edit wiring, 400, name: "UPS B", model: :plain)
+  till = bench.device(edit wiring, 100, ups_a, name: "Till")
+  strip = bench.strip(edit wiring, ups_a, name: "Strip")
+  for name in ["Server", "Spare"] {
+    bench.device(edit wiring, 200, strip, name: name, second_feed: ups_b)
+  }
 
   // As things are, UPS B gives 200 W for 20 minutes, and then 400 W for another 50.
   tab = open_store(bench.store_of(wiring, [till]))
@@ -264,14 +239,13 @@ test "a move may overload a battery later in the cut, and says what that costs" 
 
 // The till's best move is to UPS, and from there its best is to Rack UPS.
 fn till_with_two_batteries_to_go_to() -> Store {
-  var wiring = wall_with(2)
-  battery = install(edit wiring, "UPS", ups(100), bench.wall)
-  till = install(edit wiring, "Till", device(100), bench.wall)
-  monitor = install(edit wiring, "Monitor", device(10), battery)
-  recorder = install(edit wiring, "Recorder", device(20), battery)
-  office_wall = wiring.items.size
-  wiring.put(office_wall, Item { name: "Office wall", kind: :wall(2) })
-  install(edit wiring, "Rack UPS", ups(300), office_wall)
+  var wiring = bench.new(outlets: 2)
+  battery = bench.battery(edit wiring, 100, name: "UPS", model: :plain)
+  till = bench.device(edit wiring, 100, bench.wall, name: "Till")
+  monitor = bench.device(edit wiring, 10, battery, name: "Monitor")
+  recorder = bench.device(edit wiring, 20, battery, name: "Recorder")
+  office_wall = bench.add(edit wiring, :wall(2), name: "Office wall")
+  bench.battery(edit wiring, 300, feed: office_wall, name: "Rack UPS", model: :plain)
   var store = bench.store_of(wiring, [till])
   store.add_service(Service { name: "Fridge alarms", needs: [monitor] })
   store.add_service(Service { name: "Security cameras", needs: [recorder] })

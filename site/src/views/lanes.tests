@@ -4,6 +4,7 @@ import ../browsing {
   add_need, add_store, ask_for_report, choose_backup, delete_all_stores, headline, last_download,
   move_card, move_titles, open_store, report_rows, step_by, submit, wait_for_moves,
 }
+import ../rules/bench
 import ../rules/shops
 import ../rules/store { LaneName, Service }
 
@@ -176,7 +177,7 @@ test "the list counts the lanes whose own devices last to the target" {
 
 test "a store with too few lanes that have devices isn't assessed, and says why" {
   var store = shops.three_lanes(3)
-  for name in ["Till 3", "Printer 3"] { store.remove_item(shops.id_of(store, name)) }
+  for name in ["Till 3", "Printer 3"] { store.remove_item(bench.id_of(store, name)) }
   why = "3 lanes are needed, and 2 have devices"
   tab = open_store(store)
   expect tab.texts(css(".finding :is(.badge, p)"))

@@ -5,10 +5,11 @@ import test_tabs { BrowserTab, css, open_blank_tab }
 import ../browsing {
   headline, open_store, register_of, save_register, saved_register, step_by, wait_for_moves,
 }
+import ../rules/bench { id_of }
 import ../rules/checkout { checkout_stop }
 import ../rules/equipment { Item, Name, Outlet, Plug }
 import ../rules/forecast { forecast }
-import ../rules/shops { full_battery, id_of }
+import ../rules/shops { full_battery }
 import ../rules/store { Store }
 import ../story
 import ../words
