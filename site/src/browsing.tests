@@ -67,6 +67,12 @@ pub fn wait_for_moves(tab: BrowserTab) {
   expect becomes_true(1s, () => tab.count(css("td", text: waiting)) == 0)
 }
 
+// What a store's row says under "Best single move".
+pub fn advice_for(tab: BrowserTab, name: Str) -> Text {
+  row = tab.texts(css("a.row-link")).find(name) else panic("that store isn't listed")
+  tab.texts(css("tbody td:last-child .wraps"))[row]
+}
+
 pub fn type_target(tab: BrowserTab, minutes: Str) { submit(tab, "Target in minutes", minutes) }
 
 pub fn add_store(tab: BrowserTab, name: Str, start: Str) {

@@ -2,7 +2,7 @@
 import random
 import test_tabs { BrowserTab, css, open_tab, wait }
 import ./browsing {
-  ask_for_report, open_register, open_store, register_of, report_rows, save_register,
+  advice_for, ask_for_report, open_register, open_store, register_of, report_rows, save_register,
   wait_for_moves, waiting,
 }
 import ./rules/bench
@@ -17,11 +17,6 @@ import ./rules/samples
 import ./words
 
 with test_tabs
-
-fn advice_for(tab: BrowserTab, name: Str) -> Text {
-  row = tab.texts(css("a.row-link")).find(name) else panic("that store isn't listed")
-  tab.texts(css("tbody td:last-child .wraps"))[row]
-}
 
 // How the row of a store that misses the target should begin. It's none for any other store.
 fn first_move(store: Store, target: Int) -> Text? {
@@ -155,4 +150,14 @@ test "the list stays where it's put while the moves come" {
   expect shown[0] == "Store 26" and tab.count(css("td", text: waiting)) == 25
   wait_for_moves(tab)
   expect tab.texts(css("a.row-link")) == shown
+}
+
+test "the list's search finds a row by its best move, or by the words that stand in for one" {
+  tab = open_chain()
+  tab.type(css("input[type=search]"), "Working it out")
+  expect tab.count(css("td", text: waiting)) == 25
+  wait_for_moves(tab)
+  expect tab.count(css("a.row-link")) == 0
+  tab.type(css("input[type=search]"), "Rack UPS B outlet 3")
+  expect tab.count(css("a.row-link")) == 25
 }

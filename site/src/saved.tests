@@ -126,6 +126,14 @@ test "Undo and Redo work while the storage is full" {
   expect tab.is_visible("Checkout keeps going for 48 min")
 }
 
+test "Undo takes back the last hundred changes, and no more" {
+  set_time_limit(120s)
+  tab = open_tab("/")
+  for minutes in 31..=131 { type_target(tab, "{minutes}") }
+  for _ in 0..100 { step_by(tab, "Undo") }
+  expect tab.value("Target in minutes") == "31" and tab.is_disabled("Undo")
+}
+
 type Step = change | change_elsewhere(is_heard: Bool) | undo | redo
 type Steps = List<Step> where it.size <= 12
 

@@ -1,7 +1,7 @@
 import test_tabs { BrowserTab, css, open_blank_tab, open_tab, wait }
 import ../browsing {
-  download_report, headline, move_card, open_store, register_of, save_register, saved_register,
-  step_by, wait_for_moves,
+  advice_for, download_report, headline, move_card, open_store, register_of, save_register,
+  saved_register, step_by, wait_for_moves,
 }
 import ../rules/bench
 import ../rules/equipment { OutletCount }
@@ -204,6 +204,35 @@ test "a server's cord that goes to a third battery leaves it on two" {
   lines = move_card(open_tab("/stores/3"), "Move Store server cord A to Till UPS outlet 4")
   expect lines[0].starts_with("Checkout: 18 min → ")
   expect not lines.any(line => line.contains("on one battery"))
+}
+
+test "a move's card has every kind of line in order, and its row has the costs that count" {
+  var wiring = bench.new(outlets: 2)
+  ups_a = bench.battery(edit wiring, 60, name: "UPS A", model: :plain, outlets: 2)
+  ups_b = bench.battery(edit wiring, 300, name: "UPS B", model: :plain, outlets: 1)
+  bench.add(edit wiring, :wall(1), name: "Office wall")
+  till_1 = bench.device(edit wiring, 100, ups_a, name: "Till 1")
+  strip = bench.strip(edit wiring, ups_a, name: "Strip")
+  bench.device(edit wiring, 10, strip, name: "Lamp")
+  till_2 = bench.device(edit wiring, 60, strip, name: "Till 2")
+  handset = bench.device(edit wiring, 20, strip, name: "Handset")
+  bench.device(edit wiring, 100, strip, name: "Server", second_feed: ups_b)
+  var store = bench.store_of(wiring, [])
+  for till in [till_1, till_2] { bench.add_lane(edit store, [till]) }
+  store.add_service(Service { name: "Phones", needs: [handset] })
+
+  title = "Move Strip to Office wall outlet 1"
+  tab = open_store(store, address: "/")
+  wait_for_moves(tab)
+  expect advice_for(tab, "Bench") == "{title}, at a cost to Phones and Lane 2 → 36 min"
+  tab.click("Bench")
+  expect move_card(tab, title) == [
+    "Checkout: 15 min → 36 min",
+    "Cuts Phones to 0 min, Lane 2 to 0 min, Lamp to 0 min and Server to 3 h.",
+    "Leaves Server on one battery.",
+    "Restarts Lamp, Till 2 and Handset.",
+    "It's on another wall socket, so check that the cord reaches.",
+  ]
 }
 
 const till_to_small = "Move Till to Small outlet 2"
