@@ -1,7 +1,10 @@
 // What a move would cost single devices. The search doesn't weigh these, so they're only worked out
 // for the moves that are shown.
-import ./circuit { has_separate_batteries, is_behind, is_on_two_batteries }
-import ./equipment { Id, Plug }
+import ./circuit {
+  Circuit, Load, Route, batteries_behind, has_separate_batteries, is_behind, is_on_mains,
+  is_on_two_batteries,
+}
+import ./equipment { Cord, Id, Plug }
 import ./forecast { forecast, service_stop }
 import ./outage { Outage, Seconds }
 import ./store { Store }
@@ -97,4 +100,33 @@ spec fn has_backup_without(wiring: Wiring, device: Id, bad: Id) -> Bool {
 
 spec fn is_backed_without(wiring: Wiring, plug: Plug, bad: Id) -> Bool {
   not is_behind(wiring, bad, plug) and any battery: Id { is_behind(wiring, battery, plug) }
+}
+
+// The devices that go dark while this plug is out, even though the mains are on. For all that hangs
+// on the plug it's a small power cut, which a flat or overloaded battery doesn't ride out.
+pub fn interrupted_by(wiring: Wiring, plug: Plug) -> List<Id> {
+  var pulled = copy wiring
+  pulled.disconnect(plug)
+  circuit = Circuit.of(wiring)
+  loads = circuit.loads.map(load => Load {
+    ..load,
+    route_a: stranded_route(pulled, Plug { item: load.device, cord: :a }),
+    route_b: stranded_route(pulled, Plug { item: load.device, cord: :b }),
+  })
+
+  cut = Outage.of(Circuit { ..circuit, loads })
+  loads
+    .filter(load => cut.stop_of(load) == 0)
+    .map(load => load.device)
+    .filter(device => has_mains(wiring, device) and not has_mains(pulled, device))
+}
+
+// The batteries behind a cord that doesn't reach a wall socket.
+fn stranded_route(wiring: Wiring, plug: Plug) -> Route {
+  outlet = wiring.plugs.get(plug) else return []
+  if wiring.reaches_wall(outlet) { [] } else { batteries_behind(wiring, outlet) }
+}
+
+fn has_mains(wiring: Wiring, device: Id) -> Bool {
+  Cord.all.any(cord => is_on_mains(wiring, Plug { item: device, cord }))
 }

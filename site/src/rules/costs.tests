@@ -2,9 +2,9 @@
 import random
 import ./bench
 import ./equipment { Bank, Cord, Device, Item, Plug }
-import ./moves { moved }
 import ./snapshot { Snapshot }
 import ./store { Service }
+import ./wiring { moved }
 
 fn all_moves(wiring: Wiring) -> List<Wiring> {
   outlets = wiring.all_outlets()

@@ -1,14 +1,15 @@
 // Finds the single plug moves that would keep checkout going for longer. Each one is tried on a
-// copy of the wiring, so what it promises is what the forecast will say once it's made.
+// copy of the wiring, so what it promises is what the forecast will say once it's made. That
+// promise is spelled out in promise.stet, and bans.stet has what no move may do.
+import ./bans { Chain, chains_in, makes_a_new_chain, overloads_a_battery }
 import ./checkout { checkout_stop, in_the_way }
-import ./circuit {
-  Circuit, Load, Route, batteries_behind, is_on_mains, is_wired_to_wall, route_of, route_to,
-}
-import ./equipment { Battery, Cord, Id, Outlet, Plug }
+import ./circuit { Load, Route, is_on_mains, route_of, route_to }
+import ./equipment { Cord, Id, Outlet, Plug }
 import ./forecast { forecast, service_stop, service_stops, stopping_before }
 import ./outage { Outage, Seconds }
+import ./promise { are_the_losses, is_bar, keeps_its_promise, stays_on_its_socket }
 import ./store { Service, Store }
-import ./wiring { Wiring }
+import ./wiring { Wiring, moved }
 
 // A smaller gain isn't worth a visit, unless it reaches the target.
 const worthwhile_gain = 60
@@ -40,7 +41,7 @@ data Baseline {
   in_the_way: Int,
   others: List<Service>,
   other_stops: List<Seconds?>,
-  chains: Set<(Id, Id)>,
+  chains: Set<Chain>,
 }
 
 // The best outlet for each plug that's worth moving, with the most useful move first.
@@ -72,130 +73,6 @@ fn best_move(store: Store, baseline: Baseline, plug: Plug, outlets: [Outlet]) ->
   }
 
   try options.min_by(move => rank(move, baseline.target))
-}
-
-// The move can be made, and leaves its plug on mains power. All that it says of what would follow
-// is what the forecast then says.
-spec fn keeps_its_promise(store: Store, target: Seconds, move: Move) -> Bool {
-  after = moved(store.wiring, move.plug, move.to) else return false
-  is_wired_to_wall(after, move.plug)
-    and move.is_nearby == stays_on_its_socket(store.wiring, move.plug, move.to)
-    and helps_as_it_says(store, target, forecast(store.wiring), forecast(after), move)
-    and spares_the_batteries(forecast(store.wiring), forecast(after))
-    and trips_nothing_new(forecast(store.wiring), forecast(after))
-    and are_the_losses(
-      store.services[1..] + store.lanes,
-      forecast(store.wiring),
-      forecast(after),
-      move.losses,
-    )
-}
-
-spec fn helps_as_it_says(
-  store: Store,
-  target: Seconds,
-  before: Outage,
-  after: Outage,
-  move: Move,
-) -> Bool {
-  now = checkout_stop(store, before) else return false
-  checkout_stop(store, after) == move.checkout
-    and move.checkout >= now
-    and (any bar: Seconds {
-      is_bar(now, target, bar)
-        and move.still_weak == in_the_way(store, after, bar)
-        and move.still_weak.size < in_the_way(store, before, bar).size
-    })
-    // A move that isn't offered as a first step is worth making by itself.
-    and move.still_weak.is_empty() == is_worth_a_visit(now, move.checkout, target)
-}
-
-// It gains a minute, or reaches a target that was being missed.
-spec fn is_worth_a_visit(now: Seconds, later: Seconds, target: Seconds) -> Bool {
-  later >= now + 60 or now < target <= later
-}
-
-// At 0:00:00, no battery that was in service is asked for more than its rating, unless it was
-// already asked for as much then.
-spec fn spares_the_batteries(before: Outage, after: Outage) -> Bool {
-  every id, battery in before.circuit.batteries {
-    every phase in after.phases {
-      if phase.start == 0 and phase.watts.get(id) is some(watts) and watts > battery.rated_watts {
-        is_asked_at_once(before, id, watts)
-      }
-    }
-  }
-}
-
-spec fn is_asked_at_once(outage: Outage, battery: Id, watts: Int) -> Bool {
-  any phase in outage.phases {
-    phase.start == 0 and phase.watts.get(battery) is some(asked) and asked >= watts
-  }
-}
-
-// Following the advice never costs a store a battery in the moment that it's needed.
-spec fn trips_nothing_new(before: Outage, after: Outage) -> Bool {
-  every id, battery in before.circuit.batteries {
-    if trips_at_once(after, id, battery) { trips_at_once(before, id, battery) }
-  }
-}
-
-// The log would say at 0:00:00 that this battery shuts down, overloaded.
-spec fn trips_at_once(outage: Outage, id: Id, battery: Battery) -> Bool {
-  any phase in outage.phases {
-    phase.end == 0
-      and phase.failing.has(id)
-      and phase.watts.get(id) is some(watts)
-      and watts > battery.rated_watts
-  }
-}
-
-// Each of these that would stop sooner is listed with its new time, and no other is.
-spec fn are_the_losses(services: [Service], before: Outage, after: Outage, listed: [Loss]) -> Bool {
-  (every service in services {
-    if stops_sooner(service, before, after) {
-      any loss in listed { is_loss_of(service, after, loss) }
-    }
-  })
-    and every loss in listed {
-      any service in services {
-        stops_sooner(service, before, after) and is_loss_of(service, after, loss)
-      }
-    }
-}
-
-spec fn stops_sooner(service: Service, before: Outage, after: Outage) -> Bool {
-  service_stop(before, service.needs) is some(was)
-    and service_stop(after, service.needs) is some(stop)
-    and stop < was
-}
-
-spec fn is_loss_of(service: Service, after: Outage, loss: Loss) -> Bool {
-  loss.service == service.name and service_stop(after, service.needs) == loss.stop
-}
-
-// The cords from the plug's outlet and from the new one end at the same item. That's no worry for a
-// plug that isn't in any outlet.
-spec fn stays_on_its_socket(wiring: Wiring, plug: Plug, to: Outlet) -> Bool {
-  from = wiring.plugs.get(plug) else return true
-  any one: List<Outlet> {
-    wiring.is_upstream(from, one) and any other: List<Outlet> {
-      wiring.is_upstream(to, other) and one.last()?.item == other.last()?.item
-    }
-  }
-}
-
-pub fn moved(wiring: Wiring, plug: Plug, to: Outlet) -> Wiring? {
-  claim (result is none) == (wiring.objection(plug, to) is not none)
-
-  // Just that plug moves.
-  claim if result is some(after) {
-    after.plugs.get(plug) == to and after.changes_only_plug(wiring, plug)
-  }
-
-  var after = copy wiring
-  after.connect(plug, to) catch _ { return none }
-  after
 }
 
 fn baseline_of(store: Store, target: Seconds) -> Baseline? {
@@ -236,10 +113,6 @@ spec fn is_baseline_of(store: Store, baseline: Baseline) -> Bool {
     and every at, other in baseline.others {
       baseline.other_stops[at] == service_stop(baseline.outage, other.needs)
     }
-}
-
-spec fn is_bar(now: Seconds, target: Seconds, bar: Seconds) -> Bool {
-  every later: Seconds { is_worth_a_visit(now, later, target) == (later >= bar) }
 }
 
 // Moving any other plug can only add to the load on the weak devices' batteries, which never helps.
@@ -317,9 +190,7 @@ fn try_move(store: Store, baseline: Baseline, plug: Plug, to: Outlet) -> Move? {
   // leave fewer devices in the way. It's no step forward.
   if stopping_before(outage, baseline.weak, baseline.bar).size == baseline.weak.size { return none }
   if not is_on_mains(after, plug) or overloads_a_battery(baseline.outage, outage) { return none }
-
-  // Makers warn against running one battery from another, so a move never brings that about.
-  if chains_in(after).any(chain => not baseline.chains.has(chain)) { return none }
+  if makes_a_new_chain(baseline.chains, after) { return none }
   Move {
     plug,
     to,
@@ -328,52 +199,6 @@ fn try_move(store: Store, baseline: Baseline, plug: Plug, to: Outlet) -> Move? {
     losses: losses(store, baseline, outage),
     is_nearby: is_nearby(store.wiring, plug, to),
   }
-}
-
-// At 0:00:00, a battery that was in service would be above its rating, or further above it. It may
-// hold only devices that no service lists, so a move's losses can't be relied on to say so.
-fn overloads_a_battery(before: Outage, after: Outage) -> Bool {
-  claim result == not spares_the_batteries(before, after)
-  claim result or trips_nothing_new(before, after)
-
-  for id, battery in before.circuit.batteries {
-    peak = opening_peak(after, id)
-    if peak > max(battery.rated_watts, opening_peak(before, id)) {
-      prove is_asked_at_once(after, id, peak) and not is_asked_at_once(before, id, peak)
-      return true
-    }
-  }
-
-  false
-}
-
-// The most that a battery is asked for at 0:00:00. Several phases start then if others go at once,
-// and leave it their loads.
-fn opening_peak(outage: Outage, battery: Id) -> Int {
-  claim every watts: Int {
-    if watts > 0 {
-      (watts <= result) == is_asked_at_once(outage, battery, watts)
-    }
-  }
-
-  var peak = 0
-  for phase in outage.phases {
-    if phase.start == 0 and phase.watts.get(battery) is some(watts) { peak = max(peak, watts) }
-  }
-
-  peak
-}
-
-// Each battery that runs from another, paired with that one, whether or not they reach a wall
-// socket.
-fn chains_in(wiring: Wiring) -> List<(Id, Id)> {
-  var chains = List<(Id, Id)>()
-  for plug, outlet in wiring.plugs {
-    if wiring.items[plug.item].kind is not :battery(_) { continue }
-    for feeder in batteries_behind(wiring, outlet) { chains.push((plug.item, feeder)) }
-  }
-
-  chains
 }
 
 // Checkout is left out. No move stops it sooner, though one may cut into what its own list had to
@@ -405,33 +230,4 @@ fn rank(move: Move, target: Seconds) -> (Int, Int, Int, Bool, Int) {
     not move.is_nearby,
     -move.checkout,
   )
-}
-
-// The devices that go dark while this plug is out, even though the mains are on. For all that hangs
-// on the plug it's a small power cut, which a flat or overloaded battery doesn't ride out.
-pub fn interrupted_by(wiring: Wiring, plug: Plug) -> List<Id> {
-  var pulled = copy wiring
-  pulled.disconnect(plug)
-  circuit = Circuit.of(wiring)
-  loads = circuit.loads.map(load => Load {
-    ..load,
-    route_a: stranded_route(pulled, Plug { item: load.device, cord: :a }),
-    route_b: stranded_route(pulled, Plug { item: load.device, cord: :b }),
-  })
-
-  cut = Outage.of(Circuit { ..circuit, loads })
-  loads
-    .filter(load => cut.stop_of(load) == 0)
-    .map(load => load.device)
-    .filter(device => has_mains(wiring, device) and not has_mains(pulled, device))
-}
-
-// The batteries behind a cord that doesn't reach a wall socket.
-fn stranded_route(wiring: Wiring, plug: Plug) -> Route {
-  outlet = wiring.plugs.get(plug) else return []
-  if wiring.reaches_wall(outlet) { [] } else { batteries_behind(wiring, outlet) }
-}
-
-fn has_mains(wiring: Wiring, device: Id) -> Bool {
-  Cord.all.any(cord => is_on_mains(wiring, Plug { item: device, cord }))
 }

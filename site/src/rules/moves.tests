@@ -73,37 +73,6 @@ test "a gain of under a minute is only offered if it reaches the target" {
   expect suggest(store, 3600).is_empty()
 }
 
-test "pulling a plug darkens what hangs on it, unless there's a battery or a second cord" {
-  var wiring = bench.new()
-  battery = bench.battery(edit wiring, 100)
-  strip = bench.strip(edit wiring, battery)
-  till = bench.device(edit wiring, 50, strip)
-  bench.device(edit wiring, 200, strip, second_feed: bench.wall)
-  lamp = bench.device(edit wiring, 10, battery, bank: :surge)
-  expect interrupted_by(wiring, Plug { item: strip }) == [till]
-  expect interrupted_by(wiring, Plug { item: battery }) == [lamp]
-}
-
-test "pulling a battery's plug darkens what it can't carry" {
-  var wiring = bench.new()
-  good = bench.battery(edit wiring, 100, rated_watts: 100)
-  worn_out = bench.battery(edit wiring, 100, health: 0)
-  too_small = bench.battery(edit wiring, 100, rated_watts: 99)
-  devices = [good, worn_out, too_small].map(battery => bench.device(edit wiring, 100, battery))
-  expect interrupted_by(wiring, Plug { item: good }).is_empty()
-  expect interrupted_by(wiring, Plug { item: worn_out }) == [devices[1]]
-  expect interrupted_by(wiring, Plug { item: too_small }) == [devices[2]]
-}
-
-test "a second cord in a flat battery is no help, and what's already dark isn't restarted" {
-  var wiring = bench.new()
-  flat = bench.battery(edit wiring, 100, feed: none)
-  server = bench.device(edit wiring, 100, bench.wall, second_feed: flat)
-  lamp = bench.device(edit wiring, 10, flat, bank: :surge)
-  expect interrupted_by(wiring, Plug { item: server }) == [server]
-  expect interrupted_by(wiring, Plug { item: lamp }).is_empty()
-}
-
 test "trying every plug in every outlet finds nothing better" (seed: u32) {
   wiring = bench.random_wiring(seed)
   needs = forecast(wiring).circuit.loads.map(load => load.device).first_items(2).list()

@@ -1,10 +1,42 @@
-// The devices that a move is said to restart are compared with a model that pulls the plug, and
-// then drops each battery that can't carry what's left to it.
+// The devices that a move is said to restart.
 import ./bench
+import ./costs { interrupted_by }
 import ./equipment { Cord, Id, Plug }
-import ./moves { interrupted_by }
 import ./wiring { Wiring }
 
+test "pulling a plug darkens what hangs on it, unless there's a battery or a second cord" {
+  var wiring = bench.new()
+  battery = bench.battery(edit wiring, 100)
+  strip = bench.strip(edit wiring, battery)
+  till = bench.device(edit wiring, 50, strip)
+  bench.device(edit wiring, 200, strip, second_feed: bench.wall)
+  lamp = bench.device(edit wiring, 10, battery, bank: :surge)
+  expect interrupted_by(wiring, Plug { item: strip }) == [till]
+  expect interrupted_by(wiring, Plug { item: battery }) == [lamp]
+}
+
+test "pulling a battery's plug darkens what it can't carry" {
+  var wiring = bench.new()
+  good = bench.battery(edit wiring, 100, rated_watts: 100)
+  worn_out = bench.battery(edit wiring, 100, health: 0)
+  too_small = bench.battery(edit wiring, 100, rated_watts: 99)
+  devices = [good, worn_out, too_small].map(battery => bench.device(edit wiring, 100, battery))
+  expect interrupted_by(wiring, Plug { item: good }).is_empty()
+  expect interrupted_by(wiring, Plug { item: worn_out }) == [devices[1]]
+  expect interrupted_by(wiring, Plug { item: too_small }) == [devices[2]]
+}
+
+test "a second cord in a flat battery is no help, and what's already dark isn't restarted" {
+  var wiring = bench.new()
+  flat = bench.battery(edit wiring, 100, feed: none)
+  server = bench.device(edit wiring, 100, bench.wall, second_feed: flat)
+  lamp = bench.device(edit wiring, 10, flat, bank: :surge)
+  expect interrupted_by(wiring, Plug { item: server }) == [server]
+  expect interrupted_by(wiring, Plug { item: lamp }).is_empty()
+}
+
+// The rest is a model that pulls the plug, and then drops each battery that can't carry what's left
+// to it.
 fn has_mains(wiring: Wiring, id: Id) -> Bool {
   wiring.items[id].kind is :wall(_)
     or Cord.all.any(

@@ -1,6 +1,6 @@
 // A store's equipment, and what is plugged into what. Other files can read a Wiring but can only
 // change it through the methods here, each of which has to keep its claims true.
-import ./equipment { Cord, Id, Item, Outlet, Plug }
+import ./equipment { Id, Item, Outlet, Plug }
 
 part lemmas/wiring
 
@@ -165,6 +165,20 @@ pub fn Wiring.connect(edit self, plug: Plug, outlet: Outlet) {
   prove every group: List<Id> { not is_loop(@plugs, group) } by {
     stays_loop_free(before, @plugs, plug, path, group)
   }
+}
+
+// A copy of the wiring with this plug in this outlet, or none if it can't go there.
+pub fn moved(wiring: Wiring, plug: Plug, to: Outlet) -> Wiring? {
+  claim (result is none) == (wiring.objection(plug, to) is not none)
+
+  // Just that plug moves.
+  claim if result is some(after) {
+    after.plugs.get(plug) == to and after.changes_only_plug(wiring, plug)
+  }
+
+  var after = copy wiring
+  after.connect(plug, to) catch _ { return none }
+  after
 }
 
 pub fn Wiring.disconnect(edit self, plug: Plug) {

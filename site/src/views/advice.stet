@@ -1,10 +1,10 @@
 // The plug moves that would help a store, each of which can be previewed or made.
 import icons { Icon }
-import ../rules/costs { left_on_one_battery, unlisted_losses }
-import ../rules/moves { Move, interrupted_by, moved }
+import ../rules/costs { interrupted_by, left_on_one_battery, unlisted_losses }
+import ../rules/moves { Move }
 import ../rules/outage { Seconds }
 import ../rules/store { Store }
-import ../rules/wiring { Wiring }
+import ../rules/wiring { Wiring, moved }
 import ../saved
 import ../words
 
