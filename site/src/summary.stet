@@ -132,10 +132,10 @@ pub fn best_move(store: Store, target: Seconds) -> BestMove {
   moves = suggest(store, target)
   best = moves.first() else return BestMove { advice: "No single move helps" }
   var advice = words.move(store, best)
-  if not best.still_weak.is_empty() { advice.add(", as a first step") }
-  sacrificed = best.losses.filter(loss => loss.stop < target).map(loss => loss.service)
+  if best.is_first_step() { advice.add(", as a first step") }
+  sacrificed = best.cuts.filter(cut => cut.stop < target).map(cut => cut.name)
   if not sacrificed.is_empty() { advice.add(", at a cost to {words.list(sacrificed)}") }
-  BestMove { advice, after_move: if best.still_weak.is_empty() { best.checkout } else { none } }
+  BestMove { advice, after_move: if best.is_first_step() { none } else { best.checkout } }
 }
 
 // A CSV file for a spreadsheet, with the worst store first.

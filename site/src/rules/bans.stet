@@ -10,7 +10,7 @@ import ./wiring { Wiring }
 pub type Chain = (Id, Id)
 
 // At 0:00:00, a battery that was in service would be above its rating, or further above it. It may
-// hold only devices that no service lists, so a move's losses can't be relied on to say so.
+// hold only devices that no service lists, so a move's cuts can't be relied on to say so.
 pub fn overloads_a_battery(before: Outage, after: Outage) -> Bool {
   claim result == not spares_the_batteries(before, after)
   claim result or trips_nothing_new(before, after)

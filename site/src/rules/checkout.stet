@@ -215,8 +215,8 @@ spec fn is_to_blame(store: Store, outage: Outage, load: Load) -> Bool {
       }))
 }
 
-// The devices that keep checkout from lasting until `bar`: the weak ones on its own list and in its
-// best lanes.
+// `bar` is a time that checkout should last until, and a device is weak if it stops before then.
+// These are the weak ones that hold checkout back: those on its own list and in its best lanes.
 pub fn in_the_way(store: Store, outage: Outage, bar: Seconds) -> List<Id> {
   claim result
     == outage.circuit.loads

@@ -1,5 +1,5 @@
-// What a move would cost single devices. The search doesn't weigh these, so they're only worked out
-// for the moves that are shown.
+// What a move would cost single devices: less time, a second battery, or a restart. The search only
+// weighs cuts to services and lanes, so these are worked out just for the moves that are shown.
 import ./circuit {
   Circuit, Load, Route, batteries_behind, has_separate_batteries, is_behind, is_on_mains,
   is_on_two_batteries,
@@ -10,52 +10,60 @@ import ./outage { Outage, Seconds }
 import ./store { Store }
 import ./wiring { Wiring }
 
-// A device that would stop sooner, and when it would stop.
-pub data DeviceLoss { device: Id, stop: Seconds }
+// A service, a lane or a device that a move would stop sooner, and when it would stop.
+pub data Cut { name: Text, stop: Seconds }
 
 // The devices that no service or lane lists, and that would stop sooner if the store were wired as
 // `moved` is. They're in the order that they were recorded.
-pub fn unlisted_losses(store: Store, moved: Wiring) -> List<DeviceLoss> {
-  // Just those devices are listed, each with its new time.
-  claim every loss: DeviceLoss {
-    result.has(loss)
-      == (not is_listed(store, loss.device)
-        and is_cut(forecast(store.wiring), forecast(moved), loss))
-  }
+pub fn unlisted_cuts(store: Store, moved: Wiring) -> List<Cut> {
+  claim are_the_device_cuts(
+    store,
+    forecast(store.wiring),
+    forecast(moved),
+    store.wiring.items.keys(),
+    result,
+  )
 
   (before, after) = (forecast(store.wiring), forecast(moved))
-  devices = unlisted_devices(store)
-  var losses = List<DeviceLoss>()
-  for at, device in devices {
-    invariant every loss: DeviceLoss {
-      losses.has(loss) == (devices[..at].has(loss.device) and is_cut(before, after, loss))
+  ids = store.wiring.items.keys()
+  var cuts = List<Cut>()
+  for at, id in ids {
+    invariant are_the_device_cuts(store, before, after, ids[..at], cuts)
+
+    if store.wiring.items[id].kind is not :device(_) or store.lists(id) { continue }
+    if sooner_stop(before, after, id) is some(stop) {
+      cuts.push(Cut { name: store.name_of(id), stop })
     }
-
-    if loss_of(before, after, device) is some(loss) { losses.push(loss) }
   }
 
-  losses
+  cuts
 }
 
-fn unlisted_devices(store: Store) -> List<Id> {
-  claim every id: Id {
-    result.has(id)
-      == (store.wiring.items.get(id)?.kind is some(:device(_)) and not is_listed(store, id))
-  }
-
-  store.wiring.items.filter((id, item) => item.kind is :device(_) and not store.lists(id)).keys()
-}
-
-fn loss_of(before: Outage, after: Outage, device: Id) -> DeviceLoss? {
+// When the device stops after a move, if that's sooner than before.
+fn sooner_stop(before: Outage, after: Outage, device: Id) -> Seconds? {
   proved require before.circuit.loads.all_distinct(load => load.device)
   proved require after.circuit.loads.all_distinct(load => load.device)
-  claim every loss: DeviceLoss {
-    (result == loss) == (loss.device == device and is_cut(before, after, loss))
-  }
+  claim (result is not none) == is_cut(before, after, device)
+  claim if result is some(stop) { stops_at(after, device, stop) }
 
   stop = try service_stop(after, [device])
   if stop >= try service_stop(before, [device]) { return none }
-  DeviceLoss { device, stop }
+  stop
+}
+
+// Of these items, just the unlisted devices that would stop sooner are named, in the same order,
+// each with its new time.
+spec fn are_the_device_cuts(
+  store: Store,
+  before: Outage,
+  after: Outage,
+  items: [Id],
+  cuts: [Cut],
+) -> Bool {
+  devices = items.filter(id => not is_listed(store, id) and is_cut(before, after, id))
+  cuts.size == devices.size and every at, device in devices {
+    store.wiring.items.get(device)?.name == cuts[at].name and stops_at(after, device, cuts[at].stop)
+  }
 }
 
 spec fn is_listed(store: Store, device: Id) -> Bool {
@@ -63,13 +71,16 @@ spec fn is_listed(store: Store, device: Id) -> Bool {
     or any lane in store.lanes { lane.needs.has(device) }
 }
 
-spec fn is_cut(before: Outage, after: Outage, loss: DeviceLoss) -> Bool {
-  (any load in after.circuit.loads {
-    load.device == loss.device and after.stop_of(load) == loss.stop
-  })
-    and any load in before.circuit.loads {
-      load.device == loss.device and before.stop_of(load) > loss.stop
+spec fn is_cut(before: Outage, after: Outage, device: Id) -> Bool {
+  any now in after.circuit.loads {
+    now.device == device and any was in before.circuit.loads {
+      was.device == device and after.stop_of(now) < before.stop_of(was)
     }
+  }
+}
+
+spec fn stops_at(outage: Outage, device: Id, stop: Seconds) -> Bool {
+  any load in outage.circuit.loads { load.device == device and outage.stop_of(load) == stop }
 }
 
 // The devices that are on two batteries before a move, and not after it.

@@ -48,8 +48,9 @@ test "just the unlisted devices that would go dark sooner are reported" (seed: u
   was = dark_times(wiring)
   for after in all_moves(wiring) {
     now = dark_times(after)
-    expect unlisted_losses(store, after).map(loss => (loss.device, loss.stop))
-      == unlisted.filter(id => now[id] < was[id]).map(id => (id, now[id]))
+    expect unlisted_cuts(store, after) == unlisted
+      .filter(id => now[id] < was[id])
+      .map(id => Cut { name: "Item {id}", stop: now[id] })
   }
 }
 
@@ -63,7 +64,7 @@ test "devices come in the order they were recorded, whatever their numbers or ou
   for id in [20, 30, 10] { bench.plug(edit wiring, id, strip) }
   store = bench.store_of(wiring, [])
   bench.plug(edit wiring, strip, bench.wall)
-  expect unlisted_losses(store, wiring).map(loss => loss.device) == [30, 10, 20]
+  expect unlisted_cuts(store, wiring).map(cut => cut.name) == ["Item 30", "Item 10", "Item 20"]
 }
 
 // The batteries that could power a cord. This is none if the cord doesn't lead to a wall socket.

@@ -4,41 +4,55 @@
 import ./bans { Chain, chains_in, makes_a_new_chain, overloads_a_battery }
 import ./checkout { checkout_stop, in_the_way }
 import ./circuit { Load, Route, is_on_mains, route_of, route_to }
+import ./costs { Cut }
 import ./equipment { Cord, Id, Outlet, Plug }
 import ./forecast { forecast, service_stop, service_stops, stopping_before }
 import ./outage { Outage, Seconds }
-import ./promise { are_the_losses, is_bar, keeps_its_promise, stays_on_its_socket }
+import ./promise { are_the_cuts, is_bar, keeps_its_promise, stays_on_its_socket }
 import ./store { Service, Store }
 import ./wiring { Wiring, moved }
 
 // A smaller gain isn't worth a visit, unless it reaches the target.
 const worthwhile_gain = 60
 
-// Another service or a lane that a move would stop sooner, and when it would stop.
-pub data Loss { service: Text, stop: Seconds }
-
-// `checkout` is when checkout would stop after the move. If several devices stop together, no one
-// move may save them all, and `still_weak` has those left in the way. A move that isn't
-// `nearby` ends up on another wall socket, where the cord may not reach.
 pub data Move {
   plug: Plug,
   to: Outlet,
+
+  // When checkout would stop after the move.
   checkout: Seconds,
-  still_weak: List<Id>,
-  losses: List<Loss>,
+
+  // The devices that would still hold checkout back. If several stop together, no one move may save
+  // them all.
+  in_the_way: List<Id>,
+
+  // The other services, and then the lanes, that would stop sooner.
+  cuts: List<Cut>,
+
+  // The plug stays on its wall socket, so its cord is likely to reach.
   is_nearby: Bool,
 }
 
-// How things stand before any move. `weak` has the devices, on checkout's own list or in any lane,
-// that stop before `bar`. `in_the_way` is how many of those hold checkout back. `others` has
-// the other services, and then the lanes.
+// The move isn't enough by itself, but leaves fewer devices in the way.
+pub fn Move.is_first_step(self) -> Bool { not @in_the_way.is_empty() }
+
+// How things stand before any move.
 data Baseline {
   target: Seconds,
   outage: Outage,
   checkout: Seconds,
+
+  // How long checkout has to last for a move to be worth making by itself: a minute longer than
+  // now, or to a target that it misses, whichever is sooner.
   bar: Seconds,
+
+  // The devices, on checkout's own list or in any lane, that stop before `bar`.
   weak: List<Id>,
-  in_the_way: Int,
+
+  // The weak devices that hold checkout back, which leaves out the lanes that it can do without.
+  in_the_way: List<Id>,
+
+  // The other services and then the lanes, and when each stops.
   others: List<Service>,
   other_stops: List<Seconds?>,
   chains: Set<Chain>,
@@ -55,13 +69,13 @@ pub fn suggest(store: Store, target: Seconds) -> List<Move> {
     invariant every move in moves { keeps_its_promise(store, target, move) }
 
     outlets = outlets_to_try(store.wiring, plug, destinations)
-    if best_move(store, baseline, plug, outlets) is some(best) { moves.push(best) }
+    if move_to_best_outlet(store, baseline, plug, outlets) is some(best) { moves.push(best) }
   }
 
   moves.sorted_by(move => rank(move, target))
 }
 
-fn best_move(store: Store, baseline: Baseline, plug: Plug, outlets: [Outlet]) -> Move? {
+fn move_to_best_outlet(store: Store, baseline: Baseline, plug: Plug, outlets: [Outlet]) -> Move? {
   proved require is_baseline_of(store, baseline)
   claim if result is some(move) { keeps_its_promise(store, baseline.target, move) }
 
@@ -96,7 +110,7 @@ fn baseline_of(store: Store, target: Seconds) -> Baseline? {
     checkout,
     bar,
     weak: stopping_before(outage, listed, bar).map(load => load.device),
-    in_the_way: in_the_way(store, outage, bar).size,
+    in_the_way: in_the_way(store, outage, bar),
     others,
     other_stops: service_stops(outage, others),
     chains: Set.of(chains_in(store.wiring)),
@@ -107,7 +121,7 @@ spec fn is_baseline_of(store: Store, baseline: Baseline) -> Bool {
   identical(baseline.outage, forecast(store.wiring))
     and checkout_stop(store, baseline.outage) == baseline.checkout
     and is_bar(baseline.checkout, baseline.target, baseline.bar)
-    and baseline.in_the_way == in_the_way(store, baseline.outage, baseline.bar).size
+    and baseline.in_the_way == in_the_way(store, baseline.outage, baseline.bar)
     and baseline.others == store.services[1..] + store.lanes
     and baseline.other_stops.size == baseline.others.size
     and every at, other in baseline.others {
@@ -182,9 +196,9 @@ fn try_move(store: Store, baseline: Baseline, plug: Plug, to: Outlet) -> Move? {
   outage = forecast(after)
   checkout = try checkout_stop(store, outage)
   if checkout < baseline.checkout { return none }
-  still_weak = in_the_way(store, outage, baseline.bar)
-  prove still_weak.is_empty() == (checkout >= baseline.bar)
-  if still_weak.size >= baseline.in_the_way { return none }
+  still_in_the_way = in_the_way(store, outage, baseline.bar)
+  prove still_in_the_way.is_empty() == (checkout >= baseline.bar)
+  if still_in_the_way.size >= baseline.in_the_way.size { return none }
 
   // Where lanes share devices, a move that only does harm can change which lanes are best, and so
   // leave fewer devices in the way. It's no step forward.
@@ -195,24 +209,24 @@ fn try_move(store: Store, baseline: Baseline, plug: Plug, to: Outlet) -> Move? {
     plug,
     to,
     checkout,
-    still_weak,
-    losses: losses(store, baseline, outage),
+    in_the_way: still_in_the_way,
+    cuts: listed_cuts(store, baseline, outage),
     is_nearby: is_nearby(store.wiring, plug, to),
   }
 }
 
 // Checkout is left out. No move stops it sooner, though one may cut into what its own list had to
 // spare.
-fn losses(store: Store, baseline: Baseline, after: Outage) -> List<Loss> {
+fn listed_cuts(store: Store, baseline: Baseline, after: Outage) -> List<Cut> {
   proved require is_baseline_of(store, baseline)
   proved require after.circuit.loads.all_distinct(load => load.device)
-  claim are_the_losses(store.services[1..] + store.lanes, baseline.outage, after, result)
+  claim are_the_cuts(store.services[1..] + store.lanes, baseline.outage, after, result)
 
   stops = service_stops(after, baseline.others)
-  var found = List<Loss>()
+  var found = List<Cut>()
   for at, service in baseline.others {
     if stops[at] is some(stop) and baseline.other_stops[at] is some(was) and stop < was {
-      found.push(Loss { service: service.name, stop })
+      found.push(Cut { name: service.name, stop })
     }
   }
 
@@ -222,10 +236,10 @@ fn losses(store: Store, baseline: Baseline, after: Outage) -> List<Loss> {
 // Once checkout meets the target, extra minutes count for less than keeping the other services
 // and the lanes above it, and than staying within reach.
 fn rank(move: Move, target: Seconds) -> (Int, Int, Int, Bool, Int) {
-  sacrificed = move.losses.count(loss => loss.stop < target)
+  sacrificed = move.cuts.count(cut => cut.stop < target)
   (
     -min(move.checkout, target),
-    move.still_weak.size,
+    move.in_the_way.size,
     sacrificed,
     not move.is_nearby,
     -move.checkout,

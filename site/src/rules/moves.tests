@@ -13,7 +13,7 @@ test "a switch in the wall is moved to the server's battery" {
 
   [move] = suggest(bench.store_of(wiring, [server, switch]), target) else panic("one move helps")
   expect move.plug == Plug { item: switch } and move.to == Outlet { item: battery, number: 2 }
-  expect move.checkout == 3000 and move.still_weak.is_empty()
+  expect move.checkout == 3000 and move.in_the_way.is_empty()
 }
 
 test "taking load off a battery helps, and what that costs is given" {
@@ -26,7 +26,7 @@ test "taking load off a battery helps, and what that costs is given" {
 
   [move] = suggest(store, target) else panic("one move helps")
   expect move.plug == Plug { item: cameras } and move.to.item == bench.wall
-  expect move.checkout == 3600 and move.losses == [Loss { service: "Security", stop: 0 }]
+  expect move.checkout == 3600 and move.cuts == [Cut { name: "Security", stop: 0 }]
 }
 
 test "when two devices stop together, saving either is offered as a first step" {
@@ -36,7 +36,7 @@ test "when two devices stop together, saving either is offered as a first step" 
   router = bench.device(edit wiring, 20, bench.wall)
 
   moves = suggest(bench.store_of(wiring, [switch, router]), target)
-  expect moves.map(move => (move.plug.item, move.checkout, move.still_weak))
+  expect moves.map(move => (move.plug.item, move.checkout, move.in_the_way))
     == [(switch, 0, [router]), (router, 0, [switch])]
 }
 
@@ -153,7 +153,8 @@ test "a move that saves no device isn't a first step, though it changes which la
   // With the printer in the wall, the second lane is best, and only the switch is in the way.
   bench.plug(edit wiring, printer, bench.wall)
   baseline = baseline_of(store, target) else panic("the store is assessed")
-  expect baseline.in_the_way == 2 and in_the_way(store, forecast(wiring), baseline.bar) == [switch]
+  expect baseline.in_the_way == [switch, till]
+    and in_the_way(store, forecast(wiring), baseline.bar) == [switch]
   expect try_move(store, baseline, Plug { item: printer }, wiring.plugs[Plug { item: printer }])
     is none
   expect suggest(store, target).map(move => move.plug.item) == [switch, till]

@@ -3,9 +3,10 @@
 // would change both.
 import ./checkout { checkout_stop, in_the_way }
 import ./circuit { is_wired_to_wall }
+import ./costs { Cut }
 import ./equipment { Battery, Id, Outlet, Plug }
 import ./forecast { forecast, service_stop }
-import ./moves { Loss, Move }
+import ./moves { Move }
 import ./outage { Outage, Seconds }
 import ./store { Service, Store }
 import ./wiring { Wiring, moved }
@@ -19,11 +20,11 @@ pub spec fn keeps_its_promise(store: Store, target: Seconds, move: Move) -> Bool
     and helps_as_it_says(store, target, forecast(store.wiring), forecast(after), move)
     and spares_the_batteries(forecast(store.wiring), forecast(after))
     and trips_nothing_new(forecast(store.wiring), forecast(after))
-    and are_the_losses(
+    and are_the_cuts(
       store.services[1..] + store.lanes,
       forecast(store.wiring),
       forecast(after),
-      move.losses,
+      move.cuts,
     )
 }
 
@@ -39,11 +40,11 @@ spec fn helps_as_it_says(
     and move.checkout >= now
     and (any bar: Seconds {
       is_bar(now, target, bar)
-        and move.still_weak == in_the_way(store, after, bar)
-        and move.still_weak.size < in_the_way(store, before, bar).size
+        and move.in_the_way == in_the_way(store, after, bar)
+        and move.in_the_way.size < in_the_way(store, before, bar).size
     })
     // A move that isn't offered as a first step is worth making by itself.
-    and move.still_weak.is_empty() == is_worth_a_visit(now, move.checkout, target)
+    and move.in_the_way.is_empty() == is_worth_a_visit(now, move.checkout, target)
 }
 
 // It gains a minute, or reaches a target that was being missed.
@@ -51,6 +52,7 @@ spec fn is_worth_a_visit(now: Seconds, later: Seconds, target: Seconds) -> Bool 
   later >= now + 60 or now < target <= later
 }
 
+// The bar is the earliest time for checkout to stop that makes a move worth a visit.
 pub spec fn is_bar(now: Seconds, target: Seconds, bar: Seconds) -> Bool {
   every later: Seconds { is_worth_a_visit(now, later, target) == (later >= bar) }
 }
@@ -91,15 +93,15 @@ spec fn trips_at_once(outage: Outage, id: Id, battery: Battery) -> Bool {
 }
 
 // Each of these that would stop sooner is listed with its new time, and no other is.
-pub spec fn are_the_losses(services: [Service], before: Outage, after: Outage, listed: [Loss]) -> Bool {
+pub spec fn are_the_cuts(services: [Service], before: Outage, after: Outage, listed: [Cut]) -> Bool {
   (every service in services {
     if stops_sooner(service, before, after) {
-      any loss in listed { is_loss_of(service, after, loss) }
+      any cut in listed { is_cut_of(service, after, cut) }
     }
   })
-    and every loss in listed {
+    and every cut in listed {
       any service in services {
-        stops_sooner(service, before, after) and is_loss_of(service, after, loss)
+        stops_sooner(service, before, after) and is_cut_of(service, after, cut)
       }
     }
 }
@@ -110,8 +112,8 @@ spec fn stops_sooner(service: Service, before: Outage, after: Outage) -> Bool {
     and stop < was
 }
 
-spec fn is_loss_of(service: Service, after: Outage, loss: Loss) -> Bool {
-  loss.service == service.name and service_stop(after, service.needs) == loss.stop
+spec fn is_cut_of(service: Service, after: Outage, cut: Cut) -> Bool {
+  cut.name == service.name and service_stop(after, service.needs) == cut.stop
 }
 
 // The cords from the plug's outlet and from the new one end at the same item. That's no worry for a

@@ -196,8 +196,8 @@ fn expect_the_best_moves(store: Store) {
     offered = suggest(store, target).map(move => {
       found = helpful.first_where(((plug, to, _)) => plug == move.plug and to == move.to)
         else panic("a move was offered that isn't allowed, or doesn't help")
-      expect (move.checkout, move.still_weak) == (found.2.checkout, found.2.weak)
-      expect move.losses.map(loss => (loss.service, loss.stop)) == found.2.cuts
+      expect (move.checkout, move.in_the_way) == (found.2.checkout, found.2.weak)
+      expect move.cuts.map(cut => (cut.name, cut.stop)) == found.2.cuts
       found
     })
 

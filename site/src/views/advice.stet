@@ -1,6 +1,6 @@
 // The plug moves that would help a store, each of which can be previewed or made.
 import icons { Icon }
-import ../rules/costs { interrupted_by, left_on_one_battery, unlisted_losses }
+import ../rules/costs { Cut, interrupted_by, left_on_one_battery, unlisted_cuts }
 import ../rules/moves { Move }
 import ../rules/outage { Seconds }
 import ../rules/store { Store }
@@ -71,7 +71,7 @@ view Suggestion(
   var last_press: F64? = none
   live title = words.move(store, move)
   live after = moved(store.wiring, move.plug, move.to) else panic("a suggested move can be made")
-  live cuts = cuts_of(store, move, @after)
+  live cuts = move.cuts + unlisted_cuts(store, @after)
 
   // The page drops the rest of a double click if another button has come under it. But this one
   // stays if the plug has a next move. Not every browser counts taps, so their times are compared
@@ -85,12 +85,12 @@ view Suggestion(
   <li class="move" class.previewed={is_previewed}>
     <h3>{@title}</h3>
     <p class="outcome">
-      if move.still_weak.is_empty() {
+      if move.is_first_step() {
+        "A first step. Checkout would still be held back by {words.names(store, move.in_the_way)}."
+      } else {
         "Checkout: {words.duration(now)} → "
         <b class.success={move.checkout >= saved.target}>{words.duration(move.checkout)}</b>
         if move.checkout < saved.target { ", still short of the target" }
-      } else {
-        "A first step. Checkout would still be held back by {words.names(store, move.still_weak)}."
       }
     </p>
     <ul class="cautions">
@@ -133,16 +133,6 @@ fn cautions(store: Store, move: Move, after: Wiring) -> List<Text> {
   }
 
   found
-}
-
-// A service, a lane or a device that a move would stop sooner, and when it would stop.
-data Cut { name: Text, stop: Seconds }
-
-fn cuts_of(store: Store, move: Move, after: Wiring) -> List<Cut> {
-  listed = move.losses.map(loss => Cut { name: loss.service, stop: loss.stop })
-  devices = unlisted_losses(store, after)
-    .map(loss => Cut { name: store.name_of(loss.device), stop: loss.stop })
-  listed + devices
 }
 
 fn describe_cuts(cuts: [Cut]) -> Text {
