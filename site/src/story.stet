@@ -1,8 +1,9 @@
 // Tells what happens in a power cut, and why checkout stops.
-import ./rules/checkout { first_to_stop_checkout, stop_of }
+import ./rules/checkout { first_to_stop_checkout }
 import ./rules/circuit { Load, is_on_mains }
 import ./rules/equipment { Id }
 import ./rules/outage { Outage, Seconds }
+import ./rules/outlook { outlook_of }
 import ./rules/snapshot { Failure, failures_in, last_failure }
 import ./rules/store { Store }
 import ./words
@@ -61,8 +62,8 @@ fn describe(store: Store, failure: Failure) -> Text {
 
 pub fn events(store: Store, outage: Outage) -> List<Event> {
   times = Set.of([0] + outage.phases.map(phase => phase.end)).into_list()
-  stops = store.services.map(service => (service.name, stop_of(store, outage, service)))
-  lanes = store.lanes.filter_map(lane => (Text(lane.name), try stop_of(store, outage, lane)))
+  stops = store.services.map(service => (service.name, outlook_of(store, outage, service).stop()))
+  lanes = store.lanes.filter_map(lane => (Text(lane.name), try outlook_of(store, outage, lane).stop()))
   times.map(at => Event {
     at,
     lines: lines_at(store, outage, at) + lanes_closing(lanes, at),

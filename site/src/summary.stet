@@ -1,10 +1,11 @@
 // One line about each store, for the list of stores.
 import csv
 import fields
-import ./rules/checkout { checkout_stop, first_to_stop_checkout, lanes_at_target }
+import ./rules/checkout { lanes_at_target }
 import ./rules/forecast { Verdict, forecast, verdict }
 import ./rules/moves { suggest }
 import ./rules/outage { Seconds }
+import ./rules/outlook { blamed_for, checkout_outlook }
 import ./rules/register { Register, StoreId }
 import ./rules/store { Store }
 import ./words
@@ -57,13 +58,13 @@ fn summary_of(id: StoreId, store: Store, target: Seconds) -> Summary {
   claim result.name == store.name and result.is_sample == store.is_sample
 
   outage = forecast(store.wiring)
-  checkout = checkout_stop(store, outage)
-  standing = verdict(checkout, target)
-  advice: Text = match standing {
-    :meets => "None needed"
-    :unknown if store.lanes.is_empty() => "List the devices that checkout needs"
-    :unknown => words.too_few_lanes(store)
-    :misses => "Working it out…"
+  outlook = checkout_outlook(store, outage)
+  standing = verdict(outlook.stop(), target)
+  advice: Text = match outlook {
+    :stops(_) if standing == :misses => "Working it out…"
+    :stops(_) => "None needed"
+    :no_devices => "List the devices that checkout needs"
+    :too_few_lanes(needed, usable) => words.too_few_lanes(needed, usable)
   }
 
   Summary {
@@ -71,11 +72,8 @@ fn summary_of(id: StoreId, store: Store, target: Seconds) -> Summary {
     name: store.name,
     is_sample: store.is_sample,
     verdict: standing,
-    checkout,
-    first_to_stop: words.names(
-      store,
-      first_to_stop_checkout(store, outage).map(load => load.device),
-    ),
+    checkout: outlook.stop(),
+    first_to_stop: words.names(store, blamed_for(store, outage, store.checkout())),
     advice,
     lanes_at_target: lanes_at_target(store, outage, target).map(((good, all)) => "{good} of {all}")
       else "",

@@ -73,11 +73,9 @@ pub fn move(store: Store, move: Move) -> Text {
   }
 }
 
-// Why a store that has lanes isn't assessed.
-pub fn too_few_lanes(store: Store) -> Text {
-  counted = store.lanes.count(lane => not lane.needs.is_empty())
+pub fn too_few_lanes(needed: Int, counted: Int) -> Text {
   have = if counted == 0 { "none has" } else { counted.with_noun("has", "have") }
-  "{store.lanes_needed.with_noun("lane is", "lanes are")} needed, and {have} devices"
+  "{needed.with_noun("lane is", "lanes are")} needed, and {have} devices"
 }
 
 pub table refusal(refusal: Refusal) -> Str {

@@ -3,7 +3,7 @@ import ./circuit { Load }
 import ./equipment { Id }
 import ./forecast { forecast, service_stop, service_stops, stopping_before }
 import ./outage { Outage, Phase, Seconds }
-import ./store { Lane, Service, Store, checkout_name }
+import ./store { Lane, Store }
 import ./wiring { Wiring }
 
 part lemmas/checkout
@@ -88,15 +88,6 @@ pub fn checkout_stop(store: Store, outage: Outage) -> Seconds? {
 spec fn has_power(outage: Outage, lane: Lane, working: [Id]) -> Bool {
   not lane.needs.is_empty() and every load in outage.circuit.loads {
     if lane.needs.has(load.device) { load.is_running(working) }
-  }
-}
-
-// When any of a store's services or lanes stops.
-pub fn stop_of(store: Store, outage: Outage, service: Service) -> Seconds? {
-  if service.name == checkout_name {
-    checkout_stop(store, outage)
-  } else {
-    service_stop(outage, service.needs)
   }
 }
 

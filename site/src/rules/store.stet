@@ -12,6 +12,9 @@ pub const checkout_name = "Checkout"
 // `needs` lists the devices that the service can't do without.
 pub data Service { name: Name, needs: List<Id> = [] }
 
+// No lane or other service of a store can have checkout's name.
+pub fn Service.is_checkout(self) -> Bool { @name == checkout_name }
+
 // A lane is like a service in itself, but checkout only needs some of its lanes.
 pub type Lane = Service
 pub type LanesNeeded = Int where 1 <= it <= 99, "Enter a whole number from 1 to 99."
@@ -86,10 +89,6 @@ spec fn Store.has_the_lanes_of(self, other: Store) -> Bool {
 }
 
 pub fn Store.checkout(self) -> read Service { @services[0] }
-
-pub fn Store.has_lanes_for(self, service: Service) -> Bool {
-  service.name == checkout_name and not @lanes.is_empty()
-}
 
 pub fn Store.name_of(self, id: Id) -> Str { @wiring.items[id].name }
 

@@ -3,6 +3,7 @@ import icons { Icon }
 import ../rules/costs { Cut, interrupted_by, left_on_one_battery, unlisted_cuts }
 import ../rules/moves { Move }
 import ../rules/outage { Seconds }
+import ../rules/outlook { Outlook }
 import ../rules/store { Store }
 import ../rules/wiring { Wiring, moved }
 import ../saved
@@ -11,10 +12,10 @@ import ../words
 const shown_at_first = 2
 const double_press_ms = 500.0
 
-// `checkout` is when checkout stops as things are.
+// `checkout` is how things stand before any move.
 pub view Advice(
   store: Store,
-  checkout: Seconds?,
+  checkout: Outlook,
   suggestions: [Move],
   previewed: Move?,
   on.preview: Move?,
@@ -29,12 +30,12 @@ pub view Advice(
 
   <section class="panel">
     <h2>"Plug moves that would help"</h2>
-    if suggestions.is_empty() { <p class="muted">{why_none(store, checkout)}</p> }
+    if suggestions.is_empty() { <p class="muted">{why_none(checkout)}</p> }
     <ol class="moves" tabindex="-1">
       for move in @shown key move.plug {
         <Suggestion
           store={store}
-          now={checkout else 0}
+          now={checkout.stop() else 0}
           move={move}
           is_previewed={previewed == move}
           on.preview={on.preview(value)}
@@ -50,14 +51,13 @@ pub view Advice(
   </section>
 }
 
-fn why_none(store: Store, checkout: Seconds?) -> Text {
-  if checkout is none and not store.lanes.is_empty() {
-    return "These appear once enough lanes have devices."
+fn why_none(checkout: Outlook) -> Text {
+  match checkout {
+    :no_devices => "These appear once checkout has its devices."
+    :too_few_lanes(_, _) => "These appear once enough lanes have devices."
+    :stops(stop) if stop >= saved.target => "No single move would add another minute."
+    :stops(_) => "No single move would add a minute. Look at a larger or newer battery, or at adding a strip if the outlets are full."
   }
-
-  stop = checkout else return "These appear once checkout has its devices."
-  if stop >= saved.target { return "No single move would add another minute." }
-  "No single move would add a minute. Look at a larger or newer battery, or at adding a strip if the outlets are full."
 }
 
 view Suggestion(

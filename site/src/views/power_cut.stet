@@ -6,6 +6,7 @@ import ../rules/forecast { forecast }
 import ../rules/moves { Move, suggest }
 import ../rules/register { StoreId }
 import ../rules/outage { Outage, Seconds }
+import ../rules/outlook { checkout_outlook }
 import ../rules/snapshot { Snapshot }
 import ../rules/store { Store }
 import ../saved
@@ -20,7 +21,7 @@ pub view PowerCut(id: StoreId, store: Store, on.edit: Id) {
   var time: Seconds? = none
   var is_playing = false
   var previewed: Move? = none
-  live checkout = checkout_stop(store, forecast(store.wiring))
+  live checkout = checkout_outlook(store, forecast(store.wiring))
   live suggestions = suggest(store, saved.target)
 
   // Everything but the advice is drawn from the store as it would be after the previewed move.

@@ -3,12 +3,12 @@ import icons { Icon }
 import text_search
 import unicode
 import widgets/combobox { MultiSelect, Option }
-import ../rules/checkout { first_to_stop_checkout, stop_of }
 import ../rules/equipment { Id, Name }
-import ../rules/forecast { first_to_stop, forecast, verdict }
+import ../rules/forecast { forecast, verdict }
 import ../rules/outage { Outage }
+import ../rules/outlook { blamed_for, outlook_of }
 import ../rules/register { StoreId }
-import ../rules/store { Lane, LaneName, LanesNeeded, Service, Store, checkout_name }
+import ../rules/store { Lane, LaneName, LanesNeeded, Service, Store }
 import ../saved
 import ../words
 import ./store_forms { NameDialog }
@@ -27,14 +27,14 @@ pub view Services(id: StoreId, store: Store) {
         service={service}
         on.change={saved.set_needs(id, service.name, value)}
       >
-        if service.name != checkout_name {
+        if not service.is_checkout() {
           <RemoveButton
             label="Remove service {service.name}"
             on.click={saved.remove_service(id, service.name)}
           />
         }
       </Needs>
-      if service.name == checkout_name { <Lanes id={id} store={store} outage={@outage}/> }
+      if service.is_checkout() { <Lanes id={id} store={store} outage={@outage}/> }
     }
     <NewName
       noun="service"
@@ -106,25 +106,23 @@ view RemoveButton(label: Str, ...button) {
 // The row of a service or a lane, whose buttons are its children.
 view Needs(store: Store, outage: Outage, service: Service, children: view(), on.change: List<Id>) {
   var search = ""
-  live stop = stop_of(store, outage, service)
-  live weakest = blamed_for(store, outage, service)
+  live outlook = outlook_of(store, outage, service)
+  live blamed = blamed_for(store, outage, service)
   live devices = options_for(store, outage.circuit.loads.map(load => load.device))
 
   <div
     class="service"
     role="group"
     aria-label={service.name}
-    data-verdict={verdict(@stop, saved.target).name}
+    data-verdict={verdict(@outlook.stop(), saved.target).name}
   >
     <div>
       <h2>{service.name}</h2>
       <b class="lasts">
-        if @stop is some(seconds) {
-          "Lasts {words.duration(seconds)}"
-        } else if store.has_lanes_for(service) {
-          {words.verdict(:unknown)}
-        } else {
-          "Needs nothing yet"
+        match @outlook {
+          :stops(seconds) => "Lasts {words.duration(seconds)}"
+          :no_devices => "Needs nothing yet"
+          :too_few_lanes(_, _) => "{words.verdict(:unknown)}"
         }
       </b>
     </div>
@@ -137,22 +135,12 @@ view Needs(store: Store, outage: Outage, service: Service, children: view(), on.
         on.search={@search = value}
         on.change={on.change(value.filter_map(option => option.value.to_int()))}
       />
-      if not @weakest.is_empty() {
-        <small class="muted">"First to stop: {words.names(store, @weakest)}"</small>
+      if not @blamed.is_empty() {
+        <small class="muted">"First to stop: {words.names(store, @blamed)}"</small>
       }
     </div>
     <div class="buttons">children()</div>
   </div>
-}
-
-fn blamed_for(store: Store, outage: Outage, service: Service) -> List<Id> {
-  loads = if service.name == checkout_name {
-    first_to_stop_checkout(store, outage)
-  } else {
-    first_to_stop(outage, service.needs)
-  }
-
-  loads.map(load => load.device)
 }
 
 fn options_for(store: Store, devices: [Id]) -> List<Option> {

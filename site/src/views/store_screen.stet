@@ -2,8 +2,8 @@
 import icons { Icon }
 import widgets/tabs
 import ../app { Frame }
-import ../rules/checkout { checkout_stop }
 import ../rules/forecast { forecast, verdict }
+import ../rules/outlook { checkout_outlook }
 import ../rules/register { StoreId }
 import ../rules/store { Store }
 import ../saved
@@ -89,20 +89,18 @@ view OpenStore(id: StoreId, store: Store, edit section: Section) {
 
 view Finding(store: Store) {
   live outage = forecast(store.wiring)
-  live checkout = checkout_stop(store, @outage)
+  live outlook = checkout_outlook(store, @outage)
 
   <div class="finding" aria-live="polite">
     <div class="row">
-      <h2>{story.headline(@checkout)}</h2>
-      <VerdictBadge verdict={verdict(@checkout, saved.target)}/>
+      <h2>{story.headline(@outlook.stop())}</h2>
+      <VerdictBadge verdict={verdict(@outlook.stop(), saved.target)}/>
     </div>
     <p class="muted">
-      if @checkout is not none {
-        "{story.why_checkout_stops(store, @outage)} The target is {words.duration(saved.target)}."
-      } else if store.lanes.is_empty() {
-        "Record the equipment, and then say under Services which devices checkout needs."
-      } else {
-        "{words.too_few_lanes(store)}. Both are set under Services."
+      match @outlook {
+        :stops(_) => "{story.why_checkout_stops(store, @outage)} The target is {words.duration(saved.target)}."
+        :no_devices => "Record the equipment, and then say under Services which devices checkout needs."
+        :too_few_lanes(needed, counted) => "{words.too_few_lanes(needed, counted)}. Both are set under Services."
       }
     </p>
   </div>

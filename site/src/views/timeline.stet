@@ -1,9 +1,9 @@
 // A bar for how long each service and lane lasts, and a slope for each battery's charge.
 import ../axis { Axis }
-import ../rules/checkout { stop_of }
 import ../rules/equipment { Id }
 import ../rules/forecast { verdict }
 import ../rules/outage { Outage, Seconds }
+import ../rules/outlook { outlook_of }
 import ../rules/snapshot { failures_in, percent_left }
 import ../rules/store { Service, Store }
 import ../saved
@@ -23,7 +23,7 @@ pub view Timeline(store: Store, outage: Outage, axis: Axis, time: Seconds?) {
     </div>
     for service in store.services key service.name {
       <ServiceRow store={store} service={service} outage={outage} axis={axis} time={time}/>
-      if store.has_lanes_for(service) {
+      if service.is_checkout() {
         for lane in store.lanes key lane.name {
           <ServiceRow
             class="lane"
@@ -50,7 +50,8 @@ view ServiceRow(
   time: Seconds?,
   ...div,
 ) {
-  live stop = stop_of(store, outage, service)
+  live outlook = outlook_of(store, outage, service)
+  live stop = @outlook.stop()
   live is_down = @stop is some(seconds) and time is some(now) and now >= seconds
 
   <div
@@ -64,12 +65,11 @@ view ServiceRow(
       if @stop is some(seconds) { <i style.width="{axis.percent(seconds).round_to(2)}%"></i> }
     </div>
     <span class="figure">
-      if @stop is some(seconds) {
-        if @is_down { "Down at " } {words.duration(seconds)}
-      } else if store.has_lanes_for(service) {
-        {words.verdict(:unknown)}
-      } else {
-        "No devices"
+      if @is_down { "Down at " }
+      match @outlook {
+        :stops(seconds) => "{words.duration(seconds)}"
+        :no_devices => "No devices"
+        :too_few_lanes(_, _) => "{words.verdict(:unknown)}"
       }
     </span>
   </div>
