@@ -10,7 +10,7 @@ const column_gap = 46
 const device_height = 42
 const row_gap = 8
 const outlet_pitch = 22
-const lane_height = 14
+const crossing_height = 14
 const margin = 4
 
 pub data Point { x: Int, y: Int }
@@ -21,12 +21,13 @@ pub data Wire { key plug: Plug, points: List<Point> }
 
 pub data Layout { width: Int, height: Int, cards: Map<Id, Card>, wires: List<Wire> }
 
-// Where things go from top to bottom. A lane is where a cord crosses the columns that it skips.
+// Where things go from top to bottom. A crossing is the level at which a cord passes the columns
+// that it skips.
 type Rows {
   bottom: Int = margin,
   tops: Map<Id, Int> = Map(),
   columns: Map<Id, Int> = Map(),
-  lanes: Map<Plug, Int> = Map(),
+  crossings: Map<Plug, Int> = Map(),
 }
 
 pub fn Layout.of(wiring: Wiring) -> Layout {
@@ -41,7 +42,7 @@ pub fn Layout.of(wiring: Wiring) -> Layout {
   wires = wiring.plugs.map((plug, outlet) => {
     from = outlet_point(cards[outlet.item], wiring.items[outlet.item].kind, outlet)
     to = plug_point(cards[plug.item], wiring.items[plug.item].kind, plug.cord)
-    Wire { plug, points: route(from, rows.lanes.get(plug) else to.y, to) }
+    Wire { plug, points: route(from, rows.crossings.get(plug) else to.y, to) }
   })
 
   Layout { width: left_of(device_column) + device_width, height: rows.bottom, cards, wires }
@@ -74,8 +75,8 @@ fn Rows.add_supply(edit self, wiring: Wiring, id: Id, column: Int) {
     if wiring.items[plug.item].kind is not :device(_) {
       @add_supply(wiring, plug.item, column + 1)
     } else if @tops.has(plug.item) {
-      @lanes[plug] = @bottom + (lane_height - row_gap) / 2
-      @bottom += lane_height
+      @crossings[plug] = @bottom + (crossing_height - row_gap) / 2
+      @bottom += crossing_height
     } else {
       @add_device(plug.item)
     }
@@ -122,9 +123,14 @@ pub fn plug_point(card: Card, kind: Kind, cord: Cord) -> Point {
 }
 
 // A cord only bends in the gaps between columns.
-fn route(from: Point, lane: Int, to: Point) -> List<Point> {
+fn route(from: Point, crossing: Int, to: Point) -> List<Point> {
   if to.x - from.x <= column_gap { return [from, to] }
-  [from, Point { x: from.x + column_gap, y: lane }, Point { x: to.x - column_gap, y: lane }, to]
+  [
+    from,
+    Point { x: from.x + column_gap, y: crossing },
+    Point { x: to.x - column_gap, y: crossing },
+    to,
+  ]
 }
 
 // An SVG path through the points, which is level at each of them.

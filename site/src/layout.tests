@@ -24,8 +24,8 @@ test "every item is drawn, clear of the others, and every cord runs clear from o
     expect start.x == from.left + from.width and from.top < start.y < from.top + from.height
     expect end.x == to.left and to.top < end.y < to.top + to.height
     if wire.points is [_, enter, leave, _] {
-      lane = Card { id: -1, left: enter.x, top: enter.y, width: leave.x - enter.x, height: 1 }
-      expect layout.cards.all((_, card) => are_apart(card, lane))
+      crossing = Card { id: -1, left: enter.x, top: enter.y, width: leave.x - enter.x, height: 1 }
+      expect layout.cards.all((_, card) => are_apart(card, crossing))
     }
   }
 }
