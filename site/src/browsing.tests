@@ -2,7 +2,9 @@
 // only one file needs stays in that file.
 import json
 import test_tabs { BrowserTab, becomes_true, css, open_blank_tab, role, wait }
+import ./rules/equipment { Name }
 import ./rules/register { Register, TargetMinutes }
+import ./rules/samples
 import ./rules/store { Store }
 
 // The browser's storage
@@ -40,6 +42,15 @@ pub fn open_store(
   target_minutes: TargetMinutes = 30,
 ) -> BrowserTab {
   open_register(register_of(store, target_minutes: target_minutes), address: address)
+}
+
+// A search takes 10 ms in a test, so these ninety stores take long enough to do something
+// meanwhile.
+pub fn open_chain() -> BrowserTab {
+  var chain = Register { target_minutes: 30, stores: Map() }
+  model = copy samples.sample_register().stores[1]
+  for number in 1..=90 { chain.add(model.copy_named(Name("Store {number}"))) }
+  open_register(chain)
 }
 
 // Any screen

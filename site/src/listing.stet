@@ -1,25 +1,65 @@
-// The rows of the list and the report. A large store's best move takes seconds to find, so each is
+// Gives the rows of the list their best moves. A large store's takes seconds to find, so each is
 // found in a worker, and kept until the store or the target changes.
-import browser
 import worker
-import widgets/toasts
 import ./rules/outage { Seconds }
-import ./rules/register { StoreId }
+import ./rules/register { Register, StoreId }
 import ./rules/store { Store }
 import ./saved
-import ./summary { Search, best_move, counted, report, summarize, with_best_moves }
+import ./summary { BestMove, Summary, best_move, summarize }
 
 // On four cores this leaves one for the page, which would otherwise be slower to open a store.
 const searches_at_once = 3
+
+// The search for one store's best move at one target. `best` is none until it's over.
+data Search { store: Store, target: Seconds, best: BestMove? = none }
+
+// `==` ignores the order of the equipment, which settles ties between moves.
+fn Search.is_for(self, register: Register, id: StoreId) -> Bool {
+  store = register.stores.get(id) else return false
+  @target == register.target()
+    and @store == store
+    and @store.wiring.items.keys() == store.wiring.items.keys()
+}
 
 var searches = Map<StoreId, Search>()
 var under_way = 0
 
 live without_moves = summarize(saved.register)
 pub live summaries = with_best_moves(@without_moves, saved.register, @searches)
-live is_report_ready = not counted(@summaries).any(row => row.is_waiting)
 live outdated = @searches.filter((id, search) => not search.is_for(saved.register, id)).keys()
 live unsearched = @without_moves.filter(row => row.is_waiting and not @searches.has(row.id))
+
+fn with_best_moves(
+  summaries: [Summary],
+  register: Register,
+  searches: Map<StoreId, Search>,
+) -> List<Summary> {
+  // A row is only ever given a move that was found for its store as it is now, at today's target.
+  claim result.size == summaries.size and every at, row in result {
+    row == summaries[at] or is_answered(summaries[at], register, searches, row)
+  }
+
+  summaries.map(row => {
+    search = searches.get(row.id) else return row
+    best = search.best else return row
+    if not search.is_for(register, row.id) { return row }
+    Summary { ..row, advice: best.advice, after_move: best.after_move, is_waiting: false }
+  })
+}
+
+spec fn is_answered(
+  was: Summary,
+  register: Register,
+  searches: Map<StoreId, Search>,
+  row: Summary,
+) -> Bool {
+  searches.get(was.id) is some(search)
+    and register.stores.get(was.id) == search.store
+    and search.target == register.target_minutes * 60
+    and search.best is some(best)
+    and row
+      == Summary { ..was, advice: best.advice, after_move: best.after_move, is_waiting: false }
+}
 
 // Stops each search that's out of date, and starts each that's missing, with the worst store first.
 // This never returns, and the searches go on after its caller has been stopped.
@@ -49,30 +89,4 @@ action search(id: StoreId, store: Store, target: Seconds) {
   // If the worker's script can't be loaded, the page has to do the work itself.
   best = await worker.run(() => best_move(store, target)) else best_move(store, target)
   @searches[id].best = best
-}
-
-pub action download_report() {
-  restart if running
-
-  if not @is_report_ready {
-    announce_report()
-    await until @is_report_ready
-    announce_report.stop()
-  }
-
-  Files.download(File([report(@summaries, saved.target)], "backup-power-report.csv"))
-}
-
-action announce_report() {
-  restart if running
-
-  notice = "The report is being prepared, and will download once it has every best move."
-  if await toasts.show_with_button(notice, "Cancel", duration: 0s) { download_report.stop() }
-}
-
-// The list does this while it's open, but the report may be awaited on any screen.
-task keep_up_for_the_report {
-  run while download_report.running
-
-  await keep_up()
 }

@@ -1,9 +1,9 @@
 // The list's best moves come after the rest of it, and have to keep up with the register.
 import random
-import test_tabs { BrowserTab, css, open_tab, wait }
+import test_tabs { css, open_tab, wait }
 import ./browsing {
-  advice_for, ask_for_report, open_register, open_store, register_of, report_rows, save_register,
-  wait_for_moves, waiting,
+  advice_for, open_chain, open_register, open_store, register_of, save_register, wait_for_moves,
+  waiting,
 }
 import ./rules/bench
 import ./rules/checkout { checkout_stop }
@@ -13,7 +13,6 @@ import ./rules/register { Register, StoreId }
 import ./rules/shops
 import ./rules/store { Store }
 import ./rules/equipment { Name }
-import ./rules/samples
 import ./words
 
 with test_tabs
@@ -103,43 +102,6 @@ test "the same equipment in another order is searched afresh, since that settles
   expect advice_for(tab, "Bench") == "Move Item 3 to Item 1 outlet 1, as a first step"
   tab.click("Bench")
   expect tab.texts(css(".move h3"))[0] == "Move Item 3 to Item 1 outlet 1"
-}
-
-const preparing = "The report is being prepared, and will download once it has every best move."
-
-// A search takes 10 ms in a test, so these ninety take long enough to do something meanwhile.
-fn open_chain() -> BrowserTab {
-  var chain = Register { target_minutes: 30, stores: Map() }
-  model = copy samples.sample_register().stores[1]
-  for number in 1..=90 { chain.add(model.copy_named(Name("Store {number}"))) }
-  open_register(chain)
-}
-
-test "a report that's asked for early comes once, complete and up to date, on any screen" {
-  tab = open_chain()
-  for _ in 0..2 { ask_for_report(tab) }
-  wait(50ms)
-  expect tab.count(css(".toast"), showing: preparing) == 1 and tab.downloads().is_empty()
-
-  // This store's search is over, so the change has to start another.
-  tab.click("Store 1")
-  tab.click("Plug of Store server cord A")
-  tab.click("Unplug")
-  best = tab.texts(css(".move h3"))[0]
-  wait(1s)
-  expect tab.downloads().size == 1 and not tab.is_visible(preparing)
-  rows = report_rows(tab)
-  expect rows.size == 90 and rows[0].starts_with("Store 1,Misses target,30,0,Network switch,{best}")
-  expect rows.count(row => row.ends_with(",Move Network switch to Rack UPS B outlet 3,48,")) == 89
-}
-
-test "a report can be called off, and closing its notice doesn't do that" {
-  (button, downloads) = each(("Cancel", 0), ("Dismiss", 1))
-  tab = open_chain()
-  ask_for_report(tab)
-  tab.click(button)
-  wait(1s)
-  expect tab.downloads().size == downloads and not tab.is_visible(preparing)
 }
 
 test "the list stays where it's put while the moves come" {

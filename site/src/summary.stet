@@ -1,5 +1,4 @@
 // One line about each store, for the list of stores.
-import csv
 import fields
 import ./rules/checkout { lanes_at_target }
 import ./rules/forecast { Verdict, forecast, verdict }
@@ -83,49 +82,6 @@ fn summary_of(id: StoreId, store: Store, target: Seconds) -> Summary {
 
 pub data BestMove { advice: Text, after_move: Seconds? = none }
 
-// The search for one store's best move at one target. `best` is none until it's over.
-pub data Search { store: Store, target: Seconds, best: BestMove? = none }
-
-// `==` ignores the order of the equipment, which settles ties between moves.
-pub fn Search.is_for(self, register: Register, id: StoreId) -> Bool {
-  store = register.stores.get(id) else return false
-  @target == register.target()
-    and @store == store
-    and @store.wiring.items.keys() == store.wiring.items.keys()
-}
-
-pub fn with_best_moves(
-  summaries: [Summary],
-  register: Register,
-  searches: Map<StoreId, Search>,
-) -> List<Summary> {
-  // A row is only ever given a move that was found for its store as it is now, at today's target.
-  claim result.size == summaries.size and every at, row in result {
-    row == summaries[at] or is_answered(summaries[at], register, searches, row)
-  }
-
-  summaries.map(row => {
-    search = searches.get(row.id) else return row
-    best = search.best else return row
-    if not search.is_for(register, row.id) { return row }
-    Summary { ..row, advice: best.advice, after_move: best.after_move, is_waiting: false }
-  })
-}
-
-spec fn is_answered(
-  was: Summary,
-  register: Register,
-  searches: Map<StoreId, Search>,
-  row: Summary,
-) -> Bool {
-  searches.get(was.id) is some(search)
-    and register.stores.get(was.id) == search.store
-    and search.target == register.target_minutes * 60
-    and search.best is some(best)
-    and row
-      == Summary { ..was, advice: best.advice, after_move: best.after_move, is_waiting: false }
-}
-
 pub fn best_move(store: Store, target: Seconds) -> BestMove {
   moves = suggest(store, target)
   best = moves.first() else return BestMove { advice: "No single move helps" }
@@ -136,30 +92,3 @@ pub fn best_move(store: Store, target: Seconds) -> BestMove {
   BestMove { advice, after_move: if best.is_first_step() { none } else { best.checkout } }
 }
 
-// A CSV file for a spreadsheet, with the worst store first.
-pub fn report(summaries: [Summary], target: Seconds) -> Text {
-  require not counted(summaries).any(row => row.is_waiting)
-
-  var sheet = csv.Writer.for_people(',')
-  sheet.write_row([
-    "Store", "Status", "Target minutes", "Checkout minutes", "First to stop", "Best single move",
-    "Minutes after it", "Lanes at target",
-  ])
-  for summary in counted(summaries).sorted_by(summary => summary.checkout else Int.max_value()) {
-    sheet.write_row([
-      words.marked(summary.name, summary.is_sample),
-      words.verdict(summary.verdict),
-      minutes(target),
-      minutes(summary.checkout),
-      summary.first_to_stop,
-      summary.advice,
-      minutes(summary.after_move),
-      summary.lanes_at_target,
-    ])
-  }
-
-  // Excel needs this mark to read the file as UTF-8.
-  "\u{feff}{sheet.take_text()}"
-}
-
-fn minutes(time: Seconds?) -> Text { time.map(seconds => "{seconds / 60}") else "" }

@@ -6,7 +6,7 @@ import uploads
 import widgets/dialog
 import widgets/menus
 import widgets/toasts
-import ../listing
+import ../report
 import ../rules/register { Register }
 import ../rules/samples
 import ../saved
@@ -27,7 +27,7 @@ pub view RegisterMenu() {
     </button>
     <menus.Menu class="ghost icon" aria-label="More">
       view label() { <Icon name={icons.ellipsis}/> }
-      <menus.MenuItem on.click={listing.download_report()}>"Download a CSV report"</menus.MenuItem>
+      <menus.MenuItem on.click={report.download()}>"Download a CSV report"</menus.MenuItem>
       <menus.MenuItem
         on.click={replace_with(samples.sample_register(), "Loaded the sample stores")}
       >

@@ -1,6 +1,6 @@
 import test_tabs { BrowserTab, css, open_tab }
 import ../browsing {
-  add_item, ask_for_report, choose_backup, last_download, rename_store, save_text, wait_for_moves,
+  add_item, choose_backup, last_download, rename_store, save_text, wait_for_moves,
 }
 
 with test_tabs
@@ -69,19 +69,6 @@ test "a register with a repeated name isn't backed up to a file that Restore wou
   tab.click("Back up")
   expect tab.downloads().size == 1
   expect tab.has_text(css(".toasts"), "It has two stores called Harbour Road.")
-}
-
-test "the report has each store's figures, worst first" {
-  tab = open_tab("/")
-  wait_for_moves(tab)
-  ask_for_report(tab)
-  report = last_download(tab)
-  lines = report.lines()
-  expect lines.size == 8 and lines[0].ends_with(",Minutes after it,Lanes at target")
-  expect lines[3]
-    == "Mill Lane (sample),Misses target,30,13,Main till and Receipt printer,Move Label printer to Checkout wall outlet 2,48,"
-  expect lines[7]
-    == "Meadow Park (sample),Meets target,30,75,Main till and Receipt printer,None needed,,"
 }
 
 test "the samples can be cleared, stay cleared, and can be brought back" {
