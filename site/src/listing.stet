@@ -5,13 +5,13 @@ import ./rules/outage { Seconds }
 import ./rules/register { Register, StoreId }
 import ./rules/store { Store }
 import ./saved
-import ./summary { BestMove, Summary, best_move, summarize }
+import ./summary { Advice, Summary, search_for_advice, summarize }
 
 // On four cores this leaves one for the page, which would otherwise be slower to open a store.
 const searches_at_once = 3
 
-// The search for one store's best move at one target. `best` is none until it's over.
-data Search { store: Store, target: Seconds, best: BestMove? = none }
+// The search for one store's best move at one target. `advice` is none until it's over.
+data Search { store: Store, target: Seconds, advice: Advice? = none }
 
 // `==` ignores the order of the equipment, which settles ties between moves.
 fn Search.is_for(self, register: Register, id: StoreId) -> Bool {
@@ -27,7 +27,7 @@ var under_way = 0
 live without_moves = summarize(saved.register)
 pub live summaries = with_best_moves(@without_moves, saved.register, @searches)
 live outdated = @searches.filter((id, search) => not search.is_for(saved.register, id)).keys()
-live unsearched = @without_moves.filter(row => row.is_waiting and not @searches.has(row.id))
+live unsearched = @without_moves.filter(row => row.is_waiting() and not @searches.has(row.id))
 
 fn with_best_moves(
   summaries: [Summary],
@@ -41,9 +41,9 @@ fn with_best_moves(
 
   summaries.map(row => {
     search = searches.get(row.id) else return row
-    best = search.best else return row
+    advice = search.advice else return row
     if not search.is_for(register, row.id) { return row }
-    Summary { ..row, advice: best.advice, after_move: best.after_move, is_waiting: false }
+    Summary { ..row, advice }
   })
 }
 
@@ -56,9 +56,8 @@ spec fn is_answered(
   searches.get(was.id) is some(search)
     and register.stores.get(was.id) == search.store
     and search.target == register.target_minutes * 60
-    and search.best is some(best)
-    and row
-      == Summary { ..was, advice: best.advice, after_move: best.after_move, is_waiting: false }
+    and search.advice is some(advice)
+    and row == Summary { ..was, advice }
 }
 
 // Stops each search that's out of date, and starts each that's missing, with the worst store first.
@@ -87,6 +86,7 @@ action search(id: StoreId, store: Store, target: Seconds) {
   on_exit(() => @under_way -= 1)
 
   // If the worker's script can't be loaded, the page has to do the work itself.
-  best = await worker.run(() => best_move(store, target)) else best_move(store, target)
-  @searches[id].best = best
+  advice =
+    await worker.run(() => search_for_advice(store, target)) else search_for_advice(store, target)
+  @searches[id].advice = advice
 }

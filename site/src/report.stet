@@ -8,7 +8,7 @@ import ./saved
 import ./summary { Summary, counted }
 import ./words
 
-live is_ready = not counted(listing.summaries).any(row => row.is_waiting)
+live is_ready = not counted(listing.summaries).any(row => row.is_waiting())
 
 pub action download() {
   restart if running
@@ -38,22 +38,21 @@ task keep_up_for_the_report {
 
 // A CSV file for a spreadsheet, with the worst store first.
 fn csv_of(summaries: [Summary], target: Seconds) -> Text {
-  require not counted(summaries).any(row => row.is_waiting)
-
   var sheet = csv.Writer.for_people(',')
   sheet.write_row([
     "Store", "Status", "Target minutes", "Checkout minutes", "First to stop", "Best single move",
     "Minutes after it", "Lanes at target",
   ])
   for summary in counted(summaries).sorted_by(summary => summary.checkout else Int.max_value()) {
+    advice = summary.advice else panic("the report waits for every best move")
     sheet.write_row([
       words.marked(summary.name, summary.is_sample),
       words.verdict(summary.verdict),
       minutes(target),
       minutes(summary.checkout),
       summary.first_to_stop,
-      summary.advice,
-      minutes(summary.after_move),
+      advice.text,
+      minutes(advice.after_move),
       summary.lanes_at_target,
     ])
   }

@@ -9,8 +9,11 @@ import ./rules/register { Register, StoreId }
 import ./rules/store { Store }
 import ./words
 
-// `after_move` is when checkout would stop after the best move, if that's any later than now. While
-// `is_waiting`, that move has yet to be found.
+// What a row says under "Best single move". `after_move` is when checkout would stop after that
+// move, unless it's only a first step.
+pub data Advice { text: Text, after_move: Seconds? = none }
+
+// `advice` is none while the store's best move has yet to be found.
 pub data Summary {
   id: StoreId,
   name: Text,
@@ -18,13 +21,14 @@ pub data Summary {
   verdict: Verdict,
   checkout: Seconds?,
   first_to_stop: Text,
-  advice: Text,
-  after_move: Seconds? = none,
-  lanes_at_target: Text = "",
-  is_waiting: Bool,
+  lanes_at_target: Text,
+  advice: Advice?,
 }
 
 pub Summary is fields.Fields { writes_null = true }
+pub Advice is fields.Fields { writes_null = true }
+
+pub fn Summary.is_waiting(self) -> Bool { @advice is none }
 
 // This has all but the best moves.
 pub fn summarize(register: Register) -> List<Summary> {
@@ -59,11 +63,11 @@ fn summary_of(id: StoreId, store: Store, target: Seconds) -> Summary {
   outage = forecast(store.wiring)
   outlook = checkout_outlook(store, outage)
   standing = verdict(outlook.stop(), target)
-  advice: Text = match outlook {
-    :stops(_) if standing == :misses => "Working it out…"
-    :stops(_) => "None needed"
-    :no_devices => "List the devices that checkout needs"
-    :too_few_lanes(needed, usable) => words.too_few_lanes(needed, usable)
+  advice: Advice? = match outlook {
+    :stops(_) if standing == :misses => none
+    :stops(_) => Advice { text: "None needed" }
+    :no_devices => Advice { text: "List the devices that checkout needs" }
+    :too_few_lanes(needed, usable) => Advice { text: words.too_few_lanes(needed, usable) }
   }
 
   Summary {
@@ -73,22 +77,19 @@ fn summary_of(id: StoreId, store: Store, target: Seconds) -> Summary {
     verdict: standing,
     checkout: outlook.stop(),
     first_to_stop: words.names(store, blamed_for(store, outage, store.checkout())),
-    advice,
     lanes_at_target: lanes_at_target(store, outage, target).map(((good, all)) => "{good} of {all}")
       else "",
-    is_waiting: standing == :misses,
+    advice,
   }
 }
 
-pub data BestMove { advice: Text, after_move: Seconds? = none }
-
-pub fn best_move(store: Store, target: Seconds) -> BestMove {
+// Searches a store that misses the target for its best move, which can take seconds.
+pub fn search_for_advice(store: Store, target: Seconds) -> Advice {
   moves = suggest(store, target)
-  best = moves.first() else return BestMove { advice: "No single move helps" }
-  var advice = words.move(store, best)
-  if best.is_first_step() { advice.add(", as a first step") }
+  best = moves.first() else return Advice { text: "No single move helps" }
+  var text = words.move(store, best)
+  if best.is_first_step() { text.add(", as a first step") }
   sacrificed = best.cuts.filter(cut => cut.stop < target).map(cut => cut.name)
-  if not sacrificed.is_empty() { advice.add(", at a cost to {words.list(sacrificed)}") }
-  BestMove { advice, after_move: if best.is_first_step() { none } else { best.checkout } }
+  if not sacrificed.is_empty() { text.add(", at a cost to {words.list(sacrificed)}") }
+  Advice { text, after_move: if best.is_first_step() { none } else { best.checkout } }
 }
-

@@ -1,4 +1,5 @@
 // The first screen: every store against the target, with the worst first.
+import fields
 import extra/data_table { DataTable, FilterOption, column }
 import ../app { Frame }
 import ../listing
@@ -56,29 +57,37 @@ view TargetField() {
   </label>
 }
 
+// The table searches a row's fields, so `advice` has its cell's words even while it's waiting.
+data Row { summary: Summary, advice: Text }
+
+Row is fields.Fields { writes_null = true }
+
 view StoreTable(summaries: List<Summary>) {
+  live rows =
+    summaries.map(summary => Row { summary, advice: summary.advice?.text else "Working it out…" })
   live verdicts =
     Verdict.all.map(verdict => FilterOption { value: verdict.name, label: words.verdict(verdict) })
   live columns = [
-    column("name", "Store"),
-    column("verdict", "Status", filter: true, options: @verdicts),
-    column("checkout", "Checkout lasts", searchable: false),
-    column("lanes_at_target", "Lanes at target", sortable: false, searchable: false),
-    column("first_to_stop", "First to stop"),
+    column("summary.name", "Store"),
+    column("summary.verdict", "Status", filter: true, options: @verdicts),
+    column("summary.checkout", "Checkout lasts", searchable: false),
+    column("summary.lanes_at_target", "Lanes at target", sortable: false, searchable: false),
+    column("summary.first_to_stop", "First to stop"),
     column("advice", "Best single move", sortable: false),
   ]
   live table =
-    data_table.table(summaries, summary => "{summary.id}", @columns, default_sort: "checkout")
+    data_table.table(@rows, row => "{row.summary.id}", @columns, default_sort: "summary.checkout")
 
   <DataTable table={@table} label="Stores" empty="Add a store to begin.">
     view buttons() { <RegisterMenu/> }
-    view cell(summary, field) {
+    view cell(row, field) {
+      summary = row.summary
       match field {
-        "name" => <StoreLink summary={summary}/>
-        "verdict" => <VerdictBadge verdict={summary.verdict}/>
-        "checkout" => <Runtime summary={summary}/>
-        "lanes_at_target" => <span class="lanes">{summary.lanes_at_target}</span>
-        "advice" => <Advice summary={summary}/>
+        "summary.name" => <StoreLink summary={summary}/>
+        "summary.verdict" => <VerdictBadge verdict={summary.verdict}/>
+        "summary.checkout" => <Runtime summary={summary}/>
+        "summary.lanes_at_target" => <span class="lanes">{summary.lanes_at_target}</span>
+        "advice" => <BestMove row={row}/>
         else => <span class="wraps">{summary.first_to_stop}</span>
       }
     }
@@ -98,7 +107,7 @@ view Runtime(summary: Summary) {
     if summary.checkout is some(seconds) {
       <b>{words.duration(seconds)}</b>
       <div class="track" aria-hidden="true">
-        if summary.after_move is some(later) {
+        if summary.advice?.after_move is some(later) {
           <i class="gain" style.width="{percent(later, saved.target)}%"></i>
         }
         <i class="now" style.width="{percent(seconds, saved.target)}%"></i>
@@ -109,10 +118,10 @@ view Runtime(summary: Summary) {
 
 fn percent(seconds: Seconds, target: Seconds) -> Int { min(seconds * 50 / target, 100) }
 
-view Advice(summary: Summary) {
-  <span class="wraps" class.muted={summary.is_waiting}>
-    {summary.advice}
-    if summary.after_move is some(seconds) {
+view BestMove(row: Row) {
+  <span class="wraps" class.muted={row.summary.is_waiting()}>
+    {row.advice}
+    if row.summary.advice?.after_move is some(seconds) {
       " " <b class="after" class.success={seconds >= saved.target}>"→ {words.duration(seconds)}"</b>
     }
   </span>
