@@ -27,12 +27,16 @@ pub view Frame(children: view()) {
     Command { id: Direction.redo, label: "Redo", keys: "mod+shift+z" },
   ]
 
-  fn press(key: KeyEvent) { saved.step(@listener.press(key, @commands) else return) }
+  fn press(key: KeyEvent) {
+    saved.step_unless_another_tab_saved(@listener.press(key, @commands) else return)
+  }
 
   // Another tab's change may have disabled the button just before the press, which then makes no
-  // click.
-  fn explain(direction: Direction, release: PointerEvent) {
-    if saved.is_overtaken and release.button == 0 { saved.step(direction) }
+  // click. The step is refused, and says why.
+  fn refuse_if_another_tab_saved(direction: Direction, release: PointerEvent) {
+    if saved.another_tab_saved_last and release.button == 0 {
+      saved.step_unless_another_tab_saved(direction)
+    }
   }
 
   <div on.keydown={press(event)}>
@@ -43,8 +47,8 @@ pub view Frame(children: view()) {
         aria-label="Undo"
         data-tip="Undo"
         disabled={not saved.can_undo}
-        on.click={saved.step(:undo)}
-        on.pointerup={explain(:undo, event)}
+        on.click={saved.step_unless_another_tab_saved(:undo)}
+        on.pointerup={refuse_if_another_tab_saved(:undo, event)}
       >
         <Icon name={icons.undo_2}/>
       </button>
@@ -53,8 +57,8 @@ pub view Frame(children: view()) {
         aria-label="Redo"
         data-tip="Redo"
         disabled={not saved.can_redo}
-        on.click={saved.step(:redo)}
-        on.pointerup={explain(:redo, event)}
+        on.click={saved.step_unless_another_tab_saved(:redo)}
+        on.pointerup={refuse_if_another_tab_saved(:redo, event)}
       >
         <Icon name={icons.redo_2}/>
       </button>

@@ -21,10 +21,14 @@ pub type Direction = undo | redo
 var history = History<Version>.new(max_steps: 100)
 var last_change = ""
 
-// The last change was another tab's.
-pub var is_overtaken = false
+// While this is true, Undo and Redo have nothing to go back to, and say why.
+pub var another_tab_saved_last = false
 
-live slot = storage.slot(storage_key, samples.sample_register(), on.outside_change: give_way())
+live slot = storage.slot(
+  storage_key,
+  samples.sample_register(),
+  on.outside_change: drop_history_for_another_tab(),
+)
 
 pub live register = @slot.value
 pub live target = @register.target()
@@ -33,9 +37,9 @@ pub live can_undo = @history.can_undo()
 pub live can_redo = @history.can_redo()
 
 // Undoing past another tab's change would erase it.
-fn give_way() {
+fn drop_history_for_another_tab() {
   @history.clear()
-  @is_overtaken = true
+  @another_tab_saved_last = true
 }
 
 // This is there even if it can't be read as a register.
@@ -52,14 +56,15 @@ fn change<E>(description: Str, make_change: pure fn(edit Register) fails E) fail
   if before == @slot.value { return }
 
   // An Undo that's still waiting was meant for an earlier change, and mustn't take this one back.
-  step.stop()
-  @is_overtaken = false
+  step_unless_another_tab_saved.stop()
+  @another_tab_saved_last = false
   @history.record(Version { register: before, change: @last_change })
   @last_change = description
   toasts.show("{description}.", kind: :success, duration: 3s)
 }
 
-pub fn change_store<E>(
+// For a change that a form makes, and that shows a refusal itself.
+pub fn change_store_or_fail<E>(
   id: StoreId,
   description: Str,
   make_change: pure fn(edit Store) fails E | Refusal,
@@ -70,13 +75,13 @@ pub fn change_store<E>(
   })
 }
 
-// The same, for a change that has no form to show a refusal in. This says why, and returns false.
-pub fn edit_store(
+// For any other change. If it's refused, this says why in a toast, and returns false.
+fn change_store_or_warn(
   id: StoreId,
   description: Str,
   make_change: pure fn(edit Store) fails Refusal,
 ) -> ignorable Bool {
-  change_store(id, description, make_change) catch refusal {
+  change_store_or_fail(id, description, make_change) catch refusal {
     warn_of(refusal)
     return false
   }
@@ -86,11 +91,12 @@ pub fn edit_store(
 
 fn warn_of(refusal: Refusal) { toasts.show(words.refusal(refusal), kind: :warning) }
 
-pub action step(direction: Direction) {
+// Undoes or redoes one change.
+pub action step_unless_another_tab_saved(direction: Direction) {
   queue if running
 
-  await catch_up()
-  if @is_overtaken {
+  await hear_from_other_tabs()
+  if @another_tab_saved_last {
     refusal = "Another tab has changed the register, so there's nothing to {direction.name}."
     return toasts.show(refusal, kind: :warning)
   }
@@ -104,7 +110,7 @@ pub action step(direction: Direction) {
 // A busy tab is given the presses that it missed before the other tabs' saves, and until then even
 // its storage has the older register. One wait won't do, since it may run out while the tab is
 // busy.
-fn catch_up() {
+fn hear_from_other_tabs() {
   for _ in 0..4 { await sleep(25ms) }
   @slot.read_again()
 }
@@ -136,7 +142,7 @@ pub fn set_target(minutes: TargetMinutes) {
 pub fn connect(id: StoreId, plug: Plug, outlet: Outlet) -> ignorable Bool {
   store = copy (@register.stores.get(id) else return false)
   description = "Plugged {words.plug(store, plug)} into {words.outlet(store, outlet)}"
-  edit_store(id, description, it => it.connect(plug, outlet))
+  change_store_or_warn(id, description, it => it.connect(plug, outlet))
 }
 
 // The same for the plug in hand, which may also swap with the one that's there.
@@ -144,53 +150,53 @@ pub fn place(id: StoreId, plug: Plug, outlet: Outlet) -> Bool {
   store = copy (@register.stores.get(id) else return false)
   other = placing.displaced(store.wiring, plug, outlet) else return connect(id, plug, outlet)
   description = "Swapped {words.plug(store, plug)} and {words.plug(store, other)}"
-  edit_store(id, description, it => placing.place(edit it, plug, outlet))
+  change_store_or_warn(id, description, it => placing.place(edit it, plug, outlet))
 }
 
 pub fn disconnect(id: StoreId, plug: Plug) {
   store = copy (@register.stores.get(id) else return)
-  edit_store(id, "Unplugged {words.plug(store, plug)}", it => it.disconnect(plug))
+  change_store_or_warn(id, "Unplugged {words.plug(store, plug)}", it => it.disconnect(plug))
 }
 
 // `name` is what the person agreed to remove. While they were being asked, another tab may have
 // given its number to something else.
 pub fn remove_item(id: StoreId, item: Id, name: Str) {
-  edit_store(id, "Removed {name}", it => {
+  change_store_or_warn(id, "Removed {name}", it => {
     if it.wiring.items.get(item)?.name != name { fail Refusal.missing }
     it.remove_item(item)
   })
 }
 
 pub fn add_service(id: StoreId, name: Name) {
-  edit_store(id, "Added {name}", it => it.add_service(Service { name }))
+  change_store_or_warn(id, "Added {name}", it => it.add_service(Service { name }))
 }
 
 pub fn set_needs(id: StoreId, service: Str, needs: [Id]) {
-  edit_store(id, "Changed what {service} needs", it => it.set_needs(service, needs))
+  change_store_or_warn(id, "Changed what {service} needs", it => it.set_needs(service, needs))
 }
 
 pub fn remove_service(id: StoreId, service: Str) {
-  edit_store(id, "Removed {service}", it => it.remove_service(service))
+  change_store_or_warn(id, "Removed {service}", it => it.remove_service(service))
 }
 
 pub fn add_lane(id: StoreId, name: LaneName) {
-  edit_store(id, "Added {name}", it => it.add_lane(name))
+  change_store_or_warn(id, "Added {name}", it => it.add_lane(name))
 }
 
 pub fn rename_lane(id: StoreId, lane: Str, name: LaneName) {
-  edit_store(id, "Renamed {lane} to {name}", it => it.rename_lane(lane, name))
+  change_store_or_warn(id, "Renamed {lane} to {name}", it => it.rename_lane(lane, name))
 }
 
 pub fn set_lane_devices(id: StoreId, lane: Str, needs: [Id]) {
-  edit_store(id, "Changed what {lane} needs", it => it.set_lane_devices(lane, needs))
+  change_store_or_warn(id, "Changed what {lane} needs", it => it.set_lane_devices(lane, needs))
 }
 
 pub fn remove_lane(id: StoreId, lane: Str) {
-  edit_store(id, "Removed {lane}", it => it.remove_lane(lane))
+  change_store_or_warn(id, "Removed {lane}", it => it.remove_lane(lane))
 }
 
 pub fn set_lanes_needed(id: StoreId, needed: LanesNeeded) {
-  edit_store(id, "Set the lanes needed to {needed}", it => it.set_lanes_needed(needed))
+  change_store_or_warn(id, "Set the lanes needed to {needed}", it => it.set_lanes_needed(needed))
 }
 
 pub fn add_store(store: Store) -> StoreId {
@@ -199,7 +205,7 @@ pub fn add_store(store: Store) -> StoreId {
 }
 
 pub fn rename_store(id: StoreId, name: Name) {
-  edit_store(id, "Renamed the store to {name}", it => it.rename(name))
+  change_store_or_warn(id, "Renamed the store to {name}", it => it.rename(name))
 }
 
 // As for an item, the store has to be the one that was named.

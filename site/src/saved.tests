@@ -70,7 +70,7 @@ test "a yes removes nothing that has taken the place of what was asked about" {
   expect saved_register(tab) == json.decode<Register>(theirs)
 }
 
-fn overtaken(button: Str) -> Text {
+fn refusal_of(button: Str) -> Text {
   "Another tab has changed the register, so there's nothing to {button.lower_ascii()}."
 }
 
@@ -84,7 +84,7 @@ test "Undo and Redo erase nothing that another tab saved before this one heard o
   save_register(tab, theirs, is_heard: false)
 
   step_by(tab, button)
-  expect saved_register(tab) == theirs and tab.is_visible(overtaken(button))
+  expect saved_register(tab) == theirs and tab.is_visible(refusal_of(button))
   expect tab.is_disabled("Undo") and tab.is_disabled("Redo")
 }
 
@@ -95,11 +95,11 @@ test "a press on a button that another tab's change has just disabled is answere
   if button == "Redo" { step_by(first, "Undo") }
   first.hover(button)
   submit(second, "New service", "Phones")
-  expect first.is_disabled(button) and not first.is_visible(overtaken(button))
+  expect first.is_disabled(button) and not first.is_visible(refusal_of(button))
   first.pointer_down()
   first.pointer_up()
   wait(150ms)
-  expect first.is_visible(overtaken(button)) and second.is_visible("Phones")
+  expect first.is_visible(refusal_of(button)) and second.is_visible("Phones")
 }
 
 test "quick presses each take a step, but none takes back a change that came after it" {
@@ -161,7 +161,7 @@ test "Undo and Redo only ever go through this tab's changes since another tab's 
       :undo | :redo => {
         tab.press_in("Add store", if step == :undo { "ctrl+z" } else { "ctrl+shift+z" })
         wait(1s)
-        expect tab.is_visible(overtaken(if step == :undo { "Undo" } else { "Redo" })) == is_theirs
+        expect tab.is_visible(refusal_of(if step == :undo { "Undo" } else { "Redo" })) == is_theirs
         at = if step == :undo { max(at - 1, 0) } else { min(at + 1, versions.size - 1) }
         wait(10s)
       }

@@ -63,7 +63,8 @@ fn describe(store: Store, failure: Failure) -> Text {
 pub fn events(store: Store, outage: Outage) -> List<Event> {
   times = Set.of([0] + outage.phases.map(phase => phase.end)).into_list()
   stops = store.services.map(service => (service.name, outlook_of(store, outage, service).stop()))
-  lanes = store.lanes.filter_map(lane => (Text(lane.name), try outlook_of(store, outage, lane).stop()))
+  lanes =
+    store.lanes.filter_map(lane => (Text(lane.name), try outlook_of(store, outage, lane).stop()))
   times.map(at => Event {
     at,
     lines: lines_at(store, outage, at) + lanes_closing(lanes, at),

@@ -93,7 +93,12 @@ spec fn trips_at_once(outage: Outage, id: Id, battery: Battery) -> Bool {
 }
 
 // Each of these that would stop sooner is listed with its new time, and no other is.
-pub spec fn are_the_cuts(services: [Service], before: Outage, after: Outage, listed: [Cut]) -> Bool {
+pub spec fn are_the_cuts(
+  services: [Service],
+  before: Outage,
+  after: Outage,
+  listed: [Cut],
+) -> Bool {
   (every service in services {
     if stops_sooner(service, before, after) {
       any cut in listed { is_cut_of(service, after, cut) }

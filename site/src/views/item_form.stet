@@ -30,7 +30,11 @@ pub view ItemForm(id: StoreId, store: Store, editing: Editing, on.close) {
     item = @draft.item(name) else return complain("Fill in every number.")
     (opened, filled) = (copy editing, copy @draft)
     description = if editing.item is none { "Added {name}" } else { "Changed {name}" }
-    saved.change_store(id, description, it => opened.save(edit it, filled, item)) catch failure {
+    saved.change_store_or_fail(
+      id,
+      description,
+      it => opened.save(edit it, filled, item),
+    ) catch failure {
       return complain(match failure {
         Refusal(refusal) => explain(refusal)
         Outdated(_) =>

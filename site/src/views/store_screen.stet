@@ -98,9 +98,13 @@ view Finding(store: Store) {
     </div>
     <p class="muted">
       match @outlook {
-        :stops(_) => "{story.why_checkout_stops(store, @outage)} The target is {words.duration(saved.target)}."
+        :stops(
+          _
+        ) => "{story.why_checkout_stops(store, @outage)} The target is {words.duration(saved.target)}."
         :no_devices => "Record the equipment, and then say under Services which devices checkout needs."
-        :too_few_lanes(needed, counted) => "{words.too_few_lanes(needed, counted)}. Both are set under Services."
+        :too_few_lanes(
+          needed, counted,
+        ) => "{words.too_few_lanes(needed, counted)}. Both are set under Services."
       }
     </p>
   </div>
