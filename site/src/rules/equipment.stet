@@ -6,6 +6,9 @@ pub const max_outlets = 24
 pub const max_watts = 20_000
 pub const max_watt_hours = 50_000
 
+// The most characters that a form takes for a name. Only a lane's is also held to this in a file.
+pub const max_name_length = 60
+
 pub type Name = Text where not it.is_blank(), "Give it a name."
 pub type OutletCount = Int where 1 <= it <= max_outlets, "Enter a whole number from 1 to 24."
 pub type SurgeCount = Int where 0 <= it <= max_outlets, "Enter a whole number from 0 to 24."

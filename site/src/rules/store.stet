@@ -2,7 +2,7 @@
 
 import json { Json }
 import unicode
-import ./equipment { Id, Item, Name, Outlet, Plug }
+import ./equipment { Id, Item, Name, Outlet, Plug, max_name_length }
 import ./ids
 import ./register { is_same_name }
 import ./wiring { Refusal, Wiring }
@@ -23,7 +23,7 @@ pub type LanesNeeded = Int where 1 <= it <= 99, "Enter a whole number from 1 to 
 pub type Holder = service | lane
 
 // A name as the page's fields give it.
-pub type LaneName = Name where unicode.trim(it) == it and it.char_count() <= 60
+pub type LaneName = Name where unicode.trim(it) == it and it.char_count() <= max_name_length
 
 // A saved store is only read back if it keeps these claims, so the page mustn't hold one that
 // doesn't. A sample is an invented store, and any other is the user's own.

@@ -1,18 +1,21 @@
 // The dialog for adding an item or changing one.
-import unicode
-import widgets/dialog
 import ../item_draft { Editing, ItemDraft, Outdated, outlets_for }
+import ../naming { name_entry, objection_to_item_name }
 import ../rules/circuit { route_to }
-import ../rules/equipment { Id, Name, Outlet, Role }
-import ../rules/register { StoreId, is_same_name }
+import ../rules/equipment { Id, Outlet, Role }
+import ../rules/register { StoreId }
 import ../rules/store { Store }
 import ../rules/wiring { Refusal }
 import ../saved
 import ../words
+import ./name_forms { EntryDialog }
 
 pub view ItemForm(id: StoreId, store: Store, editing: Editing, on.close) {
   var draft = editing.start
-  var problem: Text? = none
+  live entry = name_entry(
+    name => objection_to_item_name(store, name, renamed: editing.item),
+    start: editing.start.name,
+  )
   live title = if editing.item is none {
     "Add a {editing.start.sort.noun}"
   } else {
@@ -20,14 +23,8 @@ pub view ItemForm(id: StoreId, store: Store, editing: Editing, on.close) {
   }
 
   fn save() {
-    name = Name.of(copy unicode.trim(@draft.name)) else return complain("Give it a name.")
-    if store.wiring.items.any(
-      (other, item) => editing.item != other and is_same_name(item.name, name)
-    ) {
-      return complain("This store already has something called {name}.")
-    }
-
-    item = @draft.item(name) else return complain("Fill in every number.")
+    name = @entry.accept() else return
+    item = @draft.item(name) else return @entry.complain("Fill in every number.")
     (opened, filled) = (copy editing, copy @draft)
     description = if editing.item is none { "Added {name}" } else { "Changed {name}" }
     saved.change_store_or_fail(
@@ -35,7 +32,7 @@ pub view ItemForm(id: StoreId, store: Store, editing: Editing, on.close) {
       description,
       it => opened.save(edit it, filled, item),
     ) catch failure {
-      return complain(match failure {
+      return @entry.complain(match failure {
         Refusal(refusal) => explain(refusal)
         Outdated(_) =>
           "Another tab has changed this since you opened it. Cancel, and open it again."
@@ -45,49 +42,43 @@ pub view ItemForm(id: StoreId, store: Store, editing: Editing, on.close) {
     on.close()
   }
 
-  fn complain(message: Str) { @problem = message }
-
-  // A stray click outside mustn't lose what has been typed.
-  <dialog.AlertDialog aria-label={@title} on.close={on.close()}>
-    <form on.submit={save()} on.input={@problem = none}>
-      <h2>{@title}</h2>
-      <label>"Name" <input autofocus maxlength="60" value={edit @draft.name}/></label>
-      match @draft.sort {
-        :device => <DeviceFields draft={edit @draft}/>
-        :battery => <BatteryFields draft={edit @draft}/>
-        :strip | :wall => <label>
-          "Outlets" <input inputmode="numeric" value={edit @draft.outlets}/>
-        </label>
-      }
-      if @draft.has_two_cords {
-        <OutletField
-          label="Cord A is in"
-          store={store}
-          item={editing.item}
-          outlet={edit @draft.outlet_a}
-        />
-        <OutletField
-          label="Cord B is in"
-          store={store}
-          item={editing.item}
-          outlet={edit @draft.outlet_b}
-        />
-      } else if @draft.sort != :wall {
-        <OutletField
-          label="Plugged into"
-          wants_backup={@draft.sort != :battery}
-          store={store}
-          item={editing.item}
-          outlet={edit @draft.outlet_a}
-        />
-      }
-      if @problem is some(message) { <p class="alert danger" role="alert">{message}</p> }
-      <footer>
-        <button type="button" on.click={on.close()}>"Cancel"</button>
-        <button class="primary">"Save"</button>
-      </footer>
-    </form>
-  </dialog.AlertDialog>
+  <EntryDialog
+    class="item-form"
+    title={@title}
+    entry={@entry}
+    on.submit={save()}
+    on.close={on.close()}
+  >
+    match @draft.sort {
+      :device => <DeviceFields draft={edit @draft}/>
+      :battery => <BatteryFields draft={edit @draft}/>
+      :strip | :wall => <label>
+        "Outlets" <input inputmode="numeric" value={edit @draft.outlets}/>
+      </label>
+    }
+    if @draft.has_two_cords {
+      <OutletField
+        label="Cord A is in"
+        store={store}
+        item={editing.item}
+        outlet={edit @draft.outlet_a}
+      />
+      <OutletField
+        label="Cord B is in"
+        store={store}
+        item={editing.item}
+        outlet={edit @draft.outlet_b}
+      />
+    } else if @draft.sort != :wall {
+      <OutletField
+        label="Plugged into"
+        wants_backup={@draft.sort != :battery}
+        store={store}
+        item={editing.item}
+        outlet={edit @draft.outlet_a}
+      />
+    }
+  </EntryDialog>
 }
 
 table explain(refusal: Refusal) -> Str {

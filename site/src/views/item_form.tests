@@ -53,6 +53,14 @@ test "a half-filled form says what's wrong, and Cancel leaves nothing behind" {
   expect tab.value("Power in watts") == "" and saved_text(tab) is none
 }
 
+test "a complaint goes when any field is changed, and a name stops at 60 characters" {
+  tab = open_tab("/stores/6")
+  add_item(tab, "Device", [("Name", "Scale")])
+  expect tab.is_visible("Fill in every number.") and tab.attribute("Name", "maxlength") == "60"
+  tab.type("Power in watts", "14")
+  expect not tab.is_visible("Fill in every number.") and tab.value("Name") == "Scale"
+}
+
 test "an item can't be renamed to another's name" {
   tab = open_tab("/stores/6")
   tab.click("Edit Router")

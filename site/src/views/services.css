@@ -56,5 +56,5 @@ section, .lanes { outline: none }
   padding-top: 1rem;
   border-top: 1px solid var(--border);
 
-  input { width: min(18rem, 100%) }
+  :global(input) { width: min(18rem, 100%) }
 }

@@ -1,8 +1,8 @@
 // A store's services and checkout lanes, and the devices that each can't do without.
 import icons { Icon }
 import text_search
-import unicode
 import widgets/combobox { MultiSelect, Option }
+import ../naming { name_entry, objection_to_lane_name, objection_to_service_name }
 import ../rules/equipment { Id, Name }
 import ../rules/forecast { forecast, verdict }
 import ../rules/outage { Outage }
@@ -11,7 +11,7 @@ import ../rules/register { StoreId }
 import ../rules/store { Lane, LaneName, LanesNeeded, Service, Store }
 import ../saved
 import ../words
-import ./store_forms { NameDialog }
+import ./name_forms { NameDialog, NameInput }
 
 pub view Services(id: StoreId, store: Store) {
   live outage = forecast(store.wiring)
@@ -39,7 +39,7 @@ pub view Services(id: StoreId, store: Store) {
     <NewName
       noun="service"
       placeholder="Another service, such as Phones"
-      objection={name => why_taken(store, name)}
+      objection={name => objection_to_service_name(store, name)}
       on.add={saved.add_service(id, value)}
     />
   </section>
@@ -61,7 +61,7 @@ view Lanes(id: StoreId, store: Store, outage: Outage) {
     <NewName
       noun="lane"
       placeholder="A checkout lane, such as Lane {store.lanes.size + 1}"
-      objection={name => why_no_lane(store, name)}
+      objection={name => objection_to_lane_name(store, name)}
       on.add={saved.add_lane(id, LaneName(value))}
     />
   </div>
@@ -90,7 +90,7 @@ view LaneNeeds(id: StoreId, store: Store, outage: Outage, lane: Lane) {
     <NameDialog
       title="Rename {lane.name}"
       start={lane.name}
-      objection={name => why_no_lane(store, name, renamed: lane.name)}
+      objection={name => objection_to_lane_name(store, name, renamed: lane.name)}
       on.save={saved.rename_lane(id, lane.name, LaneName(value))}
       on.close={@is_renaming = false}
     ></NameDialog>
@@ -147,32 +147,17 @@ fn options_for(store: Store, devices: [Id]) -> List<Option> {
   devices.map(device => Option { value: "{device}", label: store.name_of(device) })
 }
 
-fn why_taken(store: Store, name: Name, renamed: Str? = none) -> Text? {
-  holder = try store.holder_of(name, renamed: renamed)
-  "This store already has a {holder.name} called {name}."
-}
-
-fn why_no_lane(store: Store, name: Name, renamed: Str? = none) -> Text? {
-  if LaneName.of(name) is none { return "Give it a shorter name." }
-  why_taken(store, name, renamed: renamed)
-}
-
 view NewName(noun: Str, placeholder: Str, objection: fn(Name) -> Text?, on.add: Name) {
-  var typed = ""
-  var problem: Text? = none
+  live entry = name_entry(objection)
 
   fn add() {
-    name = Name.of(copy unicode.trim(@typed)) else return complain("Give it a name.")
-    if objection(name) is some(message) { return complain(message) }
-    on.add(name)
-    @typed = ""
+    on.add(@entry.accept() else return)
+    @entry.set_typed("")
   }
 
-  fn complain(message: Str) { @problem = message }
-
-  <form class="new-name" on.submit={add()} on.input={@problem = none}>
-    <input aria-label="New {noun}" placeholder={placeholder} maxlength="60" value={edit @typed}/>
+  <form class="new-name" on.submit={add()} on.input={@entry.drop_complaint()}>
+    <NameInput aria-label="New {noun}" placeholder={placeholder} entry={@entry}/>
     <button><Icon name={icons.plus}/>"Add {noun}"</button>
-    if @problem is some(message) { <p class="danger" role="alert">{message}</p> }
+    if @entry.complaint is some(message) { <p class="danger" role="alert">{message}</p> }
   </form>
 }

@@ -1,14 +1,15 @@
 // Adding, renaming and deleting stores.
 import icons { Icon }
 import router
-import unicode
 import widgets/dialog
 import widgets/menus
+import ../naming { objection_to_store_name }
 import ../rules/equipment { Name }
-import ../rules/register { StoreId, is_same_name }
+import ../rules/register { StoreId }
 import ../rules/samples
 import ../rules/store { Store }
 import ../saved
+import ./name_forms { NameDialog }
 
 pub view AddStore() {
   var is_open = false
@@ -30,7 +31,7 @@ pub view AddStore() {
     <NameDialog
       title="Add a store"
       start=""
-      objection={name => objection_to(name, none)}
+      objection={name => objection_to_store_name(saved.register, name)}
       on.save={add(value)}
       on.close={@is_open = false}
     >
@@ -67,7 +68,7 @@ pub view StoreMenu(id: StoreId, name: Str) {
     <NameDialog
       title="Rename {name}"
       start={name}
-      objection={typed => objection_to(typed, id)}
+      objection={typed => objection_to_store_name(saved.register, typed, renamed: id)}
       on.save={saved.rename_store(id, value)}
       on.close={@is_renaming = false}
     ></NameDialog>
@@ -87,45 +88,4 @@ action delete(id: StoreId, name: Text) {
     router.replace("/")
     saved.remove_store(id, name)
   }
-}
-
-fn objection_to(name: Name, renamed: StoreId?) -> Text? {
-  is_taken =
-    saved.register.stores.any((id, store) => renamed != id and is_same_name(store.name, name))
-  if is_taken { "There's already a store called {name}." } else { none }
-}
-
-// Asks for a name. `objection` says why one won't do.
-pub view NameDialog(
-  title: Str,
-  start: Str,
-  objection: fn(Name) -> Text?,
-  children: view(),
-  on.save: Name,
-  on.close,
-) {
-  var typed: Text = start
-  var problem: Text? = none
-
-  fn save() {
-    name = Name.of(copy unicode.trim(@typed)) else return complain("Give it a name.")
-    if objection(name) is some(message) { return complain(message) }
-    on.save(name)
-    on.close()
-  }
-
-  fn complain(message: Str) { @problem = message }
-
-  <dialog.AlertDialog aria-label={title} on.close={on.close()}>
-    <form on.submit={save()} on.input={@problem = none}>
-      <h2>{title}</h2>
-      <label>"Name" <input autofocus maxlength="60" value={edit @typed}/></label>
-      children()
-      if @problem is some(message) { <p class="alert danger" role="alert">{message}</p> }
-      <footer>
-        <button type="button" on.click={on.close()}>"Cancel"</button>
-        <button class="primary">"Save"</button>
-      </footer>
-    </form>
-  </dialog.AlertDialog>
 }
