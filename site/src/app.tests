@@ -1,12 +1,40 @@
 import json
 import test_tabs { css, open_tab, wait }
-import ./browsing { headline, open_register, save_text }
+import ./browsing { headline, move_card, move_titles, open_register, save_text }
 import ./rules/bench
 import ./rules/equipment { Id }
 import ./rules/samples
 import ./rules/store { Store }
 
 with test_tabs
+
+test "the example in README.md runs as it's shown" {
+  tab = open_tab("/")
+  expect tab.texts(css("h1")) == ["5 of 7 stores would stop selling in under 30 min"]
+  expect tab.texts(css("a.row-link"))[0] == "Harbour Road"
+  tab.click("Harbour Road")
+  expect headline(tab) == "Checkout stops the moment the power fails"
+  expect tab.is_visible("Network switch has no battery. The target is 30 min.")
+
+  tab.set_frame_rate(4)
+  tab.click("Cut the power")
+  wait(1s)
+  expect tab.texts(css("[aria-label='Store server'] .lasts")) == ["1 h 3 min"]
+  expect tab.texts(css(".line.service :is(.name, .figure)"))[..2] == ["Checkout", "Down at 0 min"]
+
+  title = "Move Network switch to Rack UPS B outlet 3"
+  expect tab.is_visible("Plug moves that would help") and move_titles(tab)[0] == title
+  expect move_card(tab, title)
+    == ["Checkout: 0 min → 48 min", "Cuts Fridge alarms to 54 min.", "Restarts Network switch."]
+  tab.click("Preview: {title}")
+  expect tab.is_visible("End preview") and tab.is_disabled("Undo")
+
+  tab.click("Record: {title}")
+  expect tab.is_visible("Plugged Network switch into Rack UPS B outlet 3.")
+  expect headline(tab) == "Checkout keeps going for 48 min"
+  tab.click("All stores")
+  expect tab.texts(css("h1")) == ["4 of 7 stores would stop selling in under 30 min"]
+}
 
 test "no screen spills out of a phone, and a typical board fits a small laptop" {
   tab = open_tab("/")
