@@ -65,10 +65,10 @@ down, has the details that this section refers to.
 **Services and lanes**
 
 - A service or a lane stops when the first device that it lists does, and just the devices that stop
-  then are named as "First to stop".
-- In a store with lanes, Checkout runs just as long as all its own devices and the needed number of
-  whole lanes do.
-- "Not assessed" and its reason, Checkout's "First to stop" and "Lanes at target" follow their rules.
+  then are named as "First to stop". Checkout differs only in a store with lanes.
+- There, Checkout runs just as long as all its own devices and the needed number of whole lanes do.
+- Whether a store is "Not assessed" and why, Checkout's "First to stop", and "Lanes at target" are
+  worked out as "The target, services and lanes" says.
 - A lane lists only devices that the store has, each once, and its name is never a taken one.
 
 **Suggested moves**
@@ -85,8 +85,8 @@ down, has the details that this section refers to.
 
 - Working out the rows, apart from their best moves, never searches for a move. A row is only given
   the move that's kept for an equal store, at the same target.
-- The stores that are picked for the headline and the report are those that should count.
-- A sample loses its mark just as its rule says, and neither renaming nor "Add store" makes a sample.
+- The stores for the headline and the report are picked as "Samples" says, and a sample loses its mark
+  just when that says it does. Neither renaming nor "Add store" makes a sample.
 - Removing the samples removes them all, and leaves your own stores and the target as they were.
 
 **Changes and files**
@@ -138,6 +138,8 @@ Some proved answers are also compared with separate models, on random stores. Th
 times, second by second, checkout's time and blame, each move's costs, and each swap.
 
 ## The rules
+
+SPEC.md is a short brief, and leaves these open. The basic rules are under "Proved", above.
 
 ### Batteries and loads
 
@@ -233,7 +235,8 @@ times, second by second, checkout's time and blame, each move's costs, and each 
 
 - Each sample is marked "Sample" in the list and on its own screen. The mark lasts through changes to
   the store, reloads, and Back up and Restore, and Undo brings it back with the rest.
-- Giving a sample another name makes it your own. A store made by "Add store" is always your own.
+- Giving a sample another name makes it your own, but changing just its case doesn't. A store made by
+  "Add store" is always your own.
 - While you have a store of your own, the headline and the report leave the samples out. With samples
   alone both count them, and the report puts " (sample)" after each name.
 - The question before a restore counts the two kinds apart, and the Status filter shows no tallies
